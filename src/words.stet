@@ -1,0 +1,141 @@
+// Splits a file's name into words, and says which of them could belong to a date.
+import time
+import unicode
+
+// Other numbers of four digits, such as 1099, are forms and accounts.
+pub type Year = Int where 1900 <= it <= 2099
+
+// What comes between a word and the one before it.
+pub type Joint = nothing | space | dash | other
+
+pub type Kind =
+  | year(Year)
+  | number               // One or two digits.
+  | month                // Its name, in full or cut short.
+  | quarter(time.Month)  // It holds the quarter's first month.
+  | through              // A word that joins the two ends of a range.
+  | label                // Anything else.
+
+// `text` is in lower case.
+pub data Word { text: Text, joint: Joint, kind: Kind = :label }
+
+pub fn Word.is_part_of_date(self) -> Bool { @kind is not :through | :label }
+
+pub fn words_of(name: Str) -> List<Word> {
+  var words = List<Word>()
+  for piece in take pieces_of(name) {
+    if piece.text.to_u64() is not none {
+      add_number(edit words, piece)
+    } else if not is_ordinal_ending(piece, words) {
+      text = if piece.text == "sept" { "sep" } else { piece.text }
+      words.push(Word { text, joint: piece.joint, kind: kind_of_letters(text) })
+    }
+  }
+
+  words
+}
+
+type CharClass = digit | upper | lower | separator
+
+fn class_of(c: Char) -> CharClass {
+  if c is '0'..='9' { return :digit }
+  if c.is_space() or unicode.is_punctuation_or_symbol(c) { return :separator }
+  if unicode.is_upper(c) { :upper } else { :lower }
+}
+
+// "ChaseMarch2026" has three words.
+table continues_word(previous: CharClass, next: CharClass) -> Bool {
+  :digit | :digit           => true
+  :upper | :upper or :lower => true
+  :lower | :lower           => true
+  _      | _                => false
+}
+
+fn Joint.followed_by(self, c: Char) -> Joint {
+  if self is :other { return :other }
+  if c is '-' | '–' | '—' { return :dash }
+  if not (c.is_space() or c is '_' | '.' | ',') { return :other }
+  if self is :dash { :dash } else { :space }
+}
+
+fn pieces_of(name: Str) -> List<Word> {
+  var pieces = List<Word>(), previous = CharClass.separator, joint = Joint.other
+  for c in name.chars {
+    class = class_of(c)
+    if class is :separator {
+      joint = joint.followed_by(c)
+    } else {
+      if not continues_word(previous, class) { pieces.push(Word { text: "", joint }) }
+      pieces[pieces.size - 1].text.push_char(unicode.fold_char(c))
+      joint = :nothing
+    }
+
+    previous = class
+  }
+
+  pieces
+}
+
+fn kind_of_letters(text: Str) -> Kind {
+  if text is "to" | "through" | "thru" { return :through }
+  is_month = time.month_names.any(name => {
+    text.equals_no_case_ascii(name) or text.equals_no_case_ascii(name.first_bytes(3))
+  })
+
+  if is_month { :month } else { :label }
+}
+
+fn is_ordinal_ending(piece: Word, before: [Word]) -> Bool {
+  piece.joint is :nothing
+    and piece.text is "st" | "nd" | "rd" | "th"
+    and before.last()?.kind == Kind.number
+}
+
+fn add_number(edit words: List<Word>, take piece: Word) {
+  if piece.text.size == 1 and piece.joint is not :other and edit words.last() is some(previous) {
+    if previous.text is "q" | "qtr" | "quarter" and number_in(piece.text, 1, 4) is some(quarter) {
+      previous = Word { text: "q{quarter}", joint: previous.joint, kind: :quarter(3 * quarter - 2) }
+      return
+    }
+
+    // The digit in W-2 or K1 is part of a form's name.
+    if previous.text is "w" | "k" { return words.push(piece) }
+  }
+
+  for at, digits in date_fields(piece.text) {
+    joint = if at == 0 { piece.joint } else { :nothing }
+    words.push(Word { text: digits, joint, kind: kind_of_digits(digits) })
+  }
+}
+
+fn kind_of_digits(digits: Str) -> Kind {
+  if digits.size <= 2 { return :number }
+  if year_in(digits) is some(year) { :year(year) } else { :label }
+}
+
+// Takes apart a date that has no separators. Left to itself, strptime would read 202634 as March 4.
+fn date_fields(digits: Str) -> List<Str> {
+  if digits.size is 6 | 8 and year_in(digits[..4]) is not none {
+    if number_in(digits[4..6], 1, 12) is not none {
+      if digits.size == 6 { return [digits[..4], digits[4..]] }
+      return [digits[..4], digits[4..6], digits[6..]]
+    }
+  }
+
+  if digits.size == 8 and year_in(digits[4..]) is not none {
+    if number_in(digits[..2], 1, 31) is not none and number_in(digits[2..4], 1, 31) is not none {
+      return [digits[..2], digits[2..4], digits[4..]]
+    }
+  }
+
+  [digits]
+}
+
+fn year_in(digits: Str) -> Year? {
+  if digits.size == 4 { Year.of(try digits.to_int()) } else { none }
+}
+
+fn number_in(digits: Str, low: Int, high: Int) -> Int? {
+  number = try digits.to_int()
+  if low <= number <= high { number } else { none }
+}
