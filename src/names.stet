@@ -1,0 +1,188 @@
+// What a file's name says about it: which paper it is, for which dates, and whether it's a
+// correction.
+import time { Date }
+import ./dates { DateOrder, Run, runs_in }
+import ./periods { Period }
+import ./words { Word, Year, words_of }
+
+// What it takes to read one client's names.
+pub data Conventions {
+  tax_year: Year,
+  date_order: DateOrder = :unknown,
+  not_dates: List<Text> = [],  // Phrases that only look like dates, such as an account's number.
+}
+
+pub type Dating = undated | unclear | dated(Period)
+
+pub data Revision { is_corrected: Bool = false, number: Int = 1, made_on: Period? = none }
+
+// A copy with a higher rank replaces one with a lower rank.
+pub fn Revision.rank(self) -> (Bool, Int, Int) {
+  (@is_corrected, @number, @made_on?.first else Int.min_value())
+}
+
+pub fn Revision.is_original(self) -> Bool { not @is_corrected and @number <= 1 }
+
+pub data Name {
+  labels: List<Text>,  // The words that tell this paper from others.
+  years: List<Year>,
+  dating: Dating,
+  revision: Revision,
+}
+
+const correction_words: List<Text> = [
+  "corrected", "correction", "amended", "amendment", "revised", "revision", "reissued", "updated",
+]
+
+// These only mark a copy if they have a number.
+const version_words: List<Text> = ["v", "ver", "version", "rev"]
+
+const filler_words: List<Text> = [
+  "copy", "final", "for", "form", "from", "my", "of", "original", "scan", "the",
+  "statement", "stmt", "to", "through", "thru",
+  "csv", "doc", "docx", "gif", "heic", "html", "jpeg", "jpg", "pdf", "png", "tif", "tiff", "txt",
+  "xls", "xlsx", "zip",
+]
+
+// The words of a file's or a folder's name, with what they say about the revision taken out.
+data Part { words: List<Word>, runs: List<Run> }
+
+// `path` is below the client's folder. The folders in it can give a year and mark a correction, but
+// never give a period, since a folder for one quarter may hold a statement for one month.
+pub fn read_name(path: Str, conventions: Conventions) -> Name {
+  var revision = Revision {}, labels = List<Text>(), years = List<Year>(), dating = Dating.undated
+  segments = path.split('/').list()
+  for at, segment in segments {
+    part = read_part(segment, conventions, edit revision)
+    is_file = at == segments.size - 1
+    if is_file { dating = part.dating() }
+    labels.append(part.labels(keeps_dates: not is_file or dating is :unclear))
+
+    stated = part.years(part.runs.filter(run => part.is_only_years(run)))
+    implied = if is_file { part.years(part.runs) } else { [] }
+    if not stated.is_empty() { years = stated } else if not implied.is_empty() { years = implied }
+  }
+
+  Name { labels, years, dating, revision }
+}
+
+fn read_part(text: Str, conventions: Conventions, edit revision: Revision) -> Part {
+  var words = words_of(without_copy_numbers(text))
+  for phrase in conventions.not_dates { mark_as_labels(edit words, words_of(phrase)) }
+
+  mark_ends = blank_out_marks(edit words, edit revision)
+  var runs = runs_in(words, conventions.date_order)
+  part = Part { words, runs }
+
+  // A day just after a mark is when the correction was made, unless it could be the paper's own
+  // date.
+  if runs.find_where(run => mark_ends.has(run.start)) is some(at) and runs[at].period is some(day) {
+    has_own_date = runs.count(run => not part.is_only_years(run)) > 1
+    is_after_tax_year = Date.from_day_number(day.first).year > conventions.tax_year
+    if day.day_count() == 1 and (has_own_date or is_after_tax_year) {
+      revision.made_on = day
+      made = runs.remove(at)
+      for edit word in words[made.start..made.end] { blank_out(edit word) }
+    }
+  }
+
+  Part { words, runs }
+}
+
+// A browser saves a second download of "w2.pdf" as "w2 (1).pdf".
+fn without_copy_numbers(text: Str) -> Text {
+  var kept = ""
+  for at, piece in text.split('(').list() {
+    (inside, after) = piece.cut(')')
+    if at > 0 and inside.size <= 2 and inside.to_u64() is not none and after is some(rest) {
+      kept.add("({rest}")
+    } else {
+      kept.add(if at > 0 { "({piece}" } else { piece })
+    }
+  }
+
+  kept
+}
+
+fn mark_as_labels(edit words: List<Word>, phrase: [Word]) {
+  texts = words.map(word => word.text)
+  wanted = phrase.map(word => word.text)
+  for start in 0..words.size - phrase.size + 1 {
+    end = start + phrase.size
+    if texts[start..end] != wanted { continue }
+    for edit word in words[start..end] { word.kind = :label }
+  }
+}
+
+// A blank word says nothing, but still keeps its neighbors apart.
+fn blank_out(edit word: Word) { word = Word { text: "", joint: word.joint } }
+
+// Moves marks such as "corrected" and "v2" into the revision, and returns where each one ends.
+fn blank_out_marks(edit words: List<Word>, edit revision: Revision) -> List<Size> {
+  var ends = List<Size>()
+  for at in 0..words.size {
+    is_correction = correction_words.has(words[at].text) or ends_in_w2c(words[..at + 1])
+    number = revision_number(words[at + 1..])
+    if not is_correction and (number is none or not version_words.has(words[at].text)) { continue }
+
+    revision.is_corrected = revision.is_corrected or is_correction
+    revision.number = max(revision.number, number else 1)
+    end = at + if number is none { 1 } else { 2 }
+    for edit word in words[at..end] { blank_out(edit word) }
+    ends.push(end)
+  }
+
+  ends
+}
+
+// Form W-2c corrects a W-2.
+fn ends_in_w2c(words: [Word]) -> Bool {
+  words.last_items(3) is [w, two, c] and w.text == "w" and two.text == "2" and c.text == "c"
+}
+
+// Reads the number after a mark, unless it may start a date, as in "corrected 3-15-2026".
+fn revision_number(after: [Word]) -> Int? {
+  word = try after.first()
+  if word.kind is not :number { return none }
+  starts_date = after.get(1) is some(next) and next.joint is not :other and next.is_part_of_date()
+  if starts_date and (word.joint is not :nothing or word.text.size > 1) { return none }
+  word.text.to_int()
+}
+
+fn Part.is_only_years(self, run: Run) -> Bool {
+  @words[run.start..run.end].all(word => word.kind is :year(_))
+}
+
+fn Part.years(self, runs: [Run]) -> List<Year> {
+  var years = List<Year>()
+  for run in runs {
+    for word in @words[run.start..run.end] {
+      if word.kind is :year(year) { years.push_unique(year) }
+    }
+  }
+
+  years.sorted()
+}
+
+// A name is dated only if it has one date, and nothing else in it looks like part of another.
+fn Part.dating(self) -> Dating {
+  dates = @runs.filter(run => not @is_only_years(run))
+  if dates.is_empty() { return :undated }
+  [date] = dates else return :unclear
+  period = date.period else return :unclear
+
+  stated = @years(@runs.filter(run => @is_only_years(run)))
+  if stated.is_empty() or @years(dates).any(year => stated.has(year)) {
+    :dated(period)
+  } else {
+    :unclear
+  }
+}
+
+// A date that gives no period still tells two papers apart, so `keeps_dates` keeps its words.
+fn Part.labels(self, keeps_dates: Bool) -> List<Text> {
+  @words
+    .filter(word => word.kind is not :year(_) and (keeps_dates or not word.is_part_of_date()))
+    .map(word => word.text)
+    .filter(text => not text.is_empty() and not filler_words.has(text))
+}

@@ -1,0 +1,103 @@
+import ./helpers { period }
+
+fn read(path: Str, not_dates: List<Text> = []) -> Name {
+  read_name(path, Conventions { tax_year: 2026, not_dates })
+}
+
+fn march() -> Dating { :dated(period("2026-03-01", "2026-03-31")) }
+
+test "a name with one date is dated" {
+  path = each(
+    "chase 2026-03.pdf",
+    "chase 2026-03 (1).pdf",
+    "2026 taxes - chase Mar 2026.pdf",
+    "2026 Q1/chase Mar 2026.pdf",
+    "chase corrected 03-2026.pdf",
+    "chase v2 2026-03.pdf",
+    "chase 2026-03 corrected 2026-04-10.pdf",
+  )
+  expect read(path).dating == march()
+}
+
+test "anything else that looks like a date leaves it unclear" {
+  path = each(
+    "chase Jan & Mar 2026.pdf",
+    "chase 2026-03 page 1.pdf",
+    "chase Mar 2026 (1-15).pdf",
+    "chase 2026-03 printed 2027-01-05.pdf",
+    "chase 2025 printed Jan 2026.pdf",
+    "2026 Q1/chase jan.pdf",
+  )
+  expect read(path).dating == :unclear
+}
+
+test "neither a year nor a folder gives a period" {
+  expect read(each("chase.pdf", "chase 2026.pdf", "2026-03/chase.pdf")).dating == :undated
+}
+
+test "the checklist can say what isn't a date" {
+  expect read("chase 1987 2026-03.pdf").dating == :unclear
+  expect read("chase 1987 2026-03.pdf", ["1987"]).dating == march()
+  expect read("April_Diaz Mar 2026.pdf", ["April Diaz", ""]).dating == march()
+  expect read("April Diaz April 2026.pdf", ["April Diaz"]).dating
+    == :dated(period("2026-04-01", "2026-04-30"))
+}
+
+test "a year that's stated counts before one in a date, and a file's before its folder's" {
+  expect read("w2 2025 scanned 2026-02-01.pdf").years == [2025]
+  expect read("2025/w2.pdf").years == [2025]
+  expect read("2025/W-2 2026-12-31.pdf").years == [2026]
+  expect read("tuition 2025-2026.pdf").years == [2025, 2026]
+  expect read(each("1099.pdf", "2027-01-05/w2.pdf", "w2 corrected 2027-02-10.pdf")).years == []
+}
+
+test "copies of a paper have the same labels" {
+  path = each(
+    "W2 Acme.pdf",
+    "W-2c from Acme 2026 (2).jpg",
+    "corrected/w2_acme.PDF",
+    "w2AcmeCorrected2.pdf",
+    "w2 acme amended 2027-02-10.pdf",
+  )
+  expect read(path).labels == ["w", "2", "acme"]
+  expect read("w2 2.pdf").labels == ["w", "2", "2"]
+  expect read("march/1040-V.pdf").labels == ["march", "1040", "v"]
+}
+
+test "revisions rank in this order" {
+  ranks = [
+    "w2.pdf",
+    "w2 v2.pdf",
+    "w2 rev 10.pdf",
+    "w2 corrected.pdf",
+    "w2 corrected 2027-02-10.pdf",
+    "w2 corrected 2027-03-01.pdf",
+    "w2 corrected 2.pdf",
+    "w2 v3 amended.pdf",
+  ].map(path => read(path).revision.rank())
+  for at in 1..ranks.size { expect ranks[at - 1] < ranks[at] }
+
+  expect read(each("w2 uncorrected.pdf", "w2 v1.pdf", "w2 (2).pdf")).revision.is_original()
+}
+
+table Piece | text: Str {
+  year      | "2026"
+  number    | "03"
+  digit     | "2"
+  month     | "mar"
+  quarter   | "q"
+  dash      | "-"
+  space     | " "
+  to        | " to "
+  mark      | "corrected"
+  version   | "v"
+  open      | "("
+  close     | ")"
+  slash     | "/"
+  form      | "w2c"
+}
+
+test "any name can be read" (pieces: List<Piece>, ending: Text, phrase: Text) {
+  name = read(pieces.map(piece => piece.text).join("") + ending, [phrase])
+  if name.dating is :dated(_) { expect not name.years.is_empty() }
+}
