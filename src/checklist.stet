@@ -1,0 +1,102 @@
+// The accountant's checklist: what each client has to send.
+import json { Json }
+import time { Date }
+import ./dates { DateOrder }
+import ./periods { Period }
+import ./words { Year }
+
+pub type Line = Text where is_line(it), "must be one line of text"
+pub type Patterns = List<Line> where not it.is_empty(), "needs at least one pattern"
+pub type FolderName = Text where is_folder_name(it), "must be the name of one folder"
+
+fn is_line(text: Str) -> Bool {
+  not text.is_blank() and not text.bytes.any(byte => byte < 0x20 or byte == 0x7f)
+}
+
+fn is_folder_name(text: Str) -> Bool {
+  is_line(text) and not text.has('/') and text is not "." | ".."
+}
+
+pub data Checklist is Json { year: Year, date_order: DateOrder = :unknown, clients: List<Client> }
+
+pub data Client is Json {
+  name: Line,
+  folder: FolderName,
+  documents: List<Document> = [],
+  accounts: List<Account> = [],
+  not_dates: List<Text> = [],
+}
+
+// An item that one file fills.
+pub data Document is Json { name: Line, patterns: Patterns, year: Year? }
+
+// An item that needs statements for every day of a period.
+pub data Account is Json { name: Line, patterns: Patterns, from: Date?, to: Date?, closes: Cycle? }
+
+pub table Cycle | months: Int {
+  monthly       | 1
+  quarterly     | 3
+}
+
+pub Cycle is Json
+
+pub data InvalidChecklist { reason: Text }
+
+pub fn read_checklist(source: [u8]) -> Checklist {
+  checklist = json.decode_strict<Checklist>(source) catch e {
+    fail InvalidChecklist { reason: "{e}" }
+  }
+
+  // A shared folder would let one file satisfy an item for each client.
+  if repeated(checklist.clients.map(client => client.folder)) is some(folder) {
+    fail InvalidChecklist { reason: "two clients have the folder \"{folder}\"" }
+  }
+
+  for client in checklist.clients {
+    names = client.documents.map(item => item.name) + client.accounts.map(item => item.name)
+    if repeated(names) is some(name) {
+      fail InvalidChecklist { reason: "{client.name} has two items named \"{name}\"" }
+    }
+
+    for account in client.accounts {
+      if account.period(checklist.year) is none {
+        fail InvalidChecklist { reason: "{client.name}'s \"{account.name}\" ends before it starts" }
+      }
+    }
+  }
+
+  checklist
+}
+
+fn repeated(texts: [Text]) -> Text? {
+  var seen = Set<Text>()
+  for text in texts {
+    if seen.has(text) { return text }
+    seen.add(text)
+  }
+
+  none
+}
+
+fn Account.period(self, tax_year: Year) -> Period? {
+  Period.between(
+    @from else Date { year: tax_year, month: 1, day: 1 },
+    @to else Date { year: tax_year, month: 12, day: 31 },
+  )
+}
+
+pub fn Account.required(self, tax_year: Year) -> Period {
+  @period(tax_year) else panic("read_checklist refuses an account that ends before it starts")
+}
+
+// Returns the days that a statement of this account covers, given the date in its name. One day by
+// itself may be when the file was downloaded, so it only counts if the account says how it closes.
+pub fn Account.days_covered(self, date: Period) -> Period? {
+  if date.day_count() > 1 { return date }
+  months = (try @closes).months
+  closing = Date.from_day_number(date.last)
+  earlier = try closing.plus_months(-months)
+  ends_month = closing == closing.year_month().last_day()
+  previous_closing = if ends_month { earlier.year_month().last_day() } else { earlier }
+  Period.between(try previous_closing.plus_days(1), closing)
+}
