@@ -1,0 +1,161 @@
+// A client's files, the items that their names match, and which of them replace others.
+import unicode
+import ./checklist { Client, Line }
+import ./dates { DateOrder }
+import ./glibc { Glibc }
+import ./names { Conventions, Name, read_name }
+import ./periods { Period }
+import ./words { Year }
+
+pub table Defect | description: Str {
+  empty          | "is empty"
+  unfinished     | "is a download that didn't finish"
+  not_a_file     | "isn't an ordinary file"
+}
+
+// `path` is below the client's folder.
+pub data File { path: Text, defect: Defect? = none }
+
+// `documents` and `accounts` are the positions of the client's items that the file matches.
+pub data Upload {
+  file: File,
+  name: Name,
+  title: Text,  // The name's labels, sorted, so that their order doesn't matter.
+  documents: List<Size>,
+  accounts: List<Size>,
+  has_namesake: Bool = false,  // An earlier revision goes by the same name.
+}
+
+pub fn identify(
+  files: [File],
+  client: Client,
+  tax_year: Year,
+  date_order: DateOrder,
+) -> List<Upload> {
+  // A Mac writes "é" as two characters, and most other systems as one.
+  paths = files.map(file => unicode.nfc(file.path))
+  documents = items_matching(client.documents.map(item => item.patterns), paths)
+  accounts = items_matching(client.accounts.map(item => item.patterns), paths)
+  conventions = Conventions {
+    tax_year,
+    date_order,
+    not_dates: client.not_dates.map(text => unicode.nfc(text)),
+  }
+
+  var uploads = List<Upload>()
+  for at, file in files {
+    name = read_name(paths[at], conventions)
+    title = name.labels.sorted().join(" ")
+    uploads.push(Upload { file, name, title, documents: documents[at], accounts: accounts[at] })
+  }
+
+  uploads.map(upload => upload.with_namesakes(uploads))
+}
+
+// Returns the items that each path matches. A pattern may match the path or just its last name.
+fn items_matching(items: [List<Line>], paths: [Text]) -> List<List<Size>> {
+  candidates = paths + paths.map(path => Text(path.cut_last('/').1 else path))
+  var matched = List.filled(paths.size, List<Size>())
+  for item, patterns in items {
+    for pattern in patterns {
+      for at, is_match in Glibc.fnmatch(unicode.nfc(pattern), candidates) {
+        if is_match { matched[at % paths.size].push_unique(item) }
+      }
+    }
+  }
+
+  matched
+}
+
+// "w2-corrected.pdf" stands in for "w2.pdf", even where a pattern is too exact to match it.
+fn Upload.with_namesakes(self, uploads: [Upload]) -> Upload {
+  var upload = copy self
+  for other in uploads {
+    if not @is_namesake_of(other) or other.outranks(self) { continue }
+    if @outranks(other) { upload.has_namesake = true }
+    for item in other.documents { upload.documents.push_unique(item) }
+    for item in other.accounts { upload.accounts.push_unique(item) }
+  }
+
+  upload.documents.sort()
+  upload.accounts.sort()
+  upload
+}
+
+pub fn Upload.date(self) -> Period? {
+  if @name.dating is :dated(period) { period } else { none }
+}
+
+// A correction that arrived empty still shows that the original is out of date.
+pub fn Upload.corrects(self, other: Upload) -> Bool {
+  @outranks(other) and (@is_namesake_of(other) or (not @has_namesake and @resembles(other)))
+}
+
+// Of several copies of one paper, the one with the shortest name is kept.
+pub fn Upload.repeats(self, other: Upload, tax_year: Year) -> Bool {
+  @title == other.title
+    and @date() == other.date()
+    and @name.revision == other.name.revision
+    and @years_or(tax_year) == other.years_or(tax_year)
+    and other.file.defect is none
+    and (other.file.path.size, other.file.path[..]) < (@file.path.size, @file.path[..])
+}
+
+fn Upload.years_or(self, tax_year: Year) -> List<Year> {
+  if @name.years.is_empty() { [tax_year] } else { @name.years }
+}
+
+fn Upload.outranks(self, other: Upload) -> Bool {
+  @name.revision.rank() > other.name.revision.rank()
+}
+
+fn Upload.is_namesake_of(self, other: Upload) -> Bool {
+  @title == other.title and @has_date_of(other) and @may_share_year(other)
+}
+
+// Clients often reword a name when they send a correction. So two files are taken for one paper if
+// they match the same item, and one name only adds to the other. A statement's dates have to agree.
+fn Upload.resembles(self, other: Upload) -> Bool {
+  shares_item = @documents.any(item => other.documents.has(item))
+    or @accounts.any(item => other.accounts.has(item))
+  is_date_optional = @accounts.is_empty() and other.accounts.is_empty()
+  shares_item
+    and (@has_date_of(other) or (is_date_optional and (@date() is none or other.date() is none)))
+    and @may_share_year(other)
+    and are_nested(@name.labels, other.name.labels)
+}
+
+// In "chase corrected 2027-01-14", what was read as the correction's date may be the statement's.
+fn Upload.has_date_of(self, other: Upload) -> Bool {
+  @date() == other.date() or (@date() is none and @name.revision.made_on == other.date())
+}
+
+fn Upload.may_share_year(self, other: Upload) -> Bool {
+  @name.years.is_empty()
+    or other.name.years.is_empty()
+    or @name.years.any(year => other.name.years.has(year))
+}
+
+fn are_nested(a: [Text], b: [Text]) -> Bool {
+  left = joined_as_in(a, b)
+  right = joined_as_in(b, a)
+  has_all(left, right) or has_all(right, left)
+}
+
+fn has_all(whole: [Text], part: [Text]) -> Bool {
+  part.all(label => part.count(each => each == label) <= whole.count(each => each == label))
+}
+
+// "PayPal" has two labels, which are joined again if the other name has "paypal".
+fn joined_as_in(labels: [Text], other: [Text]) -> List<Text> {
+  var joined = List<Text>()
+  for label in labels {
+    if edit joined.last() is some(last) and not label[0].is_digit() and other.has(last + label) {
+      last.add(label)
+    } else {
+      joined.push(label)
+    }
+  }
+
+  joined
+}
