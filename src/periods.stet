@@ -20,6 +20,10 @@ pub fn Period.overlaps(self, other: Period) -> Bool {
   @first <= other.last and other.first <= @last
 }
 
+pub fn Period.days_in_common(self, other: Period) -> Int {
+  if @overlaps(other) { min(@last, other.last) - max(@first, other.first) + 1 } else { 0 }
+}
+
 pub spec fn Period.has(self, day: Int) -> Bool { @first <= day <= @last }
 
 pub spec fn includes(periods: [Period], day: Int) -> Bool {
