@@ -1,0 +1,69 @@
+import ./helpers { client, period, uploads_of }
+
+fn review_of(client: Client, paths: List<Text>) -> Review {
+  review(client, 2026, uploads_of(client, paths))
+}
+
+fn Review.holder_paths(self) -> List<Text> {
+  @holders.map(holder => if holder is some(file) { @uploads[file].file.path } else { "-" })
+}
+
+fn Review.outcome_of(self, path: Str) -> Outcome {
+  @outcomes[@uploads.find_where(upload => upload.file.path == path) else panic("it was uploaded")]
+}
+
+test "an ambiguous file goes where it fills the most" {
+  expect review_of(client(["*1099*", "*acme*"]), ["1099 acme", "1099 bank"]).holder_paths()
+    == ["1099 bank", "1099 acme"]
+}
+
+test "one file doesn't fill two items, and neither do two copies of it" {
+  expect review_of(client(["*w2*", "*acme*"]), ["w2 acme.pdf", "w2 acme (1).pdf"]).holder_paths()
+    == ["w2 acme.pdf", "-"]
+  both = review_of(client(["*chase*"], ["*chase*"]), ["chase Jan-Dec 2026"])
+  expect both.holders == [0] and both.gaps == [[period("2026-01-01", "2026-12-31")]]
+}
+
+test "a document doesn't take a statement if another file will do" {
+  found =
+    review_of(client(["*chase*"], ["*chase*"]), ["chase Jan-Dec 2026 corrected", "chase 1099"])
+  expect found.holder_paths() == ["chase 1099"] and found.gaps == [[]]
+}
+
+test "a superseded file isn't used, even to fill another item" {
+  found = review_of(client(["*w2*", "*w2*"]), ["w2", "w2 corrected", "w2 corrected 2"])
+  expect found.holder_paths() == ["w2 corrected 2", "-"]
+  expect review_of(client(["*w2*"]), ["w2", "empty/w2 corrected"]).holder_paths() == ["-"]
+}
+
+test "a corrected copy is preferred even if its name is unrelated" {
+  expect review_of(client(["*w2*"]), ["w2 acme", "w2 job corrected"]).holder_paths()
+    == ["w2 job corrected"]
+  found =
+    review_of(client([], ["*chase*"]), ["chase checking 2026-03", "chase chk 2026-03 revised"])
+  expect found.outcome_of("chase checking 2026-03") == :unused(:spare)
+}
+
+test "a file isn't dropped as a copy of one that's superseded" {
+  expect review_of(client(["*w2*"]), ["w2", "w2 2026", "w2 2025 corrected"]).holder_paths()
+    == ["w2 2026"]
+}
+
+test "a document has to be for its own year" {
+  var ann = client(["*w2*", "*return*"])
+  ann.documents[1].year = 2025
+  expect review_of(ann, ["w2 2025", "return 2026", "return 2025"]).holder_paths()
+    == ["-", "return 2025"]
+}
+
+test "an unused file has its reason" {
+  found = review_of(client(["*w2*"], ["*chase*"]), [
+    "w2 a", "w2 b", "w2 2025", "cat", "empty/chase", "chase 2026-03-45", "chase 2025",
+    "chase 2025-12",
+  ])
+  expect found.outcome_of("w2 b") == :unused(:spare)
+  expect found.outcome_of("cat") == :unused(:unmatched)
+  expect found.outcome_of("chase") == :unused(:defective(:empty))
+  expect found.outcome_of("chase 2026-03-45") == :unused(:undated)
+  expect found.outcome_of(each("w2 2025", "chase 2025", "chase 2025-12")) == :unused(:other_year)
+}
