@@ -1,0 +1,90 @@
+// Puts a review into words for the client.
+import printf
+import ./checklist { Client }
+import ./review { Review }
+import ./words { Year }
+
+pub fn request(client: Client, tax_year: Year, review: Review) -> Text {
+  var lines = List<Text>()
+  for document in 0..client.documents.size {
+    lines.append(document_lines(client, review, document))
+  }
+
+  for account in 0..client.accounts.size { lines.append(account_lines(client, review, account)) }
+
+  greeting = "Dear {client.name},\n\n"
+  if lines.is_empty() {
+    return "{greeting}We have everything on your {tax_year} checklist. Thank you.\n"
+  }
+
+  "{greeting}For your {tax_year} taxes, please send us:\n\n{lines.join("\n")}\n\nThank you.\n"
+}
+
+// The files that came close are listed too, so that the client doesn't just send them again.
+fn document_lines(client: Client, review: Review, position: Size) -> List<Text> {
+  if review.holders[position] is not none { return [] }
+  document = client.documents[position]
+  var lines: List<Text> = [
+    if document.year is some(year) { "- {document.name}, for {year}" } else { "- {document.name}" },
+  ]
+  for file in files_by_path(review) {
+    if review.uploads[file].documents.has(position) {
+      lines.push("    ({sentence(client, review, file)})")
+    }
+  }
+
+  lines
+}
+
+fn account_lines(client: Client, review: Review, position: Size) -> List<Text> {
+  name = client.accounts[position].name
+  gaps = review.gaps[position]
+  var lines = List<Text>()
+  if not gaps.is_empty() { lines.push("- {name}, statements covering:") }
+  for gap in gaps { lines.push("    {gap.in_words()}") }
+
+  for file in files_by_path(review) {
+    upload = review.uploads[file]
+    if not upload.accounts.has(position) { continue }
+    if review.outcomes[file] is not :unused(:undated) | :unused(:defective(_)) { continue }
+
+    // A correction that can't be placed may replace a statement that was counted.
+    if lines.is_empty() and not upload.name.revision.is_original() {
+      lines.push("- {name}, the corrected statement again, with its month and year in its name")
+    }
+
+    if not gaps.is_empty() or not upload.name.revision.is_original() {
+      lines.push("    ({sentence(client, review, file)})")
+    }
+  }
+
+  lines
+}
+
+fn files_by_path(review: Review) -> List<Size> {
+  List
+    .filled_by(review.uploads.size, file => Size(file))
+    .sorted_by(file => review.uploads[file].file.path[..])
+}
+
+// Says what became of one file.
+fn sentence(client: Client, review: Review, file: Size) -> Text {
+  outcome = match review.outcomes[file] {
+    :fills(document) => "counts as {client.documents[document].name}"
+    :covers(offer) => "counts as {client.accounts[offer.account].name}, {offer.period.in_words()}"
+    :unused(:superseded(correction)) => "is replaced by {quoted_path(review, correction)}"
+    :unused(:repeats(first)) => "seems to be a copy of {quoted_path(review, first)}"
+    :unused(:defective(defect)) => "{defect.description}"
+    :unused(:unmatched) => "matches nothing on the checklist"
+    :unused(:other_year) => "seems to be for other dates"
+    :unused(:undated) => "doesn't say clearly in its name which dates it covers"
+    :unused(:spare) => "isn't needed"
+  }
+
+  "{quoted_path(review, file)} {outcome}."
+}
+
+// Clients choose these names, so one mustn't be able to add a line or control a terminal.
+fn quoted_path(review: Review, file: Size) -> Text {
+  "\"{printf.replace_control_chars(review.uploads[file].file.path)}\""
+}
