@@ -1,6 +1,6 @@
-// Puts a review into words for the client.
+// Puts a review into words: a request for the client, and an explanation for the accountant.
 import printf
-import ./checklist { Client }
+import ./checklist { Client, Line }
 import ./review { Review }
 import ./words { Year }
 
@@ -59,6 +59,43 @@ fn account_lines(client: Client, review: Review, position: Size) -> List<Text> {
   }
 
   lines
+}
+
+// Says what became of every file, and where that was a choice between items.
+pub fn explanation(client: Client, review: Review) -> Text {
+  var text = ""
+  for file in files_by_path(review) {
+    text.add(sentence(client, review, file))
+    others = other_matches(client, review, file)
+    if not others.is_empty() { text.add(" It also matches {others.join("; ")}.") }
+    text.add("\n")
+  }
+
+  text
+}
+
+fn other_matches(client: Client, review: Review, file: Size) -> List<Line> {
+  var documents = review.uploads[file].documents, accounts = review.uploads[file].accounts
+  match review.outcomes[file] {
+    :fills(document) => documents.retain(item => item != document)
+    :covers(offer) => accounts.retain(item => item != offer.account)
+    :unused(_) => return []
+  }
+
+  documents.map(item => client.documents[item].name)
+    + accounts.map(item => client.accounts[item].name)
+}
+
+// Describes each correction that went unused. It may belong to a file that was counted, under a
+// name too different to tell.
+pub fn stray_corrections(client: Client, review: Review) -> List<Text> {
+  files_by_path(review)
+    .filter(file => {
+      not review.uploads[file].name.revision.is_original()
+        and review.outcomes[file] is :unused(reason)
+        and reason is not :superseded(_) | :repeats(_)
+    })
+    .map(file => sentence(client, review, file))
 }
 
 fn files_by_path(review: Review) -> List<Size> {

@@ -50,3 +50,13 @@ test "a file's name can't add a line to the request" {
   expect request_for(client(["w2*"]), ["empty/w2\n- your password\u{1b}"])
     == asking_for("- w2*\n    (\"w2\u{fffd}- your password\u{fffd}\" is empty.)")
 }
+
+test "an explanation shows where a file could have gone elsewhere" {
+  ann = client(["*1099*", "*int*"], ["chase*", "*savings*"])
+  found = reviewing.review(ann, 2026, uploads_of(ann, ["chase 1099-int", "chase savings 2026-03"]))
+  expect explanation(ann, found) == """
+    "chase 1099-int" counts as *1099*. It also matches *int*; chase*.
+    "chase savings 2026-03" counts as chase*, March 2026. It also matches *savings*.
+
+    """
+}

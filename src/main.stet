@@ -1,11 +1,11 @@
-// missing-papers CHECKLIST UPLOADS
+// missing-papers [--client FOLDER] [--explain] CHECKLIST UPLOADS
 //
 // Prints a request to each client for the tax papers that they haven't uploaded yet.
 import cli
 import io
 import system
 import ./checklist { Checklist, Client, InvalidChecklist, read_checklist }
-import ./folders { files_of }
+import ./folders { files_of, is_hidden }
 import ./letter
 import ./review { review }
 import ./uploads { identify }
@@ -14,9 +14,13 @@ import ./uploads { identify }
 data Options {
   checklist: cli.File,  // what each client has to send, as JSON
   uploads: cli.File,    // a folder that has a folder for each client
+  client: Text?,        // only the client who has this folder
+  explain: Bool,        // say what became of each file, in place of the requests
 }
 
-Options is cli.Cli { checklist as "CHECKLIST", uploads as "UPLOADS" }
+Options is cli.Cli {
+  checklist as "CHECKLIST", uploads as "UPLOADS", client as "--client FOLDER"
+}
 
 type Failure = bad_input(Text) | lost_output(Text)
 
@@ -29,7 +33,7 @@ fn load_checklist(file: cli.File) -> Checklist {
 
 // Returns none if the client's folder can't be read, since a request would then ask for papers that
 // they may have sent.
-fn page_for(client: Client, checklist: Checklist, uploads: io.Folder) -> Text? {
+fn page_for(client: Client, checklist: Checklist, uploads: io.Folder, explains: Bool) -> Text? {
   files = files_of(uploads, client.folder) catch e {
     warn("there's no request for {client.name}: {e}")
     return none
@@ -40,7 +44,25 @@ fn page_for(client: Client, checklist: Checklist, uploads: io.Folder) -> Text? {
   }
 
   identified = identify(files else [], client, checklist.year, checklist.date_order)
-  letter.request(client, checklist.year, review(client, checklist.year, identified))
+  found = review(client, checklist.year, identified)
+  for stray in letter.stray_corrections(client, found) {
+    warn("check a correction from {client.name}: {stray}")
+  }
+
+  if explains {
+    letter.explanation(client, found)
+  } else {
+    letter.request(client, checklist.year, found)
+  }
+}
+
+// A misspelled folder, or a file outside any, may hold what a client is about to be asked for.
+fn warn_of_unlisted(checklist: Checklist, uploads: io.Folder) {
+  listed = Set.of(checklist.clients.map(client => Text(client.folder)))
+  names = uploads.list_names() catch e { fail Failure.bad_input("{e}") }
+  for name in names {
+    if not listed.has(name) and not is_hidden(name) { warn("\"{name}\" isn't any client's folder") }
+  }
 }
 
 // Returns whether every client got a page.
@@ -48,18 +70,27 @@ fn run(options: Options) -> Bool {
   checklist = load_checklist(options.checklist)
   uploads = io.Folder.open_to_read(options.uploads.path()) catch e { fail Failure.bad_input("{e}") }
 
-  var pages = List<Text>()
-  for client in checklist.clients {
-    if page_for(client, checklist, uploads) is some(page) {
-      pages.push("== {client.folder} ==\n{page}")
+  clients =
+    checklist.clients.filter(client => options.client is none or options.client == client.folder)
+  if options.client is some(folder) {
+    if clients.is_empty() {
+      fail Failure.bad_input("no client has the folder \"{folder}\"")
     }
+  } else {
+    warn_of_unlisted(checklist, uploads)
+  }
+
+  var pages = List<Text>()
+  for client in clients {
+    page = page_for(client, checklist, uploads, options.explain) else continue
+    pages.push(if options.client is none { "== {client.folder} ==\n{page}" } else { page })
   }
 
   io.with_stdout(add => add(pages.join("\n"))) catch e {
     fail Failure.lost_output("the output is incomplete: {e}")
   }
 
-  pages.size == checklist.clients.size
+  pages.size == clients.size
 }
 
 fn main() -> u8 {

@@ -83,3 +83,39 @@ test "bad input stops the run before any request" with scenarios {
     }
   })
 }
+
+test "one client's request can be printed by itself" with scenarios {
+  with_uploads(["ann/w2.pdf"], () => {
+    expect run_command("--client ann list.json up")
+      == CommandResult { stdout: ann_is_done.trim_prefix("== ann ==\n") }
+    expect run_command("--client cy list.json up")
+      == CommandResult { exit_code: 2, stderr: "missing-papers: no client has the folder \"cy\"\n" }
+  })
+}
+
+test "the accountant can see what became of each file" with scenarios {
+  with_uploads(["ann/w2.pdf", "ann/w2c.pdf", "ann/w2c (1).pdf", "bob/visa Q4 2026.pdf"], () => {
+    expect run_command("--explain list.json up") == CommandResult {
+      stdout: """
+        == ann ==
+        "w2.pdf" is replaced by "w2c.pdf".
+        "w2c (1).pdf" seems to be a copy of "w2c.pdf".
+        "w2c.pdf" counts as W-2.
+
+        == bob ==
+        "visa Q4 2026.pdf" counts as Visa, October through December 2026.
+
+        """,
+    }
+  })
+}
+
+test "the accountant is warned of what may have been overlooked" with scenarios {
+  with_uploads(["ann/w2.pdf", "ann/wages corrected.pdf", "bob/x", "bobby/x", ".DS_Store"], () => {
+    expect run_command("list.json up").stderr == """
+      missing-papers: "bobby" isn't any client's folder
+      missing-papers: check a correction from Ann: "wages corrected.pdf" matches nothing on the checklist.
+
+      """
+  })
+}

@@ -156,7 +156,12 @@ fn by_preference(uploads: [Upload]) -> List<Upload> {
   claim is_permutation(result, uploads)
 
   var sorted = uploads.sorted_by(upload => {
-    (upload.accounts.size, -(upload.date()?.day_count() else 0), upload.file.path[..])
+    (
+      upload.accounts.size,
+      -(upload.date()?.day_count() else 0),
+      upload.file.path.size,
+      upload.file.path[..],
+    )
   })
 
   sorted.sort_with((a, b) => a.name.revision.rank() > b.name.revision.rank())
