@@ -31,7 +31,8 @@ pub data Name {
 }
 
 const correction_words: List<Text> = [
-  "corrected", "correction", "amended", "amendment", "revised", "revision", "reissued", "updated",
+  "corrected", "corrections", "correction", "amended", "amendment", "revised", "revision",
+  "reissued", "updated",
 ]
 
 // These only mark a copy if they have a number.
@@ -67,20 +68,19 @@ pub fn read_name(path: Str, conventions: Conventions) -> Name {
 }
 
 fn read_part(text: Str, conventions: Conventions, edit revision: Revision) -> Part {
-  var words = words_of(without_copy_numbers(text))
+  var words = words_of(without_copy_numbers(text)).flat_map(word => apart_from_mark(word))
   for phrase in conventions.not_dates { mark_as_labels(edit words, words_of(phrase)) }
 
   mark_ends = blank_out_marks(edit words, edit revision)
   var runs = runs_in(words, conventions.date_order)
   part = Part { words, runs }
 
-  // A day just after a mark is when the correction was made, unless it could be the paper's own
-  // date.
-  if runs.find_where(run => mark_ends.has(run.start)) is some(at) and runs[at].period is some(day) {
+  // A date just after a mark is when the correction was made, unless it could be the paper's own.
+  if runs.find_where(run => mark_ends.has(run.start)) is some(at)
+      and runs[at].period is some(date) {
     has_own_date = runs.count(run => not part.is_only_years(run)) > 1
-    is_after_tax_year = Date.from_day_number(day.first).year > conventions.tax_year
-    if day.day_count() == 1 and (has_own_date or is_after_tax_year) {
-      revision.made_on = day
+    if has_own_date or Date.from_day_number(date.first).year > conventions.tax_year {
+      revision.made_on = date
       made = runs.remove(at)
       for edit word in words[made.start..made.end] { blank_out(edit word) }
     }
@@ -102,6 +102,19 @@ fn without_copy_numbers(text: Str) -> Text {
   }
 
   kept
+}
+
+// "acmecorrected" is two words, but "uncorrected" is one.
+fn apart_from_mark(word: Word) -> List<Word> {
+  for mark in correction_words {
+    (before, some(after)) = word.text.cut_text(mark) else continue
+    if before.ends_with("un") { continue }
+    return [before, mark[..], after]
+      .filter(text => not text.is_empty())
+      .map(text => { Word { text, joint: word.joint } })
+  }
+
+  [word]
 }
 
 fn mark_as_labels(edit words: List<Word>, phrase: [Word]) {
@@ -127,7 +140,7 @@ fn blank_out_marks(edit words: List<Word>, edit revision: Revision) -> List<Size
 
     revision.is_corrected = revision.is_corrected or is_correction
     revision.number = max(revision.number, number else 1)
-    end = at + if number is none { 1 } else { 2 }
+    end = at + if number is not none or words.get(at + 1)?.text == "on" { 2 } else { 1 }
     for edit word in words[at..end] { blank_out(edit word) }
     ends.push(end)
   }

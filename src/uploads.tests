@@ -29,10 +29,13 @@ test "a correction replaces its original, however it's worded" {
     "w2 acme corrected box 12.pdf",
     "w2 acme corrected 2027-02-10.pdf",
     "w2 acme corrected 2026-12-20.pdf",
+    "w2acmecorrected.pdf",
     "w2 corrected.pdf",
     "empty/w2 acme corrected.pdf",
   )
   expect corrected_by_first([correction, "w2 acme.pdf"]) == ["w2 acme.pdf"]
+  later = each("w2 corrected on 2027-02-10", "w2 corrected Feb 2027")
+  expect corrected_by_first([later, "w2 2026"]) == ["w2 2026"]
   expect corrected_by_first(["paypal 1099 corrected", "PayPal 1099"]) == ["PayPal 1099"]
   expect corrected_by_first(["w2 corrected 2", "w2 corrected", "w2", "w2 corrected 3"])
     == ["w2 corrected", "w2"]
