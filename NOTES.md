@@ -5,6 +5,12 @@
   what a name says, as in `2026-03-45`. Such a name gives no dates, and the request asks about it.
 - **Should a name that can be read two ways be guessed at?** It isn't. Asking a client twice costs
   less than filing without a paper.
+- **Which file does a reworded correction replace?** Only names can say, so the rule below can miss
+  one. The correction is then still preferred, but its original may fill a second item that it
+  matches. A correction that goes unused is reported to the accountant.
+- **Should a statement that matches two accounts count for either?** It counts for one that lacks
+  its days, and `--explain` shows the choice. Unlike for documents, the choice isn't always the one
+  that leaves the fewest gaps. Narrower patterns avoid it.
 
 ## Rules that must always hold
 1. One file never satisfies two separate checklist items.
@@ -13,3 +19,29 @@
 4. As many single-document items are filled as the files allow.
 5. A request names everything that's missing, and no document or day that's been accepted.
 6. A date that's only partly readable never counts as covering anything.
+
+## Other rules
+- A correction replaces earlier revisions that have the same words and dates, apart from order,
+  case, punctuation, file type and fillers such as "copy". It also takes over the items they match.
+- If there are none, it replaces every earlier revision that matches one of its items, where one
+  name only adds words to the other. A statement's dates have to agree, and so do any years.
+- A correction outranks any plain version. Then the higher number wins, and then the later date.
+- A date just after a correction's mark is when it was made, if the name has another date or it's
+  after the tax year.
+- A correction that's empty or unfinished still replaces its original, so the paper is asked for.
+- A corrected statement with no readable period replaces no dated one, but is always asked about.
+- Files whose names differ only as a correction's may, or by a number in parentheses, are one paper.
+- A document with no year in its name or its folders is taken to be for the right year. One that
+  only has another year isn't, even if that's the day it was scanned.
+- A statement's period comes from its own name, never from a folder's or from a year alone.
+- A name with two dates, a stray month or a stray number of one or two digits gives no period. Two
+  dates with only a space or an underscore between them aren't a range.
+- Years are 1900 to 2099, with four digits. A month that's a number needs two digits, unless it has
+  a day. Months' names are English, and quarters are the calendar's.
+- A closing date covers the days since the same date a month or a quarter before, or whole months if
+  it's a month's last day.
+- Documents are filled before accounts, but only take a statement if no other file will do. Where
+  either of two documents could have a file, the earlier on the checklist gets it.
+- Hidden files are ignored. Links aren't followed, and archives aren't opened.
+- A client with no folder is asked for everything, with a warning.
+- A checklist is refused if two clients share a folder, or two of a client's items share a name.
