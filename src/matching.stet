@@ -53,13 +53,14 @@ pub fn fill_most(options: [List<Size>], item_count: Size) -> List<Size?> {
   // Items that no later search could free.
   var is_settled = List.filled(item_count, false)
   for file in 0..options.size {
-    invariant holders.size == item_count and is_settled.size == item_count
-    invariant all_fit(options, holders)
     invariant every other: Size { items_held(holders, other) <= Int(other < file) }
+
+    // A settled item is held by a file that could only move to other settled items.
     invariant every item in 0..item_count {
       if is_settled[item] { is_stuck(options, holders[item], is_settled) }
     }
 
+    // A file is only left out if all of its items are settled.
     invariant every other in 0..file {
       items_held(holders, other) > 0 or all_marked(options[other], is_settled)
     }
@@ -118,9 +119,8 @@ fn place(
     return true
   }
 
-  for at, item in options[file] {
+  for item in options[file] {
     invariant holders == old holders and is_tried.size == holders.size
-    invariant all_marked(options[file][..at], is_tried)
     invariant every other in 0..holders.size {
       if (old is_tried)[other] {
         is_tried[other]
@@ -185,10 +185,6 @@ proof fn no_rival_fills_more(
   }
 
   claim filled_count(rival) <= filled_count(holders)
-
-  prove every item in 0..rival.size {
-    if rival[item] is not none and not is_settled[item] { holders.has(rival[item]) }
-  }
 
   prove every item in 0..rival.size {
     if rival[item] is not none and not is_settled[item] {

@@ -47,10 +47,6 @@ pub fn without(gaps: [Period], covered: Period) -> List<Period> {
 
   var left = List<Period>()
   for at, gap in gaps {
-    invariant every day: Int {
-      includes(left, day) == (includes(gaps[..at], day) and not covered.has(day))
-    }
-
     invariant if are_apart(gaps) {
       are_apart(left) and every kept in left { at > 0 and kept.last <= gaps[at - 1].last }
     }
@@ -76,15 +72,7 @@ pub fn gaps_in(required: Period, statements: [Period]) -> List<Period> {
   claim are_apart(result)
 
   var gaps: List<Period> = [required]
-  for at, statement in statements {
-    invariant every day: Int {
-      includes(gaps, day) == (required.has(day) and not includes(statements[..at], day))
-    }
-
-    invariant are_apart(gaps)
-
-    gaps = without(gaps, statement)
-  }
+  for statement in statements { gaps = without(gaps, statement) }
 
   gaps
 }

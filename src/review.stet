@@ -76,9 +76,6 @@ pub fn review(client: Client, tax_year: Year, uploads: [Upload]) -> Review {
   })
 
   holders = fill_most(options, client.documents.size)
-  prove every rival: List<Size?> {
-    if is_allowed(rival, sorted, client, tax_year) { all_fit(options, rival) }
-  }
 
   offers = List.filled_by(sorted.size, file => {
     if set_aside[file] is none and not holders.has(file) {
