@@ -88,6 +88,15 @@ pub fn Upload.date(self) -> Period? {
 
 // A correction that arrived empty still shows that the original is out of date.
 pub fn Upload.corrects(self, other: Upload) -> Bool {
+  // Adding "corrected" to a name is always enough, and an original never displaces a correction.
+  claim if @title == other.title
+      and @name.dating == other.name.dating
+      and @name.years == other.name.years {
+    if @name.revision.is_corrected and not other.name.revision.is_corrected { result }
+  }
+
+  claim if other.name.revision.is_corrected and not @name.revision.is_corrected { not result }
+
   @outranks(other) and (@is_namesake_of(other) or (not @has_namesake and @resembles(other)))
 }
 
