@@ -1,16 +1,7 @@
 # Notes
 
 ## Open questions
-- **What is a "partial match"?** It's taken to mean that strptime, or any date, uses only part of
-  what a name says, as in `2026-03-45`. Such a name gives no dates, and the request asks about it.
-- **Should a name that can be read two ways be guessed at?** It isn't. Asking a client twice costs
-  less than filing without a paper.
-- **Which file does a reworded correction replace?** Only names can say, so the rule below can miss
-  one. The correction is then still preferred, but its original may fill a second item that it
-  matches. A correction that goes unused is reported to the accountant.
-- **Should a statement that matches two accounts count for either?** It counts for one that lacks
-  its days, and `--explain` shows the choice. Unlike for documents, the choice isn't always the one
-  that leaves the fewest gaps. Narrower patterns avoid it.
+None.
 
 ## Rules that must always hold
 1. One file never satisfies two separate checklist items.
@@ -21,10 +12,16 @@
 6. A date that's only partly readable never counts as covering anything.
 
 ## Other rules
+- A partial match is a date that uses only part of what a name says, as in `2026-03-45`. Such a name
+  gives no dates, and the request asks about it.
+- A name that can be read two ways isn't guessed at. Asking a client twice costs less than filing
+  without a paper.
 - A correction replaces earlier revisions that have the same words and dates, apart from order,
   case, punctuation, file type and fillers such as "copy". It also takes over the items they match.
 - If there are none, it replaces every earlier revision that matches one of its items, where one
   name only adds words to the other. A statement's dates have to agree, and so do any years.
+- A correction that's reworded beyond that is still preferred, but its original may fill a second
+  item that it matches. A correction that goes unused is reported to the accountant.
 - A correction outranks any plain version. Then the higher number wins, and then the later date.
 - A date just after a correction's mark is when it was made, if the name has another date or it's
   after the tax year.
@@ -40,6 +37,8 @@
   a day. Months' names are English, and quarters are the calendar's.
 - A closing date covers the days since the same date a month or a quarter before, or whole months if
   it's a month's last day.
+- A statement that matches two accounts counts for one that lacks its days, and `--explain` shows
+  the choice. It isn't always the one that leaves the fewest gaps. Narrower patterns avoid it.
 - Documents are filled before accounts, but only take a statement if no other file will do. Where
   either of two documents could have a file, the earlier on the checklist gets it.
 - Hidden files are ignored. Links aren't followed, and archives aren't opened.
