@@ -119,3 +119,81 @@ test "the accountant is warned of what may have been overlooked" with scenarios 
       """
   })
 }
+
+// Returns what's printed for Ann, who has these items. A path that starts with "empty/" is an empty
+// file.
+fn printed_for(items: Str, paths: List<Text>, flags: Str = "") -> Text {
+  list = `{"year": 2026, "clients": [{"name": "Ann", "folder": "ann", ` + items + "}]}"
+  var printed = ""
+  scenarios.run(main, autostart: false, files: [("list.json", list)], () => {
+    for path in paths {
+      write_file(
+        "up/ann/{path.trim_prefix("empty/")}",
+        if path.starts_with("empty/") { "" } else { "x" },
+      )
+    }
+
+    ran = run_command("--client ann list.json up {flags}".trim())
+    expect ran.exit_code == 0
+    printed = ran.stdout
+  })
+
+  printed
+}
+
+fn asking_for(lines: Str) -> Text {
+  "Dear Ann,\n\nFor your 2026 taxes, please send us:\n\n{lines}\n\nThank you.\n"
+}
+
+const one_w2 = `"documents": [{"name": "W-2", "patterns": ["*w2*"]}]`
+
+test "a correction that starts with its day replaces the original" with scenarios {
+  paths: List<Text> = ["W2 Acme 2026.pdf", "2027-02-10 W2 Acme corrected.pdf"]
+  expect printed_for(one_w2, paths, "--explain") == """
+    "2027-02-10 W2 Acme corrected.pdf" counts as W-2.
+    "W2 Acme 2026.pdf" is replaced by "2027-02-10 W2 Acme corrected.pdf".
+
+    """
+}
+
+test "the original of a dated correction doesn't fill a second item" with scenarios {
+  items = `
+    "documents": [
+      {"name": "First W-2", "patterns": ["*w2*"]}, {"name": "Second W-2", "patterns": ["*w2*"]}]
+    `
+  paths: List<Text> = ["2027-01-20 W2 Acme 2026.pdf", "2027-02-10 W2 Acme 2026 corrected.pdf"]
+  expect printed_for(items, paths) == asking_for("""
+    - Second W-2
+        ("2027-01-20 W2 Acme 2026.pdf" is replaced by "2027-02-10 W2 Acme 2026 corrected.pdf".)
+        ("2027-02-10 W2 Acme 2026 corrected.pdf" counts as First W-2.)
+    """)
+}
+
+test "a dated correction that's empty is asked for again" with scenarios {
+  paths: List<Text> = ["W2 Acme 2026.pdf", "empty/W2 Acme 2027-02-10 corrected.pdf"]
+  expect printed_for(one_w2, paths) == asking_for("""
+    - W-2
+        ("W2 Acme 2026.pdf" is replaced by "W2 Acme 2027-02-10 corrected.pdf".)
+        ("W2 Acme 2027-02-10 corrected.pdf" is empty.)
+    """)
+}
+
+test "a later year, or a statement's later day, isn't when a correction was made" with scenarios {
+  items = `
+    "documents": [{"name": "W-2", "patterns": ["*w2*"]}],
+    "accounts": [{"name": "Visa", "patterns": ["*visa*"], "closes": "monthly", "from": "2026-12-20"}]
+    `
+  paths: List<Text> = [
+    "W2 Acme 2026.pdf",
+    "W2 Acme 2027 corrected.pdf",
+    "visa 2027-01-14.pdf",
+    "visa 2027-01-14 corrected.pdf",
+  ]
+  expect printed_for(items, paths, "--explain") == """
+    "W2 Acme 2026.pdf" counts as W-2.
+    "W2 Acme 2027 corrected.pdf" seems to be for other dates.
+    "visa 2027-01-14 corrected.pdf" counts as Visa, December 15, 2026 through January 14, 2027.
+    "visa 2027-01-14.pdf" is replaced by "visa 2027-01-14 corrected.pdf".
+
+    """
+}
