@@ -1,7 +1,7 @@
 // Makes up papers, gives them names in several styles, and compares the request with one that's
 // worked out from the papers themselves.
 import time
-import ./helpers { client, uploads_of }
+import ./helpers { client, date, uploads_of }
 import ./letter { request }
 import ./review { review }
 
@@ -72,6 +72,69 @@ test "the most documents are filled, each by the latest copy of its own paper" (
 
   expect used.size == most_filled(wanted, current.map(paper => (paper.form, paper.payer)))
   expect asked_for(request(ann, 2026, found)) == missing
+}
+
+table Mark  | text: Str {
+  corrected | "corrected"
+  amended   | "Amended"
+  second    | "corrected 2"
+  v2        | "v2"
+  rev3      | "rev 3"
+}
+
+type Separator = space | underscore | dash
+type Place = Int where 0 <= it <= 4
+
+// A W-2 as it was first sent, or a correction that was made some weeks after the tax year.
+data Sending {
+  payer: Payer,
+  weeks_later: u8?,
+  has_year: Bool,
+  mark_place: Place,
+  day_place: Place,
+  style: Style,
+  separator: Separator,
+}
+
+type Sendings = List<Sending> where it.size <= 6
+
+fn Sending.path(self, mark: Mark) -> Text {
+  var words: List<Text> = ["W2", @payer.name]
+  if @has_year { words.push("2026") }
+  if @weeks_later is some(weeks) {
+    day = date("2027-01-01").plus_days(7 * Int(weeks)) else panic("that's within five years")
+    written = match @style {
+      0 => "{day}"
+      1 => "{day}".replace("-", "")
+      else => "{time.month_names[day.month - 1]} {day.day}, {day.year}"
+    }
+
+    // "rev 3 2026" reads two ways, as its number could be a month, so such a mark follows the year.
+    place = @mark_place % (words.size + 1)
+    is_unclear = mark is :second | :rev3 and place == 2 and @has_year
+    words.insert(if is_unclear { 3 } else { place }, mark.text)
+    words.insert(@day_place % (words.size + 1), written)
+  }
+
+  words.join([" ", "_", "-"][Int(@separator)]) + ".pdf"
+}
+
+test "only a payer's latest W-2 counts, wherever its name says when it was made" (
+  sendings: Sendings,
+  mark: Mark,
+) {
+  ann = client(["*w2*", "*w2*", "*w2*"])
+  paths = Set.of(sendings.map(sending => sending.path(mark))).keys()
+  found = review(ann, 2026, uploads_of(ann, paths))
+  counted = found.holders.filter_map(holder => found.uploads[try holder].file.path)
+
+  for payer in Payer.all {
+    sent = sendings.filter(sending => sending.payer == payer)
+    latest = sent.filter_map(sending => sending.weeks_later).max()
+    own = counted.filter(path => path.contains(payer.name))
+    expect own.size == min(sent.size, 1)
+    expect own.all(path => sent.any(each => each.weeks_later == latest and each.path(mark) == path))
+  }
 }
 
 type Bank = chase | ally
