@@ -6,7 +6,8 @@ None.
 ## Rules that must always hold
 1. One file never satisfies two separate checklist items.
 2. An account is complete only when every day of its required period is covered.
-3. A superseded document is never chosen over its correction.
+3. A superseded document is never chosen over its correction, wherever in its name the correction
+   gives the day that it was made.
 4. As many single-document items are filled as the files allow.
 5. A request names everything that's missing, and no document or day that's been accepted.
 6. A date that's only partly readable never counts as covering anything.
@@ -24,12 +25,14 @@ None.
   item that it matches. A correction that goes unused is reported to the accountant.
 - A correction outranks any plain version. Then the higher number wins, and then the later date.
 - A date just after a correction's mark is when it was made, if the name has another date or it's
-  after the tax year.
+  after the tax year. For a day elsewhere in the name (README.md), a version such as `v2` is a
+  correction too, and one that matches no pattern itself goes by what its original matches.
 - A correction that's empty or unfinished still replaces its original, so the paper is asked for.
 - A corrected statement with no readable period replaces no dated one, but is always asked about.
 - Files whose names differ only as a correction's may, or by a number in parentheses, are one paper.
 - A document with no year in its name or its folders is taken to be for the right year. One that
-  only has another year isn't, even if that's the day it was scanned.
+  only has another year isn't, even if that's the day it was scanned. When a correction was made
+  gives no year.
 - A statement's period comes from its own name, never from a folder's or from a year alone.
 - A name with two dates, a stray month or a stray number of one or two digits gives no period. Two
   dates with only a space or an underscore between them aren't a range.

@@ -54,6 +54,32 @@ pub fn runs_in(words: [Word], order: DateOrder) -> List<Run> {
   runs
 }
 
+// Returns the single days that the words name, even where one runs into something else, as in
+// "2026 2027-02-10". The end of a range isn't one.
+pub fn days_in(words: [Word], order: DateOrder) -> List<Run> {
+  runs_in(words, order).flat_map(run => {
+    var days = List<Run>()
+    if run.period is some(period) {
+      if period.day_count() == 1 { days.push(run) }
+    } else if not words[run.start..run.end].any(word => word.kind is :through) {
+      for start in run.start..run.end - 2 {
+        three = words[start..start + 3]
+
+        // "2026-03-15 2027" doesn't name March 15, 2027.
+        if three[1].joint != three[2].joint and not three.any(word => word.kind is :month) {
+          continue
+        }
+
+        if read_single(three, order) is some(reading) and reading.unit is :day {
+          days.push(Run { start, end: start + 3, period: reading.period })
+        }
+      }
+    }
+
+    days
+  })
+}
+
 // A run takes in a "to" whatever follows it, so that "March 2026 to date" isn't read as March.
 fn continues_run(rest: [Word]) -> Bool {
   rest.first() is some(next) and next.joint is not :other and next.kind is not :label

@@ -1,7 +1,7 @@
 // What a file's name says about it: which paper it is, for which dates, and whether it's a
 // correction.
 import time { Date }
-import ./dates { DateOrder, Run, runs_in }
+import ./dates { DateOrder, Run, days_in, runs_in }
 import ./periods { Period }
 import ./words { Word, Year, words_of }
 
@@ -48,14 +48,38 @@ const filler_words: List<Text> = [
 // The words of a file's or a folder's name, with what they say about the revision taken out.
 data Part { words: List<Word>, runs: List<Run> }
 
+pub fn read_name(path: Str, conventions: Conventions) -> Name { read_path(path, conventions, none) }
+
+// Reads a correction's one day after the tax year as when it was made, wherever that day stands.
+// Returns none for any other name.
+pub fn read_dated_correction(path: Str, conventions: Conventions) -> Name? {
+  var words = words_in(path.cut_last('/').1 else path, conventions)
+  if not words.any(word => word.kind is :year(year) and year > conventions.tax_year) { return none }
+
+  // A mark's own number, as in "v2 Feb 2027", is no part of a day.
+  var revision = Revision {}
+  _ = blank_out_marks(edit words, edit revision)
+  [made] = days_in(words, conventions.date_order)
+      .filter(run => run.period is some(day) and conventions.is_after_tax_year(day))
+    else return none
+
+  name = read_path(path, conventions, made)
+  if name.revision.is_original() { none } else { name }
+}
+
+fn Conventions.is_after_tax_year(self, date: Period) -> Bool {
+  Date.from_day_number(date.first).year > @tax_year
+}
+
 // `path` is below the client's folder. The folders in it can give a year and mark a correction, but
 // never give a period, since a folder for one quarter may hold a statement for one month.
-pub fn read_name(path: Str, conventions: Conventions) -> Name {
+// `made` is where the file's own name says when it was made, if that's already known.
+fn read_path(path: Str, conventions: Conventions, made: Run?) -> Name {
   var revision = Revision {}, labels = List<Text>(), years = List<Year>(), dating = Dating.undated
   segments = path.split('/').list()
   for at, segment in segments {
-    part = read_part(segment, conventions, edit revision)
     is_file = at == segments.size - 1
+    part = read_part(segment, conventions, if is_file { made } else { none }, edit revision)
     if is_file { dating = part.dating() }
     labels.append(part.labels(keeps_dates: not is_file or dating is :unclear))
 
@@ -67,22 +91,27 @@ pub fn read_name(path: Str, conventions: Conventions) -> Name {
   Name { labels, years, dating, revision }
 }
 
-fn read_part(text: Str, conventions: Conventions, edit revision: Revision) -> Part {
+fn words_in(text: Str, conventions: Conventions) -> List<Word> {
   var words = words_of(without_copy_numbers(text)).flat_map(word => apart_from_mark(word))
   for phrase in conventions.not_dates { mark_as_labels(edit words, words_of(phrase)) }
+  words
+}
+
+fn read_part(text: Str, conventions: Conventions, made: Run?, edit revision: Revision) -> Part {
+  var words = words_in(text, conventions)
+  if made is some(run) { blank_out_date_made(edit words, run, edit revision) }
 
   mark_ends = blank_out_marks(edit words, edit revision)
   var runs = runs_in(words, conventions.date_order)
   part = Part { words, runs }
 
   // A date just after a mark is when the correction was made, unless it could be the paper's own.
-  if runs.find_where(run => mark_ends.has(run.start)) is some(at)
+  if made is none
+      and runs.find_where(run => mark_ends.has(run.start)) is some(at)
       and runs[at].period is some(date) {
     has_own_date = runs.count(run => not part.is_only_years(run)) > 1
-    if has_own_date or Date.from_day_number(date.first).year > conventions.tax_year {
-      revision.made_on = date
-      made = runs.remove(at)
-      for edit word in words[made.start..made.end] { blank_out(edit word) }
+    if has_own_date or conventions.is_after_tax_year(date) {
+      blank_out_date_made(edit words, runs.remove(at), edit revision)
     }
   }
 
@@ -129,6 +158,12 @@ fn mark_as_labels(edit words: List<Word>, phrase: [Word]) {
 
 // A blank word says nothing, but still keeps its neighbors apart.
 fn blank_out(edit word: Word) { word = Word { text: "", joint: word.joint } }
+
+// Moves the date when a correction was made into the revision.
+fn blank_out_date_made(edit words: List<Word>, made: Run, edit revision: Revision) {
+  revision.made_on = made.period
+  for edit word in words[made.start..made.end] { blank_out(edit word) }
+}
 
 // Moves marks such as "corrected" and "v2" into the revision, and returns where each one ends.
 fn blank_out_marks(edit words: List<Word>, edit revision: Revision) -> List<Size> {

@@ -80,8 +80,43 @@ test "revisions rank in this order" {
   expect read(each("w2 uncorrected.pdf", "w2 v1.pdf", "w2 (2).pdf")).revision.is_original()
 }
 
+fn as_correction(path: Str) -> Name? { read_dated_correction(path, Conventions { tax_year: 2026 }) }
+
+test "a correction's later day reads as it does after the mark" {
+  day = each("2027-02-10", "20270210", "Feb 10th, 2027", "10Feb2027")
+  own = each("", "2026", "2025", "2026-03", "2026-12-20", "box 12")
+  path = each(
+    "{day} w2 {own} corrected.pdf",
+    "w2 {own} {day} corrected.pdf",
+    "w2 {day} {own} corrected.pdf",
+    "w2 {own} corrected {day}.pdf",
+    "corrected/{day} w2 {own}.pdf",
+  )
+  expect as_correction(path) == read("w2 {own} corrected {day}.pdf")
+}
+
+test "nothing but one whole later day, in a correction's own name, is read that way" {
+  path = each(
+    "2027-02-10 w2.pdf",
+    "2027-02-10 w2 v1.pdf",
+    "2027 w2 corrected.pdf",
+    "Feb 2027 w2 corrected.pdf",
+    "w2 corrected v2 Feb 2027.pdf",
+    "2026-12-31 w2 corrected.pdf",
+    "2026-03-15 2027 w2 corrected.pdf",
+    "2027-02-45 w2 corrected.pdf",
+    "02-10-2027 w2 corrected.pdf",
+    "2027-01-20 w2 corrected 2027-02-10.pdf",
+    "2026-12-15 - 2027-01-14 w2 corrected.pdf",
+    "2027-01-14 to 2027-02 w2 corrected.pdf",
+    "2027-02-10/w2 corrected.pdf",
+  )
+  expect as_correction(path) is none
+}
+
 table Piece | text: Str {
   year      | "2026"
+  later     | "2027"
   number    | "03"
   digit     | "2"
   month     | "mar"
@@ -98,6 +133,8 @@ table Piece | text: Str {
 }
 
 test "any name can be read" (pieces: List<Piece>, ending: Text, phrase: Text) {
-  name = read(pieces.map(piece => piece.text).join("") + ending, [phrase])
+  path = pieces.map(piece => piece.text).join("") + ending
+  name = read(path, [phrase])
   if name.dating is :dated(_) { expect not name.years.is_empty() }
+  expect as_correction(path)?.revision.is_original() != true
 }

@@ -3,7 +3,7 @@ import unicode
 import ./checklist { Client, Line }
 import ./dates { DateOrder }
 import ./glibc { Glibc }
-import ./names { Conventions, Name, read_name }
+import ./names { Conventions, Name, read_dated_correction, read_name }
 import ./periods { Period }
 import ./words { Year }
 
@@ -42,14 +42,31 @@ pub fn identify(
     not_dates: client.not_dates.map(text => unicode.nfc(text)),
   }
 
+  corrections = paths.map(path => read_dated_correction(path, conventions))
   var uploads = List<Upload>()
   for at, file in files {
-    name = read_name(paths[at], conventions)
-    title = name.labels.sorted().join(" ")
+    name = corrections[at] else read_name(paths[at], conventions)
+    title = title_of(name)
     uploads.push(Upload { file, name, title, documents: documents[at], accounts: accounts[at] })
   }
 
+  // That reading is only for a document's correction. A statement's later day may be when it
+  // closed.
+  for at, correction in corrections {
+    if correction is none or uploads[at].is_for_document(uploads) { continue }
+    uploads[at].name = read_name(paths[at], conventions)
+    uploads[at].title = title_of(uploads[at].name)
+  }
+
   uploads.map(upload => upload.with_namesakes(uploads))
+}
+
+fn title_of(name: Name) -> Text { name.labels.sorted().join(" ") }
+
+// A file that matches nothing itself goes by what its original matches.
+fn Upload.is_for_document(self, uploads: [Upload]) -> Bool {
+  not @documents.is_empty()
+    or (@accounts.is_empty() and not @with_namesakes(uploads).documents.is_empty())
 }
 
 // Returns the items that each path matches. A pattern may match the path or just its last name.

@@ -1,4 +1,4 @@
-import ./helpers { client, uploads_of }
+import ./helpers { client, period, uploads_of }
 
 // Returns the files that the first one corrects.
 fn corrected_by_first(paths: List<Text>) -> List<Text> {
@@ -19,6 +19,23 @@ test "a correction matches the items that its original does" {
     "w2-b corrected.pdf",
   ])
   expect uploads.map(upload => upload.documents) == [[0], [0], []]
+}
+
+test "a dated correction is a document's even if only its original matches the pattern" {
+  uploads = uploads_of(client(["w2*"]), ["2027-02-10 w2 acme corrected", "w2 acme 2026"])
+  expect uploads[0].documents == [0] and uploads[0].corrects(uploads[1])
+}
+
+test "a correction's later day stays its own date unless it matches a document" {
+  uploads = uploads_of(client(["*1099*", "chase 2026"], ["*chase*"]), [
+    "2027-01-14 chase corrected",
+    "2027-01-14 cat corrected",
+    "2027-01-14 chase 1099 corrected",
+    "chase 2026",
+  ])
+  day = period("2027-01-14", "2027-01-14")
+  expect uploads.map(upload => upload.date()) == [day, day, none, none]
+  expect uploads.map(upload => upload.name.revision.made_on) == [none, none, day, none]
 }
 
 test "a correction replaces its original, however it's worded" {
