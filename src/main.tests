@@ -197,3 +197,51 @@ test "a later year, or a statement's later day, isn't when a correction was made
 
     """
 }
+
+// The account is named for the word that its pattern looks for.
+fn one_account(name: Str, fields: Str) -> Text {
+  `"accounts": [{"name": "` + name + `", "patterns": ["*` + name + `*"], ` + fields + "}]"
+}
+
+fn chase_closing_on(days: Str) -> List<Text> { days.words().map(day => "chase 2026-{day}.pdf") }
+
+test "a year of statements that close on different days is complete" with scenarios {
+  days = each(
+    "01-30 02-27 03-31 04-30 05-29 06-30 07-31 08-31 09-30 10-30 11-30 12-31",
+    "01-30 02-28 03-30 04-30 05-30 06-30 07-30 08-30 09-30 10-30 11-30 12-30",
+  )
+  last = if days.ends_with("12-30") { "12-30" } else { "12-31" }
+  items = one_account("Chase", `"closes": "monthly", "to": "2026-` + last + `"`)
+  expect printed_for(items, chase_closing_on(days))
+    == "Dear Ann,\n\nWe have everything on your 2026 checklist. Thank you.\n"
+}
+
+test "a statement that's missing or empty is still asked for" with scenarios {
+  paths = chase_closing_on("01-30 02-27 03-31 04-30 06-30 07-31 08-31 10-30 11-30 12-31")
+    + ["empty/chase 2026-05-29.pdf"]
+  expect printed_for(one_account("Chase", `"closes": "monthly"`), paths) == asking_for("""
+    - Chase, statements covering:
+        May 2026
+        September 2026
+        ("chase 2026-05-29.pdf" is empty.)
+    """)
+}
+
+test "a statement reaches back seven days to the one before, but not eight" with scenarios {
+  items = one_account("Visa", `"closes": "monthly", "to": "2026-03-25"`)
+  paths: List<Text> = ["visa 2026-01-10.pdf", "visa 2026-02-17.pdf", "visa 2026-03-25.pdf"]
+  expect printed_for(items, paths, "--explain") == """
+    "visa 2026-01-10.pdf" counts as Visa, December 11, 2025 through January 10, 2026.
+    "visa 2026-02-17.pdf" counts as Visa, January 11, 2026 through February 17, 2026.
+    "visa 2026-03-25.pdf" counts as Visa, February 26, 2026 through March 25, 2026.
+
+    """
+}
+
+test "a quarterly statement reaches back into last year, and never forward" with scenarios {
+  paths = ["2025-12-31", "2026-04-02", "2026-06-29", "2026-09-30", "2026-12-30"].map(
+    day => "fund {day}.pdf"
+  )
+  expect printed_for(one_account("Fund", `"closes": "quarterly"`), paths)
+    == asking_for("- Fund, statements covering:\n    December 31, 2026")
+}
