@@ -1,16 +1,20 @@
 # Notes
 
 ## Open questions
-None.
+- **Does a second copy give a closing date, if the first copy counts for another item?** It doesn't,
+  since the two are one paper. Otherwise sending a file twice could close a gap.
 
 ## Rules that must always hold
 1. One file never satisfies two separate checklist items.
-2. An account is complete only when every day of its required period is covered.
+2. An account is complete only when every day of its required period is covered, so one that
+   lacks a statement is never called complete.
 3. A superseded document is never chosen over its correction, wherever in its name the correction
    gives the day that it was made.
 4. As many single-document items are filled as the files allow.
 5. A request names everything that's missing, and no document or day that's been accepted.
 6. A date that's only partly readable never counts as covering anything.
+7. A client who has sent an unbroken run of statements isn't asked for days between two of them,
+   within the limit of seven days.
 
 ## Other rules
 - A partial match is a date that uses only part of what a name says, as in `2026-03-45`. Such a name
@@ -39,7 +43,8 @@ None.
 - Years are 1900 to 2099, with four digits. A month that's a number needs two digits, unless it has
   a day. Months' names are English, and quarters are the calendar's.
 - A closing date covers the days since the same date a month or a quarter before, or whole months if
-  it's a month's last day.
+  it's a month's last day. It may then reach back to the previous closing date (README.md).
+- A statement counts even if the only days that it adds are those that it reaches back over.
 - A statement that matches two accounts counts for one that lacks its days, and `--explain` shows
   the choice. It isn't always the one that leaves the fewest gaps. Narrower patterns avoid it.
 - Documents are filled before accounts, but only take a statement if no other file will do. Where

@@ -91,7 +91,10 @@ pub fn Account.required(self, tax_year: Year) -> Period {
 
 // Returns the days that a statement of this account covers, given the date in its name. One day by
 // itself may be when the file was downloaded, so it only counts if the account says how it closes.
+// Such a statement may also reach back to the one before it, which is left to ./closings.
 pub fn Account.days_covered(self, date: Period) -> Period? {
+  claim if result is some(days) { days.last == date.last }
+
   if date.day_count() > 1 { return date }
   months = (try @closes).months
   closing = Date.from_day_number(date.last)

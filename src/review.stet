@@ -1,9 +1,12 @@
 // Decides what each of a client's files is used for, and so what's still missing.
-import time { Date }
+import time { Date, DayNumber }
 import ./checklist { Account, Client }
+import ./closings {
+  Placement, gives_closing, is_closing, is_reach_of, place_statements, reaching_back,
+}
 import ./matching { all_fit, are_distinct, fill_most, filled_count }
 import ./periods { Period, are_apart, gaps_in, includes }
-import ./statements { Offer, share_out }
+import ./statements { Offer }
 import ./uploads { Defect, Upload }
 import ./words { Year }
 
@@ -61,6 +64,12 @@ pub fn review(client: Client, tax_year: Year, uploads: [Upload]) -> Review {
     }
   }
 
+  // A statement starts earlier than its own date says just where it has to, to meet a previous
+  // closing date that's at most seven days away.
+  claim every file, outcome in result.outcomes {
+    if outcome is :covers(offer) { starts_rightly(result, file, offer, client) }
+  }
+
   // No other choice of files fills more documents.
   claim every rival: List<Size?> {
     if is_allowed(rival, result.uploads, client, tax_year) {
@@ -86,19 +95,79 @@ pub fn review(client: Client, tax_year: Year, uploads: [Upload]) -> Review {
   })
 
   required = client.accounts.map(account => account.required(tax_year))
-  taken = share_out(offers, required)
+  placed = place_statements(offers, required)
 
   outcomes = List.filled_by(sorted.size, file => {
     if holders.find(file) is some(document) { return Outcome.fills(document) }
-    if taken[file] is some(offer) { return Outcome.covers(offer) }
-    Outcome.unused(set_aside[file] else why_left_over(sorted[file], client, tax_year))
+    if placed.taken[file] is some(offer) { return Outcome.covers(offer) }
+    Outcome.unused(set_aside[file] else why_left_over(sorted[file], placed, client, tax_year))
   })
 
   gaps = List.filled_by(required.size, account => {
     gaps_in(required[account], periods_for(outcomes, account))
   })
 
-  Review { uploads: sorted, outcomes, holders, gaps }
+  found = Review { uploads: sorted, outcomes, holders, gaps }
+  prove every file, upload in found.uploads {
+    if set_aside[file] is none and not found.holders.has(file) {
+      are_offers_of(upload, client, offers[file])
+    } else {
+      offers[file].is_empty()
+    }
+  }
+
+  prove every account in 0..required.size {
+    every file, upload in found.uploads {
+      every day: Int {
+        gives_closing(offers[file], placed.taken[file], account, day)
+          == has_closing(upload, found.outcomes[file], client, account, day)
+      }
+    }
+  }
+
+  prove every account in 0..required.size {
+    every day: Int {
+      is_closing(offers, placed.taken, account, day) == closes_on(found, client, account, day)
+    }
+  }
+
+  prove every account, days in placed.closings {
+    every day: DayNumber { days.has(day) == closes_on(found, client, account, day) }
+  }
+
+  prove every file, outcome in found.outcomes {
+    if outcome is :covers(longer) { starts_rightly(found, file, longer, client) }
+  } by {
+    if outcome is :covers(longer) {
+      reach_is_right(found, client, file, offers[file], placed.closings[longer.account], longer)
+    }
+  }
+
+  found
+}
+
+proof fn reach_is_right(
+  review: Review,
+  client: Client,
+  file: Size,
+  offers: [Offer],
+  closings: [DayNumber],
+  longer: Offer,
+) {
+  require file < review.uploads.size and review.outcomes.size == review.uploads.size
+  require are_offers_of(review.uploads[file], client, offers)
+  require any offer in offers { is_reach_of(offer, closings, longer) }
+  require every day: DayNumber {
+    closings.has(day) == closes_on(review, client, longer.account, day)
+  }
+
+  claim starts_rightly(review, file, longer, client)
+
+  prove every day: Int {
+    if closes_on(review, client, longer.account, day) {
+      any each in closings { each == day }
+    }
+  }
 }
 
 spec fn is_current(upload: Upload, uploads: [Upload]) -> Bool {
@@ -116,7 +185,80 @@ spec fn is_offer_of(upload: Upload, offer: Offer, client: Client) -> Bool {
   offer.account < client.accounts.size
     and upload.accounts.has(offer.account)
     and upload.name.dating is :dated(date)
-    and client.accounts[offer.account].days_covered(date) == offer.period
+    and client.accounts[offer.account].days_covered(date) is some(usual)
+    and offer.period.last == usual.last
+    and (offer.period.first == usual.first
+      or (date.first == date.last and 1 <= usual.first - offer.period.first <= 7))
+}
+
+spec fn starts_rightly(review: Review, file: Size, offer: Offer, client: Client) -> Bool {
+  review.uploads[file].name.dating is :dated(date)
+    and client.accounts[offer.account].days_covered(date) is some(usual)
+    and (offer.period.first == usual.first
+      or is_previous_closing(review, client, offer.account, date, offer.period.first - 1))
+    and every day: Int {
+      if 1 <= usual.first - day - 1 <= 7
+          and is_previous_closing(review, client, offer.account, date, day) {
+        offer.period.first == day + 1
+      }
+    }
+}
+
+spec fn is_previous_closing(
+  review: Review,
+  client: Client,
+  account: Size,
+  date: Period,
+  day: Int,
+) -> Bool {
+  date.first == date.last
+    and day < date.last
+    and closes_on(review, client, account, day)
+    and every later: Int {
+      if day < later < date.last { not closes_on(review, client, account, later) }
+    }
+}
+
+spec fn closes_on(review: Review, client: Client, account: Size, day: Int) -> Bool {
+  any file, upload in review.uploads {
+    has_closing(upload, review.outcomes[file], client, account, day)
+  }
+}
+
+spec fn has_closing(
+  upload: Upload,
+  outcome: Outcome,
+  client: Client,
+  account: Size,
+  day: Int,
+) -> Bool {
+  upload.accounts.has(account)
+    and upload.name.dating is :dated(date)
+    and date.first == day
+    and date.last == day
+    and client.accounts[account].days_covered(date) is not none
+    and match outcome {
+      :fills(_) => false
+      :covers(offer) => offer.account == account
+      :unused(reason) => reason is not :superseded(_) | :repeats(_) | :defective(_)
+    }
+}
+
+spec fn are_offers_of(upload: Upload, client: Client, offers: [Offer]) -> Bool {
+  every offer in offers {
+    offer.account < client.accounts.size
+      and upload.accounts.has(offer.account)
+      and upload.name.dating is :dated(date)
+      and client.accounts[offer.account].days_covered(date) == offer.period
+      and offer.closing == if date.first == date.last { some(date.last) } else { none }
+  }
+    and every account in upload.accounts {
+      if account < client.accounts.size
+          and upload.name.dating is :dated(date)
+          and client.accounts[account].days_covered(date) is not none {
+        any offer in offers { offer.account == account }
+      }
+    }
 }
 
 // Gives documents files of their own, which fit them, are current and aren't second copies.
@@ -168,6 +310,10 @@ fn by_preference(uploads: [Upload]) -> List<Upload> {
 
 fn reasons_to_set_aside(uploads: [Upload], tax_year: Year) -> List<Reason?> {
   claim result.size == uploads.size
+  claim every reason in result {
+    reason is none or reason is some(:superseded(_) | :repeats(_) | :defective(_))
+  }
+
   claim every file, upload in uploads {
     if result[file] is none { is_current(upload, uploads) }
   }
@@ -201,16 +347,20 @@ fn documents_for(upload: Upload, client: Client, tax_year: Year) -> List<Size> {
 }
 
 fn offers_of(upload: Upload, client: Client) -> List<Offer> {
+  claim are_offers_of(upload, client, result)
+
   date = upload.date() else return []
+  closing = if date.day_count() == 1 { some(date.last) } else { none }
   upload.accounts.filter_map(account => {
-    Offer { account, period: try client.accounts[account].days_covered(date) }
+    Offer { account, period: try client.accounts[account].days_covered(date), closing }
   })
 }
 
-fn why_left_over(upload: Upload, client: Client, tax_year: Year) -> Reason {
+fn why_left_over(upload: Upload, placed: Placement, client: Client, tax_year: Year) -> Reason {
   if upload.documents.is_empty() and upload.accounts.is_empty() { return :unmatched }
   is_in_period = offers_of(upload, client).any(offer => {
-    offer.period.overlaps(client.accounts[offer.account].required(tax_year))
+    reaching_back(offer, placed.closings[offer.account]).period
+      .overlaps(client.accounts[offer.account].required(tax_year))
   })
 
   if is_in_period or not documents_for(upload, client, tax_year).is_empty() { return :spare }

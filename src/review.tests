@@ -56,6 +56,30 @@ test "a document has to be for its own year" {
     == ["-", "return 2025"]
 }
 
+fn closing_monthly(documents: List<Text> = []) -> Client {
+  var ann = client(documents, ["chase*"])
+  ann.accounts[0].closes = :monthly
+  ann
+}
+
+test "a statement doesn't reach back to a month, a range, or a paper that fills a document" {
+  ann = closing_monthly(["*letter*"])
+  earlier: List<Text> = each(
+    ["chase 2026-01"],
+    ["chase 2026-01-01 to 2026-01-31"],
+    ["chase letter 2026-01-31"],
+    ["chase letter 2026-01-31", "chase letter 2026-01-31 (1)"],
+  )
+  expect review_of(ann, earlier + ["chase 2026-03-02"]).outcome_of("chase 2026-03-02")
+      is :covers(offer)
+    and offer.period == period("2026-02-03", "2026-03-02")
+}
+
+test "a statement that only reaches back into the year is spare if those days are covered" {
+  found = review_of(closing_monthly(), ["chase 2026-12", "chase 2026-12-30", "chase 2027-01-31"])
+  expect found.outcome_of("chase 2027-01-31") == :unused(:spare)
+}
+
 test "an unused file has its reason" {
   found = review_of(client(["*w2*"], ["*chase*"]), [
     "w2 a", "w2 b", "w2 2025", "cat", "empty/chase", "chase 2026-03-45", "chase 2025",

@@ -1,9 +1,11 @@
 // Shares statements out among the accounts that they match. Files and accounts go by their
 // positions.
+import time { DayNumber }
 import ./periods { Period, without }
 
-// The days that a file would cover, if it went to this account.
-pub data Offer { account: Size, period: Period }
+// The days that a file would cover, if it went to this account, and its closing date, if
+// that's how it's dated.
+pub data Offer { account: Size, period: Period, closing: DayNumber? = none }
 
 // Returns the offer that's taken from each file, or none if the file would add no day. Earlier
 // files go first, but one that could help several accounts waits while any other is clear-cut.
@@ -65,6 +67,6 @@ fn Offer.competes_with(self, other: Offer) -> Bool {
   @account == other.account and @period.overlaps(other.period)
 }
 
-fn Offer.new_days(self, gaps: [List<Period>]) -> Int {
+pub fn Offer.new_days(self, gaps: [List<Period>]) -> Int {
   gaps[@account].sum(gap => @period.days_in_common(gap))
 }
