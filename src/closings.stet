@@ -1,7 +1,7 @@
 // Banks don't close on the same day of each month, so a statement reaches back a few days to meet
 // the one before it. Files and accounts go by their positions.
 import time { DayNumber }
-import ./periods { Period, without }
+import ./periods { Period, includes, without }
 import ./statements { Offer, share_out }
 
 // Any more days than this between two statements may belong to one that's missing.
@@ -27,6 +27,9 @@ pub fn place_statements(offers: [List<Offer>], required: [Period]) -> Placement 
       days.has(day) == is_closing(offers, result.taken, account, day)
     }
   }
+
+  // A file is only left over if it would add no day.
+  claim is_settled(offers, result, required)
 
   shared = share_out(with_sure_days(offers, required.size), required)
   var chosen = List.filled_by(offers.size, file => {
@@ -72,6 +75,34 @@ spec fn is_near(offer: Offer, closings: [DayNumber], day: Int) -> Bool {
     and day < closing
     and 1 <= offer.period.first - day - 1 <= 7
     and every other in closings { not (day < other < closing) }
+}
+
+pub spec fn is_settled(offers: [List<Offer>], placement: Placement, required: [Period]) -> Bool {
+  every file, choices in offers {
+    if placement.taken[file] is none {
+      every offer in choices {
+        adds_nothing(
+          reaching_back(offer, placement.closings[offer.account]),
+          placement.taken,
+          required,
+        )
+      }
+    }
+  }
+}
+
+pub spec fn adds_nothing(offer: Offer, taken: [Offer?], required: [Period]) -> Bool {
+  every day: Int {
+    if offer.period.has(day) and required[offer.account].has(day) {
+      is_taken(taken, offer.account, day)
+    }
+  }
+}
+
+pub spec fn is_taken(taken: [Offer?], account: Int, day: Int) -> Bool {
+  any chosen in taken {
+    chosen is some(offer) and offer.account == account and offer.period.has(day)
+  }
 }
 
 pub spec fn is_closing(offers: [List<Offer>], taken: [Offer?], account: Int, day: Int) -> Bool {
@@ -138,9 +169,17 @@ fn earliest_needed(
   required: [Period],
 ) -> (Size, Offer)? {
   claim if result is some((file, offer)) { file < offers.size and offers[file].has(offer) }
+  claim if result is none { is_settled(offers, placement, required) }
 
   var gaps: List<List<Period>> = required.map(period => [period])
-  for chosen in placement.taken {
+  for at, chosen in placement.taken {
+    invariant every account, left in gaps {
+      every day: Int {
+        includes(left, day)
+          == (required[account].has(day) and not is_taken(placement.taken[..at], account, day))
+      }
+    }
+
     if chosen is some(offer) {
       gaps[offer.account] = without(gaps[offer.account], offer.period)
     }
@@ -148,8 +187,20 @@ fn earliest_needed(
 
   var needed = List<(Size, Offer, Int)>()
   for file, choices in offers {
+    invariant if needed.is_empty() { is_settled(offers[..file], placement, required) }
+
     if placement.taken[file] is not none { continue }
-    for offer in choices {
+    for at, offer in choices {
+      invariant if needed.is_empty() {
+        is_settled(offers[..file], placement, required) and every earlier in choices[..at] {
+          adds_nothing(
+            reaching_back(earlier, placement.closings[earlier.account]),
+            placement.taken,
+            required,
+          )
+        }
+      }
+
       days = reaching_back(offer, placement.closings[offer.account]).new_days(gaps)
       if days > 0 { needed.push((file, offer, days)) }
     }

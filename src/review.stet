@@ -1,8 +1,11 @@
 // Decides what each of a client's files is used for, and so what's still missing.
+part proofs/review
+
 import time { Date, DayNumber }
 import ./checklist { Account, Client }
 import ./closings {
-  Placement, gives_closing, is_closing, is_reach_of, place_statements, reaching_back,
+  Placement, gives_closing, adds_nothing, is_settled, is_taken, is_closing, is_reach_of,
+  place_statements, reaching_back,
 }
 import ./matching { all_fit, are_distinct, fill_most, filled_count }
 import ./periods { Period, are_apart, gaps_in, includes }
@@ -68,6 +71,11 @@ pub fn review(client: Client, tax_year: Year, uploads: [Upload]) -> Review {
   // closing date that's at most seven days away.
   claim every file, outcome in result.outcomes {
     if outcome is :covers(offer) { starts_rightly(result, file, offer, client) }
+  }
+
+  // Nobody is asked for the days between two statements that follow each other.
+  claim every account, gaps in result.gaps {
+    every file in 0..uploads.size { leaves_no_gap(result, client, account, file, gaps) }
   }
 
   // No other choice of files fills more documents.
@@ -143,31 +151,19 @@ pub fn review(client: Client, tax_year: Year, uploads: [Upload]) -> Review {
     }
   }
 
-  found
-}
-
-proof fn reach_is_right(
-  review: Review,
-  client: Client,
-  file: Size,
-  offers: [Offer],
-  closings: [DayNumber],
-  longer: Offer,
-) {
-  require file < review.uploads.size and review.outcomes.size == review.uploads.size
-  require are_offers_of(review.uploads[file], client, offers)
-  require any offer in offers { is_reach_of(offer, closings, longer) }
-  require every day: DayNumber {
-    closings.has(day) == closes_on(review, client, longer.account, day)
-  }
-
-  claim starts_rightly(review, file, longer, client)
-
-  prove every day: Int {
-    if closes_on(review, client, longer.account, day) {
-      any each in closings { each == day }
+  prove every account in 0..required.size {
+    every day: Int {
+      if is_taken(placed.taken, account, day) { is_covered(found.outcomes, account, day) }
     }
   }
+
+  prove every account, left in found.gaps {
+    every file in 0..uploads.size { leaves_no_gap(found, client, account, file, left) }
+  } by {
+    run_has_no_gap(found, client, account, file, offers, placed, required)
+  }
+
+  found
 }
 
 spec fn is_current(upload: Upload, uploads: [Upload]) -> Bool {
@@ -202,6 +198,27 @@ spec fn starts_rightly(review: Review, file: Size, offer: Offer, client: Client)
         offer.period.first == day + 1
       }
     }
+}
+
+spec fn leaves_no_gap(
+  review: Review,
+  client: Client,
+  account: Size,
+  file: Size,
+  gaps: [Period],
+) -> Bool {
+  upload = review.uploads[file]
+  :dated(date) = upload.name.dating else return true
+  usual = client.accounts[account].days_covered(date) else return true
+  every previous: Int {
+    if has_closing(upload, review.outcomes[file], client, account, date.last)
+        and is_previous_closing(review, client, account, date, previous)
+        and usual.first - previous - 1 <= 7 {
+      every day: Int {
+        if previous < day <= date.last { not includes(gaps, day) }
+      }
+    }
+  }
 }
 
 spec fn is_previous_closing(

@@ -1,7 +1,7 @@
 // Shares statements out among the accounts that they match. Files and accounts go by their
 // positions.
 import time { DayNumber }
-import ./periods { Period, without }
+import ./periods { Period, includes, without }
 
 // The days that a file would cover, if it went to this account, and its closing date, if
 // that's how it's dated.
@@ -68,5 +68,9 @@ fn Offer.competes_with(self, other: Offer) -> Bool {
 }
 
 pub fn Offer.new_days(self, gaps: [List<Period>]) -> Int {
+  claim if result <= 0 {
+    every day: Int { not (@period.has(day) and includes(gaps[@account], day)) }
+  }
+
   gaps[@account].sum(gap => @period.days_in_common(gap))
 }
