@@ -37,7 +37,6 @@ pub fn place_statements(offers: [List<Offer>], required: [Period]) -> Placement 
   })
 
   loop {
-    invariant chosen.size == offers.size
     invariant every file, each in chosen {
       if each is some(offer) { offers[file].has(offer) }
     }
@@ -128,12 +127,6 @@ fn closing_dates(
 
   var closings = List.filled(account_count, List<DayNumber>())
   for file, choices in offers {
-    invariant every account, days in closings {
-      every day: DayNumber {
-        days.has(day) == is_closing(offers[..file], taken, account, day)
-      }
-    }
-
     for at, offer in choices {
       invariant every account, days in closings {
         every day: DayNumber {

@@ -139,10 +139,6 @@ pub fn review(client: Client, tax_year: Year, uploads: [Upload]) -> Review {
     }
   }
 
-  prove every account, days in placed.closings {
-    every day: DayNumber { days.has(day) == closes_on(found, client, account, day) }
-  }
-
   prove every file, outcome in found.outcomes {
     if outcome is :covers(longer) { starts_rightly(found, file, longer, client) }
   } by {

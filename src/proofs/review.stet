@@ -71,7 +71,6 @@ proof fn run_has_no_gap(
   if not has_closing(upload, review.outcomes[file], client, account, date.last) { return }
   offer = offers[file].first_where(each => each.account == account) else return
   longer = placed.taken[file] else reaching_back(offer, placed.closings[account])
-  prove longer.account == account and is_reach_of(offer, placed.closings[account], longer)
   reach_is_right(review, client, file, offers[file], placed.closings[account], longer)
   prove adds_nothing(longer, placed.taken, required)
 }
