@@ -49,6 +49,7 @@ pub fn place_statements(offers: [List<Offer>], required: [Period]) -> Placement 
   }
 }
 
+// Starts a statement just after the previous of these closing dates, if that's near enough.
 pub fn reaching_back(offer: Offer, closings: [DayNumber]) -> Offer {
   claim is_reach_of(offer, closings, result)
 
@@ -104,6 +105,7 @@ pub spec fn is_taken(taken: [Offer?], account: Int, day: Int) -> Bool {
   }
 }
 
+// Some file closes on this day, and doesn't count for another account.
 pub spec fn is_closing(offers: [List<Offer>], taken: [Offer?], account: Int, day: Int) -> Bool {
   any file, choices in offers { gives_closing(choices, taken[file], account, day) }
 }

@@ -116,6 +116,8 @@ pub fn review(client: Client, tax_year: Year, uploads: [Upload]) -> Review {
   })
 
   found = Review { uploads: sorted, outcomes, holders, gaps }
+
+  // What ./closings says of the offers holds of the files that they came from.
   prove every file, upload in found.uploads {
     if set_aside[file] is none and not found.holders.has(file) {
       are_offers_of(upload, client, offers[file])
@@ -238,6 +240,7 @@ spec fn closes_on(review: Review, client: Client, account: Size, day: Int) -> Bo
   }
 }
 
+// The file gives the account this closing date. A second copy leaves that to the first.
 spec fn has_closing(
   upload: Upload,
   outcome: Outcome,
