@@ -43,6 +43,18 @@ pub Cycle is Json
 pub data InvalidChecklist { reason: Text }
 
 pub fn read_checklist(source: [u8]) -> Checklist {
+  claim if succeeds {
+    every i, client in result.clients {
+      every other in result.clients[..i] { other.folder != client.folder }
+    }
+  }
+
+  claim if succeeds {
+    every client in result.clients {
+      every account in client.accounts { account.period(result.year) is not none }
+    }
+  }
+
   checklist = json.decode_strict<Checklist>(source) catch e {
     fail InvalidChecklist { reason: "{e}" }
   }
@@ -86,6 +98,14 @@ fn Account.period(self, tax_year: Year) -> Period? {
 }
 
 pub fn Account.required(self, tax_year: Year) -> Period {
+  claim result.first == (@from else Date { year: tax_year, month: 1, day: 1 }).day_number()
+  claim result.last == (@to else Date { year: tax_year, month: 12, day: 31 }).day_number()
+
+  // No day of the tax year is let off, unless the checklist says so.
+  claim every day: Date {
+    if day.year == tax_year and @from is none and @to is none { result.has(day.day_number()) }
+  }
+
   @period(tax_year) else panic("read_checklist refuses an account that ends before it starts")
 }
 
@@ -94,6 +114,26 @@ pub fn Account.required(self, tax_year: Year) -> Period {
 // Such a statement may also reach back to the one before it, which is left to ./closings.
 pub fn Account.days_covered(self, date: Period) -> Period? {
   claim if result is some(days) { days.last == date.last }
+  claim if date.first < date.last { result == date }
+  claim if date.first == date.last and @closes is none { result is none }
+
+  // The calendar starts in the year 0, so a date in that year may have nothing to count back to.
+  claim if date.first == date.last and @closes is some(cycle) {
+    closed_on = Date.from_day_number(date.last)
+    if closed_on.year > 0 {
+      result is some(days)
+        and is_cycle_before(time.date_of_epoch_day(days.first - 1), closed_on, cycle)
+    }
+  }
+
+  // One statement never stands in for two, and never covers less than a month or a quarter.
+  claim if date.first == date.last and result is some(days) {
+    if @closes == Cycle.monthly {
+      28 <= days.day_count() <= 31
+    } else {
+      89 <= days.day_count() <= 92
+    }
+  }
 
   if date.day_count() > 1 { return date }
   months = (try @closes).months
@@ -101,5 +141,26 @@ pub fn Account.days_covered(self, date: Period) -> Period? {
   earlier = try closing.plus_months(-months)
   ends_month = closing == closing.year_month().last_day()
   previous_closing = if ends_month { earlier.year_month().last_day() } else { earlier }
+  proof if @closes is some(cycle) { length_of_cycle(previous_closing, closing, cycle) }
   Period.between(try previous_closing.plus_days(1), closing)
+}
+
+// `earlier` is the same date a month or a quarter before. It's the last day of its month if that
+// month is too short, or if `closing` is the last day of its own.
+spec fn is_cycle_before(earlier: Date, closing: Date, cycle: Cycle) -> Bool {
+  months = 12 * (closing.year - earlier.year) + closing.month - earlier.month
+  last_day = time.month_length(earlier.year, earlier.month)
+  ends_month = closing.day == time.month_length(closing.year, closing.month)
+  months == (if cycle is :monthly { 1 } else { 3 })
+    and earlier.day == if ends_month { last_day } else { min(closing.day, last_day) }
+}
+
+proof fn length_of_cycle(earlier: Date, closing: Date, cycle: Cycle) {
+  require is_cycle_before(earlier, closing, cycle)
+
+  spec days = time.epoch_day(closing) - time.epoch_day(earlier)
+  claim if cycle is :monthly { 28 <= days <= 31 } else { 89 <= days <= 92 } by {
+    time.year_length(earlier.year)
+    cases closing.month
+  }
 }
