@@ -21,6 +21,16 @@ pub fn Revision.rank(self) -> (Bool, Int, Int) {
   (@is_corrected, @number, @made_on?.first else Int.min_value())
 }
 
+// A correction comes after any plain version. Then the higher number is later, and then the later
+// date. Claims use this in place of `rank`, so that a slip in that can't change them too.
+pub spec fn Revision.is_later_than(self, other: Revision) -> Bool {
+  if @is_corrected != other.is_corrected { return @is_corrected }
+  if @number != other.number { return @number > other.number }
+  made = @made_on else return false
+  other_made = other.made_on else return true
+  made.first > other_made.first
+}
+
 pub fn Revision.is_original(self) -> Bool { not @is_corrected and @number <= 1 }
 
 pub data Name {

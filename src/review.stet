@@ -67,6 +67,15 @@ pub fn review(client: Client, tax_year: Year, uploads: [Upload]) -> Review {
     }
   }
 
+  // Nobody works from a paper when a later revision has come under the same name.
+  claim every file, upload in result.uploads {
+    every other in result.uploads {
+      if other.goes_by_name_of(upload) and other.name.revision.is_later_than(upload.name.revision) {
+        result.outcomes[file] is :unused(_)
+      }
+    }
+  }
+
   // A statement starts earlier than its own date says just where it has to, to meet a previous
   // closing date that's at most seven days away.
   claim every file, outcome in result.outcomes {

@@ -114,7 +114,37 @@ pub fn Upload.corrects(self, other: Upload) -> Bool {
 
   claim if other.name.revision.is_corrected and not @name.revision.is_corrected { not result }
 
+  // Under one name, the later revision always replaces the earlier. Nothing else ever does, so
+  // files can't replace each other in a circle and leave none.
+  claim if @goes_by_name_of(other) and @name.revision.is_later_than(other.name.revision) { result }
+  claim if result { @name.revision.is_later_than(other.name.revision) }
+
+  // A paper is never lost to the correction of another year's, another period's or another item's.
+  claim if result { not @is_for_other_years_than(other) }
+  claim if result and @name.dating is :dated(_) and other.name.dating is :dated(_) {
+    @name.dating == other.name.dating
+  }
+
+  claim if result and @title != other.title {
+    @documents.any(item => other.documents.has(item))
+      or @accounts.any(item => other.accounts.has(item))
+  }
+
   @outranks(other) and (@is_namesake_of(other) or (not @has_namesake and @resembles(other)))
+}
+
+// The names have the same words and the same period, though one may leave out the year.
+pub spec fn Upload.goes_by_name_of(self, other: Upload) -> Bool {
+  @title == other.title
+    and (@name.dating == other.name.dating
+      or (@name.dating is not :dated(_) and other.name.dating is not :dated(_)))
+    and not @is_for_other_years_than(other)
+}
+
+spec fn Upload.is_for_other_years_than(self, other: Upload) -> Bool {
+  not @name.years.is_empty()
+    and not other.name.years.is_empty()
+    and every year in @name.years { not other.name.years.has(year) }
 }
 
 // Of several copies of one paper, the one with the shortest name is kept.
