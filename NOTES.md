@@ -37,6 +37,8 @@
 - A document with no year in its name or its folders is taken to be for the right year. One that
   only has another year isn't, even if that's the day it was scanned. When a correction was made
   gives no year.
+- A name with no year is a copy of the same name with the tax year. If all the documents that it
+  matches are for one other year, it's a copy of that year's instead.
 - A statement's period comes from its own name, never from a folder's or from a year alone.
 - A name with two dates, a stray month or a stray number of one or two digits gives no period. Two
   dates with only a space or an underscore between them aren't a range.

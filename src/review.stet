@@ -95,7 +95,7 @@ pub fn review(client: Client, tax_year: Year, uploads: [Upload]) -> Review {
   }
 
   sorted = by_preference(uploads)
-  set_aside = reasons_to_set_aside(sorted, tax_year)
+  set_aside = reasons_to_set_aside(sorted)
 
   options = List.filled_by(sorted.size, file => {
     if set_aside[file] is none { documents_for(sorted[file], client, tax_year) } else { [] }
@@ -295,7 +295,7 @@ spec fn is_allowed(holders: [Size?], uploads: [Upload], client: Client, tax_year
         file < uploads.size
           and fits(uploads[file], document, client, tax_year)
           and is_current(uploads[file], uploads)
-          and every other in uploads { not uploads[file].repeats(other, tax_year) }
+          and every other in uploads { not uploads[file].repeats(other) }
       }
     }
 }
@@ -333,7 +333,7 @@ fn by_preference(uploads: [Upload]) -> List<Upload> {
   sorted
 }
 
-fn reasons_to_set_aside(uploads: [Upload], tax_year: Year) -> List<Reason?> {
+fn reasons_to_set_aside(uploads: [Upload]) -> List<Reason?> {
   claim result.size == uploads.size
   claim every reason in result {
     reason is none or reason is some(:superseded(_) | :repeats(_) | :defective(_))
@@ -345,7 +345,7 @@ fn reasons_to_set_aside(uploads: [Upload], tax_year: Year) -> List<Reason?> {
 
   claim every file, upload in uploads {
     if result[file] is not none and is_current(upload, uploads) {
-      any other in uploads { upload.repeats(other, tax_year) }
+      any other in uploads { upload.repeats(other) }
     }
   }
 
@@ -354,9 +354,7 @@ fn reasons_to_set_aside(uploads: [Upload], tax_year: Year) -> List<Reason?> {
     if corrections[file] is some(correction) { return Reason.superseded(correction) }
     if uploads[file].file.defect is some(defect) { return Reason.defective(defect) }
     for at, other in uploads {
-      if corrections[at] is none and uploads[file].repeats(other, tax_year) {
-        return Reason.repeats(at)
-      }
+      if corrections[at] is none and uploads[file].repeats(other) { return Reason.repeats(at) }
     }
 
     none

@@ -56,6 +56,21 @@ test "a document has to be for its own year" {
     == ["-", "return 2025"]
 }
 
+test "a name with no year is a copy of one with its document's own year, and of no other" {
+  var ann = client(["*return*", "*return*"])
+  for edit document in ann.documents { document.year = 2025 }
+  expect review_of(ann, ["return", "return 2025"]).holder_paths() == ["return", "-"]
+  expect review_of(ann, ["scan of my return", "return 2026"]).holder_paths()
+    == ["scan of my return", "-"]
+}
+
+test "a name with no year is this year's, if it matches documents of two years" {
+  var ann = client(["*return*", "*return*"])
+  ann.documents[0].year = 2025
+  expect review_of(ann, ["return", "return 2025"]).holder_paths() == ["return 2025", "return"]
+  expect review_of(ann, ["return", "return 2026"]).holder_paths() == ["return", "-"]
+}
+
 fn closing_monthly(documents: List<Text> = []) -> Client {
   var ann = client(documents, ["chase*"])
   ann.accounts[0].closes = :monthly

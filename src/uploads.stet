@@ -23,6 +23,7 @@ pub data Upload {
   title: Text,  // The name's labels, sorted, so that their order doesn't matter.
   documents: List<Size>,
   accounts: List<Size>,
+  assumed_year: Year,          // The year that it's taken to be for, if its name gives none.
   has_namesake: Bool = false,  // An earlier revision goes by the same name.
 }
 
@@ -47,7 +48,14 @@ pub fn identify(
   for at, file in files {
     name = corrections[at] else read_name(paths[at], conventions)
     title = title_of(name)
-    uploads.push(Upload { file, name, title, documents: documents[at], accounts: accounts[at] })
+    uploads.push(Upload {
+      file,
+      name,
+      title,
+      documents: documents[at],
+      accounts: accounts[at],
+      assumed_year: tax_year,
+    })
   }
 
   // That reading is only for a document's correction. A statement's later day may be when it
@@ -58,7 +66,14 @@ pub fn identify(
     uploads[at].title = title_of(uploads[at].name)
   }
 
-  uploads.map(upload => upload.with_namesakes(uploads))
+  var identified = uploads.map(upload => upload.with_namesakes(uploads))
+  for edit upload in identified {
+    var years = upload.documents.map(item => client.documents[item].year else tax_year)
+    years.dedup()
+    if years is [only] { upload.assumed_year = only }
+  }
+
+  identified
 }
 
 fn title_of(name: Name) -> Text { name.labels.sorted().join(" ") }
@@ -148,17 +163,17 @@ spec fn Upload.is_for_other_years_than(self, other: Upload) -> Bool {
 }
 
 // Of several copies of one paper, the one with the shortest name is kept.
-pub fn Upload.repeats(self, other: Upload, tax_year: Year) -> Bool {
+pub fn Upload.repeats(self, other: Upload) -> Bool {
   @title == other.title
     and @date() == other.date()
     and @name.revision == other.name.revision
-    and @years_or(tax_year) == other.years_or(tax_year)
+    and (@name.years == other.name.years or @years() == other.years())
     and other.file.defect is none
     and (other.file.path.size, other.file.path[..]) < (@file.path.size, @file.path[..])
 }
 
-fn Upload.years_or(self, tax_year: Year) -> List<Year> {
-  if @name.years.is_empty() { [tax_year] } else { @name.years }
+fn Upload.years(self) -> List<Year> {
+  if @name.years.is_empty() { [@assumed_year] } else { @name.years }
 }
 
 fn Upload.outranks(self, other: Upload) -> Bool {

@@ -81,7 +81,6 @@ test "a corrected statement replaces the one with the same dates" {
 test "a second copy repeats the first, unless that's empty" {
   uploads =
     uploads_of(client([]), ["w2.pdf", "W-2 2026 (1).jpg", "w2 2025.pdf", "w2 2.pdf", "empty/w2"])
-  expect uploads.map(upload => upload.repeats(uploads[0], 2026))
-    == [false, true, false, false, false]
-  expect not uploads[0].repeats(uploads[4], 2026)
+  expect uploads.map(upload => upload.repeats(uploads[0])) == [false, true, false, false, false]
+  expect not uploads[0].repeats(uploads[4])
 }
