@@ -48,6 +48,15 @@ pub fn review(client: Client, tax_year: Year, uploads: [Upload]) -> Review {
     if holder is some(file) { file < uploads.size }
   }
 
+  // Sending a paper twice doesn't make it count twice.
+  claim every file, upload in result.uploads {
+    every at, other in result.uploads {
+      if upload.is_copy_of(other) and upload.file.path != other.file.path {
+        result.outcomes[file] is :unused(_) or result.outcomes[at] is :unused(_)
+      }
+    }
+  }
+
   // An account's gaps are exactly its required days that none of its own statements covers.
   claim every account, gaps in result.gaps {
     are_apart(gaps) and every day: Int {
@@ -126,6 +135,12 @@ pub fn review(client: Client, tax_year: Year, uploads: [Upload]) -> Review {
 
   found = Review { uploads: sorted, outcomes, holders, gaps }
 
+  prove every file, upload in found.uploads {
+    found.outcomes[file] is :unused(_) or is_usable(upload, found.uploads)
+  }
+
+  proof one_copy_is_usable(found.uploads)
+
   // What ./closings says of the offers holds of the files that they came from.
   prove every file, upload in found.uploads {
     if set_aside[file] is none and not found.holders.has(file) {
@@ -175,6 +190,13 @@ pub fn review(client: Client, tax_year: Year, uploads: [Upload]) -> Review {
 
 spec fn is_current(upload: Upload, uploads: [Upload]) -> Bool {
   upload.file.defect is none and every other in uploads { not other.corrects(upload) }
+}
+
+// The file is current, and it's the first of its paper's current copies.
+spec fn is_usable(upload: Upload, uploads: [Upload]) -> Bool {
+  opaque
+  is_current(upload, uploads)
+    and every other in uploads { not (upload.repeats(other) and is_current(other, uploads)) }
 }
 
 spec fn fits(upload: Upload, document: Size, client: Client, tax_year: Year) -> Bool {
@@ -348,6 +370,8 @@ fn reasons_to_set_aside(uploads: [Upload]) -> List<Reason?> {
       any other in uploads { upload.repeats(other) }
     }
   }
+
+  claim every file, upload in uploads { (result[file] is none) == is_usable(upload, uploads) }
 
   corrections = uploads.map(upload => uploads.find_where(other => other.corrects(upload)))
   List.filled_by(uploads.size, file => {

@@ -24,6 +24,11 @@ test "one file doesn't fill two items, and neither do two copies of it" {
   expect both.holders == [0] and both.gaps == [[period("2026-01-01", "2026-12-31")]]
 }
 
+test "two corrections are one paper if neither is known to be later" {
+  found = review_of(client(["*w2*", "*w2*"]), ["w2 corrected Feb 2027", "w2 corrected 2027-02-01"])
+  expect found.holder_paths() == ["w2 corrected Feb 2027", "-"]
+}
+
 test "a document doesn't take a statement if another file will do" {
   found =
     review_of(client(["*chase*"], ["*chase*"]), ["chase Jan-Dec 2026 corrected", "chase 1099"])

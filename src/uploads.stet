@@ -164,12 +164,31 @@ spec fn Upload.is_for_other_years_than(self, other: Upload) -> Bool {
 
 // Of several copies of one paper, the one with the shortest name is kept.
 pub fn Upload.repeats(self, other: Upload) -> Bool {
+  // A file only gives way to a whole copy whose name comes first, so some copy is always left.
+  claim result
+    == (@is_copy_of(other) and other.file.defect is none and other.file.comes_before(@file))
+
   @title == other.title
     and @date() == other.date()
-    and @name.revision == other.name.revision
+    and @name.revision.rank() == other.name.revision.rank()
     and (@name.years == other.name.years or @years() == other.years())
     and other.file.defect is none
     and (other.file.path.size, other.file.path[..]) < (@file.path.size, @file.path[..])
+}
+
+// The two are one paper in one revision.
+pub spec fn Upload.is_copy_of(self, other: Upload) -> Bool {
+  opaque
+  @goes_by_name_of(other)
+    and not @name.revision.is_later_than(other.name.revision)
+    and not other.name.revision.is_later_than(@name.revision)
+    and (@name.years == other.name.years
+      or (@name.years.is_empty() and other.name.years == [@assumed_year])
+      or (other.name.years.is_empty() and @name.years == [other.assumed_year]))
+}
+
+pub spec fn File.comes_before(self, other: File) -> Bool {
+  @path.size < other.path.size or (@path.size == other.path.size and @path < other.path)
 }
 
 fn Upload.years(self) -> List<Year> {

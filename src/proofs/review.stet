@@ -1,5 +1,15 @@
-// Lemmas that carry what ./closings proves about offers over to a client's files.
+// Lemmas that carry what ./uploads and ./closings prove over to all of a client's files.
 part of review
+
+proof fn one_copy_is_usable(uploads: [Upload]) {
+  claim every upload in uploads {
+    every other in uploads {
+      if upload.is_copy_of(other) and upload.file.path != other.file.path {
+        not (is_usable(upload, uploads) and is_usable(other, uploads))
+      }
+    }
+  }
+}
 
 proof fn reach_is_right(
   review: Review,
