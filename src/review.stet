@@ -76,6 +76,16 @@ pub fn review(client: Client, tax_year: Year, uploads: [Upload]) -> Review {
     }
   }
 
+  // A file is set aside just when it isn't usable, and the reason that's given is true.
+  claim every file, upload in result.uploads {
+    if result.outcomes[file] is :unused(reason)
+        and reason is :superseded(_) | :repeats(_) | :defective(_) {
+      rules_out(reason, upload, result.uploads)
+    } else {
+      is_usable(upload, result.uploads)
+    }
+  }
+
   // Nobody works from a paper when a later revision has come under the same name.
   claim every file, upload in result.uploads {
     every other in result.uploads {
@@ -89,6 +99,16 @@ pub fn review(client: Client, tax_year: Year, uploads: [Upload]) -> Review {
   // closing date that's at most seven days away.
   claim every file, outcome in result.outcomes {
     if outcome is :covers(offer) { starts_rightly(result, file, offer, client) }
+  }
+
+  // Nobody is asked for a day of a usable statement, unless that counts for another item.
+  claim every account, gaps in result.gaps {
+    every file, upload in result.uploads {
+      if is_usable(upload, result.uploads)
+          and not counts_elsewhere(result.outcomes[file], account) {
+        is_not_asked_for(upload, client, account, gaps)
+      }
+    }
   }
 
   // Nobody is asked for the days between two statements that follow each other.
@@ -197,6 +217,30 @@ spec fn is_usable(upload: Upload, uploads: [Upload]) -> Bool {
   opaque
   is_current(upload, uploads)
     and every other in uploads { not (upload.repeats(other) and is_current(other, uploads)) }
+}
+
+spec fn rules_out(reason: Reason, upload: Upload, uploads: [Upload]) -> Bool {
+  opaque
+  match reason {
+    :superseded(at) => at < uploads.size and uploads[at].corrects(upload)
+    :repeats(at) =>
+      at < uploads.size and upload.repeats(uploads[at]) and is_current(uploads[at], uploads)
+    :defective(defect) => upload.file.defect == defect
+    :unmatched | :other_year | :undated | :spare => false
+  }
+}
+
+spec fn counts_elsewhere(outcome: Outcome, account: Size) -> Bool {
+  outcome is :fills(_) or (outcome is :covers(offer) and offer.account != account)
+}
+
+// If the file is a statement of this account, none of the days that its name gives is in a gap.
+spec fn is_not_asked_for(upload: Upload, client: Client, account: Size, gaps: [Period]) -> Bool {
+  :dated(date) = upload.name.dating else return true
+  days = client.accounts[account].days_covered(date) else return true
+  every day: Int {
+    if upload.accounts.has(account) and days.has(day) { not includes(gaps, day) }
+  }
 }
 
 spec fn fits(upload: Upload, document: Size, client: Client, tax_year: Year) -> Bool {
@@ -308,7 +352,7 @@ spec fn are_offers_of(upload: Upload, client: Client, offers: [Offer]) -> Bool {
     }
 }
 
-// Gives documents files of their own, which fit them, are current and aren't second copies.
+// Gives documents files of their own, which fit them and are usable.
 spec fn is_allowed(holders: [Size?], uploads: [Upload], client: Client, tax_year: Year) -> Bool {
   holders.size == client.documents.size
     and are_distinct(holders)
@@ -316,8 +360,7 @@ spec fn is_allowed(holders: [Size?], uploads: [Upload], client: Client, tax_year
       if holder is some(file) {
         file < uploads.size
           and fits(uploads[file], document, client, tax_year)
-          and is_current(uploads[file], uploads)
-          and every other in uploads { not uploads[file].repeats(other) }
+          and is_usable(uploads[file], uploads)
       }
     }
 }
@@ -366,9 +409,7 @@ fn reasons_to_set_aside(uploads: [Upload]) -> List<Reason?> {
   }
 
   claim every file, upload in uploads {
-    if result[file] is not none and is_current(upload, uploads) {
-      any other in uploads { upload.repeats(other) }
-    }
+    if result[file] is some(reason) { rules_out(reason, upload, uploads) }
   }
 
   claim every file, upload in uploads { (result[file] is none) == is_usable(upload, uploads) }
