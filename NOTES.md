@@ -32,6 +32,7 @@
   after the tax year. For a day elsewhere in the name (README.md), a version such as `v2` is a
   correction too, and one that matches no pattern itself goes by what its original matches.
 - A correction that's empty or unfinished still replaces its original, so the paper is asked for.
+  An unfinished download is matched and read without its `.crdownload` or `.part`.
 - A corrected statement with no readable period replaces no dated one, but is always asked about.
 - Files whose names differ only as a correction's may, or by a number in parentheses, are one paper.
 - A document with no year in its name or its folders is taken to be for the right year. One that

@@ -245,3 +245,16 @@ test "a quarterly statement reaches back into last year, and never forward" with
   expect printed_for(one_account("Fund", `"closes": "quarterly"`), paths)
     == asking_for("- Fund, statements covering:\n    December 31, 2026")
 }
+
+test "an unfinished correction replaces just what the whole file would" with scenarios {
+  items = `
+    "documents": [{"name": "First", "patterns": ["w2*.pdf"]}, {"name": "Second", "patterns": ["w2*.pdf"]}]
+    `
+  correction = "w2 corrected.pdf.{each("crdownload", "part")}"
+  expect printed_for(items, ["w2.pdf", "w2 spouse.pdf", correction], "--explain") == """
+    "{correction}" is a download that didn't finish.
+    "w2 spouse.pdf" counts as First. It also matches Second.
+    "w2.pdf" is replaced by "{correction}".
+
+    """
+}

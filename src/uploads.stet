@@ -16,6 +16,11 @@ pub table Defect | description: Str {
 // `path` is below the client's folder.
 pub data File { path: Text, defect: Defect? = none }
 
+// A browser adds an ending to a download's name until it's finished.
+fn File.intended_path(self) -> Str {
+  if @defect == Defect.unfinished { @path.cut_last('.').0 } else { @path }
+}
+
 // `documents` and `accounts` are the positions of the client's items that the file matches.
 pub data Upload {
   file: File,
@@ -34,7 +39,7 @@ pub fn identify(
   date_order: DateOrder,
 ) -> List<Upload> {
   // A Mac writes "é" as two characters, and most other systems as one.
-  paths = files.map(file => unicode.nfc(file.path))
+  paths = files.map(file => unicode.nfc(file.intended_path()))
   documents = items_matching(client.documents.map(item => item.patterns), paths)
   accounts = items_matching(client.accounts.map(item => item.patterns), paths)
   conventions = Conventions {
