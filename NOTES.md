@@ -28,6 +28,8 @@
 - A correction that's reworded beyond that is still preferred, but its original may fill a second
   item that it matches. A correction that goes unused is reported to the accountant.
 - A correction outranks any plain version. Then the higher number wins, and then the later date.
+- One digit between a mark and a year is the mark's number, as in `rev 3 2026`. After a word such as
+  "corrected", it has to be joined to both in the same way, so `corrected 3-2026` has no number.
 - A date just after a correction's mark is when it was made, if the name has another date or it's
   after the tax year. For a day elsewhere in the name (README.md), a version such as `v2` is a
   correction too, and one that matches no pattern itself goes by what its original matches.

@@ -111,9 +111,9 @@ fn Sending.path(self, mark: Mark) -> Text {
       else => "{time.month_names[day.month - 1]} {day.day}, {day.year}"
     }
 
-    // "rev 3 2026" reads two ways, as its number could be a month, so such a mark follows the year.
+    // "corrected 2-2026" reads two ways, as its number could be a month, so it follows the year.
     place = @mark_place % (words.size + 1)
-    is_unclear = mark is :second | :rev3 and place == 2 and @has_year
+    is_unclear = mark is :second and @separator is :dash and place == 2 and @has_year
     words.insert(if is_unclear { 3 } else { place }, mark.text)
     words.insert(@day_place % (words.size + 1), written)
   }

@@ -180,7 +180,7 @@ fn blank_out_marks(edit words: List<Word>, edit revision: Revision) -> List<Size
   var ends = List<Size>()
   for at in 0..words.size {
     is_correction = correction_words.has(words[at].text) or ends_in_w2c(words[..at + 1])
-    number = revision_number(words[at + 1..])
+    number = revision_number(words[at + 1..], is_correction)
     if not is_correction and (number is none or not version_words.has(words[at].text)) { continue }
 
     revision.is_corrected = revision.is_corrected or is_correction
@@ -199,11 +199,16 @@ fn ends_in_w2c(words: [Word]) -> Bool {
 }
 
 // Reads the number after a mark, unless it may start a date, as in "corrected 3-15-2026".
-fn revision_number(after: [Word]) -> Int? {
+fn revision_number(after: [Word], is_correction: Bool) -> Int? {
   word = try after.first()
   if word.kind is not :number { return none }
-  starts_date = after.get(1) is some(next) and next.joint is not :other and next.is_part_of_date()
-  if starts_date and (word.joint is not :nothing or word.text.size > 1) { return none }
+  if after.get(1) is some(next) and next.joint is not :other and next.is_part_of_date() {
+    // A month needs two digits, so "rev 3 2026" has none. But "corrected 3-2026" may be the
+    // correction of a paper that's named "3-2026".
+    is_before_year = next.kind is :year(_) and (next.joint == word.joint or not is_correction)
+    if word.text.size > 1 or not (word.joint is :nothing or is_before_year) { return none }
+  }
+
   word.text.to_int()
 }
 

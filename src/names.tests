@@ -80,6 +80,13 @@ test "revisions rank in this order" {
   expect read(each("w2 uncorrected.pdf", "w2 v1.pdf", "w2 (2).pdf")).revision.is_original()
 }
 
+test "one digit between a mark and a year is the mark's number" {
+  expect read(each("w2 rev 3 2026", "w2_rev_3_2026", "w2-rev 3-2026")) == read("w2 2026 rev 3")
+  expect read("chase corrected 2 2026-03") == read("chase 2026-03 corrected 2")
+  expect read(each("w2 corrected 3-2026", "w2 rev 03 2026", "w2 rev 3 15 2026")).revision.number
+    == 1
+}
+
 fn as_correction(path: Str) -> Name? { read_dated_correction(path, Conventions { tax_year: 2026 }) }
 
 test "a correction's later day reads as it does after the mark" {
