@@ -37,6 +37,7 @@
   An unfinished download is matched and read without its `.crdownload` or `.part`.
 - A corrected statement with no readable period replaces no dated one, but is always asked about.
 - Files whose names differ only as a correction's may, or by a number in parentheses, are one paper.
+  That includes a word that only one of them splits, as with `PayPal`, `Pay-Pal` and `paypal`.
 - A document with no year in its name or its folders is taken to be for the right year. One that
   only has another year isn't, even if that's the day it was scanned. When a correction was made
   gives no year.

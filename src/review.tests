@@ -29,6 +29,24 @@ test "two corrections are one paper if neither is known to be later" {
   expect found.holder_paths() == ["w2 corrected Feb 2027", "-"]
 }
 
+test "names are one paper's, though capitals or punctuation split a word in just one" {
+  (joined, split) =
+    each(("paypal", "PayPal"), ("TMOBILE", "T-Mobile"), ("mcdonaldsinc", "McDonaldsInc"))
+  ann = client(["*1099*", "*1099*"])
+  copies: List<Text> = ["{joined} 1099", "1099 {split} (1)"]
+  expect review_of(ann, copies).holder_paths() == [copies[0], "-"]
+
+  correction = "{each(joined, split)} 1099 corrected"
+  expect review_of(ann, copies + [correction]).holder_paths() == [correction, "-"]
+}
+
+test "a word that's split in several ways is one word, but two numbers aren't one" {
+  ann = client(["*1099*", "*1099*", "*1099*"])
+  paths: List<Text> = ["paypalinc 1099", "paypal inc 1099", "1099 inc PayPal (1)"]
+  expect review_of(ann, each(paths, paths.reversed())).holder_paths() == [paths[0], "-", "-"]
+  expect not review_of(ann, ["1099 345678", "1099 345 678", "1099 3456"]).holders.has(none)
+}
+
 test "a document doesn't take a statement if another file will do" {
   found =
     review_of(client(["*chase*"], ["*chase*"]), ["chase Jan-Dec 2026 corrected", "chase 1099"])

@@ -5,6 +5,7 @@ import ./dates { DateOrder }
 import ./glibc { Glibc }
 import ./names { Conventions, Name, read_dated_correction, read_name }
 import ./periods { Period }
+import ./titles { Spellings }
 import ./words { Year }
 
 pub table Defect | description: Str {
@@ -49,12 +50,14 @@ pub fn identify(
   }
 
   corrections = paths.map(path => read_dated_correction(path, conventions))
+  readings =
+    List.filled_by(files.size, at => corrections[at] else read_name(paths[at], conventions))
+  spellings = Spellings.of(readings)
   var uploads = List<Upload>()
-  for at, file in files {
-    name = corrections[at] else read_name(paths[at], conventions)
-    title = title_of(name)
+  for at, name in take readings {
+    title = spellings.title_of(name)
     uploads.push(Upload {
-      file,
+      file: files[at],
       name,
       title,
       documents: documents[at],
@@ -68,7 +71,7 @@ pub fn identify(
   for at, correction in corrections {
     if correction is none or uploads[at].is_for_document(uploads) { continue }
     uploads[at].name = read_name(paths[at], conventions)
-    uploads[at].title = title_of(uploads[at].name)
+    uploads[at].title = spellings.title_of(uploads[at].name)
   }
 
   var identified = uploads.map(upload => upload.with_namesakes(uploads))
@@ -80,8 +83,6 @@ pub fn identify(
 
   identified
 }
-
-fn title_of(name: Name) -> Text { name.labels.sorted().join(" ") }
 
 // A file that matches nothing itself goes by what its original matches.
 fn Upload.is_for_document(self, uploads: [Upload]) -> Bool {

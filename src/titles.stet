@@ -1,0 +1,39 @@
+// Gives the names of one paper the same title. "PayPal" has two labels and "paypal" has one, so a
+// label is split wherever another of the client's names splits it.
+import ./names { Name }
+
+// `parts` has each label that some name writes as several.
+pub type Spellings { parts: Map<Text, List<Text>> }
+
+pub fn Spellings.of(names: [Name]) -> Spellings {
+  var labels = Set<Text>(), parts = Map<Text, List<Text>>()
+  for name in names { labels.extend(name.labels) }
+  longest = labels.map(label => label.size).max() else 0
+  for name in names {
+    // Digits aren't joined, since two numbers aren't one longer number.
+    for run in name.labels.split_where(label => label[0].is_digit()) {
+      for start, first in run {
+        var joined = copy first
+        for last in start + 1..run.size {
+          joined.add(run[last])
+          if joined.size > longest { break }
+          if labels.has(joined) { parts[joined] = copy run[start..last + 1] }
+        }
+      }
+    }
+  }
+
+  Spellings { parts }
+}
+
+pub fn Spellings.title_of(self, name: Name) -> Text { @split(name.labels).sorted().join(" ") }
+
+// A part is shorter than its label, so this ends.
+fn Spellings.split(self, labels: [Text]) -> List<Text> {
+  var split = List<Text>()
+  for label in labels {
+    if @parts.get(label) is some(parts) { split.append(@split(parts)) } else { split.push(label) }
+  }
+
+  split
+}
