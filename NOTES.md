@@ -36,6 +36,7 @@
 - A correction that's empty or unfinished still replaces its original, so the paper is asked for.
   An unfinished download is matched and read without its `.crdownload` or `.part`.
 - A corrected statement with no readable period replaces no dated one, but is always asked about.
+  So is one that's empty or unfinished, until a whole copy of it has come.
 - Files whose names differ only as a correction's may, or by a number in parentheses, are one paper.
   That includes a word that only one of them splits, as with `PayPal`, `Pay-Pal` and `paypal`.
 - A document with no year in its name or its folders is taken to be for the right year. One that

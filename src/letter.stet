@@ -48,17 +48,26 @@ fn account_lines(client: Client, review: Review, position: Size) -> List<Text> {
     if not upload.accounts.has(position) { continue }
     if review.outcomes[file] is not :unused(:undated) | :unused(:defective(_)) { continue }
 
-    // A correction that can't be placed may replace a statement that was counted.
-    if lines.is_empty() and not upload.name.revision.is_original() {
+    is_wanted = is_wanted_again(review, file)
+    if lines.is_empty() and is_wanted {
       lines.push("- {name}, the corrected statement again, with its month and year in its name")
     }
 
-    if not gaps.is_empty() or not upload.name.revision.is_original() {
-      lines.push("    ({sentence(client, review, file)})")
-    }
+    if not gaps.is_empty() or is_wanted { lines.push("    ({sentence(client, review, file)})") }
   }
 
   lines
+}
+
+// A corrected statement that can't be used may replace one that was counted.
+fn is_wanted_again(review: Review, file: Size) -> Bool {
+  upload = review.uploads[file]
+  if upload.name.revision.is_original() { return false }
+  match review.outcomes[file] {
+    :unused(:undated) => true
+    :unused(:defective(_)) => not review.uploads.any(other => other.is_whole_copy_of(upload))
+    else => false
+  }
 }
 
 // Says what became of every file, and where that was a choice between items.

@@ -46,6 +46,19 @@ test "a correction that can't be placed is asked about, though every day is cove
       """)
 }
 
+test "a corrected statement that came empty is asked for until it comes whole" {
+  ann = client([], ["chase*"])
+  sent: List<Text> = ["chase Jan-Dec 2026", "empty/chase 2026-03 corrected"]
+  other = each("chase 2026-03", "chase 2026-04 corrected", "chase savings 2026-03 corrected")
+  expect request_for(ann, sent + [other]) == asking_for("""
+    - chase*, the corrected statement again, with its month and year in its name
+        ("chase 2026-03 corrected" is empty.)
+    """)
+
+  again = each("chase 2026-03 corrected (1)", "chase 202603 amended")
+  expect request_for(ann, sent + [again]).contains("We have everything")
+}
+
 test "a file's name can't add a line to the request" {
   expect request_for(client(["w2*"]), ["empty/w2\n- your password\u{1b}"])
     == asking_for("- w2*\n    (\"w2\u{fffd}- your password\u{fffd}\" is empty.)")

@@ -174,12 +174,18 @@ pub fn Upload.repeats(self, other: Upload) -> Bool {
   claim result
     == (@is_copy_of(other) and other.file.defect is none and other.file.comes_before(@file))
 
+  other.is_whole_copy_of(self)
+    and (other.file.path.size, other.file.path[..]) < (@file.path.size, @file.path[..])
+}
+
+pub fn Upload.is_whole_copy_of(self, other: Upload) -> Bool {
+  claim result == (@is_copy_of(other) and @file.defect is none)
+
   @title == other.title
     and @date() == other.date()
     and @name.revision.rank() == other.name.revision.rank()
     and (@name.years == other.name.years or @years() == other.years())
-    and other.file.defect is none
-    and (other.file.path.size, other.file.path[..]) < (@file.path.size, @file.path[..])
+    and @file.defect is none
 }
 
 // The two are one paper in one revision.
