@@ -79,6 +79,10 @@ pub fn gaps_in(required: Period, statements: [Period]) -> List<Period> {
 
 // Whole months go by their names, and anything else by its first and last days.
 pub fn Period.in_words(self) -> Text {
+  // A request relies on this being one line, which doesn't look like a remark.
+  claim never panics
+  claim not result.has('\n') and not result.has('(')
+
   first = Date.from_day_number(@first)
   last = Date.from_day_number(@last)
   if first == last { return day_in_words(first) }
