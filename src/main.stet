@@ -34,6 +34,24 @@ fn load_checklist(file: cli.File) -> Checklist {
 // Returns none if the client's folder can't be read, since a request would then ask for papers that
 // they may have sent.
 fn page_for(client: Client, checklist: Checklist, uploads: io.Folder, explains: Bool) -> Text? {
+  // A request is written from the review of this client's own folder, for the checklist's year.
+  claim before files_of(_, folder) { folder == client.folder }
+  claim before identify(_, whose, year, order) {
+    whose == client and year == checklist.year and order == checklist.date_order
+  }
+
+  claim before review(whose, year, reviewed) {
+    whose == client and year == checklist.year and last identify returned all and all == reviewed
+  }
+
+  claim before letter.request(whose, year, described) {
+    whose == client and year == checklist.year and last review returned made and made == described
+  }
+
+  claim if result is some(page) and not explains {
+    last letter.request returned text and text == page
+  }
+
   files = files_of(uploads, client.folder) catch e {
     warn("there's no request for {client.name}: {e}")
     return none

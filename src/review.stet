@@ -86,6 +86,11 @@ pub fn review(client: Client, tax_year: Year, uploads: [Upload]) -> Review {
     }
   }
 
+  // A request asks about a statement that's called undated, so that has to be true too.
+  claim every file, upload in result.uploads {
+    if result.outcomes[file] is :unused(:undated) { gives_no_period(upload, client) }
+  }
+
   // Nobody works from a paper when a later revision has come under the same name.
   claim every file, upload in result.uploads {
     every other in result.uploads {
@@ -227,6 +232,14 @@ spec fn rules_out(reason: Reason, upload: Upload, uploads: [Upload]) -> Bool {
       at < uploads.size and upload.repeats(uploads[at]) and is_current(uploads[at], uploads)
     :defective(defect) => upload.file.defect == defect
     :unmatched | :other_year | :undated | :spare => false
+  }
+}
+
+spec fn gives_no_period(upload: Upload, client: Client) -> Bool {
+  opaque
+  :dated(date) = upload.name.dating else return not upload.accounts.is_empty()
+  any account in upload.accounts {
+    account < client.accounts.size and client.accounts[account].days_covered(date) is none
   }
 }
 
@@ -445,6 +458,9 @@ fn offers_of(upload: Upload, client: Client) -> List<Offer> {
 }
 
 fn why_left_over(upload: Upload, placed: Placement, client: Client, tax_year: Year) -> Reason {
+  claim result is :unmatched | :other_year | :undated | :spare
+  claim if result is :undated { gives_no_period(upload, client) }
+
   if upload.documents.is_empty() and upload.accounts.is_empty() { return :unmatched }
   is_in_period = offers_of(upload, client).any(offer => {
     reaching_back(offer, placed.closings[offer.account]).period
