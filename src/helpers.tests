@@ -33,3 +33,12 @@ pub fn uploads_of(client: Client, paths: List<Text>) -> List<Upload> {
 
   identify(files, client, 2026, :unknown)
 }
+
+// Leaves out the greeting and the remarks on files.
+pub fn asked_for(letter: Str) -> List<Text> {
+  letter.lines()
+    .filter(line => line.starts_with("- ") or line.starts_with("    "))
+    .filter_map(line => {
+      if line.contains("(") { none } else { Text(line.trim()) }
+    })
+}

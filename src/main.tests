@@ -1,5 +1,7 @@
 // These tests run the real main on a simulated machine.
 import server/scenarios { CommandResult, run_command, write_file }
+import ./helpers { asked_for }
+import ./seasons { AccountSeason }
 
 const two_clients = `
   {"year": 2026, "clients": [
@@ -120,12 +122,11 @@ test "the accountant is warned of what may have been overlooked" with scenarios 
   })
 }
 
-// Returns what's printed for Ann, who has these items. A path that starts with "empty/" is an empty
-// file.
-fn printed_for(items: Str, paths: List<Text>, flags: Str = "") -> Text {
-  list = `{"year": 2026, "clients": [{"name": "Ann", "folder": "ann", ` + items + "}]}"
-  var printed = ""
+// Runs the command for Ann. A path that starts with "empty/" is an empty file.
+fn run_for(list: Str, paths: List<Text>, flags: Str = "") -> CommandResult {
+  var ran = CommandResult {}
   scenarios.run(main, autostart: false, files: [("list.json", list)], () => {
+    write_file("up/ann/.keep", "")
     for path in paths {
       write_file(
         "up/ann/{path.trim_prefix("empty/")}",
@@ -134,11 +135,17 @@ fn printed_for(items: Str, paths: List<Text>, flags: Str = "") -> Text {
     }
 
     ran = run_command("--client ann list.json up {flags}".trim())
-    expect ran.exit_code == 0
-    printed = ran.stdout
   })
 
-  printed
+  ran
+}
+
+// Returns what's printed for Ann, who has these items.
+fn printed_for(items: Str, paths: List<Text>, flags: Str = "") -> Text {
+  list = `{"year": 2026, "clients": [{"name": "Ann", "folder": "ann", ` + items + "}]}"
+  ran = run_for(list, paths, flags)
+  expect ran.exit_code == 0
+  ran.stdout
 }
 
 fn asking_for(lines: Str) -> Text {
@@ -257,4 +264,20 @@ test "an unfinished correction replaces just what the whole file would" with sce
     "w2.pdf" is replaced by "{correction}".
 
     """
+}
+
+test "an account lacks the model's days, for any period and order of dates" (season: AccountSeason)
+    with scenarios {
+  ran = run_for(season.checklist(), season.paths())
+  if season.ends_before_it_starts() {
+    expect ran == CommandResult {
+      exit_code: 2,
+      stderr: "missing-papers: list.json: Ann's \"Chase\" ends before it starts\n",
+    }
+  } else {
+    lacking = season.lacking()
+    expect ran.exit_code == 0 and ran.stderr == ""
+    expect asked_for(ran.stdout) == lacking
+    expect ran.stdout.contains("We have everything") == lacking.is_empty()
+  }
 }

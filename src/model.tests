@@ -2,7 +2,7 @@
 // worked out from the papers themselves.
 import time { Date }
 import ./checklist { Cycle }
-import ./helpers { client, date, uploads_of }
+import ./helpers { asked_for, client, date, uploads_of }
 import ./letter { request }
 import ./periods { Period }
 import ./review { Outcome, review }
@@ -11,15 +11,6 @@ type Style = Int where 0 <= it <= 2
 type Revision = Int where 0 <= it <= 2
 
 fn mark(revision: Revision) -> Str { ["", " corrected", " Corrected 2"][revision] }
-
-// Leaves out the greeting and the remarks on files.
-fn asked_for(letter: Str) -> List<Text> {
-  letter.lines()
-    .filter(line => line.starts_with("- ") or line.starts_with("    "))
-    .filter_map(line => {
-      if line.contains("(") { none } else { Text(line.trim()) }
-    })
-}
 
 type Form = wages | interest | pension
 type Payer = acme | globex
