@@ -1,7 +1,7 @@
 // These tests run the real main on a simulated machine.
 import server/scenarios { CommandResult, run_command, write_file }
 import ./helpers { asked_for }
-import ./seasons { AccountSeason }
+import ./seasons { AccountSeason, DocumentSeason }
 
 const two_clients = `
   {"year": 2026, "clients": [
@@ -280,4 +280,12 @@ test "an account lacks the model's days, for any period and order of dates" (sea
     expect asked_for(ran.stdout) == lacking
     expect ran.stdout.contains("We have everything") == lacking.is_empty()
   }
+}
+
+test "the fewest documents are asked for, whatever years they're for" (season: DocumentSeason)
+    with scenarios {
+  ran = run_for(season.checklist(), season.paths())
+  expect ran.exit_code == 0
+  expect season.shortest_requests().has(asked_for(ran.stdout))
+  expect ran.stdout.contains("We have everything") == asked_for(ran.stdout).is_empty()
 }
