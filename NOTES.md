@@ -25,6 +25,7 @@
   case, punctuation, file type and fillers such as "copy". It also takes over the items they match.
 - If there are none, it replaces every earlier revision that matches one of its items, where one
   name only adds words to the other. A statement's dates have to agree, and so do any years.
+  A document whose date is unclear isn't a statement here, if its correction says when it was made.
 - A correction that's reworded beyond that is still preferred, but its original may fill a second
   item that it matches. A correction that goes unused is reported to the accountant.
 - A correction outranks any plain version. Then the higher number wins, and then the later date.

@@ -42,3 +42,22 @@ pub fn asked_for(letter: Str) -> List<Text> {
       if line.contains("(") { none } else { Text(line.trim()) }
     })
 }
+
+// What drawn names are made of.
+pub table Piece | text: Str {
+  year          | "2026"
+  later         | "2027"
+  number        | "03"
+  digit         | "2"
+  month         | "mar"
+  quarter       | "q"
+  dash          | "-"
+  space         | " "
+  to            | " to "
+  mark          | "corrected"
+  version       | "v"
+  open          | "("
+  close         | ")"
+  slash         | "/"
+  form          | "w2c"
+}

@@ -1,4 +1,4 @@
-import ./helpers { period }
+import ./helpers { Piece, period }
 
 fn read(path: Str, not_dates: List<Text> = []) -> Name {
   read_name(path, Conventions { tax_year: 2026, not_dates })
@@ -119,24 +119,6 @@ test "nothing but one whole later day, in a correction's own name, is read that 
     "2027-02-10/w2 corrected.pdf",
   )
   expect as_correction(path) is none
-}
-
-table Piece | text: Str {
-  year      | "2026"
-  later     | "2027"
-  number    | "03"
-  digit     | "2"
-  month     | "mar"
-  quarter   | "q"
-  dash      | "-"
-  space     | " "
-  to        | " to "
-  mark      | "corrected"
-  version   | "v"
-  open      | "("
-  close     | ")"
-  slash     | "/"
-  form      | "w2c"
 }
 
 test "any name can be read" (pieces: List<Piece>, ending: Text, phrase: Text) {

@@ -1,4 +1,4 @@
-import ./helpers { client, period, uploads_of }
+import ./helpers { Piece, client, period, uploads_of }
 
 fn review_of(client: Client, paths: List<Text>) -> Review {
   review(client, 2026, uploads_of(client, paths))
@@ -57,6 +57,12 @@ test "a superseded file isn't used, even to fill another item" {
   found = review_of(client(["*w2*", "*w2*"]), ["w2", "w2 corrected", "w2 corrected 2"])
   expect found.holder_paths() == ["w2 corrected 2", "-"]
   expect review_of(client(["*w2*"]), ["w2", "empty/w2 corrected"]).holder_paths() == ["-"]
+}
+
+test "a document with two dates is replaced, even if it matches an account too" {
+  name = "2027-02-10 chase 1099 Dec 2026"
+  found = review_of(client(["*1099*", "*1099*"], ["*chase*"]), [name, "{name} corrected"])
+  expect found.holder_paths() == ["{name} corrected", "-"]
 }
 
 test "a corrected copy is preferred even if its name is unrelated" {
@@ -128,4 +134,36 @@ test "an unused file has its reason" {
   expect found.outcome_of("chase") == :unused(:defective(:empty))
   expect found.outcome_of("chase 2026-03-45") == :unused(:undated)
   expect found.outcome_of(each("w2 2025", "chase 2025", "chase 2025-12")) == :unused(:other_year)
+}
+
+fn name_from(pieces: [Piece]) -> Text { "acme " + pieces.map(piece => piece.text).join("") }
+
+fn Review.used_count(self) -> Int { @outcomes.count(outcome => outcome is not :unused(_)) }
+
+test "whatever a file's name, a second download of it counts for nothing more" (
+  pieces: List<Piece>,
+) {
+  ann = client(each([], ["*", "*"]), ["*", "*"])
+  name = name_from(pieces)
+  again = name + each(" (1).pdf", "(12).pdf", " copy.PDF", ".jpg")
+  expect review_of(ann, ["{name}.pdf", again]).used_count()
+    == review_of(ann, ["{name}.pdf"]).used_count()
+}
+
+test "whatever a file's name, it's replaced by the same name with a mark" (pieces: List<Piece>) {
+  name = name_from(pieces.filter(piece => piece is not :mark | :form))
+  correction = each("{name} corrected.pdf", "Amended {name}.pdf", "{name} (revised).pdf")
+  found = review_of(client(["*"], each([], ["*"])), ["{name}.pdf", correction])
+
+  // "2026/2027-03-03" is read as 2027's paper, and its correction as 2026's.
+  years = found.uploads[0].name.years
+  if name.has('/')
+      and found.uploads[1].name.years is [later]
+      and later > 2026
+      and not years.is_empty()
+      and not years.has(later) {
+    expect found.outcome_of("{name}.pdf") is :unused(:other_year | :undated)
+  } else {
+    expect found.outcome_of("{name}.pdf") is :unused(:superseded(_))
+  }
 }

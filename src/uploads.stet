@@ -218,9 +218,13 @@ fn Upload.is_namesake_of(self, other: Upload) -> Bool {
 // Clients often reword a name when they send a correction. So two files are taken for one paper if
 // they match the same item, and one name only adds to the other. A statement's dates have to agree.
 fn Upload.resembles(self, other: Upload) -> Bool {
-  shares_item = @documents.any(item => other.documents.has(item))
-    or @accounts.any(item => other.accounts.has(item))
-  is_date_optional = @accounts.is_empty() and other.accounts.is_empty()
+  shares_document = @documents.any(item => other.documents.has(item))
+  shares_item = shares_document or @accounts.any(item => other.accounts.has(item))
+
+  // A later day that's read as when a correction was made leaves its original's date unclear.
+  may_have_same_day =
+    shares_document and @name.revision.made_on is not none and other.name.dating is :unclear
+  is_date_optional = (@accounts.is_empty() and other.accounts.is_empty()) or may_have_same_day
   shares_item
     and (@has_date_of(other) or (is_date_optional and (@date() is none or other.date() is none)))
     and @may_share_year(other)
@@ -239,6 +243,7 @@ fn Upload.may_share_year(self, other: Upload) -> Bool {
 }
 
 fn are_nested(a: [Text], b: [Text]) -> Bool {
+  if has_all(a, b) or has_all(b, a) { return true }
   left = joined_as_in(a, b)
   right = joined_as_in(b, a)
   has_all(left, right) or has_all(right, left)

@@ -54,6 +54,8 @@ test "a correction replaces its original, however it's worded" {
   later = each("w2 corrected on 2027-02-10", "w2 corrected Feb 2027")
   expect corrected_by_first([later, "w2 2026"]) == ["w2 2026"]
   expect corrected_by_first(["paypal 1099 corrected", "PayPal 1099"]) == ["PayPal 1099"]
+  expect corrected_by_first(["Joann Jo 1099 corrected", "Joann Jo Ann 1099"])
+    == ["Joann Jo Ann 1099"]
   expect corrected_by_first(["w2 corrected 2", "w2 corrected", "w2", "w2 corrected 3"])
     == ["w2 corrected", "w2"]
 }
