@@ -121,6 +121,15 @@ fn read_single(words: [Word], order: DateOrder) -> Reading? {
 fn whole_reading(scanned: Scanned, text_size: Size) -> Reading? {
   claim if scanned.size != text_size { result is none }
 
+  // It's the very day or month that was read, so February 30 never turns into another day.
+  claim if result is some(reading) {
+    scanned.year is some(y)
+      and scanned.month is some(m)
+      and Date.of(y, m, scanned.day else 1)?.day_number() == reading.period.first
+      and Date.of(y, m, scanned.day else time.month_length(y, m))?.day_number()
+        == reading.period.last
+  }
+
   if scanned.size != text_size { return none }
   year = try Year.of(try scanned.year)
   date = try Date.of(year, try scanned.month, scanned.day else 1)

@@ -78,6 +78,11 @@ test "bad input stops the run before any request" with scenarios {
       stderr: "missing-papers: \"typo\": no such file or folder\n",
     }
 
+    expect run_command("typo.json up") == CommandResult {
+      exit_code: 2,
+      stderr: "missing-papers: \"typo.json\": no such file or folder\n",
+    }
+
     write_file("list.json", `{"year": 26, "clients": []}`)
     expect run_command("list.json up") == CommandResult {
       exit_code: 2,
@@ -288,4 +293,16 @@ test "the fewest documents are asked for, whatever years they're for" (season: D
   expect ran.exit_code == 0
   expect season.shortest_requests().has(asked_for(ran.stdout))
   expect ran.stdout.contains("We have everything") == asked_for(ran.stdout).is_empty()
+}
+
+test "an earlier year's correction that may have lost to its original is reported" with scenarios {
+  list = `
+    {"year": 2026, "clients": [{"name": "Ann", "folder": "ann", "documents": [
+      {"name": "Return", "patterns": ["return*"], "year": 2025}]}]}
+    `
+  warning = "missing-papers: check a correction from Ann:"
+  expect run_for(list, ["return 2025", "return amended 2026-06-10"]).stderr
+    == "{warning} \"return amended 2026-06-10\" seems to be for other dates.\n"
+  expect run_for(list, ["return 2025 amended 2026-06-10", "return 2025 amended 2026-09-01"]).stderr
+    == "{warning} \"return 2025 amended 2026-09-01\" isn't needed.\n"
 }
