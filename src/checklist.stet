@@ -161,6 +161,5 @@ proof fn length_of_cycle(earlier: Date, closing: Date, cycle: Cycle) {
   spec days = time.epoch_day(closing) - time.epoch_day(earlier)
   claim if cycle is :monthly { 28 <= days <= 31 } else { 89 <= days <= 92 } by {
     time.year_length(earlier.year)
-    cases closing.month
   }
 }

@@ -6,7 +6,6 @@ proof fn lines_read_back(lines: [[u8]]) {
   claim lines.join("\n").parts('\n') == lines
 
   earlier = lines[..lines.size - 1]
-  parts_join(earlier.join("\n"), '\n', lines[lines.size - 1])
   if earlier.size > 0 { lines_read_back(earlier) }
 }
 
