@@ -428,15 +428,30 @@ fn reasons_to_set_aside(uploads: [Upload]) -> List<Reason?> {
   claim every file, upload in uploads { (result[file] is none) == is_usable(upload, uploads) }
 
   corrections = uploads.map(upload => uploads.find_where(other => other.corrects(upload)))
-  List.filled_by(uploads.size, file => {
-    if corrections[file] is some(correction) { return Reason.superseded(correction) }
-    if uploads[file].file.defect is some(defect) { return Reason.defective(defect) }
-    for at, other in uploads {
-      if corrections[at] is none and uploads[file].repeats(other) { return Reason.repeats(at) }
-    }
+  List.filled_by(uploads.size, file => reason_to_set_aside(file, uploads, corrections))
+}
 
-    none
-  })
+// `corrections` has a file that corrects each upload, if any does.
+fn reason_to_set_aside(file: Size, uploads: [Upload], corrections: [Int?]) -> Reason? {
+  proved require file < uploads.size and corrections.size == uploads.size
+  proved require every at, upload in uploads {
+    if corrections[at] is some(correction) {
+      0 <= correction < uploads.size and uploads[correction].corrects(upload)
+    } else {
+      every other in uploads { not other.corrects(upload) }
+    }
+  }
+
+  claim (result is none) == is_usable(uploads[file], uploads)
+  claim if result is some(reason) { rules_out(reason, uploads[file], uploads) }
+
+  if corrections[file] is some(correction) { return :superseded(correction) }
+  if uploads[file].file.defect is some(defect) { return :defective(defect) }
+  for at, other in uploads {
+    if corrections[at] is none and uploads[file].repeats(other) { return :repeats(at) }
+  }
+
+  none
 }
 
 // A name that gives no year is taken to be for the right one.
