@@ -36,8 +36,12 @@ fn load_checklist(file: cli.File) -> Checklist {
 fn page_for(client: Client, checklist: Checklist, uploads: io.Folder, explains: Bool) -> Text? {
   // A request is written from the review of this client's own folder, for the checklist's year.
   claim before files_of(_, folder) { folder == client.folder }
-  claim before identify(_, whose, year, order) {
-    whose == client and year == checklist.year and order == checklist.date_order
+  claim before identify(given, whose, year, order) {
+    whose == client
+      and year == checklist.year
+      and order == checklist.date_order
+      and last files_of returned listed
+      and given == (listed else [])
   }
 
   claim before review(whose, year, reviewed) {
