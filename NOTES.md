@@ -3,6 +3,13 @@
 ## Open questions
 - **Does a second copy give a closing date, if the first copy counts for another item?** It doesn't,
   since the two are one paper. Otherwise sending a file twice could close a gap.
+- **For a document with an earlier `year` of its own, is a day after that year when a correction was
+  made?** It isn't: the day has to be after the tax year, as one within it may date this year's
+  paper. That strains rule 3. For a 2025 document in tax year 2026, `return 2025` counts ahead of
+  `return amended 2026-06-10`, and `return 2025 amended 2026-06-10` ahead of the same name with
+  `2026-09-01`. The accountant is warned of the unused correction.
+- **Are `W2 copy 2.pdf` and `W2 (100).pdf` copies of `W2.pdf`?** They aren't, so each may fill an
+  item of its own. A bare number, or one of three digits or more, may tell two papers apart.
 
 ## Rules that must always hold
 1. One file never satisfies two separate checklist items.
