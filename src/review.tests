@@ -155,15 +155,23 @@ test "whatever a file's name, it's replaced by the same name with a mark" (piece
   correction = each("{name} corrected.pdf", "Amended {name}.pdf", "{name} (revised).pdf")
   found = review_of(client(["*"], each([], ["*"])), ["{name}.pdf", correction])
 
-  // "2026/2027-03-03" is read as 2027's paper, and its correction as 2026's.
+  // The next test has the one exception, where the two are read as different years' papers.
   years = found.uploads[0].name.years
-  if name.has('/')
-      and found.uploads[1].name.years is [later]
-      and later > 2026
-      and not years.is_empty()
-      and not years.has(later) {
-    expect found.outcome_of("{name}.pdf") is :unused(:other_year | :undated)
+  is_later_than_folder = name.has('/')
+    and found.uploads[1].name.years is [later]
+    and later > 2026
+    and not years.is_empty()
+    and not years.has(later)
+  outcome = found.outcome_of("{name}.pdf")
+  expect if is_later_than_folder {
+    outcome is :unused(:other_year | :undated)
   } else {
-    expect found.outcome_of("{name}.pdf") is :unused(:superseded(_))
+    outcome is :unused(:superseded(_))
   }
+}
+
+test "in a year's folder, a later day makes the original another year's, but not its correction" {
+  found = review_of(client(["*", "*"]), ["2026/w2 2027-03-03", "2026/w2 2027-03-03 corrected"])
+  expect found.holder_paths() == ["2026/w2 2027-03-03 corrected", "-"]
+  expect found.outcome_of("2026/w2 2027-03-03") == :unused(:other_year)
 }
