@@ -175,3 +175,15 @@ test "in a year's folder, a later day makes the original another year's, but not
   expect found.holder_paths() == ["2026/w2 2027-03-03 corrected", "-"]
   expect found.outcome_of("2026/w2 2027-03-03") == :unused(:other_year)
 }
+
+test "a correction replaces an original whose own name or folder has a mark" {
+  (original, correction) = each(
+    ("W2 Dept of Corrections.pdf", "W2 Dept of Corrections corrected.pdf"),
+    ("amended return W2.pdf", "amended return W2 corrected.pdf"),
+    ("updated/W2.pdf", "updated/W2 corrected.pdf"),
+    ("v3/W2.pdf", "v3/W2 v2.pdf"),
+    ("updated 2027-03-05/W2.pdf", "updated 2027-03-05/W2 corrected 2027-02-10.pdf"),
+  )
+  expect review_of(client(["*w2*", "*w2*"]), [original, correction]).holder_paths()
+    == [correction, "-"]
+}
