@@ -75,6 +75,15 @@ table Mark  | text: Str {
   rev3      | "rev 3"
 }
 
+// What all of a client's names start with, whether or not they're corrections.
+table Prefix | text: Str {
+  nothing    | ""
+  employer   | "Corrections Dept "
+  updated    | "updated/"
+  version    | "taxes v3/"
+  dated      | "Amended 2027-06-30/"
+}
+
 type Separator = space | underscore | dash
 type Place = Int where 0 <= it <= 4
 
@@ -91,7 +100,7 @@ data Sending {
 
 type Sendings = List<Sending> where it.size <= 6
 
-fn Sending.path(self, mark: Mark) -> Text {
+fn Sending.path(self, prefix: Prefix, mark: Mark) -> Text {
   var words: List<Text> = ["W2", @payer.name]
   if @has_year { words.push("2026") }
   if @weeks_later is some(weeks) {
@@ -109,15 +118,16 @@ fn Sending.path(self, mark: Mark) -> Text {
     words.insert(@day_place % (words.size + 1), written)
   }
 
-  words.join([" ", "_", "-"][Int(@separator)]) + ".pdf"
+  prefix.text + words.join([" ", "_", "-"][Int(@separator)]) + ".pdf"
 }
 
 test "only a payer's latest W-2 counts, wherever its name says when it was made" (
   sendings: Sendings,
+  prefix: Prefix,
   mark: Mark,
 ) {
   ann = client(["*w2*", "*w2*", "*w2*"])
-  paths = Set.of(sendings.map(sending => sending.path(mark))).keys()
+  paths = Set.of(sendings.map(sending => sending.path(prefix, mark))).keys()
   found = review(ann, 2026, uploads_of(ann, paths))
   counted = found.holders.filter_map(holder => found.uploads[try holder].file.path)
 
@@ -126,7 +136,9 @@ test "only a payer's latest W-2 counts, wherever its name says when it was made"
     latest = sent.filter_map(sending => sending.weeks_later).max()
     own = counted.filter(path => path.contains(payer.name))
     expect own.size == min(sent.size, 1)
-    expect own.all(path => sent.any(each => each.weeks_later == latest and each.path(mark) == path))
+    expect own.all(
+      path => sent.any(each => each.weeks_later == latest and each.path(prefix, mark) == path)
+    )
   }
 }
 

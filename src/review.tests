@@ -151,7 +151,7 @@ test "whatever a file's name, a second download of it counts for nothing more" (
 }
 
 test "whatever a file's name, it's replaced by the same name with a mark" (pieces: List<Piece>) {
-  name = name_from(pieces.filter(piece => piece is not :mark | :form))
+  name = name_from(pieces)
   correction = each("{name} corrected.pdf", "Amended {name}.pdf", "{name} (revised).pdf")
   found = review_of(client(["*"], each([], ["*"])), ["{name}.pdf", correction])
 
