@@ -35,7 +35,9 @@
   A document whose date is unclear isn't a statement here, if its correction says when it was made.
 - A correction that's reworded beyond that is still preferred, but its original may fill a second
   item that it matches. A correction that goes unused is reported to the accountant.
-- A correction outranks any plain version. Then the higher number wins, and then the later date.
+- A correction outranks any plain version. Then the higher number wins, and then the later date. The
+  marks in folders' names count too. In a tie, the path whose marks add up to more is later, so
+  `updated/W2 corrected.pdf` replaces `updated/W2.pdf`. Last, the date in the file's own name decides.
 - One digit between a mark and a year is the mark's number, as in `rev 3 2026`. After a word such as
   "corrected", it has to be joined to both in the same way, so `corrected 3-2026` has no number.
 - A date just after a correction's mark is when it was made, if the name has another date or it's

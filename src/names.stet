@@ -14,21 +14,38 @@ pub data Conventions {
 
 pub type Dating = undated | unclear | dated(Period)
 
-pub data Revision { is_corrected: Bool = false, number: Int = 1, made_on: Period? = none }
+// What the marks in a file's name and its folders say, taken together.
+pub data Revision {
+  is_corrected: Bool = false,
+  number: Int = 1,          // The highest that a mark has.
+  latest: Period? = none,   // The latest date that a mark has.
+  steps: Int = 0,           // The revisions that the marks add up to. "v3 corrected" has three.
+  made_on: Period? = none,  // The date in the file's own name, or else its nearest folder's.
+}
 
 // A copy with a higher rank replaces one with a lower rank.
-pub fn Revision.rank(self) -> (Bool, Int, Int) {
-  (@is_corrected, @number, @made_on?.first else Int.min_value())
+pub fn Revision.rank(self) -> (Bool, Int, Int, Int, Int) {
+  no_date = Int.min_value()
+  (@is_corrected, @number, @latest?.first else no_date, @steps, @made_on?.first else no_date)
 }
 
 // A correction comes after any plain version. Then the higher number is later, and then the later
-// date. Claims use this in place of `rank`, so that a slip in that can't change them too.
+// date. Those may come from a mark that both files have, as in a folder named "updated", so then
+// their other marks decide.
+// Claims use this in place of `rank`, so that a slip in that can't change them too.
 pub spec fn Revision.is_later_than(self, other: Revision) -> Bool {
   if @is_corrected != other.is_corrected { return @is_corrected }
   if @number != other.number { return @number > other.number }
-  made = @made_on else return false
-  other_made = other.made_on else return true
-  made.first > other_made.first
+  if starts_after(@latest, other.latest) { return true }
+  if starts_after(other.latest, @latest) { return false }
+  if @steps != other.steps { return @steps > other.steps }
+  starts_after(@made_on, other.made_on)
+}
+
+spec fn starts_after(date: Period?, other: Period?) -> Bool {
+  later = date else return false
+  earlier = other else return true
+  later.first > earlier.first
 }
 
 pub fn Revision.is_original(self) -> Bool { not @is_corrected and @number <= 1 }
@@ -171,7 +188,10 @@ fn blank_out(edit word: Word) { word = Word { text: "", joint: word.joint } }
 
 // Moves the date when a correction was made into the revision.
 fn blank_out_date_made(edit words: List<Word>, made: Run, edit revision: Revision) {
-  revision.made_on = made.period
+  date = made.period else panic("only a date that can be read says when a correction was made")
+  revision.made_on = date
+  is_latest = if revision.latest is some(latest) { latest.first < date.first } else { true }
+  if is_latest { revision.latest = date }
   for edit word in words[made.start..made.end] { blank_out(edit word) }
 }
 
@@ -184,7 +204,9 @@ fn blank_out_marks(edit words: List<Word>, edit revision: Revision) -> List<Size
     if not is_correction and (number is none or not version_words.has(words[at].text)) { continue }
 
     revision.is_corrected = revision.is_corrected or is_correction
-    revision.number = max(revision.number, number else 1)
+    count = max(number else 1, 1)
+    revision.number = max(revision.number, count)
+    revision.steps += if is_correction { count } else { count - 1 }
     end = at + if number is not none or words.get(at + 1)?.text == "on" { 2 } else { 1 }
     for edit word in words[at..end] { blank_out(edit word) }
     ends.push(end)
