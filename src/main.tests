@@ -306,3 +306,13 @@ test "an earlier year's correction that may have lost to its original is reporte
   expect run_for(list, ["return 2025 amended 2026-06-10", "return 2025 amended 2026-09-01"]).stderr
     == "{warning} \"return 2025 amended 2026-09-01\" isn't needed.\n"
 }
+
+test "the k of a 401k doesn't take a digit from the date after it" with scenarios {
+  paths: List<Text> = ["401k 3-31-2026.pdf", "401k 5 Jan 2026.pdf", "401k 1-10-2026.pdf"]
+  expect printed_for(one_account("401k", `"closes": "monthly"`), paths, "--explain") == """
+    "401k 1-10-2026.pdf" doesn't say clearly in its name which dates it covers.
+    "401k 3-31-2026.pdf" counts as 401k, March 2026.
+    "401k 5 Jan 2026.pdf" counts as 401k, December 6, 2025 through January 5, 2026.
+
+    """
+}
