@@ -1,3 +1,4 @@
+import time
 import ./helpers { Piece, period }
 
 fn read(path: Str, not_dates: List<Text> = []) -> Name {
@@ -126,4 +127,52 @@ test "any name can be read" (pieces: List<Piece>, ending: Text, phrase: Text) {
   name = read(path, [phrase])
   if name.dating is :dated(_) { expect not name.years.is_empty() }
   expect as_correction(path)?.revision.is_original() != true
+}
+
+table DayStyle | order: DateOrder {
+  iso          | :unknown
+  month_first  | :month_first
+  day_first    | :day_first
+  day_by_name  | :unknown
+  ordinal      | :unknown
+}
+
+fn DayStyle.text_of(self, day: Date, between: Str) -> Text {
+  month = time.month_names[day.month - 1]
+  fields: List<Text> = match self {
+    :iso => ["{day.year}", day.month.zero_pad(2), day.day.zero_pad(2)]
+    :month_first => ["{day.month}", "{day.day}", "{day.year}"]
+    :day_first => ["{day.day}", "{day.month}", "{day.year}"]
+    :day_by_name => ["{day.day}", month, "{day.year}"]
+    :ordinal => ["{day.day}th", month, "{day.year}"]
+  }
+
+  fields.join(between)
+}
+
+test "a day is read whole, whatever name, initial or form comes before it" (
+  month: time.Month,
+  number: time.Day,
+  style: DayStyle,
+) {
+  day = Date { year: 2026, month, day: 1 }.with_day(number)
+  before = each(
+    "Chase ",
+    "Ann K ",
+    "Bob W. ",
+    "Circle_K_",
+    "401k ",
+    "401k",
+    "401-K-",
+    "401(k) ",
+    "403b ",
+    "1099-K ",
+    "W2 ",
+    "W-2 ",
+    "K1_",
+    "K-1 ",
+  )
+  path = "{before}{style.text_of(day, each("-", "_", " "))}.pdf"
+  expect read_name(path, Conventions { tax_year: 2026, date_order: style.order }).dating
+    == :dated(period("{day}", "{day}"))
 }
