@@ -23,8 +23,11 @@ pub fn Word.is_part_of_date(self) -> Bool { @kind is not :through | :label }
 
 pub fn words_of(name: Str) -> List<Word> {
   var words = List<Word>()
-  for piece in take pieces_of(name) {
-    if piece.text.to_u64() is not none {
+  pieces = pieces_of(name)
+  for at, piece in pieces {
+    if is_digit_of_form(pieces[..at], piece, pieces[at + 1..]) {
+      words.push(piece)
+    } else if piece.text.to_u64() is not none {
       add_number(edit words, piece)
     } else if not is_ordinal_ending(piece, words) {
       text = if piece.text == "sept" { "sep" } else { piece.text }
@@ -78,7 +81,7 @@ fn pieces_of(name: Str) -> List<Word> {
 
 fn kind_of_letters(text: Str) -> Kind {
   if text is "to" | "through" | "thru" { return :through }
-  is_month = time.month_names.any(name => {
+  is_month = text == "sept" or time.month_names.any(name => {
     text.equals_no_case_ascii(name) or text.equals_no_case_ascii(name.first_bytes(3))
   })
 
@@ -86,20 +89,43 @@ fn kind_of_letters(text: Str) -> Kind {
 }
 
 fn is_ordinal_ending(piece: Word, before: [Word]) -> Bool {
-  piece.joint is :nothing
-    and piece.text is "st" | "nd" | "rd" | "th"
-    and before.last()?.kind == Kind.number
+  may_end_ordinal(piece) and before.last()?.kind == Kind.number
 }
 
-fn add_number(edit words: List<Word>, take piece: Word) {
+fn may_end_ordinal(piece: Word) -> Bool {
+  piece.joint is :nothing and piece.text is "st" | "nd" | "rd" | "th"
+}
+
+// The digit in W-2 or K1 is part of a form's name. The one in "Ann K 1-10-2026" starts a day.
+fn is_digit_of_form(before: [Word], piece: Word, after: [Word]) -> Bool {
+  letter = before.last() else return false
+  if piece.text.size > 1 or not piece.text[0].is_digit() or piece.joint is :other { return false }
+  if letter.text is not "w" | "k" { return false }
+  if before.last_items(2) is [number, _] and "{number.text}{letter.text}" is "401k" | "1099k" {
+    return false
+  }
+
+  rest = if after.first() is some(next) and may_end_ordinal(next) { after[1..] } else { after }
+  [middle, year, ..] = rest else return true
+  if not may_end_day(middle, year) { return true }
+
+  is_nearer_letter = piece.joint is :nothing or (piece.joint is :dash and middle.joint is not :dash)
+  is_nearer_letter and "{letter.text}{piece.text}" is "w2" | "k1"
+}
+
+fn may_end_day(middle: Word, year: Word) -> Bool {
+  (number_in(middle.text, 1, 31) is not none or kind_of_letters(middle.text) is :month)
+    and year_in(year.text) is not none
+    and middle.joint is not :other
+    and year.joint is not :other
+}
+
+fn add_number(edit words: List<Word>, piece: Word) {
   if piece.text.size == 1 and piece.joint is not :other and edit words.last() is some(previous) {
     if previous.text is "q" | "qtr" | "quarter" and number_in(piece.text, 1, 4) is some(quarter) {
       previous = Word { text: "q{quarter}", joint: previous.joint, kind: :quarter(3 * quarter - 2) }
       return
     }
-
-    // The digit in W-2 or K1 is part of a form's name.
-    if previous.text is "w" | "k" { return words.push(piece) }
   }
 
   for at, digits in date_fields(piece.text) {

@@ -31,3 +31,10 @@ test "dates are found however they're spelled" {
 test "any name can be split" (name: Text) {
   expect words_of(name).all(word => not word.text.is_empty())
 }
+
+test "a form keeps its digit, unless that's as close to the rest of a day" {
+  expect date_parts(each("K-1 03-2026", "W2-03-2026", "1065K1_03_2026")) == "03 2026"
+  expect date_parts(each("W 2 2026", "w-2-2026", "K-3 2026")) == "2026"
+  expect date_parts(each("ann-k-1-10-2026", "AnnK - 1-10-2026")) == "1 10 2026"
+  expect date_parts("Ann K - 5 Sept 2026") == "5 sep 2026"
+}
