@@ -187,3 +187,11 @@ test "a correction replaces an original whose own name or folder has a mark" {
   expect review_of(client(["*w2*", "*w2*"]), [original, correction]).holder_paths()
     == [correction, "-"]
 }
+
+test "a version of two digits replaces an earlier one, though a year comes next" {
+  (earlier, later) = each(("w2 v9 2026", "w2 v10 2026"), ("w2_v01_2026", "w2_v02_2026"))
+  expect review_of(client(["*w2*", "*w2*"]), [earlier, later]).holder_paths() == [later, "-"]
+
+  found = review_of(client([], ["chase*"]), ["chase 2026-03", "chase v02 2026-03"])
+  expect found.outcome_of("chase v02 2026-03") is :covers(_)
+}
