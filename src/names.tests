@@ -176,3 +176,17 @@ test "a day is read whole, whatever name, initial or form comes before it" (
   expect read_name(path, Conventions { tax_year: 2026, date_order: style.order }).dating
     == :dated(period("{day}", "{day}"))
 }
+
+type Version = Int where 1 <= it <= 99
+
+test "a version that's written as one word reads the same on either side of a date" (
+  number: Version,
+  is_padded: Bool,
+) {
+  version = each("v", "Rev") + if is_padded { number.zero_pad(2) } else { "{number}" }
+  date = each("2026", "2026-03", "03-2026", "202603", "March 2026", "Q1 2026", "3-31-2026")
+  between = each(" ", "_")
+  first = read(["chase", version, date].join(between))
+  expect first.revision.number == number
+  expect first == read(["chase", date, version].join(between))
+}
