@@ -40,6 +40,7 @@
   `updated/W2 corrected.pdf` replaces `updated/W2.pdf`. Last, the date in the file's own name decides.
 - One digit between a mark and a year is the mark's number, as in `rev 3 2026`. After a word such as
   "corrected", it has to be joined to both in the same way, so `corrected 3-2026` has no number.
+  Two digits there are a month, unless they're run into a version's word, as in `v10 2026`.
 - A date just after a correction's mark is when it was made, if the name has another date or it's
   after the tax year. For a day elsewhere in the name (README.md), a version such as `v2` is a
   correction too, and one that matches no pattern itself goes by what its original matches.

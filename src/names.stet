@@ -225,6 +225,10 @@ fn revision_number(after: [Word], is_correction: Bool) -> Int? {
   word = try after.first()
   if word.kind is not :number { return none }
   if after.get(1) is some(next) and next.joint is not :other and next.is_part_of_date() {
+    // "v10" is one word, unless it runs on into a day, as in "v10-15-2026".
+    is_one_word = word.joint is :nothing and not is_correction
+    if is_one_word and (next.joint is :space or next.kind is :year(_)) { return word.text.to_int() }
+
     // A month needs two digits, so "rev 3 2026" has none. But "corrected 3-2026" may be the
     // correction of a paper that's named "3-2026".
     is_before_year = next.kind is :year(_) and (next.joint == word.joint or not is_correction)
