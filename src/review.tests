@@ -195,3 +195,8 @@ test "a version of two digits replaces an earlier one, though a year comes next"
   found = review_of(client([], ["chase*"]), ["chase 2026-03", "chase v02 2026-03"])
   expect found.outcome_of("chase v02 2026-03") is :covers(_)
 }
+
+test "last year's paper doesn't count, though a date runs into its year" {
+  path = each("W2_2025_20260131.pdf", "2026-01-31 2025 W2.pdf", "2024-25/W2.pdf", "2025-12/W2.pdf")
+  expect review_of(client(["*w2*"]), [path]).outcome_of(path) == :unused(:other_year)
+}
