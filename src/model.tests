@@ -84,7 +84,12 @@ table Prefix | text: Str {
   dated      | "Amended 2027-06-30/"
 }
 
-type Separator = space | underscore | dash
+table Separator | text: Str {
+  space         | " "
+  underscore    | "_"
+  dash          | "-"
+}
+
 type Place = Int where 0 <= it <= 4
 
 // A W-2 as it was first sent, or a correction that was made some weeks after the tax year.
@@ -118,7 +123,7 @@ fn Sending.path(self, prefix: Prefix, mark: Mark) -> Text {
     words.insert(@day_place % (words.size + 1), written)
   }
 
-  prefix.text + words.join([" ", "_", "-"][Int(@separator)]) + ".pdf"
+  prefix.text + words.join(@separator.text) + ".pdf"
 }
 
 test "only a payer's latest W-2 counts, wherever its name says when it was made" (
@@ -285,4 +290,38 @@ test "an account lacks just the days that its run of closing dates leaves" (
 
     expect found.gaps[account].flat_map(gap => gap.days()) == lacking
   }
+}
+
+type PaperYear = Int where 2024 <= it <= 2026
+type YearPlace = before_date | after_date | apart | in_folder
+
+// A W-2 has its own year in its name, and the date when it was saved, in the next year. Or it's in
+// a folder that's named for a part of its own year.
+test "a W-2 counts just if it's the tax year's, whatever date is beside its year" (
+  year: PaperYear,
+  place: YearPlace,
+  month: time.Month,
+  separator: Separator,
+) {
+  digits = month.zero_pad(2)
+  name = time.month_names[month - 1]
+  at = if place is :in_folder { year } else { year + 1 }
+  saved = each(
+    "{at}-{digits}-05",
+    "{at}{digits}28",
+    "{digits}.05.{at}",
+    "{name} 5, {at}",
+    "{at}-{digits}",
+    "{name} {at}",
+  )
+  words: List<Text> = match place {
+    :before_date => ["W2", "{year}", saved]
+    :after_date => [saved, "{year}", "W2"]
+    :apart => ["{year}", "W2", saved]
+    :in_folder => ["Taxes", "{saved}/W2"]
+  }
+
+  ann = client(["*w2*"])
+  found = review(ann, 2026, uploads_of(ann, [words.join(separator.text) + ".pdf"]))
+  expect (found.holders == [0]) == (year == 2026)
 }
