@@ -52,7 +52,9 @@
   That includes a word that only one of them splits, as with `PayPal`, `Pay-Pal` and `paypal`.
 - A document with no year in its name or its folders is taken to be for the right year. One that
   only has another year isn't, even if that's the day it was scanned. When a correction was made
-  gives no year.
+  gives no year, and nor does a folder's date in or after the tax year.
+- A year counts ahead of a date's year in the same name, so `W2_2025_20260131.pdf` is for 2025.
+  `2025-26` is both years. A file's own name counts ahead of its folders'.
 - A name with no year is a copy of the same name with the tax year. If all the documents that it
   matches are for one other year, it's a copy of that year's instead.
 - A statement's period comes from its own name, never from a folder's or from a year alone.

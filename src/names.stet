@@ -110,9 +110,14 @@ fn read_path(path: Str, conventions: Conventions, made: Run?) -> Name {
     if is_file { dating = part.dating() }
     labels.append(part.labels(keeps_dates: not is_file or dating is :unclear))
 
-    stated = part.years(part.runs.filter(run => part.is_only_years(run)))
-    implied = if is_file { part.years(part.runs) } else { [] }
-    if not stated.is_empty() { years = stated } else if not implied.is_empty() { years = implied }
+    // A folder's date may be when its files were sent, but nobody sends a paper before its year.
+    stated = part.stated_years()
+    implied = part.years(part.runs)
+    if not stated.is_empty() {
+      years = stated
+    } else if implied.any(year => is_file or year < conventions.tax_year) {
+      years = implied
+    }
   }
 
   Name { labels, years, dating, revision }
@@ -248,9 +253,51 @@ fn Part.years(self, runs: [Run]) -> List<Year> {
     for word in @words[run.start..run.end] {
       if word.kind is :year(year) { years.push_unique(year) }
     }
+
+    if end_of_span(@words[run.start..run.end]) is some(year) { years.push_unique(year) }
   }
 
   years.sorted()
+}
+
+// "2025-26" ends in 2026, but "2011-12" is a month.
+fn end_of_span(words: [Word]) -> Year? {
+  [first, last] = words else return none
+  :year(year) = first.kind else return none
+  next = try Year.of(year + 1)
+  if last.joint is :dash and last.text.to_int() == next % 100 and next % 100 > 12 {
+    next
+  } else {
+    none
+  }
+}
+
+// Returns the years that aren't part of a date.
+fn Part.stated_years(self) -> List<Year> {
+  var years = @years(@runs.filter(run => @is_only_years(run)))
+  for run in @runs {
+    if run.period is none and year_beside_date(@words[run.start..run.end]) is some(year) {
+      years.push_unique(year)
+    }
+  }
+
+  years.sorted()
+}
+
+// In "2025 2026-01-31", a paper's year runs into the later date when it was saved.
+fn year_beside_date(words: [Word]) -> Year? {
+  for (end, rest) in [(words.first(), words[1..]), (words.last(), words[..words.size - 1])] {
+    some(:year(year)) = end?.kind else continue
+    is_date = [DateOrder.month_first, :day_first].any(order => {
+      runs_in(rest, order) is [run]
+        and run.period is some(date)
+        and Date.from_day_number(date.first).year > year
+    })
+
+    if is_date { return year }
+  }
+
+  none
 }
 
 // A name is dated only if it has one date, and nothing else in it looks like part of another.

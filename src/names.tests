@@ -48,7 +48,9 @@ test "a year that's stated counts before one in a date, and a file's before its 
   expect read("w2 2025 scanned 2026-02-01.pdf").years == [2025]
   expect read("2025/w2.pdf").years == [2025]
   expect read("2025/W-2 2026-12-31.pdf").years == [2026]
-  expect read("tuition 2025-2026.pdf").years == [2025, 2026]
+  expect read(each("tuition 2025-2026.pdf", "tuition 2025-26.pdf", "2025-26/tuition.pdf")).years
+    == [2025, 2026]
+  expect read("chase 2025-12_2026-01.pdf").years == [2025, 2026]
   expect read(each("1099.pdf", "2027-01-05/w2.pdf", "w2 corrected 2027-02-10.pdf")).years == []
 }
 
