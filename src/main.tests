@@ -303,8 +303,16 @@ test "an earlier year's correction that may have lost to its original is reporte
   warning = "missing-papers: check a correction from Ann:"
   expect run_for(list, ["return 2025", "return amended 2026-06-10"]).stderr
     == "{warning} \"return amended 2026-06-10\" seems to be for other dates.\n"
-  expect run_for(list, ["return 2025 amended 2026-06-10", "return 2025 amended 2026-09-01"]).stderr
-    == "{warning} \"return 2025 amended 2026-09-01\" isn't needed.\n"
+}
+
+test "the later of two corrections counts, where the names give an earlier year" with scenarios {
+  items = `"documents": [{"name": "Return", "patterns": ["return*"], "year": 2025}]`
+  paths: List<Text> = ["return 2025 amended 2026-06-10", "return 2025 amended 2026-09-01"]
+  expect printed_for(items, paths, "--explain") == """
+    "return 2025 amended 2026-06-10" is replaced by "return 2025 amended 2026-09-01".
+    "return 2025 amended 2026-09-01" counts as Return.
+
+    """
 }
 
 test "the k of a 401k doesn't take a digit from the date after it" with scenarios {
