@@ -92,7 +92,7 @@ table Separator | text: Str {
 
 type Place = Int where 0 <= it <= 4
 
-// A W-2 as it was first sent, or a correction that was made some weeks after the tax year.
+// A W-2 as it was first sent, or a correction that was made some weeks after the W-2's year.
 data Sending {
   payer: Payer,
   weeks_later: u8?,
@@ -105,11 +105,15 @@ data Sending {
 
 type Sendings = List<Sending> where it.size <= 6
 
-fn Sending.path(self, prefix: Prefix, mark: Mark) -> Text {
+type PaperYear = Int where 2024 <= it <= 2026
+
+// Only the tax year may be left out of a name.
+fn Sending.path(self, year: PaperYear, prefix: Prefix, mark: Mark) -> Text {
+  has_year = @has_year or year < 2026
   var words: List<Text> = ["W2", @payer.name]
-  if @has_year { words.push("2026") }
+  if has_year { words.push("{year}") }
   if @weeks_later is some(weeks) {
-    day = date("2027-01-01").plus_days(7 * Int(weeks)) else panic("that's within five years")
+    day = date("{year + 1}-01-01").plus_days(7 * Int(weeks)) else panic("that's within five years")
     written = match @style {
       0 => "{day}"
       1 => "{day}".replace("-", "")
@@ -118,7 +122,7 @@ fn Sending.path(self, prefix: Prefix, mark: Mark) -> Text {
 
     // "corrected 2-2026" reads two ways, as its number could be a month, so it follows the year.
     place = @mark_place % (words.size + 1)
-    is_unclear = mark is :second and @separator is :dash and place == 2 and @has_year
+    is_unclear = mark is :second and @separator is :dash and place == 2 and has_year
     words.insert(if is_unclear { 3 } else { place }, mark.text)
     words.insert(@day_place % (words.size + 1), written)
   }
@@ -128,11 +132,13 @@ fn Sending.path(self, prefix: Prefix, mark: Mark) -> Text {
 
 test "only a payer's latest W-2 counts, wherever its name says when it was made" (
   sendings: Sendings,
+  year: PaperYear,
   prefix: Prefix,
   mark: Mark,
 ) {
-  ann = client(["*w2*", "*w2*", "*w2*"])
-  paths = Set.of(sendings.map(sending => sending.path(prefix, mark))).keys()
+  var ann = client(["*w2*", "*w2*", "*w2*"])
+  for edit document in ann.documents { document.year = year }
+  paths = Set.of(sendings.map(sending => sending.path(year, prefix, mark))).keys()
   found = review(ann, 2026, uploads_of(ann, paths))
   counted = found.holders.filter_map(holder => found.uploads[try holder].file.path)
 
@@ -142,7 +148,7 @@ test "only a payer's latest W-2 counts, wherever its name says when it was made"
     own = counted.filter(path => path.contains(payer.name))
     expect own.size == min(sent.size, 1)
     expect own.all(
-      path => sent.any(each => each.weeks_later == latest and each.path(prefix, mark) == path)
+      path => sent.any(each => each.weeks_later == latest and each.path(year, prefix, mark) == path)
     )
   }
 }
@@ -292,7 +298,6 @@ test "an account lacks just the days that its run of closing dates leaves" (
   }
 }
 
-type PaperYear = Int where 2024 <= it <= 2026
 type YearPlace = before_date | after_date | apart | in_folder
 
 // A W-2 has its own year in its name, and the date when it was saved, in the next year. Or it's in
