@@ -4,10 +4,9 @@
 - **Does a second copy give a closing date, if the first copy counts for another item?** It doesn't,
   since the two are one paper. Otherwise sending a file twice could close a gap.
 - **For a document with an earlier `year` of its own, is a day after that year when a correction was
-  made?** It isn't: the day has to be after the tax year, as one within it may date this year's
-  paper. That strains rule 3. For a 2025 document in tax year 2026, `return 2025` counts ahead of
-  `return amended 2026-06-10`, and `return 2025 amended 2026-06-10` ahead of the same name with
-  `2026-09-01`. The accountant is warned of the unused correction.
+  made?** Only if the file's name gives that year too, as a day within the tax year may date this
+  year's paper. That strains rule 3. For a 2025 document in tax year 2026, `return 2025` counts ahead
+  of `return amended 2026-06-10`. The accountant is warned of the unused correction.
 - **Are `W2 copy 2.pdf` and `W2 (100).pdf` copies of `W2.pdf`?** They aren't, so each may fill an
   item of its own. A bare number, or one of three digits or more, may tell two papers apart.
 
@@ -42,8 +41,8 @@
   "corrected", it has to be joined to both in the same way, so `corrected 3-2026` has no number.
   Two digits there are a month, unless they're run into a version's word, as in `v10 2026`.
 - A date just after a correction's mark is when it was made, if the name has another date or it's
-  after the tax year. For a day elsewhere in the name (README.md), a version such as `v2` is a
-  correction too, and one that matches no pattern itself goes by what its original matches.
+  after the tax year or the name's own year. For a day elsewhere in the name (README.md), a version
+  such as `v2` is a correction too, and one that matches no pattern goes by what its original matches.
 - A correction that's empty or unfinished still replaces its original, so the paper is asked for.
   An unfinished download is matched and read without its `.crdownload` or `.part`.
 - A corrected statement with no readable period replaces no dated one, but is always asked about.

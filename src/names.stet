@@ -77,18 +77,25 @@ data Part { words: List<Word>, runs: List<Run> }
 
 pub fn read_name(path: Str, conventions: Conventions) -> Name { read_path(path, conventions, none) }
 
-// Reads a correction's one day after the tax year as when it was made, wherever that day stands.
+// Reads a correction's one day after the tax year as when it was made, wherever that day stands. If
+// the name has no such year, one day after the year that it states will do.
 // Returns none for any other name.
 pub fn read_dated_correction(path: Str, conventions: Conventions) -> Name? {
   var words = words_in(path.cut_last('/').1 else path, conventions)
-  if not words.any(word => word.kind is :year(year) and year > conventions.tax_year) { return none }
+  years = words.filter_map(word => if word.kind is :year(year) { year } else { none })
+  has_later_year = years.any(year => year > conventions.tax_year)
+  if not has_later_year and years.size < 2 { return none }
 
   // A mark's own number, as in "v2 Feb 2027", is no part of a day.
   var revision = Revision {}
   _ = blank_out_marks(edit words, edit revision)
-  [made] = days_in(words, conventions.date_order)
-      .filter(run => run.period is some(day) and conventions.is_after_tax_year(day))
-    else return none
+  [made] = days_in(words, conventions.date_order).filter(run => {
+    if has_later_year {
+      run.period is some(day) and conventions.is_after_tax_year(day)
+    } else {
+      conventions.is_after_stated_year(words, run)
+    }
+  }) else return none
 
   name = read_path(path, conventions, made)
   if name.revision.is_original() { none } else { name }
@@ -96,6 +103,16 @@ pub fn read_dated_correction(path: Str, conventions: Conventions) -> Name? {
 
 fn Conventions.is_after_tax_year(self, date: Period) -> Bool {
   Date.from_day_number(date.first).year > @tax_year
+}
+
+// The rest of the words say which year the paper is for, and this date is in a later one.
+fn Conventions.is_after_stated_year(self, words: [Word], run: Run) -> Bool {
+  date = run.period else return false
+  var rest = copy words
+  for edit word in rest[run.start..run.end] { blank_out(edit word) }
+
+  part = Part { words: rest, runs: runs_in(rest, @date_order) }
+  part.stated_years().max() is some(year) and Date.from_day_number(date.first).year > year
 }
 
 // `path` is below the client's folder. The folders in it can give a year and mark a correction, but
@@ -142,7 +159,9 @@ fn read_part(text: Str, conventions: Conventions, made: Run?, edit revision: Rev
       and runs.find_where(run => mark_ends.has(run.start)) is some(at)
       and runs[at].period is some(date) {
     has_own_date = runs.count(run => not part.is_only_years(run)) > 1
-    if has_own_date or conventions.is_after_tax_year(date) {
+    is_later =
+      conventions.is_after_tax_year(date) or conventions.is_after_stated_year(words, runs[at])
+    if has_own_date or is_later {
       blank_out_date_made(edit words, runs.remove(at), edit revision)
     }
   }

@@ -192,3 +192,11 @@ test "a version that's written as one word reads the same on either side of a da
   expect first.revision.number == number
   expect first == read(["chase", date, version].join(between))
 }
+
+test "a date in the tax year is when a correction was made only if it's after the paper's year" {
+  expect read("return 2025 amended June 2026").revision.made_on
+    == period("2026-06-01", "2026-06-30")
+  path =
+    each("return amended 2026-06-10", "return 2026 amended 2026-06-10", "2025-2026 v2 2026-06-10")
+  expect read(path).revision.made_on is none and as_correction(path) is none
+}
