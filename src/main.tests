@@ -324,3 +324,13 @@ test "the k of a 401k doesn't take a digit from the date after it" with scenario
 
     """
 }
+
+test "a corrected statement doesn't cover the month up to the day it was saved" with scenarios {
+  items = one_account("Chase", `"closes": "monthly"`)
+  correction = "chase revised March 2026 downloaded 2026-12-31.pdf"
+  expect printed_for(items, ["chase Jan-Nov 2026.pdf", correction]) == asking_for("""
+    - Chase, statements covering:
+        December 2026
+        ("{correction}" doesn't say clearly in its name which dates it covers.)
+    """)
+}
