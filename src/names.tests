@@ -200,3 +200,16 @@ test "a date in the tax year is when a correction was made only if it's after th
     each("return amended 2026-06-10", "return 2026 amended 2026-06-10", "2025-2026 v2 2026-06-10")
   expect read(path).revision.made_on is none and as_correction(path) is none
 }
+
+test "a name's period is never the later of its two dates, wherever its mark is" (
+  month: time.Month,
+  days_later: u8,
+) {
+  own = Date { year: 2026, month, day: 1 }.year_month()
+  later = own.last_day().plus_days(Int(days_later) + 1) else panic("that's before 2028")
+  var words: List<Text> =
+    each(["chase", "{own}", "saved", "{later}"], ["{later}", "chase", "{own}"])
+  words.insert(each(0..=words.size), each("corrected", "v2"))
+  dating = read(words.join(" ")).dating
+  expect dating is :unclear or dating == :dated(Period.of_month(own))
+}
