@@ -41,8 +41,9 @@
   "corrected", it has to be joined to both in the same way, so `corrected 3-2026` has no number.
   Two digits there are a month, unless they're run into a version's word, as in `v10 2026`.
 - A date just after a correction's mark is when it was made, if the name has another date or it's
-  after the tax year or the name's own year. For a day elsewhere in the name (README.md), a version
-  such as `v2` is a correction too, and one that matches no pattern goes by what its original matches.
+  after the tax year or the name's own year. But if it's before that other date, the name is unclear.
+- For a day elsewhere in the name (README.md), a version such as `v2` is a correction too, and one
+  that matches no pattern itself goes by what its original matches.
 - A correction that's empty or unfinished still replaces its original, so the paper is asked for.
   An unfinished download is matched and read without its `.crdownload` or `.part`.
 - A corrected statement with no readable period replaces no dated one, but is always asked about.

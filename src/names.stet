@@ -161,7 +161,11 @@ fn read_part(text: Str, conventions: Conventions, made: Run?, edit revision: Rev
     has_own_date = runs.count(run => not part.is_only_years(run)) > 1
     is_later =
       conventions.is_after_tax_year(date) or conventions.is_after_stated_year(words, runs[at])
-    if has_own_date or is_later {
+
+    // Nothing is corrected before its period starts.
+    others = Part { words, runs: runs.filter(run => run != runs[at]) }
+    is_too_early = others.dating() is :dated(own) and date.last < own.first
+    if (has_own_date or is_later) and not is_too_early {
       blank_out_date_made(edit words, runs.remove(at), edit revision)
     }
   }
