@@ -200,3 +200,8 @@ test "last year's paper doesn't count, though a date runs into its year" {
   path = each("W2_2025_20260131.pdf", "2026-01-31 2025 W2.pdf", "2024-25/W2.pdf", "2025-12/W2.pdf")
   expect review_of(client(["*w2*"]), [path]).outcome_of(path) == :unused(:other_year)
 }
+
+test "one paper doesn't fill two items as a numbered copy, or as another type of file" {
+  again = each("W2 copy 2.pdf", "Copy 2 of W2.pdf", "W2.webp", "W2.HEIF")
+  expect review_of(client(["*w2*", "*w2*"]), ["W2.pdf", again]).holder_paths() == ["W2.pdf", "-"]
+}
