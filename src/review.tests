@@ -1,4 +1,5 @@
 import ./helpers { Piece, client, period, uploads_of }
+import ./words { words_of }
 
 fn review_of(client: Client, paths: List<Text>) -> Review {
   review(client, 2026, uploads_of(client, paths))
@@ -204,4 +205,24 @@ test "last year's paper doesn't count, though a date runs into its year" {
 test "one paper doesn't fill two items as a numbered copy, or as another type of file" {
   again = each("W2 copy 2.pdf", "Copy 2 of W2.pdf", "W2.webp", "W2.HEIF")
   expect review_of(client(["*w2*", "*w2*"]), ["W2.pdf", again]).holder_paths() == ["W2.pdf", "-"]
+}
+
+type Letter = u8 where 'a' <= it <= 'z'
+type FileType = List<Letter> where 2 <= it.size <= 5
+type CopyNumber = Int where 1 <= it <= 99
+
+test "a copy counts for nothing more, whatever its number and its type of file" (
+  letters: FileType,
+  number: CopyNumber,
+) {
+  // A name with no type may end in its month, as in "chase 2026.march".
+  ending = letters.map(letter => "{Char(letter)}").join("")
+  if words_of(ending).any(word => word.kind is :month) { return }
+
+  name = each("w2", "w2 2026", "chase 2026-03", "chase 3-31-2026")
+  again = each(name, "{name} copy {number}", "Copy {number} of {name}", "{name} - Copy ({number})")
+  paths: List<Text> = ["{name}.pdf", "{again}.{each(ending, ending.upper_ascii())}"]
+  if paths[0] != paths[1] {
+    expect review_of(client(["*", "*"]), paths).used_count() == 1
+  }
 }
