@@ -7,7 +7,7 @@
   made?** Only if the file's name gives that year too, as a day within the tax year may date this
   year's paper. That strains rule 3. For a 2025 document in tax year 2026, `return 2025` counts ahead
   of `return amended 2026-06-10`. The accountant is warned of the unused correction.
-- **Are `W2 copy 2.pdf` and `W2 (100).pdf` copies of `W2.pdf`?** They aren't, so each may fill an
+- **Are `W2 2.pdf` and `W2 (100).pdf` copies of `W2.pdf`?** They aren't, so each may fill an
   item of its own. A bare number, or one of three digits or more, may tell two papers apart.
 
 ## Rules that must always hold
@@ -48,8 +48,9 @@
   An unfinished download is matched and read without its `.crdownload` or `.part`.
 - A corrected statement with no readable period replaces no dated one, but is always asked about.
   So is one that's empty or unfinished, until a whole copy of it has come.
-- Files whose names differ only as a correction's may, or by a number in parentheses, are one paper.
-  That includes a word that only one of them splits, as with `PayPal`, `Pay-Pal` and `paypal`.
+- Files whose names differ only as a correction's may, or by a number in parentheses or after "copy",
+  are one paper. That includes a word that only one of them splits, as with `PayPal`, `Pay-Pal` and
+  `paypal`. Any ending of two to five letters is a file type, unless it's a month.
 - A document with no year in its name or its folders is taken to be for the right year. One that
   only has another year isn't, even if that's the day it was scanned. When a correction was made
   gives no year, and nor does a folder's date in or after the tax year.

@@ -81,7 +81,7 @@ pub fn read_name(path: Str, conventions: Conventions) -> Name { read_path(path, 
 // the name has no such year, one day after the year that it states will do.
 // Returns none for any other name.
 pub fn read_dated_correction(path: Str, conventions: Conventions) -> Name? {
-  var words = words_in(path.cut_last('/').1 else path, conventions)
+  var words = words_in(without_file_type(path.cut_last('/').1 else path), conventions)
   years = words.filter_map(word => if word.kind is :year(year) { year } else { none })
   has_later_year = years.any(year => year > conventions.tax_year)
   if not has_later_year and years.size < 2 { return none }
@@ -120,7 +120,7 @@ fn Conventions.is_after_stated_year(self, words: [Word], run: Run) -> Bool {
 // `made` is where the file's own name says when it was made, if that's already known.
 fn read_path(path: Str, conventions: Conventions, made: Run?) -> Name {
   var revision = Revision {}, labels = List<Text>(), years = List<Year>(), dating = Dating.undated
-  segments = path.split('/').list()
+  segments = without_file_type(path).split('/').list()
   for at, segment in segments {
     is_file = at == segments.size - 1
     part = read_part(segment, conventions, if is_file { made } else { none }, edit revision)
@@ -143,7 +143,31 @@ fn read_path(path: Str, conventions: Conventions, made: Run?) -> Name {
 fn words_in(text: Str, conventions: Conventions) -> List<Word> {
   var words = words_of(without_copy_numbers(text)).flat_map(word => apart_from_mark(word))
   for phrase in conventions.not_dates { mark_as_labels(edit words, words_of(phrase)) }
+  for at in 1..words.size {
+    if words[at - 1].text == "copy" and starts_with_lone_number(words[at..]) {
+      blank_out(edit words[at])
+    }
+  }
+
   words
+}
+
+// The number isn't the start of a date, as it is in "copy 3-15-2026".
+fn starts_with_lone_number(words: [Word]) -> Bool {
+  if words[0].kind is not :number { return false }
+  next = words.get(1) else return true
+  next.joint is :other
+    or not next.is_part_of_date()
+    or (words[0].text.size == 1 and next.kind is :year(_))
+}
+
+// Any short ending is a type of file, unless it's a month, as in "chase 2026.mar".
+fn without_file_type(path: Str) -> Str {
+  (stem, some(ending)) = path.cut_last('.') else return path
+  is_type = 2 <= ending.size <= 5
+    and ending.bytes.all(byte => byte.is_letter())
+    and not words_of(ending).any(word => word.kind is :month)
+  if is_type { stem } else { path }
 }
 
 fn read_part(text: Str, conventions: Conventions, made: Run?, edit revision: Revision) -> Part {

@@ -11,6 +11,9 @@ test "a name with one date is dated" {
   path = each(
     "chase 2026-03.pdf",
     "chase 2026-03 (1).pdf",
+    "chase copy 2 2026-03.webp",
+    "chase copy 03-2026.pdf",
+    "chase 2026.march",
     "2026 taxes - chase Mar 2026.pdf",
     "2026 Q1/chase Mar 2026.pdf",
     "chase corrected 03-2026.pdf",
