@@ -31,8 +31,12 @@ test "two corrections are one paper if neither is known to be later" {
 }
 
 test "names are one paper's, though capitals or punctuation split a word in just one" {
-  (joined, split) =
-    each(("paypal", "PayPal"), ("TMOBILE", "T-Mobile"), ("mcdonaldsinc", "McDonaldsInc"))
+  (joined, split) = each(
+    ("paypal", "PayPal"),
+    ("TMOBILE", "T-Mobile"),
+    ("mcdonaldsinc", "McDonaldsInc"),
+    ("bankofamerica", "BankOfAmerica"),
+  )
   ann = client(["*1099*", "*1099*"])
   copies: List<Text> = ["{joined} 1099", "1099 {split} (1)"]
   expect review_of(ann, copies).holder_paths() == [copies[0], "-"]
