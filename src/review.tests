@@ -230,3 +230,18 @@ test "a copy counts for nothing more, whatever its number and its type of file" 
     expect review_of(client(["*", "*"]), paths).used_count() == 1
   }
 }
+
+type Syllable = bank | of | america | the | my | pay | pal | final
+type Payer = List<Syllable> where 1 <= it.size <= 5
+
+test "a payer's name is the same with or without its capitals and spaces" (payer: Payer) {
+  words = payer.map(each => each.name[..1].upper_ascii() + each.name[1..])
+  split = words.join(each("", " ", "-"))
+  (first, second) =
+    each((split, words.join("").lower_ascii()), (words.join("").upper_ascii(), split))
+  ann = client(["*1099*", "*1099*"])
+  expect review_of(ann, ["1099 {first}", "1099 {second} (1)"]).used_count() == 1
+
+  correction = "1099 {second} {each("corrected", "savings corrected")}"
+  expect review_of(ann, ["1099 {first}", correction]).holder_paths() == [correction, "-"]
+}
