@@ -51,7 +51,7 @@ spec fn starts_after(date: Period?, other: Period?) -> Bool {
 pub fn Revision.is_original(self) -> Bool { not @is_corrected and @number <= 1 }
 
 pub data Name {
-  labels: List<Text>,  // The words that tell this paper from others.
+  labels: List<Text>,  // The words that say which paper this is, along with any fillers.
   years: List<Year>,
   dating: Dating,
   revision: Revision,
@@ -64,13 +64,6 @@ const correction_words: List<Text> = [
 
 // These only mark a copy if they have a number.
 const version_words: List<Text> = ["v", "ver", "version", "rev"]
-
-const filler_words: List<Text> = [
-  "copy", "final", "for", "form", "from", "my", "of", "original", "scan", "the",
-  "statement", "stmt", "to", "through", "thru",
-  "csv", "doc", "docx", "gif", "heic", "html", "jpeg", "jpg", "pdf", "png", "tif", "tiff", "txt",
-  "xls", "xlsx", "zip",
-]
 
 // The words of a file's or a folder's name, with what they say about the revision taken out.
 data Part { words: List<Word>, runs: List<Run> }
@@ -367,5 +360,5 @@ fn Part.labels(self, keeps_dates: Bool) -> List<Text> {
   @words
     .filter(word => word.kind is not :year(_) and (keeps_dates or not word.is_part_of_date()))
     .map(word => word.text)
-    .filter(text => not text.is_empty() and not filler_words.has(text))
+    .filter(text => not text.is_empty())
 }

@@ -57,19 +57,6 @@ test "a year that's stated counts before one in a date, and a file's before its 
   expect read(each("1099.pdf", "2027-01-05/w2.pdf", "w2 corrected 2027-02-10.pdf")).years == []
 }
 
-test "copies of a paper have the same labels" {
-  path = each(
-    "W2 Acme.pdf",
-    "W-2c from Acme 2026 (2).jpg",
-    "corrected/w2_acme.PDF",
-    "w2AcmeCorrected2.pdf",
-    "w2 acme amended 2027-02-10.pdf",
-  )
-  expect read(path).labels == ["w", "2", "acme"]
-  expect read("w2 2.pdf").labels == ["w", "2", "2"]
-  expect read("march/1040-V.pdf").labels == ["march", "1040", "v"]
-}
-
 test "revisions rank in this order" {
   ranks = [
     "w2.pdf",

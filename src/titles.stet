@@ -2,6 +2,13 @@
 // label is split wherever another of the client's names splits it.
 import ./names { Name }
 
+const filler_words: List<Text> = [
+  "copy", "final", "for", "form", "from", "my", "of", "original", "scan", "the",
+  "statement", "stmt", "to", "through", "thru",
+  "csv", "doc", "docx", "gif", "heic", "html", "jpeg", "jpg", "pdf", "png", "tif", "tiff", "txt",
+  "xls", "xlsx", "zip",
+]
+
 // `parts` has each label that some name writes as several.
 pub type Spellings { parts: Map<Text, List<Text>> }
 
@@ -10,14 +17,17 @@ pub fn Spellings.of(names: [Name]) -> Spellings {
   for name in names { labels.extend(name.labels) }
   longest = labels.map(label => label.size).max() else 0
   for name in names {
-    // Digits aren't joined, since two numbers aren't one longer number.
-    for run in name.labels.split_where(label => label[0].is_digit()) {
-      for start, first in run {
-        var joined = copy first
-        for last in start + 1..run.size {
-          joined.add(run[last])
-          if joined.size > longest { break }
-          if labels.has(joined) { parts[joined] = copy run[start..last + 1] }
+    // "Bank of America" may be run together with or without its filler.
+    for wording in [name.labels, without_fillers(name.labels)] {
+      // Digits aren't joined, since two numbers aren't one longer number.
+      for run in wording.split_where(label => label[0].is_digit()) {
+        for start, first in run {
+          var joined = copy first
+          for last in start + 1..run.size {
+            joined.add(run[last])
+            if joined.size > longest { break }
+            if labels.has(joined) { parts[joined] = copy run[start..last + 1] }
+          }
         }
       }
     }
@@ -26,12 +36,17 @@ pub fn Spellings.of(names: [Name]) -> Spellings {
   Spellings { parts }
 }
 
-pub fn Spellings.title_of(self, name: Name) -> Text { @split(name.labels).sorted().join(" ") }
+fn without_fillers(labels: [Text]) -> List<Text> {
+  labels.filter(label => not filler_words.has(label))
+}
+
+// Returns the words that tell this paper from others, sorted, so that their order doesn't matter.
+pub fn Spellings.title_of(self, name: Name) -> List<Text> { @split(name.labels).sorted() }
 
 // A part is shorter than its label, so this ends.
 fn Spellings.split(self, labels: [Text]) -> List<Text> {
   var split = List<Text>()
-  for label in labels {
+  for label in without_fillers(labels) {
     if @parts.get(label) is some(parts) { split.append(@split(parts)) } else { split.push(label) }
   }
 

@@ -26,7 +26,7 @@ fn File.intended_path(self) -> Str {
 pub data Upload {
   file: File,
   name: Name,
-  title: Text,  // The name's labels, sorted, so that their order doesn't matter.
+  title: List<Text>,
   documents: List<Size>,
   accounts: List<Size>,
   assumed_year: Year,          // The year that it's taken to be for, if its name gives none.
@@ -228,7 +228,7 @@ fn Upload.resembles(self, other: Upload) -> Bool {
   shares_item
     and (@has_date_of(other) or (is_date_optional and (@date() is none or other.date() is none)))
     and @may_share_year(other)
-    and are_nested(@name.labels, other.name.labels)
+    and (has_all(@title, other.title) or has_all(other.title, @title))
 }
 
 // In "chase corrected 2027-01-14", what was read as the correction's date may be the statement's.
@@ -242,27 +242,6 @@ fn Upload.may_share_year(self, other: Upload) -> Bool {
     or @name.years.any(year => other.name.years.has(year))
 }
 
-fn are_nested(a: [Text], b: [Text]) -> Bool {
-  if has_all(a, b) or has_all(b, a) { return true }
-  left = joined_as_in(a, b)
-  right = joined_as_in(b, a)
-  has_all(left, right) or has_all(right, left)
-}
-
 fn has_all(whole: [Text], part: [Text]) -> Bool {
   part.all(label => part.count(each => each == label) <= whole.count(each => each == label))
-}
-
-// "PayPal" has two labels, which are joined again if the other name has "paypal".
-fn joined_as_in(labels: [Text], other: [Text]) -> List<Text> {
-  var joined = List<Text>()
-  for label in labels {
-    if edit joined.last() is some(last) and not label[0].is_digit() and other.has(last + label) {
-      last.add(label)
-    } else {
-      joined.push(label)
-    }
-  }
-
-  joined
 }
