@@ -58,6 +58,12 @@ test "a document doesn't take a statement if another file will do" {
   expect found.holder_paths() == ["chase 1099"] and found.gaps == [[]]
 }
 
+test "a day in a name doesn't make it a statement, if the account has no closing dates" {
+  found =
+    review_of(client(["*chase*"], ["*chase*"]), ["chase Jan-Dec 2026", "chase 1099 2026-12-31"])
+  expect found.holder_paths() == ["chase 1099 2026-12-31"] and found.gaps == [[]]
+}
+
 test "a superseded file isn't used, even to fill another item" {
   found = review_of(client(["*w2*", "*w2*"]), ["w2", "w2 corrected", "w2 corrected 2"])
   expect found.holder_paths() == ["w2 corrected 2", "-"]
