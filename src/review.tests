@@ -251,3 +251,30 @@ test "a payer's name is the same with or without its capitals and spaces" (payer
   correction = "1099 {second} {each("corrected", "savings corrected")}"
   expect review_of(ann, ["1099 {first}", correction]).holder_paths() == [correction, "-"]
 }
+
+table Dates | text: Str {
+  nothing   | ""
+  year      | "2026"
+  day       | "2026-12-31"
+  month     | "2026-03"
+  range     | "Jan-Dec 2026"
+  unclear   | "2026-03-45"
+}
+
+test "a document only takes a statement if the client has sent nothing else that fits" (
+  files: List<(Dates, Bool)>,
+  has_closing_dates: Bool,
+) {
+  var ann = client(["chase*", "chase*"], ["chase*"])
+  if has_closing_dates { ann.accounts[0].closes = :monthly }
+
+  var paths = List<Text>(), others = List<Text>()
+  for at, (dates, is_corrected) in files {
+    path = "chase no{100 + at} {dates.text}{if is_corrected { " corrected" } else { "" }}"
+    paths.push(path)
+    is_statement = dates is :month | :range or (dates is :day and has_closing_dates)
+    if not is_statement { others.push(path) }
+  }
+
+  expect review_of(ann, paths).holder_paths().count(path => others.has(path)) == min(others.size, 2)
+}
