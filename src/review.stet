@@ -128,7 +128,7 @@ pub fn review(client: Client, tax_year: Year, uploads: [Upload]) -> Review {
     }
   }
 
-  sorted = by_preference(uploads)
+  sorted = by_preference(uploads, client)
   set_aside = reasons_to_set_aside(sorted)
 
   options = List.filled_by(sorted.size, file => {
@@ -392,9 +392,10 @@ fn periods_for(outcomes: [Outcome], account: Size) -> List<Period> {
   })
 }
 
-// Statements come last, so that a document only takes one if nothing else will do. Then later
-// revisions come first, and files that fewer accounts could claim.
-fn by_preference(uploads: [Upload]) -> List<Upload> {
+// Statements come last, so that a document only takes one if nothing else will do. Just before them
+// are the files that look like statements, but cover no day. Then later revisions come first, and
+// files that fewer accounts could claim.
+fn by_preference(uploads: [Upload], client: Client) -> List<Upload> {
   claim is_permutation(result, uploads)
 
   var sorted = uploads.sorted_by(upload => {
@@ -407,7 +408,11 @@ fn by_preference(uploads: [Upload]) -> List<Upload> {
   })
 
   sorted.sort_with((a, b) => a.name.revision.rank() > b.name.revision.rank())
-  sorted.sort_by(upload => not upload.accounts.is_empty() and upload.date() is not none)
+  sorted.sort_by(upload => {
+    looks_like_statement = not upload.accounts.is_empty() and upload.date() is not none
+    (not offers_of(upload, client).is_empty(), looks_like_statement)
+  })
+
   sorted
 }
 

@@ -62,6 +62,9 @@ test "a day in a name doesn't make it a statement, if the account has no closing
   found =
     review_of(client(["*chase*"], ["*chase*"]), ["chase Jan-Dec 2026", "chase 1099 2026-12-31"])
   expect found.holder_paths() == ["chase 1099 2026-12-31"] and found.gaps == [[]]
+  expect review_of(client(["*chase*"], ["*chase*"]), ["chase 2026-03-31", "chase 1099"])
+      .holder_paths()
+    == ["chase 1099"]
 }
 
 test "a superseded file isn't used, even to fill another item" {
