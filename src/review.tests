@@ -67,6 +67,15 @@ test "a day in a name doesn't make it a statement, if the account has no closing
     == ["chase 1099"]
 }
 
+test "a form with a month after it is replaced by its correction, however it's punctuated" {
+  form = each("W", "K")
+  digit = if form == "W" { "2" } else { "1" }
+  between = each(" ", "_", "-")
+  original = ["{form}{each("", " ", "_", "-")}{digit}", each("Dec", "12"), "2026"].join(between)
+  correction = "{form}{digit} corrected Dec 2026"
+  expect review_of(client(["*", "*"]), [original, correction]).holder_paths() == [correction, "-"]
+}
+
 test "a superseded file isn't used, even to fill another item" {
   found = review_of(client(["*w2*", "*w2*"]), ["w2", "w2 corrected", "w2 corrected 2"])
   expect found.holder_paths() == ["w2 corrected 2", "-"]
