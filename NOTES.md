@@ -62,8 +62,8 @@
 - A name with two dates, a stray month or a stray number of one or two digits gives no period. Two
   dates with only a space or an underscore between them aren't a range.
 - A digit after W or K belongs to a form, except after `401k` or `1099-K`. Where it could start a
-  day, only W-2 and K-1 keep it, and only if it's joined more closely to the letter. So `K-1 10-2026`
-  is October, and `Ann K 1-10-2026` is a day.
+  day, only W-2 and K-1 keep it. If the file matches only accounts, it also has to be joined more
+  closely to the letter, so `Ann K 1-10-2026` is a day.
 - Years are 1900 to 2099, with four digits. A month that's a number needs two digits, unless it has
   a day. Months' names are English, and quarters are the calendar's.
 - A closing date covers the days since the same date a month or a quarter before, or whole months if

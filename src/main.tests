@@ -315,6 +315,12 @@ test "the later of two corrections counts, where the names give an earlier year"
     """
 }
 
+test "an initial doesn't take a digit from a statement's date" with scenarios {
+  items = one_account("Ann", `"closes": "monthly"`)
+  expect printed_for(items, ["Ann K 1 March 2026.pdf"], "--explain")
+    == "\"Ann K 1 March 2026.pdf\" counts as Ann, February 2, 2026 through March 1, 2026.\n"
+}
+
 test "the k of a 401k doesn't take a digit from the date after it" with scenarios {
   paths: List<Text> = ["401k 3-31-2026.pdf", "401k 5 Jan 2026.pdf", "401k 1-10-2026.pdf"]
   expect printed_for(one_account("401k", `"closes": "monthly"`), paths, "--explain") == """

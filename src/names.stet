@@ -5,11 +5,12 @@ import ./dates { DateOrder, Run, days_in, runs_in }
 import ./periods { Period }
 import ./words { Word, Year, words_of }
 
-// What it takes to read one client's names.
+// What it takes to read a name.
 pub data Conventions {
   tax_year: Year,
   date_order: DateOrder = :unknown,
   not_dates: List<Text> = [],  // Phrases that only look like dates, such as an account's number.
+  is_statement: Bool = false,  // The file matches an account, and no document.
 }
 
 pub type Dating = undated | unclear | dated(Period)
@@ -134,7 +135,8 @@ fn read_path(path: Str, conventions: Conventions, made: Run?) -> Name {
 }
 
 fn words_in(text: Str, conventions: Conventions) -> List<Word> {
-  var words = words_of(without_copy_numbers(text)).flat_map(word => apart_from_mark(word))
+  var words = words_of(without_copy_numbers(text), conventions.is_statement)
+    .flat_map(word => apart_from_mark(word))
   for phrase in conventions.not_dates { mark_as_labels(edit words, words_of(phrase)) }
   for at in 1..words.size {
     if words[at - 1].text == "copy" and starts_with_lone_number(words[at..]) {

@@ -142,7 +142,7 @@ fn DayStyle.text_of(self, day: Date, between: Str) -> Text {
   fields.join(between)
 }
 
-test "a day is read whole, whatever name, initial or form comes before it" (
+test "a statement's day is read whole, whatever name, initial or form comes before it" (
   month: time.Month,
   number: time.Day,
   style: DayStyle,
@@ -165,8 +165,11 @@ test "a day is read whole, whatever name, initial or form comes before it" (
     "K-1 ",
   )
   path = "{before}{style.text_of(day, each("-", "_", " "))}.pdf"
-  expect read_name(path, Conventions { tax_year: 2026, date_order: style.order }).dating
-    == :dated(period("{day}", "{day}"))
+  expect read_name(path, Conventions {
+    tax_year: 2026,
+    date_order: style.order,
+    is_statement: true,
+  }).dating == :dated(period("{day}", "{day}"))
 }
 
 type Version = Int where 1 <= it <= 99

@@ -43,15 +43,15 @@ pub fn identify(
   paths = files.map(file => unicode.nfc(file.intended_path()))
   documents = items_matching(client.documents.map(item => item.patterns), paths)
   accounts = items_matching(client.accounts.map(item => item.patterns), paths)
-  conventions = Conventions {
-    tax_year,
-    date_order,
-    not_dates: client.not_dates.map(text => unicode.nfc(text)),
-  }
+  not_dates = client.not_dates.map(text => unicode.nfc(text))
+  conventions = List.filled_by(files.size, at => {
+    is_statement = documents[at].is_empty() and not accounts[at].is_empty()
+    Conventions { tax_year, date_order, not_dates, is_statement }
+  })
 
-  corrections = paths.map(path => read_dated_correction(path, conventions))
+  corrections = List.filled_by(files.size, at => read_dated_correction(paths[at], conventions[at]))
   readings =
-    List.filled_by(files.size, at => corrections[at] else read_name(paths[at], conventions))
+    List.filled_by(files.size, at => corrections[at] else read_name(paths[at], conventions[at]))
   spellings = Spellings.of(readings)
   var uploads = List<Upload>()
   for at, name in take readings {
@@ -70,7 +70,7 @@ pub fn identify(
   // closed.
   for at, correction in corrections {
     if correction is none or uploads[at].is_for_document(uploads) { continue }
-    uploads[at].name = read_name(paths[at], conventions)
+    uploads[at].name = read_name(paths[at], conventions[at])
     uploads[at].title = spellings.title_of(uploads[at].name)
   }
 

@@ -21,11 +21,11 @@ pub data Word { text: Text, joint: Joint, kind: Kind = :label }
 
 pub fn Word.is_part_of_date(self) -> Bool { @kind is not :through | :label }
 
-pub fn words_of(name: Str) -> List<Word> {
+pub fn words_of(name: Str, is_statement: Bool = false) -> List<Word> {
   var words = List<Word>()
   pieces = pieces_of(name)
   for at, piece in pieces {
-    if is_digit_of_form(pieces[..at], piece, pieces[at + 1..]) {
+    if is_digit_of_form(pieces[..at], piece, pieces[at + 1..], is_statement) {
       words.push(piece)
     } else if piece.text.to_u64() is not none {
       add_number(edit words, piece)
@@ -96,8 +96,9 @@ fn may_end_ordinal(piece: Word) -> Bool {
   piece.joint is :nothing and piece.text is "st" | "nd" | "rd" | "th"
 }
 
-// The digit in W-2 or K1 is part of a form's name. The one in "Ann K 1-10-2026" starts a day.
-fn is_digit_of_form(before: [Word], piece: Word, after: [Word]) -> Bool {
+// The digit in W-2 or K1 is part of a form's name. But a statement isn't a form, so the one in
+// "Ann K 1-10-2026" starts a day.
+fn is_digit_of_form(before: [Word], piece: Word, after: [Word], is_statement: Bool) -> Bool {
   letter = before.last() else return false
   if piece.text.size > 1 or not piece.text[0].is_digit() or piece.joint is :other { return false }
   if letter.text is not "w" | "k" { return false }
@@ -110,7 +111,7 @@ fn is_digit_of_form(before: [Word], piece: Word, after: [Word]) -> Bool {
   if not may_end_day(middle, year) { return true }
 
   is_nearer_letter = piece.joint is :nothing or (piece.joint is :dash and middle.joint is not :dash)
-  is_nearer_letter and "{letter.text}{piece.text}" is "w2" | "k1"
+  (is_nearer_letter or not is_statement) and "{letter.text}{piece.text}" is "w2" | "k1"
 }
 
 fn may_end_day(middle: Word, year: Word) -> Bool {

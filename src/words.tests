@@ -1,7 +1,10 @@
 fn texts(name: Str) -> Text { words_of(name).map(word => word.text).join(" ") }
 
-fn date_parts(name: Str) -> Text {
-  words_of(name).filter(word => word.is_part_of_date()).map(word => word.text).join(" ")
+fn date_parts(name: Str, is_statement: Bool = false) -> Text {
+  words_of(name, is_statement)
+    .filter(word => word.is_part_of_date())
+    .map(word => word.text)
+    .join(" ")
 }
 
 test "words end at punctuation, at digits and at capitals" {
@@ -32,9 +35,10 @@ test "any name can be split" (name: Text) {
   expect words_of(name).all(word => not word.text.is_empty())
 }
 
-test "a form keeps its digit, unless that's as close to the rest of a day" {
-  expect date_parts(each("K-1 03-2026", "W2-03-2026", "1065K1_03_2026")) == "03 2026"
+test "a form keeps its digit, unless in a statement that's as close to the rest of a day" {
+  expect date_parts(each("K-1 03-2026", "W2-03-2026", "1065K1_03_2026"), each(true, false))
+    == "03 2026"
   expect date_parts(each("W 2 2026", "w-2-2026", "K-3 2026")) == "2026"
-  expect date_parts(each("ann-k-1-10-2026", "AnnK - 1-10-2026")) == "1 10 2026"
+  expect date_parts(each("ann-k-1-10-2026", "AnnK - 1-10-2026"), is_statement: true) == "1 10 2026"
   expect date_parts("Ann K - 5 Sept 2026") == "5 sep 2026"
 }
