@@ -9,6 +9,26 @@
   of `return amended 2026-06-10`. The accountant is warned of the unused correction.
 - **Are `W2 2.pdf` and `W2 (100).pdf` copies of `W2.pdf`?** They aren't, so each may fill an
   item of its own. A bare number, or one of three digits or more, may tell two papers apart.
+- **Are two corrections ordered by a day in their own year?** They aren't, as that may be each
+  paper's own date. So `W2 2026 corrected 2026-12-10` counts ahead of the same name with
+  `2026-12-20`, or both fill an item. That strains rule 3.
+- **Does a correction replace a file of the same name in another folder?** Only if one path just adds
+  words to the other, since `ann/W2.pdf` and `bob/W2.pdf` are two papers. So beside
+  `2027-02-10/W2 corrected.pdf`, `2027-01-20/W2.pdf` may fill a second item, with no warning.
+- **Which year is `2025/W2 2026-01-31.pdf` for?** It's taken for 2026, by the file's own name. Going
+  by the folder would refuse a paper that's only misfiled, but never accept last year's.
+- **Is a number between a mark and a date the mark's?** Not in `rev 2 March 2026`, `rev 02 2026` or
+  `corrected 2-2026`, where it may be the date's. So an earlier revision may count ahead of those,
+  and there's no warning for the first two.
+- **Is `W2 C Smith.pdf` a W-2c?** It is, so it replaces `W2 J Smith.pdf`, which is asked for again.
+  Otherwise `W-2 C Acme.pdf` would lose to its original.
+- **Are `chase 2026-03-311.pdf` and `fund Q04 2026.pdf` partial matches?** They aren't, and cover
+  March and April, since `311` may be an account's number and `Q` an initial. That strains rule 6.
+- **Is a Safari download, `W2.pdf.download/W2.pdf`, unfinished?** It counts as whole. Only
+  `.crdownload` and `.part` are known, in lower case.
+- **When does a client stop being asked for a corrected statement that can't be used?** One with no
+  period is asked for until it's removed, even once it has come again under a good name. An empty
+  one is asked for even if it's outside the required period.
 
 ## Rules that must always hold
 1. One file never satisfies two separate checklist items.
@@ -36,7 +56,7 @@
   item that it matches. A correction that goes unused is reported to the accountant.
 - A correction outranks any plain version. Then the higher number wins, and then the later date. The
   marks in folders' names count too. In a tie, the path whose marks add up to more is later, so
-  `updated/W2 corrected.pdf` replaces `updated/W2.pdf`. Last, the date in the file's own name decides.
+  `updated/W2 corrected.pdf` replaces `updated/W2.pdf`. Then the file's own date decides.
 - One digit between a mark and a year is the mark's number, as in `rev 3 2026`. After a word such as
   "corrected", it has to be joined to both in the same way, so `corrected 3-2026` has no number.
   Two digits there are a month, unless they're run into a version's word, as in `v10 2026`.
@@ -72,7 +92,8 @@
 - A statement that matches two accounts counts for one that lacks its days, and `--explain` shows
   the choice. It isn't always the one that leaves the fewest gaps. Narrower patterns avoid it.
 - Documents are filled before accounts, but only take a statement if no other file will do. Where
-  either of two documents could have a file, the earlier on the checklist gets it.
+  either of two documents could have a file, the earlier on the checklist gets it, unless the file
+  has to move to make room for another.
 - Hidden files are ignored. Links aren't followed, and archives aren't opened.
 - A client with no folder is asked for everything, with a warning.
 - A checklist is refused if two clients share a folder, or two of a client's items share a name.
