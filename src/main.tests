@@ -168,13 +168,14 @@ test "a correction that starts with its day replaces the original" with scenario
     """
 }
 
+const two_w2s = `
+  "documents": [
+    {"name": "First W-2", "patterns": ["*w2*"]}, {"name": "Second W-2", "patterns": ["*w2*"]}]
+  `
+
 test "the original of a dated correction doesn't fill a second item" with scenarios {
-  items = `
-    "documents": [
-      {"name": "First W-2", "patterns": ["*w2*"]}, {"name": "Second W-2", "patterns": ["*w2*"]}]
-    `
   paths: List<Text> = ["2027-01-20 W2 Acme 2026.pdf", "2027-02-10 W2 Acme 2026 corrected.pdf"]
-  expect printed_for(items, paths) == asking_for("""
+  expect printed_for(two_w2s, paths) == asking_for("""
     - Second W-2
         ("2027-01-20 W2 Acme 2026.pdf" is replaced by "2027-02-10 W2 Acme 2026 corrected.pdf".)
         ("2027-02-10 W2 Acme 2026 corrected.pdf" counts as First W-2.)
@@ -338,5 +339,35 @@ test "a corrected statement doesn't cover the month up to the day it was saved" 
     - Chase, statements covering:
         December 2026
         ("{correction}" doesn't say clearly in its name which dates it covers.)
+    """)
+}
+
+test "a correction replaces an original that was sent on another day" with scenarios {
+  paths: List<Text> = ["2027-01-20/W2 Acme.pdf", "2027-02-10/W2 Acme corrected.pdf"]
+  expect printed_for(two_w2s, paths) == asking_for("""
+    - Second W-2
+        ("2027-01-20/W2 Acme.pdf" is replaced by "2027-02-10/W2 Acme corrected.pdf".)
+        ("2027-02-10/W2 Acme corrected.pdf" counts as First W-2.)
+    """)
+}
+
+test "a name in two days' folders is one paper, unless the days are in the tax year"
+    with scenarios {
+  items = `
+    "documents": [
+      {"name": "First W-2", "patterns": ["*w2*"]}, {"name": "Second W-2", "patterns": ["*w2*"]},
+      {"name": "Spring gift", "patterns": ["*receipt*"]},
+      {"name": "Fall gift", "patterns": ["*receipt*"]}]
+    `
+  paths: List<Text> = [
+    "sent 2027-01-20/W2 Acme.pdf",
+    "sent 2027-02-10/W2 Acme.pdf",
+    "2026-03-01/receipt.pdf",
+    "2026-09-01/receipt.pdf",
+  ]
+  expect printed_for(items, paths) == asking_for("""
+    - Second W-2
+        ("sent 2027-01-20/W2 Acme.pdf" seems to be a copy of "sent 2027-02-10/W2 Acme.pdf".)
+        ("sent 2027-02-10/W2 Acme.pdf" counts as First W-2.)
     """)
 }
