@@ -1,0 +1,86 @@
+// Makes up papers, files them as a client might, and checks which of them count against what the
+// papers really are.
+import time { Date }
+import ./checklist { Client }
+import ./helpers { client, date, uploads_of }
+import ./review { review }
+
+type Style = iso | digits | month_first | day_first
+
+fn Style.text_of(self, day: Date) -> Text {
+  month = time.month_names[day.month - 1]
+  match self {
+    :iso => "{day}"
+    :digits => "{day}".replace("-", "")
+    :month_first => "{month} {day.day}, {day.year}"
+    :day_first => "{day.day}{month[..3]}{day.year}"
+  }
+}
+
+type DayOfYear = Int where 0 <= it < 365
+
+fn day_in(year: Int, day: DayOfYear) -> Date {
+  date("{year}-01-01").plus_days(day) else panic("that's in the same year")
+}
+
+// Returns the paths of the files that fill a document.
+fn counted(client: Client, paths: List<Text>) -> List<Text> {
+  found = review(client, 2026, uploads_of(client, Set.of(paths).keys()))
+  found.holders.filter_map(holder => found.uploads[try holder].file.path)
+}
+
+type Owner = ann | bob
+
+// These are in order, from the earliest.
+table Revision | mark: Str {
+  original     | ""
+  second       | " v2"
+  corrected    | " corrected"
+}
+
+// Where a path gives the day that its file was sent.
+type Layout = above_owner | below_owner | after_owner | after_year | below_another_day
+
+data Delivery {
+  owner: Owner,
+  revision: Revision,
+  sent: DayOfYear?,
+  layout: Layout,
+  style: Style,
+  is_empty: Bool,
+}
+
+type Deliveries = List<Delivery> where it.size <= 8
+
+fn Delivery.folder(self) -> Text {
+  sent = @sent else return @owner.name
+  day = @style.text_of(day_in(2027, sent))
+  match @layout {
+    :above_owner => "{day}/{@owner.name}"
+    :below_owner => "{@owner.name}/{day}"
+    :after_owner => "{@owner.name} {day}"
+    :after_year => "2026 {day}/{@owner.name}"
+    :below_another_day => "2027-07-01/{@owner.name}/{day}"
+  }
+}
+
+fn Delivery.path(self) -> Text {
+  name = "{@folder()}/W2{@revision.mark}"
+  if @is_empty { "empty/{name}.jpg" } else { "{name}.pdf" }
+}
+
+test "a paper counts once, in the last whole copy of its latest revision, whenever each was sent" (
+  deliveries: Deliveries,
+) {
+  paths = counted(client(["*w2*", "*w2*", "*w2*"]), deliveries.map(delivery => delivery.path()))
+  for owner in Owner.all {
+    own = deliveries.filter(delivery => delivery.owner == owner)
+    latest = own.map(delivery => Int(delivery.revision)).max()
+    whole = own.filter(delivery => Int(delivery.revision) == latest and not delivery.is_empty)
+    last_day = whole.filter_map(delivery => delivery.sent).max()
+    wanted = whole.filter(delivery => delivery.sent == last_day).map(delivery => delivery.path())
+
+    chosen = paths.filter(path => path.contains(owner.name))
+    expect chosen.size == min(wanted.size, 1) and chosen.all(path => wanted.has(path))
+  }
+}
