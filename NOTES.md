@@ -12,9 +12,6 @@
 - **Are two corrections ordered by a day in their own year?** They aren't, as that may be each
   paper's own date. So `W2 2026 corrected 2026-12-10` counts ahead of the same name with
   `2026-12-20`, or both fill an item. That strains rule 3.
-- **Does a correction replace a file of the same name in another folder?** Only if one path just adds
-  words to the other, since `ann/W2.pdf` and `bob/W2.pdf` are two papers. So beside
-  `2027-02-10/W2 corrected.pdf`, `2027-01-20/W2.pdf` may fill a second item, with no warning.
 - **Which year is `2025/W2 2026-01-31.pdf` for?** It's taken for 2026, by the file's own name. Going
   by the folder would refuse a paper that's only misfiled, but never accept last year's.
 - **Is a number between a mark and a date the mark's?** Not in `rev 2 March 2026`, `rev 02 2026` or
@@ -35,7 +32,7 @@
 2. An account is complete only when every day of its required period is covered, so one that
    lacks a statement is never called complete.
 3. A superseded document is never chosen over its correction, wherever in its name the correction
-   gives the day that it was made.
+   gives the day that it was made. It never counts because its correction was sent on another day.
 4. As many single-document items are filled as the files allow.
 5. A request names everything that's missing, and no document or day that's been accepted.
 6. A date that's only partly readable never counts as covering anything.
@@ -71,6 +68,8 @@
 - Files whose names differ only as a correction's may, or by a number in parentheses or after "copy",
   are one paper. That includes a word that only one of them splits, as with `PayPal`, `Pay-Pal` and
   `paypal`. Any ending of two to five letters is a file type, unless it's a month.
+- Of two days after the tax year in one folder's name, the later is when its files were sent. The
+  folder's other words still count, so `sent 2027-01-20/W2.pdf` isn't a copy of `W2.pdf`.
 - A document with no year in its name or its folders is taken to be for the right year. One that
   only has another year isn't, even if that's the day it was scanned. When a correction was made
   gives no year, and nor does a folder's date in or after the tax year.

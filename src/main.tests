@@ -371,3 +371,16 @@ test "a name in two days' folders is one paper, unless the days are in the tax y
         ("sent 2027-02-10/W2 Acme.pdf" counts as First W-2.)
     """)
 }
+
+test "an explanation names the copy that was sent last, though a pattern wants another day's"
+    with scenarios {
+  items = `"documents": [{"name": "W-2", "patterns": ["2027-01-20/*"]}]`
+  paths: List<Text> = ["W2", "2027-01-20/W2c", "2027-02-10/W2c", "2027-03-01/W2c"]
+  expect printed_for(items, paths, "--explain") == """
+    "2027-01-20/W2c" seems to be a copy of "2027-03-01/W2c".
+    "2027-02-10/W2c" seems to be a copy of "2027-03-01/W2c".
+    "2027-03-01/W2c" counts as W-2.
+    "W2" is replaced by "2027-03-01/W2c".
+
+    """
+}

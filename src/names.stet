@@ -1,6 +1,6 @@
 // What a file's name says about it: which paper it is, for which dates, and whether it's a
 // correction.
-import time { Date }
+import time { Date, DayNumber }
 import ./dates { DateOrder, Run, days_in, runs_in }
 import ./periods { Period }
 import ./words { Word, Year, words_of }
@@ -56,6 +56,7 @@ pub data Name {
   years: List<Year>,
   dating: Dating,
   revision: Revision,
+  sent_on: DayNumber?,  // From the nearest folder that gives the day.
 }
 
 const correction_words: List<Text> = [
@@ -102,24 +103,27 @@ fn Conventions.is_after_tax_year(self, date: Period) -> Bool {
 // The rest of the words say which year the paper is for, and this date is in a later one.
 fn Conventions.is_after_stated_year(self, words: [Word], run: Run) -> Bool {
   date = run.period else return false
-  var rest = copy words
-  for edit word in rest[run.start..run.end] { blank_out(edit word) }
-
-  part = Part { words: rest, runs: runs_in(rest, @date_order) }
-  part.stated_years().max() is some(year) and Date.from_day_number(date.first).year > year
+  stated = @part_without(words, run).stated_years()
+  stated.max() is some(year) and Date.from_day_number(date.first).year > year
 }
 
-// `path` is below the client's folder. The folders in it can give a year and mark a correction, but
-// never give a period, since a folder for one quarter may hold a statement for one month.
+fn Conventions.part_without(self, words: [Word], run: Run) -> Part {
+  var rest = copy words
+  for edit word in rest[run.start..run.end] { blank_out(edit word) }
+  Part { words: rest, runs: runs_in(rest, @date_order) }
+}
+
+// `path` is below the client's folder. The folders in it can give a year, mark a correction and say
+// when the file was sent. They never give a period, since a folder for one quarter may hold a
+// statement for one month.
 // `made` is where the file's own name says when it was made, if that's already known.
 fn read_path(path: Str, conventions: Conventions, made: Run?) -> Name {
   var revision = Revision {}, labels = List<Text>(), years = List<Year>(), dating = Dating.undated
+  var sent_on: DayNumber? = none
   segments = without_file_type(path).split('/').list()
   for at, segment in segments {
     is_file = at == segments.size - 1
-    part = read_part(segment, conventions, if is_file { made } else { none }, edit revision)
-    if is_file { dating = part.dating() }
-    labels.append(part.labels(keeps_dates: not is_file or dating is :unclear))
+    var part = read_part(segment, conventions, if is_file { made } else { none }, edit revision)
 
     // A folder's date may be when its files were sent, but nobody sends a paper before its year.
     stated = part.stated_years()
@@ -129,9 +133,31 @@ fn read_path(path: Str, conventions: Conventions, made: Run?) -> Name {
     } else if implied.any(year => is_file or year < conventions.tax_year) {
       years = implied
     }
+
+    if is_file {
+      dating = part.dating()
+    } else {
+      sent_on = part.take_day_sent(conventions) else sent_on
+    }
+
+    labels.append(part.labels(keeps_dates: not is_file or dating is :unclear))
   }
 
-  Name { labels, years, dating, revision }
+  Name { labels, years, dating, revision, sent_on }
+}
+
+// Takes each day after the tax year out of a folder's words, and returns the latest.
+fn Part.take_day_sent(edit self, conventions: Conventions) -> DayNumber? {
+  var days = List<DayNumber>()
+  while @years(@runs).any(year => year > conventions.tax_year) {
+    found = days_in(@words, conventions.date_order)
+    run = found.first_where(each => each.period is some(day) and conventions.is_after_tax_year(day))
+      else break
+    days.push(run.period?.first else panic("a day has a period"))
+    self = conventions.part_without(@words, run)
+  }
+
+  days.max()
 }
 
 fn words_in(text: Str, conventions: Conventions) -> List<Word> {

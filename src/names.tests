@@ -1,5 +1,5 @@
 import time
-import ./helpers { Piece, period }
+import ./helpers { Piece, date, period }
 
 fn read(path: Str, not_dates: List<Text> = []) -> Name {
   read_name(path, Conventions { tax_year: 2026, not_dates })
@@ -205,4 +205,21 @@ test "a name's period is never the later of its two dates, wherever its mark is"
   words.insert(each(0..=words.size), each("corrected", "v2"))
   dating = read(words.join(" ")).dating
   expect dating is :unclear or dating == :dated(Period.of_month(own))
+}
+
+test "a folder's full day after the tax year is when its files were sent, and says nothing else" {
+  folder = each("2027-02-10", "2027-03-01/20270210", "2027-02-10 (2027-01-20)", "Feb 10th, 2027")
+  expect read("{folder}/w2") == Name { ..read("w2"), sent_on: date("2027-02-10").day_number() }
+}
+
+test "any other date in a folder still tells papers apart" {
+  folder = each("2026-12-31", "2027-02", "2027-02-30", "02-10-2027", "2027-01-20 to 2027-02-10")
+  name = read("{folder}/w2")
+  expect name.sent_on is none and name.labels != read("w2").labels
+}
+
+test "a day after a folder's mark is when the correction was made" {
+  name = read("2027-03-01/corrected 2027-02-10/w2")
+  expect name.revision.made_on == period("2027-02-10", "2027-02-10")
+  expect name.sent_on == date("2027-03-01").day_number()
 }

@@ -57,6 +57,17 @@ pub fn review(client: Client, tax_year: Year, uploads: [Upload]) -> Review {
     }
   }
 
+  // Nobody works from a copy when a good one was sent after it.
+  claim every file, upload in result.uploads {
+    every other in result.uploads {
+      if upload.is_copy_of(other)
+          and other.was_sent_after(upload)
+          and is_current(other, result.uploads) {
+        result.outcomes[file] is :unused(_)
+      }
+    }
+  }
+
   // An account's gaps are exactly its required days that none of its own statements covers.
   claim every account, gaps in result.gaps {
     are_apart(gaps) and every day: Int {
@@ -450,13 +461,38 @@ fn reason_to_set_aside(file: Size, uploads: [Upload], corrections: [Int?]) -> Re
   claim (result is none) == is_usable(uploads[file], uploads)
   claim if result is some(reason) { rules_out(reason, uploads[file], uploads) }
 
-  if corrections[file] is some(correction) { return :superseded(correction) }
-  if uploads[file].file.defect is some(defect) { return :defective(defect) }
-  for at, other in uploads {
-    if corrections[at] is none and uploads[file].repeats(other) { return :repeats(at) }
+  upload = uploads[file]
+  if corrections[file] is some(first) {
+    return :superseded(last_sent(uploads, first, at => uploads[at].corrects(upload)))
+  }
+
+  if upload.file.defect is some(defect) { return :defective(defect) }
+  for first, other in uploads {
+    if corrections[first] is none and upload.repeats(other) {
+      return :repeats(
+        last_sent(uploads, first, at => corrections[at] is none and upload.repeats(uploads[at]))
+      )
+    }
   }
 
   none
+}
+
+// A reason names the last copy to be sent that `will_do`, since that's the one that's kept.
+fn last_sent(uploads: [Upload], first: Size, will_do: fn(Size) -> Bool) -> Size {
+  proved require first < uploads.size
+  claim result < uploads.size and (result == first or will_do(result))
+
+  var last = first
+  for at, other in uploads {
+    invariant last < uploads.size and (last == first or will_do(last))
+
+    is_sent_again =
+      other.name.sent_on != uploads[last].name.sent_on and uploads[last].repeats(other)
+    if is_sent_again and will_do(at) { last = at }
+  }
+
+  last
 }
 
 // A name that gives no year is taken to be for the right one.

@@ -168,14 +168,18 @@ spec fn Upload.is_for_other_years_than(self, other: Upload) -> Bool {
     and every year in @name.years { not other.name.years.has(year) }
 }
 
-// Of several copies of one paper, the one with the shortest name is kept.
+// Of several copies of one paper, the one sent last is kept, and then the one with the shortest
+// name.
 pub fn Upload.repeats(self, other: Upload) -> Bool {
-  // A file only gives way to a whole copy whose name comes first, so some copy is always left.
-  claim result
-    == (@is_copy_of(other) and other.file.defect is none and other.file.comes_before(@file))
+  // A file only gives way to a whole copy that comes first in that order, so some copy is left.
+  claim result == (@is_copy_of(other) and other.file.defect is none and other.comes_before(self))
 
-  other.is_whole_copy_of(self)
-    and (other.file.path.size, other.file.path[..]) < (@file.path.size, @file.path[..])
+  other.is_whole_copy_of(self) and other.order_of_copy() < @order_of_copy()
+}
+
+fn Upload.order_of_copy(self) -> (Int, Int, Str) {
+  age = if @name.sent_on is some(day) { -day } else { Int.max_value() }
+  (age, @file.path.size, @file.path[..])
 }
 
 pub fn Upload.is_whole_copy_of(self, other: Upload) -> Bool {
@@ -199,8 +203,17 @@ pub spec fn Upload.is_copy_of(self, other: Upload) -> Bool {
       or (other.name.years.is_empty() and @name.years == [other.assumed_year]))
 }
 
-pub spec fn File.comes_before(self, other: File) -> Bool {
-  @path.size < other.path.size or (@path.size == other.path.size and @path < other.path)
+pub spec fn Upload.comes_before(self, other: Upload) -> Bool {
+  if @name.sent_on != other.name.sent_on { return @was_sent_after(other) }
+  @file.path.size < other.file.path.size
+    or (@file.path.size == other.file.path.size and @file.path < other.file.path)
+}
+
+// A file whose folders give no day was sent first.
+pub spec fn Upload.was_sent_after(self, other: Upload) -> Bool {
+  later = @name.sent_on else return false
+  earlier = other.name.sent_on else return true
+  later > earlier
 }
 
 fn Upload.years(self) -> List<Year> {
