@@ -145,10 +145,13 @@ fn run_for(list: Str, paths: List<Text>, flags: Str = "") -> CommandResult {
   ran
 }
 
+fn list_with(items: Str) -> Text {
+  `{"year": 2026, "clients": [{"name": "Ann", "folder": "ann", ` + items + "}]}"
+}
+
 // Returns what's printed for Ann, who has these items.
 fn printed_for(items: Str, paths: List<Text>, flags: Str = "") -> Text {
-  list = `{"year": 2026, "clients": [{"name": "Ann", "folder": "ann", ` + items + "}]}"
-  ran = run_for(list, paths, flags)
+  ran = run_for(list_with(items), paths, flags)
   expect ran.exit_code == 0
   ran.stdout
 }
@@ -383,4 +386,17 @@ test "an explanation names the copy that was sent last, though a pattern wants a
     "W2" is replaced by "2027-03-01/W2c".
 
     """
+}
+
+fn warning_across_folders(correction: Str, original: Str) -> Text {
+  "missing-papers: check a correction from Ann: "
+    + "\"{correction}\" would replace \"{original}\" if they shared a folder.\n"
+}
+
+test "a correction in another folder replaces nothing, but the accountant is warned"
+    with scenarios {
+  expect run_for(list_with(two_w2s), ["ann/W2.pdf", "bob/W2 corrected.pdf"]) == CommandResult {
+    stdout: "Dear Ann,\n\nWe have everything on your 2026 checklist. Thank you.\n",
+    stderr: warning_across_folders("bob/W2 corrected.pdf", "ann/W2.pdf"),
+  }
 }
