@@ -400,3 +400,29 @@ test "a correction in another folder replaces nothing, but the accountant is war
     stderr: warning_across_folders("bob/W2 corrected.pdf", "ann/W2.pdf"),
   }
 }
+
+table Wording | text: Str {
+  plain       | "W2"
+  with_year   | "2026 W2"
+  acme        | "W2 Acme"
+  globex      | "W2 Globex"
+  second      | "W2 v2"
+  corrected   | "W2 corrected"
+  acme_again  | "2027-02-10 Acme W2c"
+  last_years  | "W2 2025 corrected"
+}
+
+test "a file that counts is warned of just if it would be replaced in one folder" (
+  first: Wording,
+  second: Wording,
+) with scenarios {
+  together = printed_for(two_w2s, ["{first.text}.pdf", "{second.text}.jpg"], "--explain")
+  is_replaced = together.contains(".pdf\" is replaced")
+
+  (one, other) = each(("ann", "bob"), ("mail 2027-01-20", "portal/2027-02-10"))
+  paths: List<Text> = ["{one}/{first.text}.pdf", "{other}/{second.text}.jpg"]
+  apart = run_for(list_with(two_w2s), paths, "--explain")
+  counts = apart.stdout.contains(".pdf\" counts")
+  expect apart.stderr.contains(warning_across_folders(paths[1], paths[0]))
+    == (counts and is_replaced)
+}
