@@ -4,6 +4,7 @@ part proofs/letter
 import printf
 import ./checklist { Client, Line }
 import ./review { Review }
+import ./uploads { corrections_elsewhere }
 import ./words { Year }
 
 pub fn request(client: Client, tax_year: Year, review: Review) -> Text {
@@ -227,6 +228,17 @@ pub fn stray_corrections(client: Client, review: Review) -> List<Text> {
         and reason is not :superseded(_) | :repeats(_)
     })
     .map(file => sentence(client, review, file))
+}
+
+// Describes each correction that only its folder kept from replacing a file that was counted.
+pub fn corrections_in_other_folders(review: Review) -> List<Text> {
+  corrections = corrections_elsewhere(review.uploads)
+  files_by_path(review).filter(file => review.outcomes[file] is not :unused(_)).flat_map(file => {
+    counted = quoted_path(review, file)
+    corrections[file].map(later => {
+      "{quoted_path(review, later)} would replace {counted} if they shared a folder."
+    })
+  })
 }
 
 fn files_by_path(review: Review) -> List<Size> {

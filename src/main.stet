@@ -67,7 +67,8 @@ fn page_for(client: Client, checklist: Checklist, uploads: io.Folder, explains: 
 
   identified = identify(files else [], client, checklist.year, checklist.date_order)
   found = review(client, checklist.year, identified)
-  for stray in letter.stray_corrections(client, found) {
+  for stray in letter.stray_corrections(client, found)
+      + letter.corrections_in_other_folders(found) {
     warn("check a correction from {client.name}: {stray}")
   }
 

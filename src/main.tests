@@ -426,3 +426,21 @@ test "a file that counts is warned of just if it would be replaced in one folder
   expect apart.stderr.contains(warning_across_folders(paths[1], paths[0]))
     == (counts and is_replaced)
 }
+
+test "a correction is warned of whatever marks and years the folders have" with scenarios {
+  (original, correction) = each(
+    ("first/W2", "corrected ones/W2"),
+    ("Dept of Corrections/W2", "new/W2 v2"),
+    ("2026/W2", "2025/W2 corrected"),
+    ("old/chase 2026-03", "empty/new/chase March 2026 revised"),
+  )
+  list = list_with(two_w2s + ", " + one_account("Chase", `"closes": "monthly"`))
+  warning = warning_across_folders(correction.trim_prefix("empty/"), original)
+  expect run_for(list, [original, correction]).stderr.contains(warning)
+}
+
+test "a correction's namesake in either folder spares the other papers a warning" with scenarios {
+  list = list_with(two_w2s)
+  expect run_for(list, ["ann/W2 Acme", "bob/W2", "bob/W2 corrected"]).stderr == ""
+  expect run_for(list, ["ann/W2 Acme", "empty/ann/W2", "bob/W2 corrected"]).stderr == ""
+}

@@ -51,12 +51,32 @@ spec fn starts_after(date: Period?, other: Period?) -> Bool {
 
 pub fn Revision.is_original(self) -> Bool { not @is_corrected and @number <= 1 }
 
+// Adds the marks of a name that's further down the path.
+fn Revision.followed_by(self, inner: Revision) -> Revision {
+  Revision {
+    is_corrected: @is_corrected or inner.is_corrected,
+    number: max(@number, inner.number),
+    latest: later_of(@latest, inner.latest),
+    steps: @steps + inner.steps,
+    made_on: inner.made_on else @made_on,
+  }
+}
+
+fn later_of(date: Period?, other: Period?) -> Period? {
+  first = date else return other
+  if other is some(second) and second.first > first.first { second } else { first }
+}
+
+// What the last name in a path says.
+pub data OwnName { labels: List<Text>, years: List<Year>, revision: Revision }
+
 pub data Name {
   labels: List<Text>,  // The words that say which paper this is, along with any fillers.
   years: List<Year>,
   dating: Dating,
   revision: Revision,
   sent_on: DayNumber?,  // From the nearest folder that gives the day.
+  own: OwnName,
 }
 
 const correction_words: List<Text> = [
@@ -76,7 +96,7 @@ pub fn read_name(path: Str, conventions: Conventions) -> Name { read_path(path, 
 // the name has no such year, one day after the year that it states will do.
 // Returns none for any other name.
 pub fn read_dated_correction(path: Str, conventions: Conventions) -> Name? {
-  var words = words_in(without_file_type(path.cut_last('/').1 else path), conventions)
+  var words = own_words(path, conventions)
   years = words.filter_map(word => if word.kind is :year(year) { year } else { none })
   has_later_year = years.any(year => year > conventions.tax_year)
   if not has_later_year and years.size < 2 { return none }
@@ -118,32 +138,53 @@ fn Conventions.part_without(self, words: [Word], run: Run) -> Part {
 // statement for one month.
 // `made` is where the file's own name says when it was made, if that's already known.
 fn read_path(path: Str, conventions: Conventions, made: Run?) -> Name {
-  var revision = Revision {}, labels = List<Text>(), years = List<Year>(), dating = Dating.undated
+  var revision = Revision {}, labels = List<Text>(), years = List<Year>()
   var sent_on: DayNumber? = none
-  segments = without_file_type(path).split('/').list()
-  for at, segment in segments {
-    is_file = at == segments.size - 1
-    var part = read_part(segment, conventions, if is_file { made } else { none }, edit revision)
+  for folder in folders_in(path) {
+    var marks = Revision {}
+    var part = read_part(words_in(folder, conventions), conventions, none, edit marks)
+    revision = revision.followed_by(marks)
 
     // A folder's date may be when its files were sent, but nobody sends a paper before its year.
     stated = part.stated_years()
     implied = part.years(part.runs)
     if not stated.is_empty() {
       years = stated
-    } else if implied.any(year => is_file or year < conventions.tax_year) {
+    } else if implied.any(year => year < conventions.tax_year) {
       years = implied
     }
 
-    if is_file {
-      dating = part.dating()
-    } else {
-      sent_on = part.take_day_sent(conventions) else sent_on
-    }
-
-    labels.append(part.labels(keeps_dates: not is_file or dating is :unclear))
+    sent_on = part.take_day_sent(conventions) else sent_on
+    labels.append(part.labels(keeps_dates: true))
   }
 
-  Name { labels, years, dating, revision, sent_on }
+  var marks = Revision {}
+  part = read_part(own_words(path, conventions), conventions, made, edit marks)
+  dating = part.dating()
+  stated = part.stated_years()
+  own = OwnName {
+    labels: part.labels(keeps_dates: dating is :unclear),
+    years: if stated.is_empty() { part.years(part.runs) } else { stated },
+    revision: marks,
+  }
+
+  Name {
+    labels: labels + own.labels,
+    years: if own.years.is_empty() { years } else { own.years },
+    dating,
+    revision: revision.followed_by(marks),
+    sent_on,
+    own,
+  }
+}
+
+fn folders_in(path: Str) -> List<Str> {
+  (folders, some(_)) = path.cut_last('/') else return []
+  folders.split('/').list()
+}
+
+fn own_words(path: Str, conventions: Conventions) -> List<Word> {
+  words_in(without_file_type(path.cut_last('/').1 else path), conventions)
 }
 
 // Takes each day after the tax year out of a folder's words, and returns the latest.
@@ -191,8 +232,12 @@ fn without_file_type(path: Str) -> Str {
   if is_type { stem } else { path }
 }
 
-fn read_part(text: Str, conventions: Conventions, made: Run?, edit revision: Revision) -> Part {
-  var words = words_in(text, conventions)
+fn read_part(
+  take words: List<Word>,
+  conventions: Conventions,
+  made: Run?,
+  edit revision: Revision,
+) -> Part {
   if made is some(run) { blank_out_date_made(edit words, run, edit revision) }
 
   mark_ends = blank_out_marks(edit words, edit revision)
@@ -263,8 +308,7 @@ fn blank_out(edit word: Word) { word = Word { text: "", joint: word.joint } }
 fn blank_out_date_made(edit words: List<Word>, made: Run, edit revision: Revision) {
   date = made.period else panic("only a date that can be read says when a correction was made")
   revision.made_on = date
-  is_latest = if revision.latest is some(latest) { latest.first < date.first } else { true }
-  if is_latest { revision.latest = date }
+  revision.latest = later_of(revision.latest, date)
   for edit word in words[made.start..made.end] { blank_out(edit word) }
 }
 

@@ -41,7 +41,7 @@ fn without_fillers(labels: [Text]) -> List<Text> {
 }
 
 // Returns the words that tell this paper from others, sorted, so that their order doesn't matter.
-pub fn Spellings.title_of(self, name: Name) -> List<Text> { @split(name.labels).sorted() }
+pub fn Spellings.title_of(self, labels: [Text]) -> List<Text> { @split(labels).sorted() }
 
 // A part is shorter than its label, so this ends.
 fn Spellings.split(self, labels: [Text]) -> List<Text> {

@@ -22,11 +22,14 @@ fn File.intended_path(self) -> Str {
   if @defect == Defect.unfinished { @path.cut_last('.').0 } else { @path }
 }
 
+fn File.folder(self) -> Str { @path[..@path.find_last('/') else 0] }
+
 // `documents` and `accounts` are the positions of the client's items that the file matches.
 pub data Upload {
   file: File,
   name: Name,
   title: List<Text>,
+  own_title: List<Text>,  // Its title without its folders' words.
   documents: List<Size>,
   accounts: List<Size>,
   assumed_year: Year,          // The year that it's taken to be for, if its name gives none.
@@ -55,11 +58,13 @@ pub fn identify(
   spellings = Spellings.of(readings)
   var uploads = List<Upload>()
   for at, name in take readings {
-    title = spellings.title_of(name)
+    title = spellings.title_of(name.labels)
+    own_title = spellings.title_of(name.own.labels)
     uploads.push(Upload {
       file: files[at],
       name,
       title,
+      own_title,
       documents: documents[at],
       accounts: accounts[at],
       assumed_year: tax_year,
@@ -70,8 +75,7 @@ pub fn identify(
   // closed.
   for at, correction in corrections {
     if correction is none or uploads[at].is_for_document(uploads) { continue }
-    uploads[at].name = read_name(paths[at], conventions[at])
-    uploads[at].title = spellings.title_of(uploads[at].name)
+    uploads[at] = uploads[at].read_as(read_name(paths[at], conventions[at]), spellings)
   }
 
   var identified = uploads.map(upload => upload.with_namesakes(uploads))
@@ -82,6 +86,15 @@ pub fn identify(
   }
 
   identified
+}
+
+fn Upload.read_as(self, name: Name, spellings: Spellings) -> Upload {
+  Upload {
+    ..self,
+    name,
+    title: spellings.title_of(name.labels),
+    own_title: spellings.title_of(name.own.labels),
+  }
 }
 
 // A file that matches nothing itself goes by what its original matches.
@@ -152,6 +165,44 @@ pub fn Upload.corrects(self, other: Upload) -> Bool {
   }
 
   @outranks(other) and (@is_namesake_of(other) or (not @has_namesake and @resembles(other)))
+}
+
+// Returns, for each file, the files in other folders that would correct it if they shared a folder.
+pub fn corrections_elsewhere(uploads: [Upload]) -> List<List<Size>> {
+  var corrections = List.filled(uploads.size, List<Size>())
+  folders = uploads.map(upload => upload.file.folder())
+  if folders.all(folder => folder == folders[0]) { return corrections }
+
+  moved = uploads.map(upload => upload.out_of_folder())
+  for later, correction in moved {
+    if uploads[later].name.revision.is_original() { continue }
+
+    var reworded = List<Size>(), namesake_folders = Set<Text>()
+    for file, other in moved {
+      if folders[file] == folders[later] { continue }
+
+      // It may be later with the folders' marks, or without them.
+      if not (uploads[later].outranks(uploads[file]) or correction.outranks(other)) { continue }
+      if correction.is_namesake_of(other) {
+        corrections[file].push(later)
+        namesake_folders.add(folders[file])
+      } else if not correction.has_namesake and correction.resembles(other) {
+        reworded.push(file)
+      }
+    }
+
+    for file in reworded {
+      if not namesake_folders.has(folders[file]) { corrections[file].push(later) }
+    }
+  }
+
+  corrections
+}
+
+fn Upload.out_of_folder(self) -> Upload {
+  own = @name.own
+  name = Name { ..@name, labels: own.labels, years: own.years, revision: own.revision }
+  Upload { ..self, name, title: @own_title }
 }
 
 // The names have the same words and the same period, though one may leave out the year.
