@@ -444,3 +444,37 @@ test "a correction's namesake in either folder spares the other papers a warning
   expect run_for(list, ["ann/W2 Acme", "bob/W2", "bob/W2 corrected"]).stderr == ""
   expect run_for(list, ["ann/W2 Acme", "empty/ann/W2", "bob/W2 corrected"]).stderr == ""
 }
+
+test "a form that's named for the day it was issued is for its folder's year" with scenarios {
+  items = `
+    "documents": [
+      {"name": "W-2", "patterns": ["*w2*"]},
+      {"name": "Old return", "patterns": ["*return*"], "year": 2025}],
+    "accounts": [{"name": "Chase", "patterns": ["*chase*"], "closes": "monthly"}]
+    `
+  paths: List<Text> = [
+    "2025/W2 2026-01-31.pdf",
+    "2026/W2 2027-01-31.pdf",
+    "2025/return 2026-04-15.pdf",
+    "2025/chase 2026-01-14.pdf",
+  ]
+  expect printed_for(items, paths, "--explain") == """
+    "2025/W2 2026-01-31.pdf" seems to be for other dates.
+    "2025/chase 2026-01-14.pdf" counts as Chase, December 15, 2025 through January 14, 2026.
+    "2025/return 2026-04-15.pdf" counts as Old return.
+    "2026/W2 2027-01-31.pdf" counts as W-2.
+
+    """
+}
+
+test "a year reaches down through other folders, but not past a file's own year" with scenarios {
+  items = `
+    "documents": [
+      {"name": "W-2", "patterns": ["*w2*"]}, {"name": "Mortgage", "patterns": ["*mortgage*"]}]
+    `
+  paths: List<Text> = ["Taxes 2025/jobs/W2 2026-01-31.pdf", "Taxes 2025/mortgage 2026.pdf"]
+  expect printed_for(items, paths) == asking_for("""
+    - W-2
+        ("Taxes 2025/jobs/W2 2026-01-31.pdf" seems to be for other dates.)
+    """)
+}
