@@ -84,3 +84,38 @@ test "a paper counts once, in the last whole copy of its latest revision, whenev
     expect chosen.size == min(wanted.size, 1) and chosen.all(path => wanted.has(path))
   }
 }
+
+type PaperYear = Int where 2024 <= it <= 2026
+type Filing = bare | nested | under_another_year | above_a_day | beside_a_day
+
+fn Filing.folder(self, year: PaperYear) -> Text {
+  match self {
+    :bare => "{year}"
+    :nested => "Taxes {year}/jobs"
+    :under_another_year => "2026/{year} papers"
+    :above_a_day => "{year}/2027-01-20"
+    :beside_a_day => "{year} {year}-12-31"
+  }
+}
+
+test "a form that's filed under its year, and named with a later date, fills just that year's item" (
+  year: PaperYear,
+  wanted: PaperYear,
+  filing: Filing,
+  issued: DayOfYear,
+  style: Style,
+  revision: Revision,
+) {
+  day = day_in(year + 1, issued)
+  written = each(
+    style.text_of(day),
+    "{day.year_month()}",
+    "{day.month}-{day.day}-{day.year}",
+    "{day} 10.15.32",
+  )
+  name = each("W2 {written}{revision.mark}", "W2{revision.mark} {written}")
+
+  var ann = client(["*w2*"])
+  ann.documents[0].year = wanted
+  expect counted(ann, ["{filing.folder(year)}/{name}.pdf"]).is_empty() == (year != wanted)
+}
