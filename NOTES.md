@@ -12,8 +12,6 @@
 - **Are two corrections ordered by a day in their own year?** They aren't, as that may be each
   paper's own date. So `W2 2026 corrected 2026-12-10` counts ahead of the same name with
   `2026-12-20`, or both fill an item. That strains rule 3.
-- **Which year is `2025/W2 2026-01-31.pdf` for?** It's taken for 2026, by the file's own name. Going
-  by the folder would refuse a paper that's only misfiled, but never accept last year's.
 - **Is a number between a mark and a date the mark's?** Not in `rev 2 March 2026`, `rev 02 2026` or
   `corrected 2-2026`, where it may be the date's. So an earlier revision may count ahead of those,
   and there's no warning for the first two.
@@ -38,6 +36,8 @@
 6. A date that's only partly readable never counts as covering anything.
 7. A client who has sent an unbroken run of statements isn't asked for days between two of them,
    within the limit of seven days.
+8. A paper that's filed under last year, and named only with a later date, never fills this year's
+   document.
 
 ## Other rules
 - A partial match is a date that uses only part of what a name says, as in `2026-03-45`. Such a name
@@ -74,7 +74,10 @@
   only has another year isn't, even if that's the day it was scanned. When a correction was made
   gives no year, and nor does a folder's date in or after the tax year.
 - A year counts ahead of a date's year in the same name, so `W2_2025_20260131.pdf` is for 2025.
-  `2025-26` is both years. A file's own name counts ahead of its folders'.
+  `2025-26` is both years. A file's own name counts ahead of its folders', except as README.md says.
+- A name takes its folder's year even if its later date reads two ways or has a time after it. It
+  doesn't for a range that starts in that year, or beside a date before it. Of a folder's two years,
+  both have to be before the date's.
 - A name with no year is a copy of the same name with the tax year. If all the documents that it
   matches are for one other year, it's a copy of that year's instead.
 - A statement's period comes from its own name, never from a folder's or from a year alone.

@@ -10,8 +10,11 @@ pub data Conventions {
   tax_year: Year,
   date_order: DateOrder = :unknown,
   not_dates: List<Text> = [],  // Phrases that only look like dates, such as an account's number.
-  is_statement: Bool = false,  // The file matches an account, and no document.
+  matches_document: Bool = false,
+  matches_account: Bool = false,
 }
+
+fn Conventions.is_statement(self) -> Bool { @matches_account and not @matches_document }
 
 pub type Dating = undated | unclear | dated(Period)
 
@@ -183,8 +186,38 @@ fn folders_in(path: Str) -> List<Str> {
   folders.split('/').list()
 }
 
+// A form is issued after its year. So a name that only has a later date gains the year that it's
+// filed under, unless that date may be a statement's.
 fn own_words(path: Str, conventions: Conventions) -> List<Word> {
-  words_in(without_file_type(path.cut_last('/').1 else path), conventions)
+  words = words_in(without_file_type(path.cut_last('/').1 else path), conventions)
+  if conventions.matches_account or not words.any(word => word.kind is :year(_)) { return words }
+
+  filed = years_filed_under(path, conventions)
+  if filed.max() is some(year) and conventions.unmarked(words).is_only_dated_after(year) {
+    words + filed.map(each => Word { text: "{each}", joint: :other, kind: :year(each) })
+  } else {
+    words
+  }
+}
+
+// Goes by the nearest folder that has a year apart from any date.
+fn years_filed_under(path: Str, conventions: Conventions) -> List<Year> {
+  for folder in reverse folders_in(path) {
+    var part = conventions.unmarked(words_in(folder, conventions))
+    _ = part.take_day_sent(conventions)
+    years = part.years_apart_from_dates()
+    if not years.is_empty() { return years }
+  }
+
+  []
+}
+
+// A mark's own number, as in "v2 Feb 2027", is no part of a date.
+fn Conventions.unmarked(self, take words: List<Word>) -> Part {
+  var revision = Revision {}
+  _ = blank_out_marks(edit words, edit revision)
+  runs = runs_in(words, @date_order)
+  Part { words, runs }
 }
 
 // Takes each day after the tax year out of a folder's words, and returns the latest.
@@ -202,7 +235,7 @@ fn Part.take_day_sent(edit self, conventions: Conventions) -> DayNumber? {
 }
 
 fn words_in(text: Str, conventions: Conventions) -> List<Word> {
-  var words = words_of(without_copy_numbers(text), conventions.is_statement)
+  var words = words_of(without_copy_numbers(text), conventions.is_statement())
     .flat_map(word => apart_from_mark(word))
   for phrase in conventions.not_dates { mark_as_labels(edit words, words_of(phrase)) }
   for at in 1..words.size {
@@ -384,11 +417,12 @@ fn end_of_span(words: [Word]) -> Year? {
   }
 }
 
-// Returns the years that aren't part of a date.
+// Returns the years that stand alone, or beside a later date, which is when the paper was saved.
 fn Part.stated_years(self) -> List<Year> {
   var years = @years(@runs.filter(run => @is_only_years(run)))
   for run in @runs {
-    if run.period is none and year_beside_date(@words[run.start..run.end]) is some(year) {
+    if @year_beside_date(run) is some((year, date))
+        and Date.from_day_number(date.first).year > year {
       years.push_unique(year)
     }
   }
@@ -396,20 +430,44 @@ fn Part.stated_years(self) -> List<Year> {
   years.sorted()
 }
 
-// In "2025 2026-01-31", a paper's year runs into the later date when it was saved.
-fn year_beside_date(words: [Word]) -> Year? {
-  for (end, rest) in [(words.first(), words[1..]), (words.last(), words[..words.size - 1])] {
-    some(:year(year)) = end?.kind else continue
-    is_date = [DateOrder.month_first, :day_first].any(order => {
-      runs_in(rest, order) is [run]
-        and run.period is some(date)
-        and Date.from_day_number(date.first).year > year
-    })
-
-    if is_date { return year }
+// Unlike `stated_years`, these include a span such as "2025-26", a year that a stray number runs
+// into, and one beside a date that isn't later.
+fn Part.years_apart_from_dates(self) -> List<Year> {
+  var years = List<Year>()
+  for run in @runs {
+    is_too_short_for_day = @words[run.start..run.end].count(word => word.is_part_of_date()) < 3
+    if @is_only_years(run) or (run.period is none and is_too_short_for_day) {
+      years.append(@years([run]))
+    } else if @year_beside_date(run) is some((year, _)) {
+      years.push(year)
+    }
   }
 
-  none
+  years
+}
+
+// In "2025 2026-01-31", a year runs into a date. If either end could be that year, as in
+// "2025 Jan 2026", it's the earlier.
+fn Part.year_beside_date(self, run: Run) -> (Year, Period)? {
+  if run.period is not none { return none }
+  words = @words[run.start..run.end]
+  var splits = List<(Year, Period)>()
+  for (end, rest) in [(words.first(), words[1..]), (words.last(), words[..words.size - 1])] {
+    some(:year(year)) = end?.kind else continue
+    for order in [DateOrder.month_first, :day_first] {
+      if runs_in(rest, order) is [only] and only.period is some(date) { splits.push((year, date)) }
+    }
+  }
+
+  splits.min_by(((year, _)) => year)
+}
+
+// It has a date that's after the year, none before it, and no year apart from them.
+fn Part.is_only_dated_after(self, year: Year) -> Bool {
+  starts = @runs.filter_map(run => @years([run]).min())
+  starts.any(start => start > year)
+    and starts.all(start => start >= year)
+    and @years_apart_from_dates().is_empty()
 }
 
 // A name is dated only if it has one date, and nothing else in it looks like part of another.

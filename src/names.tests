@@ -50,7 +50,7 @@ test "the checklist can say what isn't a date" {
 test "a year that's stated counts before one in a date, and a file's before its folder's" {
   expect read("w2 2025 scanned 2026-02-01.pdf").years == [2025]
   expect read("2025/w2.pdf").years == [2025]
-  expect read("2025/W-2 2026-12-31.pdf").years == [2026]
+  expect read("2025/W-2 2026.pdf").years == [2026]
   expect read(each("tuition 2025-2026.pdf", "tuition 2025-26.pdf", "2025-26/tuition.pdf")).years
     == [2025, 2026]
   expect read("chase 2025-12_2026-01.pdf").years == [2025, 2026]
@@ -173,7 +173,7 @@ test "a statement's day is read whole, whatever name, initial or form comes befo
   expect read_name(path, Conventions {
     tax_year: 2026,
     date_order: style.order,
-    is_statement: true,
+    matches_account: true,
   }).dating == :dated(period("{day}", "{day}"))
 }
 
@@ -227,4 +227,31 @@ test "a day after a folder's mark is when the correction was made" {
   name = read("2027-03-01/corrected 2027-02-10/w2")
   expect name.revision.made_on == period("2027-02-10", "2027-02-10")
   expect name.sent_on == date("2027-03-01").day_number()
+}
+
+test "a name with only a later date is read as if it stated its folder's year" {
+  name = each(
+    "W-2 2026-12-31",
+    "2026-06-10 return amended",
+    "return amended June 2026",
+    "w2 2025-12-31 scanned 2026-01-31",
+  )
+  expect read("2025/{name}") == read("{name} (2025)")
+  expect as_correction("2025/{name}") == as_correction("{name} (2025)")
+  expect read("{each("2024-25", "2024-25 2027-01-20")}/{name}").years == [2024, 2025]
+}
+
+test "a folder's year gives way to a name's own, and to a date that isn't later" {
+  path = each(
+    "2025/w2 2026 2026-12-31",
+    "2025/w2 2026 2",
+    "2025/w2 rev 3 2026",
+    "2027/w2 2026-01-31",
+    "2025/2026/w2 2026-01-31",
+    "2025-26/w2 2026-01-31",
+    "2025-12/w2 2026-01-31",
+  )
+  expect read(path).years == [2026]
+  expect read("2025/policy Jul 2025 to Jun 2026").years == [2025, 2026]
+  expect read("2026/w2 2025-12-31 scanned 2027-01-31").years == [2025, 2027]
 }

@@ -178,13 +178,15 @@ test "whatever a file's name, it's replaced by the same name with a mark" (piece
   correction = each("{name} corrected.pdf", "Amended {name}.pdf", "{name} (revised).pdf")
   found = review_of(client(["*"], each([], ["*"])), ["{name}.pdf", correction])
 
-  // The next test has the one exception, where the two are read as different years' papers.
+  // A correction's later day gives no year, so it has its folder's. The original doesn't, if it
+  // matches an account or the folder's year is later still.
   years = found.uploads[0].name.years
   is_later_than_folder = name.has('/')
     and found.uploads[1].name.years is [later]
     and later > 2026
     and not years.is_empty()
     and not years.has(later)
+    and (not found.uploads[1].accounts.is_empty() or years.any(year => year > later))
   outcome = found.outcome_of("{name}.pdf")
   expect if is_later_than_folder {
     outcome is :unused(:other_year | :undated)
@@ -193,10 +195,10 @@ test "whatever a file's name, it's replaced by the same name with a mark" (piece
   }
 }
 
-test "in a year's folder, a later day makes the original another year's, but not its correction" {
+test "in a year's folder, an original with a later day is replaced by its correction" {
   found = review_of(client(["*", "*"]), ["2026/w2 2027-03-03", "2026/w2 2027-03-03 corrected"])
   expect found.holder_paths() == ["2026/w2 2027-03-03 corrected", "-"]
-  expect found.outcome_of("2026/w2 2027-03-03") == :unused(:other_year)
+  expect found.outcome_of("2026/w2 2027-03-03") == :unused(:superseded(0))
 }
 
 test "a correction replaces an original whose own name or folder has a mark" {

@@ -48,8 +48,13 @@ pub fn identify(
   accounts = items_matching(client.accounts.map(item => item.patterns), paths)
   not_dates = client.not_dates.map(text => unicode.nfc(text))
   conventions = List.filled_by(files.size, at => {
-    is_statement = documents[at].is_empty() and not accounts[at].is_empty()
-    Conventions { tax_year, date_order, not_dates, is_statement }
+    Conventions {
+      tax_year,
+      date_order,
+      not_dates,
+      matches_document: not documents[at].is_empty(),
+      matches_account: not accounts[at].is_empty(),
+    }
   })
 
   corrections = List.filled_by(files.size, at => read_dated_correction(paths[at], conventions[at]))
@@ -78,6 +83,17 @@ pub fn identify(
     uploads[at] = uploads[at].read_as(read_name(paths[at], conventions[at]), spellings)
   }
 
+  // A file that only matches an account by its original has to be read as that is.
+  statements = uploads.filter(upload => not upload.accounts.is_empty())
+  for at, edit upload in uploads {
+    if statements.is_empty() or not upload.accounts.is_empty() { continue }
+    statement = upload.read_as(read_for_account(paths[at], conventions[at]), spellings)
+    if statement.name != upload.name
+        and not statement.with_namesakes(statements).accounts.is_empty() {
+      upload = statement
+    }
+  }
+
   var identified = uploads.map(upload => upload.with_namesakes(uploads))
   for edit upload in identified {
     var years = upload.documents.map(item => client.documents[item].year else tax_year)
@@ -86,6 +102,15 @@ pub fn identify(
   }
 
   identified
+}
+
+fn read_for_account(path: Str, usual: Conventions) -> Name {
+  conventions = Conventions { ..usual, matches_account: true }
+  if usual.matches_document and read_dated_correction(path, conventions) is some(name) {
+    return name
+  }
+
+  read_name(path, conventions)
 }
 
 fn Upload.read_as(self, name: Name, spellings: Spellings) -> Upload {

@@ -86,3 +86,12 @@ test "a second copy repeats the first, unless that's empty" {
   expect uploads.map(upload => upload.repeats(uploads[0])) == [false, true, false, false, false]
   expect not uploads[0].repeats(uploads[4])
 }
+
+test "a correction that only matches an account by its original keeps a statement's date" {
+  uploads = uploads_of(client(each([], ["*"]), ["chase*"]), [
+    "2025/2026-01-14 chase corrected",
+    "2025/chase 2026-01-14",
+  ])
+  expect uploads[0].date() == period("2026-01-14", "2026-01-14")
+  expect uploads[0].accounts == [0] and uploads[0].corrects(uploads[1])
+}
