@@ -478,3 +478,19 @@ test "a year reaches down through other folders, but not past a file's own year"
         ("Taxes 2025/jobs/W2 2026-01-31.pdf" seems to be for other dates.)
     """)
 }
+
+test "the later of two corrections counts, though both were made in the paper's year"
+    with scenarios {
+  items = `"documents": [{"name": "Property tax", "patterns": ["*property*"]}]`
+  paths: List<Text> = [
+    "property tax 2026.pdf",
+    "property tax 2026 revised 2026-10-01.pdf",
+    "property tax 2026 revised 2026-11-15.pdf",
+  ]
+  expect printed_for(items, paths, "--explain") == """
+    "property tax 2026 revised 2026-10-01.pdf" is replaced by "property tax 2026 revised 2026-11-15.pdf".
+    "property tax 2026 revised 2026-11-15.pdf" counts as Property tax.
+    "property tax 2026.pdf" is replaced by "property tax 2026 revised 2026-11-15.pdf".
+
+    """
+}
