@@ -119,3 +119,32 @@ test "a form that's filed under its year, and named with a later date, fills jus
   ann.documents[0].year = wanted
   expect counted(ann, ["{filing.folder(year)}/{name}.pdf"]).is_empty() == (year != wanted)
 }
+
+type Place = Int where 0 <= it <= 3
+
+// A bill as it was first issued, or as it was revised in its own year or the next.
+data Bill { revised: (Bool, DayOfYear)?, style: Style, year_place: Place }
+type Bills = List<Bill> where 1 <= it.size <= 5
+
+fn Bill.path(self, year: PaperYear, mark: Str) -> Text {
+  var words: List<Text> = ["property", "tax"]
+  if @revised is some((is_next_year, day)) {
+    words.push("{mark} {@style.text_of(day_in(if is_next_year { year + 1 } else { year }, day))}")
+  }
+
+  words.insert(@year_place % (words.size + 1), "{year}")
+  words.join(" ") + ".pdf"
+}
+
+test "only the last revision of a bill counts, whichever year each was made in" (
+  bills: Bills,
+  year: PaperYear,
+) {
+  mark = each("revised", "corrected on", "v2")
+  var ann = client(["*tax*", "*tax*"])
+  for edit document in ann.documents { document.year = year }
+
+  last_day = bills.filter_map(bill => bill.revised).max()
+  latest = bills.filter(bill => bill.revised == last_day).map(bill => bill.path(year, mark))
+  expect counted(ann, bills.map(bill => bill.path(year, mark))) is [only] and latest.has(only)
+}
