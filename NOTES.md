@@ -9,9 +9,6 @@
   of `return amended 2026-06-10`. The accountant is warned of the unused correction.
 - **Are `W2 2.pdf` and `W2 (100).pdf` copies of `W2.pdf`?** They aren't, so each may fill an
   item of its own. A bare number, or one of three digits or more, may tell two papers apart.
-- **Are two corrections ordered by a day in their own year?** They aren't, as that may be each
-  paper's own date. So `W2 2026 corrected 2026-12-10` counts ahead of the same name with
-  `2026-12-20`, or both fill an item. That strains rule 3.
 - **Is a number between a mark and a date the mark's?** Not in `rev 2 March 2026`, `rev 02 2026` or
   `corrected 2-2026`, where it may be the date's. So an earlier revision may count ahead of those,
   and there's no warning for the first two.
@@ -58,7 +55,8 @@
   "corrected", it has to be joined to both in the same way, so `corrected 3-2026` has no number.
   Two digits there are a month, unless they're run into a version's word, as in `v10 2026`.
 - A date just after a correction's mark is when it was made, if the name has another date or it's
-  after the tax year or the name's own year. But if it's before that other date, the name is unclear.
+  after the tax year or the name's own year. But if it's before that other date, the name is unclear,
+  except for a document's day in its stated year (README.md).
 - For a day elsewhere in the name (README.md), a version such as `v2` is a correction too, and one
   that matches no pattern itself goes by what its original matches.
 - A correction that's empty or unfinished still replaces its original, so the paper is asked for.

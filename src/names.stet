@@ -130,6 +130,24 @@ fn Conventions.is_after_stated_year(self, words: [Word], run: Run) -> Bool {
   stated.max() is some(year) and Date.from_day_number(date.first).year > year
 }
 
+// Returns the day that starts at this word, if one does.
+fn Conventions.day_at(self, words: [Word], start: Size) -> Run? {
+  runs = runs_in(words, @date_order)
+  run = try runs.first_where(each => each.start == start)
+
+  // "2026-01-02 2026" is a day and a year, though it would pass for a range of months.
+  has_year_after = run.end == start + 4 and words[start + 3].kind is :year(_)
+  days = days_in(words[..if has_year_after { start + 3 } else { run.end }], @date_order)
+  days.first_where(day => day.start == start)
+}
+
+fn Conventions.is_in_stated_year(self, words: [Word], run: Run) -> Bool {
+  run.period is some(date)
+    and @part_without(words, run)
+      .stated_years()
+      .any(year => year == Date.from_day_number(date.first).year)
+}
+
 fn Conventions.part_without(self, words: [Word], run: Run) -> Part {
   var rest = copy words
   for edit word in rest[run.start..run.end] { blank_out(edit word) }
@@ -274,10 +292,20 @@ fn read_part(
   if made is some(run) { blank_out_date_made(edit words, run, edit revision) }
 
   mark_ends = blank_out_marks(edit words, edit revision)
+
+  // A document that states its year has no need of a day in it, so that dates the mark before it.
+  if not conventions.matches_account and not revision.is_original() {
+    for end in mark_ends {
+      if conventions.day_at(words, end) is some(day) and conventions.is_in_stated_year(words, day) {
+        blank_out_date_made(edit words, day, edit revision)
+      }
+    }
+  }
+
   var runs = runs_in(words, conventions.date_order)
   part = Part { words, runs }
 
-  // A date just after a mark is when the correction was made, unless it could be the paper's own.
+  // So does any other date just after a mark, unless it could be the paper's own.
   if made is none
       and runs.find_where(run => mark_ends.has(run.start)) is some(at)
       and runs[at].period is some(date) {

@@ -191,12 +191,35 @@ test "a version that's written as one word reads the same on either side of a da
   expect first == read(["chase", date, version].join(between))
 }
 
-test "a date in the tax year is when a correction was made only if it's after the paper's year" {
+test "a date in the tax year is when a correction was made only if the name has the paper's year" {
   expect read("return 2025 amended June 2026").revision.made_on
     == period("2026-06-01", "2026-06-30")
-  path =
-    each("return amended 2026-06-10", "return 2026 amended 2026-06-10", "2025-2026 v2 2026-06-10")
+  path = each(
+    "return amended 2026-06-10",
+    "2026/return amended 2026-06-10",
+    "return 2027 amended 2026-06-10",
+    "return 2026 amended June 2026",
+    "2026 return 2026-06-10 amended",
+    "return 2026 v1 2026-06-10",
+  )
   expect read(path).revision.made_on is none and as_correction(path) is none
+}
+
+test "a day in the name's own year dates the mark before it, unless the file matches an account" {
+  path = each("return 2026 amended 2026-06-10", "2025-2026 v2 2026-06-10")
+  day = period("2026-06-10", "2026-06-10")
+  expect read(path).revision.made_on == day and read(path).dating == :undated
+  expect read("return amended 2026-06-10 2026") == read("return 2026 amended 2026-06-10")
+
+  conventions = Conventions {
+    tax_year: 2026,
+    matches_document: each(false, true),
+    matches_account: true,
+  }
+
+  statement = read_name(path, conventions)
+  expect statement.revision.made_on is none and statement.dating == :dated(day)
+  expect read_dated_correction(path, conventions) is none
 }
 
 test "a name's period is never the later of its two dates, wherever its mark is" (

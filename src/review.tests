@@ -292,3 +292,12 @@ test "a document only takes a statement if the client has sent nothing else that
 
   expect review_of(ann, paths).holder_paths().count(path => others.has(path)) == min(others.size, 2)
 }
+
+test "a second correction replaces the first, though just one has the paper's day after its mark" {
+  paths: List<Text> = [
+    "2026 gift 2026-03-01",
+    "2026 gift corrected 2026-03-01",
+    "2026 gift 2026-03-01 corrected 2",
+  ]
+  expect review_of(client(["*gift*", "*gift*"]), paths).holder_paths() == [paths[2], "-"]
+}

@@ -321,8 +321,13 @@ fn Upload.resembles(self, other: Upload) -> Bool {
 }
 
 // In "chase corrected 2027-01-14", what was read as the correction's date may be the statement's.
+// A document's next correction may then give that day as its own.
 fn Upload.has_date_of(self, other: Upload) -> Bool {
-  @date() == other.date() or (@date() is none and @name.revision.made_on == other.date())
+  @date() == other.date()
+    or (@date() is none and @name.revision.made_on == other.date())
+    or (other.date() is none
+      and other.accounts.is_empty()
+      and other.name.revision.made_on == @date())
 }
 
 fn Upload.may_share_year(self, other: Upload) -> Bool {
