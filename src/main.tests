@@ -494,3 +494,17 @@ test "the later of two corrections counts, though both were made in the paper's 
 
     """
 }
+
+test "a number that may be a version isn't a statement's closing day" with scenarios {
+  items = one_account("Chase", `"closes": "monthly", "from": "2026-02-03", "to": "2026-03-31"`)
+  remark = `"chase rev 2 March 2026.pdf" doesn't say clearly in its name which dates it covers.`
+  paths: List<Text> = ["chase March 2026.pdf", "chase rev 2 March 2026.pdf"]
+  expect run_for(list_with(items), paths) == CommandResult {
+    stdout: asking_for("""
+      - Chase, statements covering:
+          February 3, 2026 through February 28, 2026
+          ({remark})
+      """),
+    stderr: "missing-papers: check a correction from Ann: {remark}\n",
+  }
+}
