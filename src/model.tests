@@ -2,10 +2,12 @@
 // worked out from the papers themselves.
 import time { Date }
 import ./checklist { Cycle }
-import ./helpers { asked_for, client, date, uploads_of }
+import ./dates { DateOrder }
+import ./helpers { asked_for, client, date, period, uploads_of }
 import ./letter { request }
 import ./periods { Period }
 import ./review { Outcome, review }
+import ./uploads { File, identify }
 
 type Style = Int where 0 <= it <= 2
 type Revision = Int where 0 <= it <= 2
@@ -329,4 +331,39 @@ test "a W-2 counts just if it's the tax year's, whatever date is beside its year
   ann = client(["*w2*"])
   found = review(ann, 2026, uploads_of(ann, [words.join(separator.text) + ".pdf"]))
   expect (found.holders == [0]) == (year == 2026)
+}
+
+type Version = Int where 1 <= it <= 99
+
+test "a version before a statement's month covers no day, and is asked about if it may be one" (
+  number: Version,
+  month: time.Month,
+  order: DateOrder,
+  separator: Separator,
+  is_named: Bool,
+) {
+  var ann = client(each([], ["*chase*"]), ["chase*"])
+  ann.accounts[0].closes = :monthly
+  written = if is_named { Text(time.month_names[month - 1]) } else { month.zero_pad(2) }
+  words: List<Text> = ["chase", each("v", "ver", "Version", "rev"), "{number}", written, "2026"]
+
+  // The letter is there to fill the document.
+  var files: List<File> = [
+    File { path: words.join(separator.text) },
+    File { path: "letter from chase" },
+  ]
+  found = review(ann, 2026, identify(files, ann, 2026, order))
+  expect found.gaps == [[period("2026-01-01", "2026-12-31")]]
+
+  may_be_day = if is_named or order is not :month_first {
+    Date.of(2026, month, number) is not none
+  } else {
+    number <= 12
+  }
+
+  if may_be_day {
+    files.push(File { path: "chase Jan-Dec 2026" })
+    expect asked_for(request(ann, 2026, review(ann, 2026, identify(files, ann, 2026, order))))
+      == ["- chase*, the corrected statement again, with its month and year in its name"]
+  }
 }
