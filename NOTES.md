@@ -9,9 +9,9 @@
   of `return amended 2026-06-10`. The accountant is warned of the unused correction.
 - **Are `W2 2.pdf` and `W2 (100).pdf` copies of `W2.pdf`?** They aren't, so each may fill an
   item of its own. A bare number, or one of three digits or more, may tell two papers apart.
-- **Is a number between a mark and a date the mark's?** Not in `rev 2 March 2026`, `rev 02 2026` or
-  `corrected 2-2026`, where it may be the date's. So an earlier revision may count ahead of those,
-  and there's no warning for the first two.
+- **Is a number between a mark and a date the mark's?** Not in `rev 02 2026` or `corrected 2-2026`,
+  where it may be the date's. So an earlier revision may count ahead of those, and there's no warning
+  for the first.
 - **Is `W2 C Smith.pdf` a W-2c?** It is, so it replaces `W2 J Smith.pdf`, which is asked for again.
   Otherwise `W-2 C Acme.pdf` would lose to its original.
 - **Are `chase 2026-03-311.pdf` and `fund Q04 2026.pdf` partial matches?** They aren't, and cover
@@ -54,6 +54,9 @@
 - One digit between a mark and a year is the mark's number, as in `rev 3 2026`. After a word such as
   "corrected", it has to be joined to both in the same way, so `corrected 3-2026` has no number.
   Two digits there are a month, unless they're run into a version's word, as in `v10 2026`.
+- A number after `rev` is the statement's day, and not in doubt, if it starts a range of days, or if
+  dashes join it to a date in digits and not to `rev`, as in `rev 15-03-2026`. A file whose number is
+  in doubt is the last that a document takes, and isn't asked about if one does.
 - A date just after a correction's mark is when it was made, if the name has another date or it's
   after the tax year or the name's own year. But if it's before that other date, the name is unclear,
   except for a document's day in its stated year (README.md).

@@ -14,6 +14,10 @@ pub type DateOrder = unknown | month_first | day_first
 
 pub DateOrder is Json
 
+pub fn DateOrder.possible(self) -> List<DateOrder> {
+  if self is :unknown { [:month_first, :day_first] } else { [self] }
+}
+
 // The words at `start..end`, and the days that they name, if they can be read.
 pub data Run { start: Size, end: Size, period: Period? }
 
@@ -87,6 +91,7 @@ fn continues_run(rest: [Word]) -> Bool {
 
 // Reads one day, month or quarter.
 fn read_single(words: [Word], order: DateOrder) -> Reading? {
+  if words.any(word => word.kind is :doubtful) { return none }
   match words.map(word => word.kind) {
     [:year(year), :quarter(month)] | [:quarter(month), :year(year)] => {
       first = YearMonth { year, month }

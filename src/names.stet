@@ -21,10 +21,11 @@ pub type Dating = undated | unclear | dated(Period)
 // What the marks in a file's name and its folders say, taken together.
 pub data Revision {
   is_corrected: Bool = false,
-  number: Int = 1,          // The highest that a mark has.
-  latest: Period? = none,   // The latest date that a mark has.
-  steps: Int = 0,           // The revisions that the marks add up to. "v3 corrected" has three.
-  made_on: Period? = none,  // The date in the file's own name, or else its nearest folder's.
+  number: Int = 1,            // The highest that a mark has.
+  latest: Period? = none,     // The latest date that a mark has.
+  steps: Int = 0,             // The revisions that the marks add up to. "v3 corrected" has three.
+  made_on: Period? = none,    // The date in the file's own name, or else its nearest folder's.
+  is_doubtful: Bool = false,  // A version's number may be the statement's day instead.
 }
 
 // A copy with a higher rank replaces one with a lower rank.
@@ -62,6 +63,7 @@ fn Revision.followed_by(self, inner: Revision) -> Revision {
     latest: later_of(@latest, inner.latest),
     steps: @steps + inner.steps,
     made_on: inner.made_on else @made_on,
+    is_doubtful: @is_doubtful or inner.is_doubtful,
   }
 }
 
@@ -204,12 +206,58 @@ fn folders_in(path: Str) -> List<Str> {
   folders.split('/').list()
 }
 
-// A form is issued after its year. So a name that only has a later date gains the year that it's
-// filed under, unless that date may be a statement's.
+// Returns the words of the last name in the path.
 fn own_words(path: Str, conventions: Conventions) -> List<Word> {
   words = words_in(without_file_type(path.cut_last('/').1 else path), conventions)
-  if conventions.matches_account or not words.any(word => word.kind is :year(_)) { return words }
+  if conventions.matches_account {
+    with_doubtful_versions(words, conventions.date_order)
+  } else {
+    with_year_of_folder(words, path, conventions)
+  }
+}
 
+fn with_doubtful_versions(take words: List<Word>, order: DateOrder) -> List<Word> {
+  for at in 1..words.size {
+    if version_words.has(words[at - 1].text) and may_be_version_or_day(words[at..], order) {
+      words[at].kind = :doubtful
+    }
+  }
+
+  words
+}
+
+// After "rev", "2 March 2026" is a day, or else the second version of March's statement.
+fn may_be_version_or_day(words: [Word], order: DateOrder) -> Bool {
+  number = words[0]
+  if number.kind is not :number or number.joint is :nothing { return false }
+
+  // A range of days can't do without its first number.
+  run = runs_in(words, order)[0]
+  if run.period is some(days) and days.day_count() > 1 { return false }
+
+  rest = words[1..run.end]
+  match rest.map(word => word.kind) {
+    [:month, :number, ..] => false
+    [:month, ..] => number.text.to_int() is some(day) and 1 <= day <= 31
+    [:number, :year(_), ..] => {
+      // The number in "rev 3-10-2026" doesn't stand apart from its date.
+      is_joined = number.joint is not :dash and rest[..2].all(word => word.joint is :dash)
+      not is_joined
+        and is_one_date(rest[..2], order)
+        and order.possible().any(each => is_one_date(words[..3], each))
+    }
+    else => false
+  }
+}
+
+fn is_one_date(words: [Word], order: DateOrder) -> Bool {
+  runs_in(words, order) is [run] and run.period is not none
+}
+
+// A form is issued after its year, so a name with only a later date gains the year it's filed
+// under.
+fn with_year_of_folder(take words: List<Word>, path: Str, conventions: Conventions) -> List<Word> {
+  if not words.any(word => word.kind is :year(_)) { return words }
   filed = years_filed_under(path, conventions)
   if filed.max() is some(year) and conventions.unmarked(words).is_only_dated_after(year) {
     words + filed.map(each => Word { text: "{each}", joint: :other, kind: :year(each) })
@@ -377,6 +425,14 @@ fn blank_out_date_made(edit words: List<Word>, made: Run, edit revision: Revisio
 fn blank_out_marks(edit words: List<Word>, edit revision: Revision) -> List<Size> {
   var ends = List<Size>()
   for at in 0..words.size {
+    // A doubtful version is a correction. Its number stays, and leaves the date unclear.
+    if words.get(at + 1)?.kind is some(:doubtful) and version_words.has(words[at].text) {
+      revision.is_doubtful = true
+      revision.is_corrected = true
+      revision.steps += 1
+      continue
+    }
+
     is_correction = correction_words.has(words[at].text) or ends_in_w2c(words[..at + 1])
     number = revision_number(words[at + 1..], is_correction)
     if not is_correction and (number is none or not version_words.has(words[at].text)) { continue }

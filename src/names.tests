@@ -278,3 +278,33 @@ test "a folder's year gives way to a name's own, and to a date that isn't later"
   expect read("2025/policy Jul 2025 to Jun 2026").years == [2025, 2026]
   expect read("2026/w2 2025-12-31 scanned 2027-01-31").years == [2025, 2027]
 }
+
+test "a number after a version's word is read as usual, unless it could be a statement's day" {
+  conventions = Conventions { tax_year: 2026, date_order: :month_first }
+  path = each(
+    "chase v2 March 2026",
+    "chase rev 3-31-2026",
+    "chase_rev_3_31_2026",
+    "chase rev 3-10-2026",
+    "chase rev 02 2026",
+    "chase rev 2 2026-03",
+    "chase revised 2 March 2026",
+    "chase rev 2 March 2026 to 1 April 2026",
+    "rev 2 March 2026/chase 2026-03",
+  )
+  name = read_name(path, Conventions { ..conventions, matches_account: true })
+  expect name.dating is :dated(_) and name == read_name(path, conventions)
+}
+
+test "a number that could be a version or a day makes a correction with no dates" {
+  conventions = Conventions { tax_year: 2026, matches_account: true }
+  path = each(
+    "chase rev 1 March 2026",
+    "chase ver. 14 Jan 2027",
+    "chase rev #2 Mar-2026",
+    "2026 chase v 2 March",
+  )
+  name = read_name(path, conventions)
+  expect name.dating == :unclear and name.revision.is_corrected
+  expect name.revision.made_on is none and read_dated_correction(path, conventions) is none
+}

@@ -405,7 +405,8 @@ fn periods_for(outcomes: [Outcome], account: Size) -> List<Period> {
 
 // Statements come last, so that a document only takes one if nothing else will do. Just before them
 // are the files that look like statements, but cover no day. Then later revisions come first, and
-// files that fewer accounts could claim.
+// files that fewer accounts could claim. A doubtful version is the last of the statements, since
+// it's only asked about if it's left over.
 fn by_preference(uploads: [Upload], client: Client) -> List<Upload> {
   claim is_permutation(result, uploads)
 
@@ -421,7 +422,11 @@ fn by_preference(uploads: [Upload], client: Client) -> List<Upload> {
   sorted.sort_with((a, b) => a.name.revision.rank() > b.name.revision.rank())
   sorted.sort_by(upload => {
     looks_like_statement = not upload.accounts.is_empty() and upload.date() is not none
-    (not offers_of(upload, client).is_empty(), looks_like_statement)
+    (
+      upload.name.revision.is_doubtful,
+      not offers_of(upload, client).is_empty(),
+      looks_like_statement,
+    )
   })
 
   sorted
@@ -523,12 +528,13 @@ fn why_left_over(upload: Upload, placed: Placement, client: Client, tax_year: Ye
       .overlaps(client.accounts[offer.account].required(tax_year))
   })
 
+  is_undated =
+    upload.accounts.any(account => lacks_period(upload, client.accounts[account], tax_year))
+
+  // A doubtful version is taken for a statement, even if a document could have had it.
+  if is_undated and upload.name.revision.is_doubtful { return :undated }
   if is_in_period or not documents_for(upload, client, tax_year).is_empty() { return :spare }
-  if upload.accounts.any(account => lacks_period(upload, client.accounts[account], tax_year)) {
-    :undated
-  } else {
-    :other_year
-  }
+  if is_undated { :undated } else { :other_year }
 }
 
 // The file gives the account no period, though as far as its name says, it may be for the right

@@ -11,6 +11,7 @@ pub type Joint = nothing | space | dash | other
 pub type Kind =
   | year(Year)
   | number               // One or two digits.
+  | doubtful             // A number that may be something else, so no date is read with it.
   | month                // Its name, in full or cut short.
   | quarter(time.Month)  // It holds the quarter's first month.
   | through              // A word that joins the two ends of a range.
