@@ -508,3 +508,12 @@ test "a number that may be a version isn't a statement's closing day" with scena
     stderr: "missing-papers: check a correction from Ann: {remark}\n",
   }
 }
+
+test "Q04 is the fourth quarter, and Q05 is no period" with scenarios {
+  items = `"accounts": [{"name": "Fund", "patterns": ["*fund*"]}]`
+  expect printed_for(items, ["fund Q04 2026.pdf", "fund Q05 2026.pdf"], "--explain") == """
+    "fund Q04 2026.pdf" counts as Fund, October through December 2026.
+    "fund Q05 2026.pdf" doesn't say clearly in its name which dates it covers.
+
+    """
+}
