@@ -89,3 +89,25 @@ test "any range of days reads back" (year: Year, day: u8, length: u8) {
   name = each("{first} to {last}", "{first}-{last}", "{first} - {last.day} {month} {last.year}")
   expect read(name) == [Period.between(first, last)]
 }
+
+test "a Q that's run into two digits is read as that quarter, or else gives no period" {
+  name = each(
+    "fund # 2026",
+    "Fund#_2026",
+    "#-2026",
+    "2026#",
+    "2026-#",
+    "Q1-# 2026",
+    "# to Q4 2026",
+    "# March 2026",
+    "#-15-2026",
+  )
+  for number in 0..100 {
+    periods = read(name.replace("#", "Q{number.zero_pad(2)}"))
+    if 1 <= number <= 4 {
+      expect periods == read(name.replace("#", "Q{number}"))
+    } else {
+      expect periods.all(each => each is none)
+    }
+  }
+}
