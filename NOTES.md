@@ -89,6 +89,8 @@
   closely to the letter, so `Ann K 1-10-2026` is a day.
 - Years are 1900 to 2099, with four digits. A month that's a number needs two digits, unless it has
   a day. Months' names are English, and quarters are the calendar's.
+- `qtr 04 2026` and `Q-04 2026` are the fourth quarter. `Ann Q 04 2026` and `ann-q-04-2026` are April,
+  since the Q may be an initial, and `quarter 03-31-2026` is a day.
 - A closing date covers the days since the same date a month or a quarter before, or whole months if
   it's a month's last day. It may then reach back to the previous closing date (README.md).
 - A statement counts even if the only days that it adds are those that it reaches back over.

@@ -111,3 +111,12 @@ test "a Q that's run into two digits is read as that quarter, or else gives no p
     }
   }
 }
+
+test "two digits apart are a quarter's, unless they may follow an initial or start a day" {
+  expect read(each("qtr 03 2026", "Quarter-03-2026", "Q-03 2026"))
+    == [period("2026-07-01", "2026-09-30")]
+  expect read(each("Ann Q 03 2026", "ann-q-03-2026", "HQ03 2026", "Q202603"))
+    == [period("2026-03-01", "2026-03-31")]
+  expect read(each("Ann Q 03-31-2026", "quarter 03-31-2026"))
+    == [period("2026-03-31", "2026-03-31")]
+}

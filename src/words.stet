@@ -29,7 +29,7 @@ pub fn words_of(name: Str, is_statement: Bool = false) -> List<Word> {
     if is_digit_of_form(pieces[..at], piece, pieces[at + 1..], is_statement) {
       words.push(piece)
     } else if piece.text.to_u64() is not none {
-      add_number(edit words, piece)
+      add_number(edit words, piece, pieces[at + 1..])
     } else if not is_ordinal_ending(piece, words) {
       text = if piece.text == "sept" { "sep" } else { piece.text }
       words.push(Word { text, joint: piece.joint, kind: kind_of_letters(text) })
@@ -122,10 +122,16 @@ fn may_end_day(middle: Word, year: Word) -> Bool {
     and year.joint is not :other
 }
 
-fn add_number(edit words: List<Word>, piece: Word) {
-  if piece.text.size == 1 and piece.joint is not :other and edit words.last() is some(previous) {
-    if previous.text is "q" | "qtr" | "quarter" and number_in(piece.text, 1, 4) is some(quarter) {
+fn add_number(edit words: List<Word>, piece: Word, after: [Word]) {
+  if edit words.last() is some(previous) and is_number_of_quarter(previous, piece, after) {
+    if number_in(piece.text, 1, 4) is some(quarter) {
       previous = Word { text: "q{quarter}", joint: previous.joint, kind: :quarter(3 * quarter - 2) }
+      return
+    }
+
+    // "Q05" is no quarter, but it isn't May either.
+    if previous.text == "q" and piece.joint is :nothing and piece.text.size == 2 {
+      words.push(Word { ..piece, kind: :doubtful })
       return
     }
   }
@@ -134,6 +140,16 @@ fn add_number(edit words: List<Word>, piece: Word) {
     joint = if at == 0 { piece.joint } else { :nothing }
     words.push(Word { text: digits, joint, kind: kind_of_digits(digits) })
   }
+}
+
+// Two digits that stand apart may start a date: "Ann Q 03-2026" has an initial and a month, and
+// "quarter 03-31-2026" has a day.
+fn is_number_of_quarter(before: Word, piece: Word, after: [Word]) -> Bool {
+  if before.text is not "q" | "qtr" | "quarter" { return false }
+  if piece.text.size > 2 or piece.joint is :other { return false }
+  if piece.text.size == 1 or piece.joint is :nothing { return true }
+  if after is [middle, year, ..] and may_end_day(middle, year) { return false }
+  before.text != "q" or (piece.joint is :dash and after.first()?.joint != Joint.dash)
 }
 
 fn kind_of_digits(digits: Str) -> Kind {
