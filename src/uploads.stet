@@ -94,7 +94,11 @@ pub fn identify(
     }
   }
 
-  var identified = uploads.map(upload => upload.with_namesakes(uploads))
+  by_title = uploads.group_by(upload => upload.title)
+  var identified = uploads.map(upload => {
+    upload.with_namesakes(by_title.get(upload.title) else panic("every title has a group"))
+  })
+
   for edit upload in identified {
     var years = upload.documents.map(item => client.documents[item].year else tax_year)
     years.dedup()
