@@ -1,26 +1,14 @@
 # Notes
 
 ## Open questions
-- **Does a second copy give a closing date, if the first copy counts for another item?** It doesn't,
-  since the two are one paper. Otherwise sending a file twice could close a gap.
-- **For a document with an earlier `year` of its own, is a day after that year when a correction was
-  made?** Only if the file's name gives that year too, as a day within the tax year may date this
-  year's paper. That strains rule 3. For a 2025 document in tax year 2026, `return 2025` counts ahead
-  of `return amended 2026-06-10`. The accountant is warned of the unused correction.
-- **Are `W2 2.pdf` and `W2 (100).pdf` copies of `W2.pdf`?** They aren't, so each may fill an
-  item of its own. A bare number, or one of three digits or more, may tell two papers apart.
-- **Is a number between a mark and a date the mark's?** Not in `rev 02 2026` or `corrected 2-2026`,
-  where it may be the date's. So an earlier revision may count ahead of those, and there's no warning
-  for the first.
-- **Is `W2 C Smith.pdf` a W-2c?** It is, so it replaces `W2 J Smith.pdf`, which is asked for again.
-  Otherwise `W-2 C Acme.pdf` would lose to its original.
-- **Are `chase 2026-03-311.pdf` and `fund Q04 2026.pdf` partial matches?** They aren't, and cover
-  March and April, since `311` may be an account's number and `Q` an initial. That strains rule 6.
-- **Is a Safari download, `W2.pdf.download/W2.pdf`, unfinished?** It counts as whole. Only
-  `.crdownload` and `.part` are known, in lower case.
-- **When does a client stop being asked for a corrected statement that can't be used?** One with no
-  period is asked for until it's removed, even once it has come again under a good name. An empty
-  one is asked for even if it's outside the required period.
+- **Should a file that matches both a document and an account take its folder's year?** It doesn't,
+  as its date may be a statement's. So `2025/chase 1099 2026-01-31.pdf` can fill a 2026 document if
+  `*chase*` is an account's pattern, and a correction beside it that matches no account is 2025's and
+  doesn't replace it. That strains rules 8 and 3. Narrower patterns avoid it.
+- **Is a folder that's named for a date in last year "last year's"?** Only for a name with no date.
+  `2025-12/W2 2026-01-31.pdf` is for 2026, since no folder states a year apart from a date.
+- **Is `chase rev 2 Q1 2026.pdf` a correction?** It isn't, as its number can't be a day and so isn't
+  in doubt. It gives no period, and its original counts with no warning. That strains rule 3.
 
 ## Rules that must always hold
 1. One file never satisfies two separate checklist items.
@@ -66,6 +54,7 @@
   An unfinished download is matched and read without its `.crdownload` or `.part`.
 - A corrected statement with no readable period replaces no dated one, but is always asked about.
   So is one that's empty or unfinished, until a whole copy of it has come.
+- The limits in README.md are settled rules, even where they strain rule 3 or rule 6.
 - Files whose names differ only as a correction's may, or by a number in parentheses or after "copy",
   are one paper. That includes a word that only one of them splits, as with `PayPal`, `Pay-Pal` and
   `paypal`. Any ending of two to five letters is a file type, unless it's a month.
@@ -89,8 +78,8 @@
   closely to the letter, so `Ann K 1-10-2026` is a day.
 - Years are 1900 to 2099, with four digits. A month that's a number needs two digits, unless it has
   a day. Months' names are English, and quarters are the calendar's.
-- `qtr 04 2026` and `Q-04 2026` are the fourth quarter. `Ann Q 04 2026` and `ann-q-04-2026` are April,
-  since the Q may be an initial, and `quarter 03-31-2026` is a day.
+- `qtr 04 2026` and `Q-04 2026` are the fourth quarter. `Ann Q 04 2026` and `ann-q-04-2026` are
+  April, since the Q may be an initial, and `quarter 03-31-2026` is a day.
 - A closing date covers the days since the same date a month or a quarter before, or whole months if
   it's a month's last day. It may then reach back to the previous closing date (README.md).
 - A statement counts even if the only days that it adds are those that it reaches back over.

@@ -162,6 +162,10 @@ fn asking_for(lines: Str) -> Text {
 
 const one_w2 = `"documents": [{"name": "W-2", "patterns": ["*w2*"]}]`
 
+test "a Safari download counts, even if it didn't finish" with scenarios {
+  expect printed_for(one_w2, ["W2.pdf.download/W2.pdf"]).contains("We have everything")
+}
+
 test "a correction that starts with its day replaces the original" with scenarios {
   paths: List<Text> = ["W2 Acme 2026.pdf", "2027-02-10 W2 Acme corrected.pdf"]
   expect printed_for(one_w2, paths, "--explain") == """

@@ -301,3 +301,15 @@ test "a second correction replaces the first, though just one has the paper's da
   ]
   expect review_of(client(["*gift*", "*gift*"]), paths).holder_paths() == [paths[2], "-"]
 }
+
+test "the limits that README.md gives are as it says" {
+  two = client(["*w2*", "*w2*"])
+  expect review_of(two, ["W2.pdf", each("W2 2.pdf", "W2 (100).pdf")]).used_count() == 2
+  expect review_of(two, ["W2 J Smith", "W2 C Smith"]).holder_paths() == ["W2 C Smith", "-"]
+
+  (earlier, later) = each(("W2 2026", "W2 rev 02 2026"), ("W2 corrected", "W2 corrected 2-2026"))
+  expect review_of(two, [earlier, later]).outcome_of(earlier) is :fills(_)
+
+  expect review_of(client([], ["chase*"]), ["chase 2026-03-311.pdf"]).outcomes is [:covers(offer)]
+    and offer.period == period("2026-03-01", "2026-03-31")
+}
