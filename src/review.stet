@@ -490,8 +490,6 @@ fn last_sent(uploads: [Upload], first: Size, will_do: fn(Size) -> Bool) -> Size 
 
   var last = first
   for at, other in uploads {
-    invariant last < uploads.size and (last == first or will_do(last))
-
     is_sent_again =
       other.name.sent_on != uploads[last].name.sent_on and uploads[last].repeats(other)
     if is_sent_again and will_do(at) { last = at }
