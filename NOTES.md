@@ -1,14 +1,15 @@
 # Notes
 
 ## Open questions
-- **Should a file that matches both a document and an account take its folder's year?** It doesn't,
-  as its date may be a statement's. So `2025/chase 1099 2026-01-31.pdf` can fill a 2026 document if
-  `*chase*` is an account's pattern, and a correction beside it that matches no account is 2025's and
-  doesn't replace it. That strains rules 8 and 3. Narrower patterns avoid it.
-- **Is a folder that's named for a date in last year "last year's"?** Only for a name with no date.
-  `2025-12/W2 2026-01-31.pdf` is for 2026, since no folder states a year apart from a date.
-- **Is `chase rev 2 Q1 2026.pdf` a correction?** It isn't, as its number can't be a day and so isn't
-  in doubt. It gives no period, and its original counts with no warning. That strains rule 3.
+- **Should a fresh copy of a rejected file match that file's `item`?** It does, as an empty file's
+  copy would. So once `photo.jpg` is rejected as the W-2, `photo (1).jpg` fills it, though a name like
+  that may be another paper's. The copy goes by its own year and dates, and has no precedence.
+- **Is a rejected file with an `item` a different paper from one that's assigned elsewhere?** It
+  isn't, as only one of them is *assigned*. So a rejected `W2 C Smith.pdf` still replaces an assigned
+  `W2 J Smith.pdf`, and both are asked for.
+- **Should a reworded correction replace a file that only a decision ties to its item?** It doesn't,
+  as it wouldn't with no decisions. So `statement.pdf`, assigned to Chase for March, counts ahead of
+  `chase 2026-03 corrected.pdf`, with a warning. That strains rule 3.
 
 ## Rules that must always hold
 1. One file never satisfies two separate checklist items.
@@ -23,6 +24,10 @@
    within the limit of seven days.
 8. A paper that's filed under last year, and named only with a later date, never fills this year's
    document.
+9. A rejected file never counts. An assigned file never counts for another item, or for days other
+   than those it was given.
+10. No decision makes a file count twice, or count once it's replaced.
+11. Decisions change nothing for a client who has none.
 
 ## Other rules
 - A partial match is a date that uses only part of what a name says, as in `2026-03-45`. Such a name
@@ -45,6 +50,8 @@
 - A number after `rev` is the statement's day, and not in doubt, if it starts a range of days, or if
   dashes join it to a date in digits and not to `rev`, as in `rev 15-03-2026`. A file whose number is
   in doubt is the last that a document takes, and isn't asked about if one does.
+- A number between v, ver, version or rev and a quarter is the version. After a word such as
+  "corrected", one that stands apart leaves the name with no period.
 - A date just after a correction's mark is when it was made, if the name has another date or it's
   after the tax year or the name's own year. But if it's before that other date, the name is unclear,
   except for a document's day in its stated year (README.md).
@@ -68,6 +75,9 @@
 - A name takes its folder's year even if its later date reads two ways or has a time after it. It
   doesn't for a range that starts in that year, or beside a date before it. Of a folder's two years,
   both have to be before the date's.
+- Where a file that also matches an account takes its folder's year, another revision of the document
+  may leave out its date, if it adds no word. Two dates still have to agree, as they may be two
+  statements'. The same name in two years' folders is still one paper.
 - A name with no year is a copy of the same name with the tax year. If all the documents that it
   matches are for one other year, it's a copy of that year's instead.
 - A statement's period comes from its own name, never from a folder's or from a year alone.
@@ -85,9 +95,20 @@
 - A statement counts even if the only days that it adds are those that it reaches back over.
 - A statement that matches two accounts counts for one that lacks its days, and `--explain` shows
   the choice. It isn't always the one that leaves the fewest gaps. Narrower patterns avoid it.
-- Documents are filled before accounts, but only take a statement if no other file will do. Where
-  either of two documents could have a file, the earlier on the checklist gets it, unless the file
-  has to move to make room for another.
+- Documents are filled before accounts, but only take an undecided statement if no other file will
+  do. Where either of two documents could have a file, the earlier on the checklist gets it, unless
+  the file has to move to make room for another.
 - Hidden files are ignored. Links aren't followed, and archives aren't opened.
 - A client with no folder is asked for everything, with a warning.
 - A checklist is refused if two clients share a folder, or two of a client's items share a name.
+- A mistake in a decision refuses the checklist even if its file is absent. Any number of rejected
+  files may name one document.
+- A decision goes for both of two files whose paths differ only in how their accents are encoded.
+- An assigned statement that adds no required day to the other assigned ones doesn't count.
+- Two files are only "given different days" if both have `from` and `to`. Either may be rejected.
+- `from` and `to` stand in for any date in a name, and have to be the very days in the other name,
+  so June's aren't those of `2026-06-30`. They never make two files copies.
+- A correction takes over even if it's empty, unfinished, or rejected with no `item`, so the item is
+  asked for. A correction of that correction takes over in turn.
+- Taking over doesn't change which files a correction replaces or is a copy of. Among copies, it's
+  kept after an assigned one, and ahead of the rest.
