@@ -521,3 +521,13 @@ test "Q04 is the fourth quarter, and Q05 is no period" with scenarios {
 
     """
 }
+
+test "a version that stands apart before a quarter replaces that quarter's statement"
+    with scenarios {
+  paths: List<Text> = ["chase Q1 2026.pdf", "chase rev 2 Q1 2026.pdf"]
+  expect printed_for(one_account("Chase", `"closes": "monthly"`), paths, "--explain") == """
+    "chase Q1 2026.pdf" is replaced by "chase rev 2 Q1 2026.pdf".
+    "chase rev 2 Q1 2026.pdf" counts as Chase, January through March 2026.
+
+    """
+}

@@ -459,6 +459,9 @@ fn revision_number(after: [Word], is_correction: Bool) -> Int? {
   word = try after.first()
   if word.kind is not :number { return none }
   if after.get(1) is some(next) and next.joint is not :other and next.is_part_of_date() {
+    // A quarter has no day, so the number in "rev 2 Q1 2026" can only be the version.
+    if next.kind is :quarter(_) and not is_correction { return word.text.to_int() }
+
     // "v10" is one word, unless it runs on into a day, as in "v10-15-2026".
     is_one_word = word.joint is :nothing and not is_correction
     if is_one_word and (next.joint is :space or next.kind is :year(_)) { return word.text.to_int() }

@@ -308,3 +308,12 @@ test "a number that could be a version or a day makes a correction with no dates
   expect name.dating == :unclear and name.revision.is_corrected
   expect name.revision.made_on is none and read_dated_correction(path, conventions) is none
 }
+
+test "a number between a version's word and a quarter is the version" (number: Version) {
+  conventions = Conventions { tax_year: 2026, matches_account: each(false, true) }
+  quarter = each("Q1 2026", "Q04-2026", "quarter 2 2026", "Q1-Q3 2026")
+  words: List<Text> = ["chase", each("v", "ver", "Version", "rev"), "{number}", quarter]
+  name = read_name(words.join(each(" ", "_", "-")), conventions)
+  expect name.revision.number == number and name.dating is :dated(_)
+  expect name == read_name("chase {quarter} v{number}", conventions)
+}
