@@ -115,7 +115,7 @@ test "a form that's filed under its year, and named with a later date, fills jus
   )
   name = each("W2 {written}{revision.mark}", "W2{revision.mark} {written}")
 
-  var ann = client(["*w2*"])
+  var ann = client(["*w2*"], each([], ["*w2*"]))
   ann.documents[0].year = wanted
   expect counted(ann, ["{filing.folder(year)}/{name}.pdf"]).is_empty() == (year != wanted)
 }

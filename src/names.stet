@@ -78,6 +78,7 @@ pub data OwnName { labels: List<Text>, years: List<Year>, revision: Revision }
 pub data Name {
   labels: List<Text>,  // The words that say which paper this is, along with any fillers.
   years: List<Year>,
+  filed_under: List<Year>,  // The folder's years that it would have, if it matched no account.
   dating: Dating,
   revision: Revision,
   sent_on: DayNumber?,  // From the nearest folder that gives the day.
@@ -102,7 +103,7 @@ pub fn read_name(path: Str, conventions: Conventions) -> Name { read_path(path, 
 // Returns none for any other name.
 pub fn read_dated_correction(path: Str, conventions: Conventions) -> Name? {
   var words = own_words(path, conventions)
-  years = words.filter_map(word => if word.kind is :year(year) { year } else { none })
+  years = years_in(words)
   has_later_year = years.any(year => year > conventions.tax_year)
   if not has_later_year and years.size < 2 { return none }
 
@@ -182,7 +183,14 @@ fn read_path(path: Str, conventions: Conventions, made: Run?) -> Name {
   }
 
   var marks = Revision {}
-  part = read_part(own_words(path, conventions), conventions, made, edit marks)
+  words = own_words(path, conventions)
+  filed_under = if conventions.matches_account {
+    years_gained(words, path, conventions)
+  } else {
+    []
+  }
+
+  part = read_part(words, conventions, made, edit marks)
   dating = part.dating()
   stated = part.stated_years()
   own = OwnName {
@@ -194,6 +202,7 @@ fn read_path(path: Str, conventions: Conventions, made: Run?) -> Name {
   Name {
     labels: labels + own.labels,
     years: if own.years.is_empty() { years } else { own.years },
+    filed_under,
     dating,
     revision: revision.followed_by(marks),
     sent_on,
@@ -212,7 +221,8 @@ fn own_words(path: Str, conventions: Conventions) -> List<Word> {
   if conventions.matches_account {
     with_doubtful_versions(words, conventions.date_order)
   } else {
-    with_year_of_folder(words, path, conventions)
+    gained = years_gained(words, path, conventions)
+    words + gained.map(year => Word { text: "{year}", joint: :other, kind: :year(year) })
   }
 }
 
@@ -256,14 +266,15 @@ fn is_one_date(words: [Word], order: DateOrder) -> Bool {
 
 // A form is issued after its year, so a name with only a later date gains the year it's filed
 // under.
-fn with_year_of_folder(take words: List<Word>, path: Str, conventions: Conventions) -> List<Word> {
-  if not words.any(word => word.kind is :year(_)) { return words }
+fn years_gained(words: [Word], path: Str, conventions: Conventions) -> List<Year> {
+  latest = years_in(words).max() else return []
   filed = years_filed_under(path, conventions)
-  if filed.max() is some(year) and conventions.unmarked(words).is_only_dated_after(year) {
-    words + filed.map(each => Word { text: "{each}", joint: :other, kind: :year(each) })
-  } else {
-    words
-  }
+  year = filed.max() else return []
+  if latest > year and conventions.unmarked(words).is_only_dated_after(year) { filed } else { [] }
+}
+
+fn years_in(words: [Word]) -> List<Year> {
+  words.filter_map(word => if word.kind is :year(year) { year } else { none })
 }
 
 // Goes by the nearest folder that has a year apart from any date.

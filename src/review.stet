@@ -270,8 +270,8 @@ spec fn is_not_asked_for(upload: Upload, client: Client, account: Size, gaps: [P
 spec fn fits(upload: Upload, document: Size, client: Client, tax_year: Year) -> Bool {
   document < client.documents.size
     and upload.documents.has(document)
-    and (upload.name.years.is_empty()
-      or upload.name.years.has(client.documents[document].year else tax_year))
+    and (upload.document_years().is_empty()
+      or upload.document_years().has(client.documents[document].year else tax_year))
 }
 
 spec fn is_offer_of(upload: Upload, offer: Offer, client: Client) -> Bool {
@@ -500,7 +500,7 @@ fn last_sent(uploads: [Upload], first: Size, will_do: fn(Size) -> Bool) -> Size 
 
 // A name that gives no year is taken to be for the right one.
 fn documents_for(upload: Upload, client: Client, tax_year: Year) -> List<Size> {
-  years = upload.name.years
+  years = upload.document_years()
   upload.documents.filter(
     item => years.is_empty() or years.has(client.documents[item].year else tax_year)
   )

@@ -313,3 +313,34 @@ test "the limits that README.md gives are as it says" {
   expect review_of(client([], ["chase*"]), ["chase 2026-03-311.pdf"]).outcomes is [:covers(offer)]
     and offer.period == period("2026-03-01", "2026-03-31")
 }
+
+test "a file takes its folder's year for a document, and keeps its own dates for an account" {
+  found = review_of(closing_monthly(["*1099*"]), ["2025/chase 1099 2026-01-31.pdf"])
+  expect found.outcomes is [:covers(offer)] and offer.period == period("2026-01-01", "2026-01-31")
+}
+
+test "a form in its year's folder is replaced by its correction, though it matches an account" {
+  (original, correction) = each(
+    ("2025/chase 1099 2026-01-31", "2025/1099 2026-01-31 corrected"),
+    ("2025/chase 1099", "2025/chase 1099 2026-02-15 corrected"),
+    ("2026/chase 1099 2027-01-31", "2026/chase 1099 2027-01-31 corrected"),
+    ("2026/chase 1099 2027-01-31", "2026/chase 1099 2027-02-15 corrected"),
+    ("2026/chase 1099 2027-01-31", "2026/1099 corrected"),
+  )
+  found = review_of(closing_monthly(["*1099*", "*1099*"]), [original, correction])
+  expect found.outcome_of(original) is :unused(:superseded(_))
+}
+
+test "such a file's correction is of its folder's year, unless it's the account's" {
+  ann = closing_monthly(["*1099*"])
+  path = "2025/chase 1099 2026-01-31"
+  expect review_of(ann, [path, "1099 2026-01-31 corrected"]).outcome_of(path) is :covers(_)
+  expect review_of(ann, [path, "chase 2026-01-31 corrected"]).outcome_of(path)
+    is :unused(:superseded(_))
+  expect review_of(ann, [path, "2026/chase 1099 2026-01-31"]).used_count() == 1
+}
+
+test "a form's correction leaves a statement in the same folder alone" {
+  paths: List<Text> = ["2026/chase 2027-01-14", "2026/chase 1099 corrected"]
+  expect review_of(closing_monthly(["chase*"]), paths).used_count() == 2
+}

@@ -166,6 +166,11 @@ pub fn Upload.date(self) -> Period? {
   if @name.dating is :dated(period) { period } else { none }
 }
 
+// A file that matches an account too keeps its own dates for that.
+pub fn Upload.document_years(self) -> [Year] {
+  if @name.filed_under.is_empty() { @name.years } else { @name.filed_under }
+}
+
 // A correction that arrived empty still shows that the original is out of date.
 pub fn Upload.corrects(self, other: Upload) -> Bool {
   // Adding "corrected" to a name is always enough, and an original never displaces a correction.
@@ -239,13 +244,18 @@ pub spec fn Upload.goes_by_name_of(self, other: Upload) -> Bool {
   @title == other.title
     and (@name.dating == other.name.dating
       or (@name.dating is not :dated(_) and other.name.dating is not :dated(_)))
-    and not @is_for_other_years_than(other)
+    and not are_other_years(@name.years, other.name.years)
 }
 
 spec fn Upload.is_for_other_years_than(self, other: Upload) -> Bool {
-  not @name.years.is_empty()
-    and not other.name.years.is_empty()
-    and every year in @name.years { not other.name.years.has(year) }
+  are_other_years(@name.years, other.name.years)
+    and (@documents.is_empty()
+      or other.documents.is_empty()
+      or are_other_years(@document_years(), other.document_years()))
+}
+
+spec fn are_other_years(years: [Year], others: [Year]) -> Bool {
+  not years.is_empty() and not others.is_empty() and every year in years { not others.has(year) }
 }
 
 // Of several copies of one paper, the one sent last is kept, and then the one with the shortest
@@ -305,23 +315,40 @@ fn Upload.outranks(self, other: Upload) -> Bool {
 }
 
 fn Upload.is_namesake_of(self, other: Upload) -> Bool {
-  @title == other.title and @has_date_of(other) and @may_share_year(other)
+  @title == other.title
+    and @has_date_of(other)
+    and (may_share_year(@name.years, other.name.years) or @shares_document(other))
 }
 
 // Clients often reword a name when they send a correction. So two files are taken for one paper if
 // they match the same item, and one name only adds to the other. A statement's dates have to agree.
 fn Upload.resembles(self, other: Upload) -> Bool {
-  shares_document = @documents.any(item => other.documents.has(item))
-  shares_item = shares_document or @accounts.any(item => other.accounts.has(item))
+  shares_document = @shares_document(other)
+  if not (shares_document or @shares_account(other)) { return false }
+  if shares_document and (@adds_date_issued_to(other) or other.adds_date_issued_to(self)) {
+    return true
+  }
 
   // A later day that's read as when a correction was made leaves its original's date unclear.
   may_have_same_day =
     shares_document and @name.revision.made_on is not none and other.name.dating is :unclear
   is_date_optional = (@accounts.is_empty() and other.accounts.is_empty()) or may_have_same_day
-  shares_item
-    and (@has_date_of(other) or (is_date_optional and (@date() is none or other.date() is none)))
-    and @may_share_year(other)
+  (@has_date_of(other) or (is_date_optional and (@date() is none or other.date() is none)))
     and (has_all(@title, other.title) or has_all(other.title, @title))
+}
+
+fn Upload.shares_document(self, other: Upload) -> Bool {
+  @documents.any(item => other.documents.has(item))
+    and may_share_year(@document_years(), other.document_years())
+}
+
+fn Upload.shares_account(self, other: Upload) -> Bool {
+  @accounts.any(item => other.accounts.has(item)) and may_share_year(@name.years, other.name.years)
+}
+
+// As a document, "2025/chase 1099 2026-01-31" has no date but when it was issued.
+fn Upload.adds_date_issued_to(self, other: Upload) -> Bool {
+  not @name.filed_under.is_empty() and other.date() is none and has_all(@title, other.title)
 }
 
 // In "chase corrected 2027-01-14", what was read as the correction's date may be the statement's.
@@ -334,10 +361,8 @@ fn Upload.has_date_of(self, other: Upload) -> Bool {
       and other.name.revision.made_on == @date())
 }
 
-fn Upload.may_share_year(self, other: Upload) -> Bool {
-  @name.years.is_empty()
-    or other.name.years.is_empty()
-    or @name.years.any(year => other.name.years.has(year))
+fn may_share_year(years: [Year], others: [Year]) -> Bool {
+  years.is_empty() or others.is_empty() or years.any(year => others.has(year))
 }
 
 fn has_all(whole: [Text], part: [Text]) -> Bool {
