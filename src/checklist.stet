@@ -1,6 +1,7 @@
 // The accountant's checklist: what each client has to send.
 import json { Json }
 import time { Date }
+import unicode
 import ./dates { DateOrder }
 import ./periods { Period }
 import ./words { Year }
@@ -25,6 +26,7 @@ pub data Client is Json {
   documents: List<Document> = [],
   accounts: List<Account> = [],
   not_dates: List<Text> = [],
+  decisions: List<Decision> = [],
 }
 
 // An item that one file fills.
@@ -39,6 +41,12 @@ pub table Cycle | months: Int {
 }
 
 pub Cycle is Json
+
+// What the accountant says of one file, having opened it.
+pub data Decision is Json { file: Text, item: Text?, reject: Line?, from: Date?, to: Date? }
+
+// Items go by their positions.
+pub type Item = document(Size) | account(Size)
 
 pub data InvalidChecklist { reason: Text }
 
@@ -75,10 +83,57 @@ pub fn read_checklist(source: [u8]) -> Checklist {
         fail InvalidChecklist { reason: "{client.name}'s \"{account.name}\" ends before it starts" }
       }
     }
+
+    if client.mistaken_decision() is some((file, mistake)) {
+      fail InvalidChecklist { reason: "{client.name}'s decision on \"{file}\" {mistake}" }
+    }
   }
 
   checklist
 }
+
+// Returns the file of the first decision that can't be followed, and what's wrong with it.
+fn Client.mistaken_decision(self) -> (Text, Text)? {
+  var paths = Set<Text>(), holders = Map<Size, Text>()
+  for decision in @decisions {
+    file = decision.file
+    if @mistake_in(decision) is some(mistake) { return (file, mistake) }
+    if paths.has(decision.path()) { return (file, "isn't the only one on that file") }
+    paths.add(decision.path())
+
+    if decision.reject is none and @item_of(decision) is some(:document(document)) {
+      if holders.get(document) is some(other) {
+        return (file, "assigns it to the same document as \"{other}\"")
+      }
+
+      holders[document] = file
+    }
+  }
+
+  none
+}
+
+fn Client.mistake_in(self, decision: Decision) -> Text? {
+  item = @item_of(decision)
+  if decision.item is some(name) and item is none { return "names an unknown item, \"{name}\"" }
+  if item is none and decision.reject is none { return `has neither "item" nor "reject"` }
+  if decision.from is none and decision.to is none { return none }
+  if decision.from is none or decision.to is none { return `has only one of "from" and "to"` }
+  if decision.days() is none { return "ends before it starts" }
+  if item is not some(:account(_)) { return `gives days without an account as its "item"` }
+  none
+}
+
+pub fn Client.item_of(self, decision: Decision) -> Item? {
+  name = try decision.item
+  if @documents.find_where(item => item.name == name) is some(at) { return :document(at) }
+  :account(try @accounts.find_where(item => item.name == name))
+}
+
+// Its accents may be encoded either way, so paths are compared in this form.
+pub fn Decision.path(self) -> Text { unicode.nfc(@file) }
+
+pub fn Decision.days(self) -> Period? { Period.between(try @from, try @to) }
 
 fn repeated(texts: [Text]) -> Text? {
   var seen = Set<Text>()

@@ -52,3 +52,50 @@ test "a mistake is refused with its place" {
   expect refusal(`{"name": "Ann", "folder": "` + each("", ".", "..", "ann/", "../bob") + `"}`)
     == `"clients[0].folder": must be the name of one folder`
 }
+
+fn refusal_of_decisions(decisions: [Str]) -> Text {
+  ann = `
+    {"name": "Ann", "folder": "ann",
+      "documents": [{"name": "W-2", "patterns": ["*"]}, {"name": "1098", "patterns": ["*"]}],
+      "accounts": [{"name": "Chase", "patterns": ["*"]}], "decisions": [
+    `
+  refusal(ann + decisions.map(fields => "\{{fields}}").join(", ") + "]}")
+}
+
+test "a mistake in a decision is refused, with its client and its file" {
+  days = `"from": "2026-03-01", "to": "2026-03-31"`
+  no_account = `gives days without an account as its "item"`
+  mistakes: List<(Text, Str)> = [
+    (`"item": "w-2"`, `names an unknown item, "w-2"`),
+    (`"item": "", "reject": "blurred"`, `names an unknown item, ""`),
+    (`"item": null`, `has neither "item" nor "reject"`),
+    (`"item": "Chase", "from": "2026-03-01"`, `has only one of "from" and "to"`),
+    (`"item": "Chase", "to": "2026-03-01"`, `has only one of "from" and "to"`),
+    (`"item": "Chase", "from": "2026-03-02", "to": "2026-03-01"`, "ends before it starts"),
+    (`"item": "W-2", ` + days, no_account),
+    (`"reject": "blurred", ` + days, no_account),
+  ]
+  (fields, mistake) = each(mistakes)
+  expect refusal_of_decisions([`"file": "a.pdf", ` + fields])
+    == `Ann's decision on "a.pdf" ` + mistake
+}
+
+test "a reason for rejecting a file is one line" {
+  expect refusal_of_decisions([`"file": "a", "reject": "` + each("", `no\n- your password`) + `"`])
+    == `"clients[0].decisions[0].reject": must be one line of text`
+}
+
+test "a file has one decision, and a document has one assigned file" {
+  expect refusal_of_decisions([`"file": "e\u0301", "reject": "torn"`, `"file": "é", "item": "W-2"`])
+    == `Ann's decision on "é" isn't the only one on that file`
+  expect refusal_of_decisions([`"file": "a", "item": "W-2"`, `"file": "b", "item": "W-2"`])
+    == `Ann's decision on "b" assigns it to the same document as "a"`
+  expect refusal_of_decisions([
+    `"file": "a", "item": "W-2", "reject": "torn"`,
+    `"file": "A", "item": "W-2"`,
+    `"file": "b", "item": "W-2", "reject": "torn"`,
+    `"file": "c", "item": "1098"`,
+    `"file": "d", "item": "Chase"`,
+    `"file": "e", "item": "Chase", "from": "2026-03-01", "to": "2026-03-01"`,
+  ]) == "accepted"
+}

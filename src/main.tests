@@ -531,3 +531,19 @@ test "a version that stands apart before a quarter replaces that quarter's state
 
     """
 }
+
+const w2_and_mortgage = `
+  "documents": [
+    {"name": "W-2", "patterns": ["*w2*"]}, {"name": "Mortgage", "patterns": ["*mortgage*"]}]
+  `
+
+fn deciding(items: Str, decisions: Str) -> Text { "{items}, \"decisions\": [{decisions}]" }
+
+test "two decisions on one file stop the run" with scenarios {
+  decisions = `
+    {"file": "everything.pdf", "item": "W-2"}, {"file": "everything.pdf", "item": "Mortgage"}
+    `
+  mistake = `Ann's decision on "everything.pdf" isn't the only one on that file`
+  expect run_for(list_with(deciding(w2_and_mortgage, decisions)), ["everything.pdf"])
+    == CommandResult { exit_code: 2, stderr: "missing-papers: list.json: {mistake}\n" }
+}
