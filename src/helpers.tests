@@ -1,5 +1,6 @@
 import time { Date }
 import ./checklist { Account, Client, Document }
+import ./decisions { decide }
 import ./periods { Period }
 import ./uploads { File, Upload, identify }
 
@@ -31,7 +32,7 @@ pub fn uploads_of(client: Client, paths: List<Text>) -> List<Upload> {
     }
   })
 
-  identify(files, client, 2026, :unknown)
+  decide(identify(files, client, 2026, :unknown), client)
 }
 
 // Leaves out the greeting and the remarks on files.

@@ -258,7 +258,7 @@ fn sentence(client: Client, review: Review, file: Size) -> Text {
     :covers(offer) => "counts as {client.accounts[offer.account].name}, {offer.period.in_words()}"
     :unused(:superseded(correction)) => "is replaced by {quoted_path(review, correction)}"
     :unused(:repeats(first)) => "seems to be a copy of {quoted_path(review, first)}"
-    :unused(:defective(defect)) => "{defect.description}"
+    :unused(:defective(defect)) => defect.description()
     :unused(:unmatched) => "matches nothing on the checklist"
     :unused(:other_year) => "seems to be for other dates"
     :unused(:undated) => "doesn't say clearly in its name which dates it covers"

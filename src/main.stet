@@ -5,6 +5,7 @@ import cli
 import io
 import system
 import ./checklist { Checklist, Client, InvalidChecklist, read_checklist }
+import ./decisions { decide, ignored_decisions }
 import ./folders { files_of, is_hidden }
 import ./letter
 import ./review { review }
@@ -44,8 +45,12 @@ fn page_for(client: Client, checklist: Checklist, uploads: io.Folder, explains: 
       and given == (listed else [])
   }
 
+  claim before decide(given, whose) {
+    whose == client and last identify returned all and all == given
+  }
+
   claim before review(whose, year, reviewed) {
-    whose == client and year == checklist.year and last identify returned all and all == reviewed
+    whose == client and year == checklist.year and last decide returned all and all == reviewed
   }
 
   claim before letter.request(whose, year, described) {
@@ -66,7 +71,12 @@ fn page_for(client: Client, checklist: Checklist, uploads: io.Folder, explains: 
   }
 
   identified = identify(files else [], client, checklist.year, checklist.date_order)
-  found = review(client, checklist.year, identified)
+  for ignored in ignored_decisions(identified, client) {
+    warn("a decision for {client.name} is ignored: {ignored}")
+  }
+
+  decided = decide(identified, client)
+  found = review(client, checklist.year, decided)
   for stray in letter.stray_corrections(client, found)
       + letter.corrections_in_other_folders(found) {
     warn("check a correction from {client.name}: {stray}")

@@ -547,3 +547,50 @@ test "two decisions on one file stop the run" with scenarios {
   expect run_for(list_with(deciding(w2_and_mortgage, decisions)), ["everything.pdf"])
     == CommandResult { exit_code: 2, stderr: "missing-papers: list.json: {mistake}\n" }
 }
+
+test "a rejected correction still replaces its original, and a fresh copy counts" with scenarios {
+  decisions = `
+    {"file": "W2 corrected.pdf", "reject": "page 2 is missing"},
+    {"file": "mortgage.pdf", "reject": "it needs a password"}
+    `
+  paths: List<Text> = ["W2.pdf", "W2 corrected.pdf", "mortgage.pdf", "mortgage (1).pdf"]
+  expect printed_for(deciding(w2_and_mortgage, decisions), paths) == asking_for("""
+    - W-2
+        ("W2 corrected.pdf" can't be used: page 2 is missing.)
+        ("W2.pdf" is replaced by "W2 corrected.pdf".)
+    """)
+}
+
+fn ignoring(why: Str) -> Text { "missing-papers: a decision for Ann is ignored: {why}.\n" }
+
+test "a decision on an absent or empty file is ignored, with a warning" with scenarios {
+  decisions = `{"file": "scan009.pdf", "item": "Mortgage"}, {"file": "W2.pdf", "item": "W-2"}`
+  expect run_for(list_with(deciding(w2_and_mortgage, decisions)), ["empty/W2.pdf"])
+    == CommandResult {
+      stdout: asking_for("- W-2\n    (\"W2.pdf\" is empty.)\n- Mortgage"),
+      stderr: ignoring(`"scan009.pdf" isn't a file in their folder`)
+        + ignoring(`"W2.pdf" is empty`),
+    }
+}
+
+test "a decision needs the exact path of a whole file that isn't hidden" with scenarios {
+  paths: List<Text> = ["job/W2.pdf", ".trash/W2.pdf", "mortgage.pdf.part"]
+  (file, why) = each(
+    (".trash/W2.pdf", "is hidden"),
+    ("mortgage.pdf.part", "is a download that didn't finish"),
+    (each("job", "W2.pdf", "job/w2.pdf", "job/*", "mortgage.pdf"), "isn't a file in their folder"),
+  )
+  decision = `{"file": "` + file + `", ` + each(`"item": "Mortgage"}`, `"reject": "torn"}`)
+  expect run_for(list_with(deciding(w2_and_mortgage, decision)), paths) == CommandResult {
+    stdout: printed_for(w2_and_mortgage, paths),
+    stderr: ignoring("\"{file}\" {why}"),
+  }
+}
+
+test "a decision finds its file, however either encodes its accents" with scenarios {
+  paths: List<Text> = each(["W2 é"], ["W2 e\u{301}"], ["W2 e\u{301}", "W2 é"])
+  decision = `{"file": "` + each("W2 é", "W2 e\u{301}") + `", "reject": "it's torn"}`
+  expect run_for(list_with(deciding(one_w2, decision)), paths, "--explain") == CommandResult {
+    stdout: paths.map(path => "\"{path}\" can't be used: it's torn.\n").join(""),
+  }
+}

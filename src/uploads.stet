@@ -8,10 +8,15 @@ import ./periods { Period }
 import ./titles { Spellings }
 import ./words { Year }
 
-pub table Defect | description: Str {
-  empty          | "is empty"
-  unfinished     | "is a download that didn't finish"
-  not_a_file     | "isn't an ordinary file"
+pub type Defect = empty | unfinished | not_a_file | rejected(reason: Line)
+
+pub fn Defect.description(self) -> Text {
+  match self {
+    :empty => "is empty"
+    :unfinished => "is a download that didn't finish"
+    :not_a_file => "isn't an ordinary file"
+    :rejected(reason) => "can't be used: {reason}"
+  }
 }
 
 // `path` is below the client's folder.

@@ -7,7 +7,8 @@ cat > list.json <<'END'
   {"name": "Ann", "folder": "ann", "documents": [
     {"name": "W-2", "patterns": ["*w2*"]},
     {"name": "1098", "patterns": ["*1098*"]},
-    {"name": "1099", "patterns": ["*1099*"]}]},
+    {"name": "1099", "patterns": ["*1099*"]}],
+    "decisions": [{"file": "1098.pdf", "item": "1098"}, {"file": "1099.pdf", "reject": "it's torn"}]},
   {"name": "Bob", "folder": "bob", "documents": [{"name": "W-2", "patterns": ["*w2*"]}]}
 ]}
 END
@@ -21,6 +22,7 @@ code=0
 "$PROGRAM" list.json up > out 2> err || code=$?
 test "$code" = 1
 grep -q "no request for Bob" err
+test "$(grep -c "is ignored: .* isn't an ordinary file" err)" = 2
 diff - out <<'END'
 == ann ==
 Dear Ann,

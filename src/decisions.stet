@@ -1,0 +1,45 @@
+// Applies what the accountant has decided to what was read from the files' names.
+import unicode
+import ./checklist { Client }
+import ./folders { is_hidden }
+import ./uploads { Upload }
+
+pub fn decide(take uploads: List<Upload>, client: Client) -> List<Upload> {
+  if client.decisions.is_empty() { return uploads }
+
+  by_path = files_by_path(uploads)
+  for decision in client.decisions {
+    for file in by_path.get(decision.path()) else continue {
+      edit upload = uploads[file]
+      if upload.file.defect is not none { continue }
+      if decision.reject is some(reason) { upload.file.defect = :rejected(reason) }
+    }
+  }
+
+  uploads
+}
+
+// Says why each decision that `decide` ignores has no file to apply to.
+pub fn ignored_decisions(uploads: [Upload], client: Client) -> List<Text> {
+  if client.decisions.is_empty() { return [] }
+
+  by_path = files_by_path(uploads)
+  client.decisions.filter_map(decision => {
+    why = if by_path.get(decision.path()) is some(files) {
+      (try files.filter_map(file => uploads[file].file.defect).first()).description()
+    } else if decision.file.split('/').any(name => is_hidden(name) and name is not "." | "..") {
+      Text("is hidden")
+    } else {
+      Text("isn't a file in their folder")
+    }
+
+    "\"{decision.file}\" {why}."
+  })
+}
+
+// Two files share a path if they differ only in how their accents are encoded.
+fn files_by_path(uploads: [Upload]) -> Map<Text, List<Size>> {
+  List
+    .filled_by(uploads.size, file => Size(file))
+    .group_by(file => unicode.nfc(uploads[file].file.path))
+}
