@@ -1,10 +1,17 @@
 // Applies what the accountant has decided to what was read from the files' names.
 import unicode
 import ./checklist { Client }
+import ./dates { DateOrder }
 import ./folders { is_hidden }
-import ./uploads { Upload }
+import ./uploads { Ruling, Upload }
+import ./words { Year }
 
-pub fn decide(take uploads: List<Upload>, client: Client) -> List<Upload> {
+pub fn decide(
+  take uploads: List<Upload>,
+  client: Client,
+  tax_year: Year,
+  date_order: DateOrder,
+) -> List<Upload> {
   if client.decisions.is_empty() { return uploads }
 
   by_path = files_by_path(uploads)
@@ -13,10 +20,23 @@ pub fn decide(take uploads: List<Upload>, client: Client) -> List<Upload> {
       edit upload = uploads[file]
       if upload.file.defect is not none { continue }
       if decision.reject is some(reason) { upload.file.defect = :rejected(reason) }
+      if client.item_of(decision) is some(item) { follow(edit upload, Ruling { item }) }
+    }
+  }
+
+  for edit upload in uploads {
+    if upload.ruling?.item is some(:account(_)) {
+      upload.as_statement = Frozen.of(upload.read_as_statement(client, tax_year, date_order))
     }
   }
 
   uploads
+}
+
+fn follow(edit upload: Upload, take ruling: Ruling) {
+  upload.documents = if ruling.item is :document(document) { [document] } else { [] }
+  upload.accounts = if ruling.item is :account(account) { [account] } else { [] }
+  upload.ruling = ruling
 }
 
 // Says why each decision that `decide` ignores has no file to apply to.

@@ -32,7 +32,7 @@ pub fn uploads_of(client: Client, paths: List<Text>) -> List<Upload> {
     }
   })
 
-  decide(identify(files, client, 2026, :unknown), client)
+  decide(identify(files, client, 2026, :unknown), client, 2026, :unknown)
 }
 
 // Leaves out the greeting and the remarks on files.

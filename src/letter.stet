@@ -64,7 +64,7 @@ spec fn is_unusable_correction(review: Review, file: Size) -> Bool {
     other.is_copy_of(upload) and other.file.defect is none
   }
 
-  (upload.name.revision.is_corrected or upload.name.revision.number > 1)
+  (upload.reading().revision.is_corrected or upload.reading().revision.number > 1)
     and (reason is :undated or (reason is :defective(_) and not has_come_whole))
 }
 
@@ -185,7 +185,7 @@ fn is_wanted_again(review: Review, file: Size) -> Bool {
   claim result == is_unusable_correction(review, file)
 
   upload = review.uploads[file]
-  if upload.name.revision.is_original() { return false }
+  if upload.reading().revision.is_original() { return false }
   match review.outcomes[file] {
     :unused(:undated) => true
     :unused(:defective(_)) => not review.uploads.any(other => other.is_whole_copy_of(upload))
@@ -198,6 +198,10 @@ pub fn explanation(client: Client, review: Review) -> Text {
   var text = ""
   for file in files_by_path(review) {
     text.add(sentence(client, review, file))
+    if review.uploads[file].is_assigned() and review.outcomes[file] is not :unused(_) {
+      text.add(" Assigned.")
+    }
+
     others = other_matches(client, review, file)
     if not others.is_empty() { text.add(" It also matches {others.join("; ")}.") }
     text.add("\n")
@@ -223,7 +227,7 @@ fn other_matches(client: Client, review: Review, file: Size) -> List<Line> {
 pub fn stray_corrections(client: Client, review: Review) -> List<Text> {
   files_by_path(review)
     .filter(file => {
-      not review.uploads[file].name.revision.is_original()
+      not review.uploads[file].reading().revision.is_original()
         and review.outcomes[file] is :unused(reason)
         and reason is not :superseded(_) | :repeats(_)
     })

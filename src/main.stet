@@ -45,8 +45,12 @@ fn page_for(client: Client, checklist: Checklist, uploads: io.Folder, explains: 
       and given == (listed else [])
   }
 
-  claim before decide(given, whose) {
-    whose == client and last identify returned all and all == given
+  claim before decide(given, whose, year, order) {
+    whose == client
+      and year == checklist.year
+      and order == checklist.date_order
+      and last identify returned all
+      and all == given
   }
 
   claim before review(whose, year, reviewed) {
@@ -75,7 +79,7 @@ fn page_for(client: Client, checklist: Checklist, uploads: io.Folder, explains: 
     warn("a decision for {client.name} is ignored: {ignored}")
   }
 
-  decided = decide(identified, client)
+  decided = decide(identified, client, checklist.year, checklist.date_order)
   found = review(client, checklist.year, decided)
   for stray in letter.stray_corrections(client, found)
       + letter.corrections_in_other_folders(found) {

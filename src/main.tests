@@ -594,3 +594,31 @@ test "a decision finds its file, however either encodes its accents" with scenar
     stdout: paths.map(path => "\"{path}\" can't be used: it's torn.\n").join(""),
   }
 }
+
+test "an assigned file goes to its item, and isn't the correction of another item's"
+    with scenarios {
+  items = `
+    "documents": [
+      {"name": "First W-2", "patterns": ["*w2*"]}, {"name": "Second W-2", "patterns": ["*w2*"]},
+      {"name": "Interest", "patterns": ["*1099*"]},
+      {"name": "Dividends", "patterns": ["*fidelity*"]}],
+    "decisions": [
+      {"file": "W2 J Smith.pdf", "item": "First W-2"},
+      {"file": "W2 C Smith.pdf", "item": "Second W-2"},
+      {"file": "fidelity 1099.pdf", "item": "Interest"}]
+    `
+  paths: List<Text> = ["W2 J Smith.pdf", "W2 C Smith.pdf", "fidelity 1099.pdf", "ally 1099.pdf"]
+  expect printed_for(items, paths) == asking_for("- Dividends")
+  expect printed_for(items, paths, "--explain") == """
+    "W2 C Smith.pdf" counts as Second W-2. Assigned.
+    "W2 J Smith.pdf" counts as First W-2. Assigned.
+    "ally 1099.pdf" isn't needed.
+    "fidelity 1099.pdf" counts as Interest. Assigned.
+
+    """
+}
+
+test "a correction in another folder isn't warned of once it's another item's" with scenarios {
+  decisions = `{"file": "ann/W2", "item": "First W-2"}, {"file": "bob/W2c", "item": "Second W-2"}`
+  expect run_for(list_with(deciding(two_w2s, decisions)), ["ann/W2", "bob/W2c"]).stderr == ""
+}

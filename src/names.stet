@@ -85,6 +85,10 @@ pub data Name {
   own: OwnName,
 }
 
+pub fn Name.date(self) -> Period? {
+  if @dating is :dated(period) { period } else { none }
+}
+
 const correction_words: List<Text> = [
   "corrected", "corrections", "correction", "amended", "amendment", "revised", "revision",
   "reissued", "updated",

@@ -57,11 +57,12 @@ pub fn review(client: Client, tax_year: Year, uploads: [Upload]) -> Review {
     }
   }
 
-  // Nobody works from a copy when a good one was sent after it.
+  // Nobody works from a copy when a good one has precedence, or has as much and was sent after it.
   claim every file, upload in result.uploads {
     every other in result.uploads {
       if upload.is_copy_of(other)
-          and other.was_sent_after(upload)
+          and (other.precedence() > upload.precedence()
+            or (other.precedence() == upload.precedence() and other.was_sent_after(upload)))
           and is_current(other, result.uploads) {
         result.outcomes[file] is :unused(_)
       }
@@ -248,7 +249,7 @@ spec fn rules_out(reason: Reason, upload: Upload, uploads: [Upload]) -> Bool {
 
 spec fn gives_no_period(upload: Upload, client: Client) -> Bool {
   opaque
-  :dated(date) = upload.name.dating else return not upload.accounts.is_empty()
+  :dated(date) = upload.reading().dating else return not upload.accounts.is_empty()
   any account in upload.accounts {
     account < client.accounts.size and client.accounts[account].days_covered(date) is none
   }
@@ -260,7 +261,7 @@ spec fn counts_elsewhere(outcome: Outcome, account: Size) -> Bool {
 
 // If the file is a statement of this account, none of the days that its name gives is in a gap.
 spec fn is_not_asked_for(upload: Upload, client: Client, account: Size, gaps: [Period]) -> Bool {
-  :dated(date) = upload.name.dating else return true
+  :dated(date) = upload.reading().dating else return true
   days = client.accounts[account].days_covered(date) else return true
   every day: Int {
     if upload.accounts.has(account) and days.has(day) { not includes(gaps, day) }
@@ -270,14 +271,15 @@ spec fn is_not_asked_for(upload: Upload, client: Client, account: Size, gaps: [P
 spec fn fits(upload: Upload, document: Size, client: Client, tax_year: Year) -> Bool {
   document < client.documents.size
     and upload.documents.has(document)
-    and (upload.document_years().is_empty()
+    and (upload.ruling is not none
+      or upload.document_years().is_empty()
       or upload.document_years().has(client.documents[document].year else tax_year))
 }
 
 spec fn is_offer_of(upload: Upload, offer: Offer, client: Client) -> Bool {
   offer.account < client.accounts.size
     and upload.accounts.has(offer.account)
-    and upload.name.dating is :dated(date)
+    and upload.reading().dating is :dated(date)
     and client.accounts[offer.account].days_covered(date) is some(usual)
     and offer.period.last == usual.last
     and (offer.period.first == usual.first
@@ -285,7 +287,7 @@ spec fn is_offer_of(upload: Upload, offer: Offer, client: Client) -> Bool {
 }
 
 spec fn starts_rightly(review: Review, file: Size, offer: Offer, client: Client) -> Bool {
-  review.uploads[file].name.dating is :dated(date)
+  review.uploads[file].reading().dating is :dated(date)
     and client.accounts[offer.account].days_covered(date) is some(usual)
     and (offer.period.first == usual.first
       or is_previous_closing(review, client, offer.account, date, offer.period.first - 1))
@@ -305,7 +307,7 @@ spec fn leaves_no_gap(
   gaps: [Period],
 ) -> Bool {
   upload = review.uploads[file]
-  :dated(date) = upload.name.dating else return true
+  :dated(date) = upload.reading().dating else return true
   usual = client.accounts[account].days_covered(date) else return true
   every previous: Int {
     if has_closing(upload, review.outcomes[file], client, account, date.last)
@@ -348,7 +350,7 @@ spec fn has_closing(
   day: Int,
 ) -> Bool {
   upload.accounts.has(account)
-    and upload.name.dating is :dated(date)
+    and upload.reading().dating is :dated(date)
     and date.first == day
     and date.last == day
     and client.accounts[account].days_covered(date) is not none
@@ -363,13 +365,13 @@ spec fn are_offers_of(upload: Upload, client: Client, offers: [Offer]) -> Bool {
   every offer in offers {
     offer.account < client.accounts.size
       and upload.accounts.has(offer.account)
-      and upload.name.dating is :dated(date)
+      and upload.reading().dating is :dated(date)
       and client.accounts[offer.account].days_covered(date) == offer.period
       and offer.closing == if date.first == date.last { some(date.last) } else { none }
   }
     and every account in upload.accounts {
       if account < client.accounts.size
-          and upload.name.dating is :dated(date)
+          and upload.reading().dating is :dated(date)
           and client.accounts[account].days_covered(date) is not none {
         any offer in offers { offer.account == account }
       }
@@ -403,27 +405,28 @@ fn periods_for(outcomes: [Outcome], account: Size) -> List<Period> {
   })
 }
 
-// Statements come last, so that a document only takes one if nothing else will do. Just before them
-// are the files that look like statements, but cover no day. Then later revisions come first, and
-// files that fewer accounts could claim. A doubtful version is the last of the statements, since
-// it's only asked about if it's left over.
+// Assigned files come first. Statements come last, so that a document only takes one if nothing
+// else will do. Just before them are the files that look like statements, but cover no day. Then
+// later revisions come first, and files that fewer accounts could claim. A doubtful version is the
+// last of the statements, since it's only asked about if it's left over.
 fn by_preference(uploads: [Upload], client: Client) -> List<Upload> {
   claim is_permutation(result, uploads)
 
   var sorted = uploads.sorted_by(upload => {
     (
       upload.accounts.size,
-      -(upload.date()?.day_count() else 0),
+      -(upload.reading().date()?.day_count() else 0),
       upload.file.path.size,
       upload.file.path[..],
     )
   })
 
-  sorted.sort_with((a, b) => a.name.revision.rank() > b.name.revision.rank())
+  sorted.sort_with((a, b) => a.reading().revision.rank() > b.reading().revision.rank())
   sorted.sort_by(upload => {
-    looks_like_statement = not upload.accounts.is_empty() and upload.date() is not none
+    looks_like_statement = not upload.accounts.is_empty() and upload.reading().date() is not none
     (
-      upload.name.revision.is_doubtful,
+      upload.precedence() == 0,
+      upload.reading().revision.is_doubtful,
       not offers_of(upload, client).is_empty(),
       looks_like_statement,
     )
@@ -500,6 +503,7 @@ fn last_sent(uploads: [Upload], first: Size, will_do: fn(Size) -> Bool) -> Size 
 
 // A name that gives no year is taken to be for the right one.
 fn documents_for(upload: Upload, client: Client, tax_year: Year) -> List<Size> {
+  if upload.ruling is not none { return upload.documents }
   years = upload.document_years()
   upload.documents.filter(
     item => years.is_empty() or years.has(client.documents[item].year else tax_year)
@@ -509,7 +513,7 @@ fn documents_for(upload: Upload, client: Client, tax_year: Year) -> List<Size> {
 fn offers_of(upload: Upload, client: Client) -> List<Offer> {
   claim are_offers_of(upload, client, result)
 
-  date = upload.date() else return []
+  date = upload.reading().date() else return []
   closing = if date.day_count() == 1 { some(date.last) } else { none }
   upload.accounts.filter_map(account => {
     Offer { account, period: try client.accounts[account].days_covered(date), closing }
@@ -530,7 +534,7 @@ fn why_left_over(upload: Upload, placed: Placement, client: Client, tax_year: Ye
     upload.accounts.any(account => lacks_period(upload, client.accounts[account], tax_year))
 
   // A doubtful version is taken for a statement, even if a document could have had it.
-  if is_undated and upload.name.revision.is_doubtful { return :undated }
+  if is_undated and upload.reading().revision.is_doubtful { return :undated }
   if is_in_period or not documents_for(upload, client, tax_year).is_empty() { return :spare }
   if is_undated { :undated } else { :other_year }
 }
@@ -538,7 +542,11 @@ fn why_left_over(upload: Upload, placed: Placement, client: Client, tax_year: Ye
 // The file gives the account no period, though as far as its name says, it may be for the right
 // year.
 fn lacks_period(upload: Upload, account: Account, tax_year: Year) -> Bool {
-  if upload.date() is some(date) and account.days_covered(date) is not none { return false }
+  if upload.reading().date() is some(date) and account.days_covered(date) is not none {
+    return false
+  }
+
   first_year = Date.from_day_number(account.required(tax_year).first).year
-  upload.name.years.is_empty() or upload.name.years.any(year => year >= first_year)
+  years = upload.reading().years
+  years.is_empty() or years.any(year => year >= first_year)
 }

@@ -1,6 +1,6 @@
 // A client's files, the items that their names match, and which of them replace others.
 import unicode
-import ./checklist { Client, Line }
+import ./checklist { Client, Item, Line }
 import ./dates { DateOrder }
 import ./glibc { Glibc }
 import ./names { Conventions, Name, read_dated_correction, read_name }
@@ -29,7 +29,13 @@ fn File.intended_path(self) -> Str {
 
 fn File.folder(self) -> Str { @path[..@path.find_last('/') else 0] }
 
+// What a decision says that a file is.
+pub data Ruling { item: Item }
+
+pub data Matches { documents: List<Size>, accounts: List<Size> }
+
 // `documents` and `accounts` are the positions of the client's items that the file matches.
+// Corrections and copies go by `name` and `by_name`, so decisions leave those alone.
 pub data Upload {
   file: File,
   name: Name,
@@ -39,6 +45,9 @@ pub data Upload {
   accounts: List<Size>,
   assumed_year: Year,          // The year that it's taken to be for, if its name gives none.
   has_namesake: Bool = false,  // An earlier revision goes by the same name.
+  by_name: Matches,            // What it would match with no decisions.
+  ruling: Ruling? = none,
+  as_statement: Frozen<Name>? = none,  // Its name, if a decision made it match an account.
 }
 
 pub fn identify(
@@ -78,6 +87,7 @@ pub fn identify(
       documents: documents[at],
       accounts: accounts[at],
       assumed_year: tax_year,
+      by_name: Matches { documents: documents[at], accounts: accounts[at] },
     })
   }
 
@@ -111,6 +121,21 @@ pub fn identify(
   }
 
   identified
+}
+
+// For a file that a decision has matched to an account.
+pub fn Upload.read_as_statement(
+  self,
+  client: Client,
+  tax_year: Year,
+  date_order: DateOrder,
+) -> Name {
+  read_for_account(unicode.nfc(@file.intended_path()), Conventions {
+    tax_year,
+    date_order,
+    not_dates: client.not_dates.map(text => unicode.nfc(text)),
+    matches_document: not @documents.is_empty(),
+  })
 }
 
 fn read_for_account(path: Str, usual: Conventions) -> Name {
@@ -164,11 +189,22 @@ fn Upload.with_namesakes(self, uploads: [Upload]) -> Upload {
 
   upload.documents.sort()
   upload.accounts.sort()
+  upload.by_name = Matches { documents: upload.documents, accounts: upload.accounts }
   upload
 }
 
-pub fn Upload.date(self) -> Period? {
-  if @name.dating is :dated(period) { period } else { none }
+fn Upload.date(self) -> Period? { @name.date() }
+
+// Its name, as it's read for the items that it matches.
+pub fn Upload.reading(self) -> read Name {
+  if @as_statement is some(name) { name.value } else { @name }
+}
+
+pub fn Upload.is_assigned(self) -> Bool { @ruling is not none and @file.defect is none }
+
+// Of a paper's copies, one with the highest is kept.
+pub fn Upload.precedence(self) -> Int {
+  if @is_assigned() { 1 } else { 0 }
 }
 
 // A file that matches an account too keeps its own dates for that.
@@ -181,7 +217,8 @@ pub fn Upload.corrects(self, other: Upload) -> Bool {
   // Adding "corrected" to a name is always enough, and an original never displaces a correction.
   claim if @title == other.title
       and @name.dating == other.name.dating
-      and @name.years == other.name.years {
+      and @name.years == other.name.years
+      and not @is_ruled_apart_from(other) {
     if @name.revision.is_corrected and not other.name.revision.is_corrected { result }
   }
 
@@ -191,6 +228,7 @@ pub fn Upload.corrects(self, other: Upload) -> Bool {
   // files can't replace each other in a circle and leave none.
   claim if @goes_by_name_of(other) and @name.revision.is_later_than(other.name.revision) { result }
   claim if result { @name.revision.is_later_than(other.name.revision) }
+  claim if @is_ruled_apart_from(other) { not result }
 
   // A paper is never lost to the correction of another year's, another period's or another item's.
   claim if result { not @is_for_other_years_than(other) }
@@ -199,11 +237,26 @@ pub fn Upload.corrects(self, other: Upload) -> Bool {
   }
 
   claim if result and @title != other.title {
-    @documents.any(item => other.documents.has(item))
-      or @accounts.any(item => other.accounts.has(item))
+    @by_name.documents.any(item => other.by_name.documents.has(item))
+      or @by_name.accounts.any(item => other.by_name.accounts.has(item))
   }
 
-  @outranks(other) and (@is_namesake_of(other) or (not @has_namesake and @resembles(other)))
+  @outranks(other)
+    and (@is_namesake_of(other) or (not @has_namesake and @resembles(other)))
+    and not @is_other_paper_than(other)
+}
+
+fn Upload.is_other_paper_than(self, other: Upload) -> Bool {
+  claim result == @is_ruled_apart_from(other)
+
+  @is_assigned() and other.is_assigned() and @ruling?.item != other.ruling?.item
+}
+
+// The accountant has said that these are two papers, whatever their names.
+spec fn Upload.is_ruled_apart_from(self, other: Upload) -> Bool {
+  ours = @ruling else return false
+  theirs = other.ruling else return false
+  ours.item != theirs.item and @file.defect is none and other.file.defect is none
 }
 
 // Returns, for each file, the files in other folders that would correct it if they shared a folder.
@@ -235,6 +288,10 @@ pub fn corrections_elsewhere(uploads: [Upload]) -> List<List<Size>> {
     }
   }
 
+  for file, edit found in corrections {
+    found.retain(later => not uploads[later].is_other_paper_than(uploads[file]))
+  }
+
   corrections
 }
 
@@ -244,18 +301,20 @@ fn Upload.out_of_folder(self) -> Upload {
   Upload { ..self, name, title: @own_title }
 }
 
-// The names have the same words and the same period, though one may leave out the year.
+// The names have the same words and the same period, though one may leave out the year, and no
+// decision tells them apart.
 pub spec fn Upload.goes_by_name_of(self, other: Upload) -> Bool {
   @title == other.title
     and (@name.dating == other.name.dating
       or (@name.dating is not :dated(_) and other.name.dating is not :dated(_)))
     and not are_other_years(@name.years, other.name.years)
+    and not @is_ruled_apart_from(other)
 }
 
 spec fn Upload.is_for_other_years_than(self, other: Upload) -> Bool {
   are_other_years(@name.years, other.name.years)
-    and (@documents.is_empty()
-      or other.documents.is_empty()
+    and (@by_name.documents.is_empty()
+      or other.by_name.documents.is_empty()
       or are_other_years(@document_years(), other.document_years()))
 }
 
@@ -263,8 +322,8 @@ spec fn are_other_years(years: [Year], others: [Year]) -> Bool {
   not years.is_empty() and not others.is_empty() and every year in years { not others.has(year) }
 }
 
-// Of several copies of one paper, the one sent last is kept, and then the one with the shortest
-// name.
+// Of several copies of one paper, an assigned one is kept, then the one sent last, and then the one
+// with the shortest name.
 pub fn Upload.repeats(self, other: Upload) -> Bool {
   // A file only gives way to a whole copy that comes first in that order, so some copy is left.
   claim result == (@is_copy_of(other) and other.file.defect is none and other.comes_before(self))
@@ -272,9 +331,9 @@ pub fn Upload.repeats(self, other: Upload) -> Bool {
   other.is_whole_copy_of(self) and other.order_of_copy() < @order_of_copy()
 }
 
-fn Upload.order_of_copy(self) -> (Int, Int, Str) {
+fn Upload.order_of_copy(self) -> (Int, Int, Int, Str) {
   age = if @name.sent_on is some(day) { -day } else { Int.max_value() }
-  (age, @file.path.size, @file.path[..])
+  (-@precedence(), age, @file.path.size, @file.path[..])
 }
 
 pub fn Upload.is_whole_copy_of(self, other: Upload) -> Bool {
@@ -285,6 +344,7 @@ pub fn Upload.is_whole_copy_of(self, other: Upload) -> Bool {
     and @name.revision.rank() == other.name.revision.rank()
     and (@name.years == other.name.years or @years() == other.years())
     and @file.defect is none
+    and not @is_other_paper_than(other)
 }
 
 // The two are one paper in one revision.
@@ -299,6 +359,7 @@ pub spec fn Upload.is_copy_of(self, other: Upload) -> Bool {
 }
 
 pub spec fn Upload.comes_before(self, other: Upload) -> Bool {
+  if @is_assigned() != other.is_assigned() { return @is_assigned() }
   if @name.sent_on != other.name.sent_on { return @was_sent_after(other) }
   @file.path.size < other.file.path.size
     or (@file.path.size == other.file.path.size and @file.path < other.file.path)
@@ -337,18 +398,20 @@ fn Upload.resembles(self, other: Upload) -> Bool {
   // A later day that's read as when a correction was made leaves its original's date unclear.
   may_have_same_day =
     shares_document and @name.revision.made_on is not none and other.name.dating is :unclear
-  is_date_optional = (@accounts.is_empty() and other.accounts.is_empty()) or may_have_same_day
+  is_date_optional =
+    (@by_name.accounts.is_empty() and other.by_name.accounts.is_empty()) or may_have_same_day
   (@has_date_of(other) or (is_date_optional and (@date() is none or other.date() is none)))
     and (has_all(@title, other.title) or has_all(other.title, @title))
 }
 
 fn Upload.shares_document(self, other: Upload) -> Bool {
-  @documents.any(item => other.documents.has(item))
+  @by_name.documents.any(item => other.by_name.documents.has(item))
     and may_share_year(@document_years(), other.document_years())
 }
 
 fn Upload.shares_account(self, other: Upload) -> Bool {
-  @accounts.any(item => other.accounts.has(item)) and may_share_year(@name.years, other.name.years)
+  @by_name.accounts.any(item => other.by_name.accounts.has(item))
+    and may_share_year(@name.years, other.name.years)
 }
 
 // As a document, "2025/chase 1099 2026-01-31" has no date but when it was issued.
@@ -362,7 +425,7 @@ fn Upload.has_date_of(self, other: Upload) -> Bool {
   @date() == other.date()
     or (@date() is none and @name.revision.made_on == other.date())
     or (other.date() is none
-      and other.accounts.is_empty()
+      and other.by_name.accounts.is_empty()
       and other.name.revision.made_on == @date())
 }
 

@@ -1,0 +1,77 @@
+import ./checklist { Decision }
+import ./helpers { asked_for, client, uploads_of }
+import ./letter { explanation, request }
+import ./review { review }
+
+fn assign(file: Str, item: Str) -> Decision {
+  Decision { file, item, reject: none, from: none, to: none }
+}
+
+fn deciding(decisions: List<Decision>) -> Client {
+  var ann = client(["w2*", "*1099*"], ["chase*", "ally*"])
+  ann.accounts[0].closes = :monthly
+  ann.decisions = decisions
+  ann
+}
+
+// Returns what --explain says of each path, in their order.
+fn outcomes(decisions: List<Decision>, paths: List<Text>) -> List<Text> {
+  ann = deciding(decisions)
+  explained = explanation(ann, review(ann, 2026, uploads_of(ann, paths)))
+  paths.flat_map(path => {
+    start = "\"{path.trim_prefix("empty/")}\" "
+    explained.lines().filter_map(line => Text(try line.strip_prefix(start)))
+  })
+}
+
+fn request_for(decisions: List<Decision>, paths: List<Text>) -> Text {
+  ann = deciding(decisions)
+  request(ann, 2026, review(ann, 2026, uploads_of(ann, paths)))
+}
+
+test "an assigned file fills its document, whatever its name, and ahead of any other" {
+  path = each("scan001", "2024/1099 2025", "chase Jan-Dec 2026", "chase rev 2 March 2026")
+  expect outcomes([assign(path, "w2*")], [path, "w2 corrected"])
+    == ["counts as w2*. Assigned.", "isn't needed."]
+}
+
+test "an assigned statement counts ahead of any other" {
+  paths: List<Text> = ["ally 2026-03", "chase Q1 2026", "chase 2026-03 corrected"]
+  expect outcomes([assign(paths[0], "chase*")], paths) == [
+    "counts as chase*, March 2026. Assigned.",
+    "counts as chase*, January through March 2026.",
+    "isn't needed.",
+  ]
+}
+
+test "an assigned statement's name is read as if it matched just that account" {
+  name = each(
+    "2025/X 2026-01-14",
+    "X K 1 March 2026",
+    "X rev 2 March 2026",
+    "X 2026 revised 2026-10-01",
+    "X 2027-01-14 corrected",
+    "X 2025",
+    "X",
+  )
+  (path, usual) = (name.replace("X", each("bank", "1099")), name.replace("X", "chase"))
+  expect outcomes([assign(path, "chase*")], [path])[0].trim_suffix(" Assigned.")
+    == outcomes([], [usual])[0]
+  expect asked_for(request_for([assign(path, "chase*")], [path, "chase Jan-Dec 2026"]))
+    == asked_for(request_for([], [usual, "chase Jan-Dec 2026"]))
+}
+
+test "an assigned file is kept ahead of its copies, unless one is another item's" {
+  paths: List<Text> = ["w2 1099 (1)", "2027-02-10/w2 1099"]
+  expect outcomes([assign(paths[0], "w2*")], paths)
+    == ["counts as w2*. Assigned.", `seems to be a copy of "w2 1099 (1)".`]
+  expect outcomes([assign(paths[0], "w2*"), assign(paths[1], "*1099*")], paths)
+    == ["counts as w2*. Assigned.", "counts as *1099*. Assigned."]
+}
+
+test "a reworded correction goes by what the names match, and not by decisions" {
+  expect outcomes([assign("w2 acme corrected", "*1099*")], ["w2", "w2 acme corrected"])[0]
+    == `is replaced by "w2 acme corrected".`
+  expect outcomes([assign("scan", "w2*")], ["scan", "w2 corrected"])[0]
+    == "counts as w2*. Assigned."
+}
