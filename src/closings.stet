@@ -53,6 +53,7 @@ pub fn place_statements(offers: [List<Offer>], required: [Period]) -> Placement 
 pub fn reaching_back(offer: Offer, closings: [DayNumber]) -> Offer {
   claim is_reach_of(offer, closings, result)
 
+  if offer.is_exact { return offer }
   closing = offer.closing else return offer
   previous = closings.filter(day => day < closing).max() else return offer
   if not (1 <= offer.period.first - previous - 1 <= max_days_between) { return offer }
@@ -71,7 +72,8 @@ pub spec fn is_reach_of(offer: Offer, closings: [DayNumber], longer: Offer) -> B
 }
 
 spec fn is_near(offer: Offer, closings: [DayNumber], day: Int) -> Bool {
-  offer.closing is some(closing)
+  not offer.is_exact
+    and offer.closing is some(closing)
     and day < closing
     and 1 <= offer.period.first - day - 1 <= 7
     and every other in closings { not (day < other < closing) }

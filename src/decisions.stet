@@ -20,7 +20,9 @@ pub fn decide(
       edit upload = uploads[file]
       if upload.file.defect is not none { continue }
       if decision.reject is some(reason) { upload.file.defect = :rejected(reason) }
-      if client.item_of(decision) is some(item) { follow(edit upload, Ruling { item }) }
+      if client.item_of(decision) is some(item) {
+        follow(edit upload, Ruling { item, days: decision.days() })
+      }
     }
   }
 

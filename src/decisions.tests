@@ -1,10 +1,15 @@
 import ./checklist { Decision }
-import ./helpers { asked_for, client, uploads_of }
+import ./helpers { asked_for, client, date, uploads_of }
 import ./letter { explanation, request }
 import ./review { review }
 
 fn assign(file: Str, item: Str) -> Decision {
   Decision { file, item, reject: none, from: none, to: none }
+}
+
+// The days are in 2026.
+fn give_days(file: Str, from: Str, to: Str, item: Str = "chase*") -> Decision {
+  Decision { ..assign(file, item), from: date("2026-{from}"), to: date("2026-{to}") }
 }
 
 fn deciding(decisions: List<Decision>) -> Client {
@@ -74,4 +79,22 @@ test "a reworded correction goes by what the names match, and not by decisions" 
     == `is replaced by "w2 acme corrected".`
   expect outcomes([assign("scan", "w2*")], ["scan", "w2 corrected"])[0]
     == "counts as w2*. Assigned."
+}
+
+test "a file covers just the day that it's given, whatever its name and its account's cycle" {
+  (path, item) =
+    (each("scan", "chase 2025", "chase Q1 2026", "ally 2026-03-31"), each("chase*", "ally*"))
+  expect outcomes([give_days(path, "03-31", "03-31", item)], [path, "chase 2026-03-28"])[0]
+    == "counts as {item}, March 31, 2026. Assigned."
+}
+
+test "an assigned statement that adds no day isn't marked" {
+  expect outcomes([give_days("a", "03-01", "03-31"), give_days("b", "01-01", "03-31")], ["a", "b"])
+    == ["isn't needed.", "counts as chase*, January through March 2026. Assigned."]
+}
+
+test "a rejected file's days give no closing date" {
+  rejected = Decision { ..give_days("scan", "02-01", "02-27"), reject: "it's torn" }
+  expect outcomes([rejected], ["scan", "chase 2026-03-31"])
+    == ["can't be used: it's torn.", "counts as chase*, March 2026."]
 }

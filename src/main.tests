@@ -622,3 +622,53 @@ test "a correction in another folder isn't warned of once it's another item's" w
   decisions = `{"file": "ann/W2", "item": "First W-2"}, {"file": "bob/W2c", "item": "Second W-2"}`
   expect run_for(list_with(deciding(two_w2s, decisions)), ["ann/W2", "bob/W2c"]).stderr == ""
 }
+
+test "a request follows the decisions" with scenarios {
+  items = `
+    "documents": [
+      {"name": "W-2", "patterns": ["*w2*"]}, {"name": "Mortgage", "patterns": ["*mortgage*"]},
+      {"name": "Pension", "patterns": ["*1099*"]}],
+    "accounts": [{"name": "Chase", "patterns": ["*chase*"], "to": "2026-06-30"}],
+    "decisions": [
+      {"file": "scan001.pdf", "item": "Mortgage"},
+      {"file": "1099-R 2027-01-31.pdf", "item": "Pension"},
+      {"file": "chase June.pdf", "item": "Chase", "from": "2026-06-01", "to": "2026-06-30"},
+      {"file": "photo.jpg", "item": "W-2", "reject": "it's too blurred to read"}]
+    `
+  paths: List<Text> = [
+    "scan001.pdf",
+    "1099-R 2027-01-31.pdf",
+    "chase Q1 2026.pdf",
+    "chase June.pdf",
+    "photo.jpg",
+  ]
+  expect printed_for(items, paths) == asking_for("""
+    - W-2
+        ("photo.jpg" can't be used: it's too blurred to read.)
+    - Chase, statements covering:
+        April through May 2026
+    """)
+}
+
+test "a file that's given days never reaches back, but the next may reach back to it"
+    with scenarios {
+  decisions = `
+    {"file": "statement.pdf", "item": "Chase", "from": "2026-01-01", "to": "2026-01-28"},
+    {"file": "statement (1).pdf", "item": "Chase", "from": "2026-01-31", "to": "2026-02-27"},
+    {"file": "eStmt 2026-04-30.pdf", "item": "Chase"}
+    `
+  items = deciding(one_account("Chase", `"closes": "monthly"`), decisions)
+  paths: List<Text> = [
+    "statement.pdf",
+    "statement (1).pdf",
+    "chase 2026-03-31.pdf",
+    "eStmt 2026-04-30.pdf",
+  ]
+  expect printed_for(items, paths, "--explain") == """
+    "chase 2026-03-31.pdf" counts as Chase, February 28, 2026 through March 31, 2026.
+    "eStmt 2026-04-30.pdf" counts as Chase, April 2026. Assigned.
+    "statement (1).pdf" counts as Chase, January 31, 2026 through February 27, 2026. Assigned.
+    "statement.pdf" counts as Chase, January 1, 2026 through January 28, 2026. Assigned.
+
+    """
+}

@@ -249,10 +249,14 @@ spec fn rules_out(reason: Reason, upload: Upload, uploads: [Upload]) -> Bool {
 
 spec fn gives_no_period(upload: Upload, client: Client) -> Bool {
   opaque
-  :dated(date) = upload.reading().dating else return not upload.accounts.is_empty()
   any account in upload.accounts {
-    account < client.accounts.size and client.accounts[account].days_covered(date) is none
+    account < client.accounts.size and usual_days(upload, client.accounts[account]) is none
   }
+}
+
+// The file is a statement that's dated by the day it closed.
+spec fn may_reach_back(upload: Upload) -> Bool {
+  upload.days() is none and upload.reading().dating is :dated(date) and date.first == date.last
 }
 
 spec fn counts_elsewhere(outcome: Outcome, account: Size) -> Bool {
@@ -261,8 +265,7 @@ spec fn counts_elsewhere(outcome: Outcome, account: Size) -> Bool {
 
 // If the file is a statement of this account, none of the days that its name gives is in a gap.
 spec fn is_not_asked_for(upload: Upload, client: Client, account: Size, gaps: [Period]) -> Bool {
-  :dated(date) = upload.reading().dating else return true
-  days = client.accounts[account].days_covered(date) else return true
+  days = usual_days(upload, client.accounts[account]) else return true
   every day: Int {
     if upload.accounts.has(account) and days.has(day) { not includes(gaps, day) }
   }
@@ -279,21 +282,21 @@ spec fn fits(upload: Upload, document: Size, client: Client, tax_year: Year) -> 
 spec fn is_offer_of(upload: Upload, offer: Offer, client: Client) -> Bool {
   offer.account < client.accounts.size
     and upload.accounts.has(offer.account)
-    and upload.reading().dating is :dated(date)
-    and client.accounts[offer.account].days_covered(date) is some(usual)
+    and usual_days(upload, client.accounts[offer.account]) is some(usual)
     and offer.period.last == usual.last
     and (offer.period.first == usual.first
-      or (date.first == date.last and 1 <= usual.first - offer.period.first <= 7))
+      or (may_reach_back(upload) and 1 <= usual.first - offer.period.first <= 7))
 }
 
 spec fn starts_rightly(review: Review, file: Size, offer: Offer, client: Client) -> Bool {
-  review.uploads[file].reading().dating is :dated(date)
-    and client.accounts[offer.account].days_covered(date) is some(usual)
-    and (offer.period.first == usual.first
-      or is_previous_closing(review, client, offer.account, date, offer.period.first - 1))
+  upload = review.uploads[file]
+  usual = usual_days(upload, client.accounts[offer.account]) else return false
+  if not may_reach_back(upload) { return offer.period.first == usual.first }
+  (offer.period.first == usual.first
+      or is_previous_closing(review, client, offer.account, usual.last, offer.period.first - 1))
     and every day: Int {
       if 1 <= usual.first - day - 1 <= 7
-          and is_previous_closing(review, client, offer.account, date, day) {
+          and is_previous_closing(review, client, offer.account, usual.last, day) {
         offer.period.first == day + 1
       }
     }
@@ -307,14 +310,14 @@ spec fn leaves_no_gap(
   gaps: [Period],
 ) -> Bool {
   upload = review.uploads[file]
-  :dated(date) = upload.reading().dating else return true
-  usual = client.accounts[account].days_covered(date) else return true
+  usual = usual_days(upload, client.accounts[account]) else return true
   every previous: Int {
-    if has_closing(upload, review.outcomes[file], client, account, date.last)
-        and is_previous_closing(review, client, account, date, previous)
+    if has_closing(upload, review.outcomes[file], client, account, usual.last)
+        and may_reach_back(upload)
+        and is_previous_closing(review, client, account, usual.last, previous)
         and usual.first - previous - 1 <= 7 {
       every day: Int {
-        if previous < day <= date.last { not includes(gaps, day) }
+        if previous < day <= usual.last { not includes(gaps, day) }
       }
     }
   }
@@ -324,15 +327,12 @@ spec fn is_previous_closing(
   review: Review,
   client: Client,
   account: Size,
-  date: Period,
+  closing: Int,
   day: Int,
 ) -> Bool {
-  date.first == date.last
-    and day < date.last
-    and closes_on(review, client, account, day)
-    and every later: Int {
-      if day < later < date.last { not closes_on(review, client, account, later) }
-    }
+  day < closing and closes_on(review, client, account, day) and every later: Int {
+    if day < later < closing { not closes_on(review, client, account, later) }
+  }
 }
 
 spec fn closes_on(review: Review, client: Client, account: Size, day: Int) -> Bool {
@@ -350,10 +350,9 @@ spec fn has_closing(
   day: Int,
 ) -> Bool {
   upload.accounts.has(account)
-    and upload.reading().dating is :dated(date)
-    and date.first == day
-    and date.last == day
-    and client.accounts[account].days_covered(date) is not none
+    and (may_reach_back(upload) or upload.days() is not none)
+    and usual_days(upload, client.accounts[account]) is some(usual)
+    and usual.last == day
     and match outcome {
       :fills(_) => false
       :covers(offer) => offer.account == account
@@ -365,14 +364,14 @@ spec fn are_offers_of(upload: Upload, client: Client, offers: [Offer]) -> Bool {
   every offer in offers {
     offer.account < client.accounts.size
       and upload.accounts.has(offer.account)
-      and upload.reading().dating is :dated(date)
-      and client.accounts[offer.account].days_covered(date) == offer.period
-      and offer.closing == if date.first == date.last { some(date.last) } else { none }
+      and usual_days(upload, client.accounts[offer.account]) == offer.period
+      and offer.is_exact == (upload.days() is not none)
+      and offer.closing
+        == if offer.is_exact or may_reach_back(upload) { some(offer.period.last) } else { none }
   }
     and every account in upload.accounts {
       if account < client.accounts.size
-          and upload.reading().dating is :dated(date)
-          and client.accounts[account].days_covered(date) is not none {
+          and usual_days(upload, client.accounts[account]) is not none {
         any offer in offers { offer.account == account }
       }
     }
@@ -415,7 +414,7 @@ fn by_preference(uploads: [Upload], client: Client) -> List<Upload> {
   var sorted = uploads.sorted_by(upload => {
     (
       upload.accounts.size,
-      -(upload.reading().date()?.day_count() else 0),
+      -((upload.days() else upload.reading().date())?.day_count() else 0),
       upload.file.path.size,
       upload.file.path[..],
     )
@@ -513,11 +512,24 @@ fn documents_for(upload: Upload, client: Client, tax_year: Year) -> List<Size> {
 fn offers_of(upload: Upload, client: Client) -> List<Offer> {
   claim are_offers_of(upload, client, result)
 
-  date = upload.reading().date() else return []
-  closing = if date.day_count() == 1 { some(date.last) } else { none }
+  is_exact = upload.days() is not none
+  has_closing_date = is_exact or upload.reading().date()?.day_count() == 1
   upload.accounts.filter_map(account => {
-    Offer { account, period: try client.accounts[account].days_covered(date), closing }
+    period = try usual_days(upload, client.accounts[account])
+    closing = if has_closing_date { some(period.last) } else { none }
+    Offer { account, period, closing, is_exact }
   })
+}
+
+// Returns the days that the file would cover, before it reaches back.
+fn usual_days(upload: Upload, account: Account) -> Period? {
+  claim result == match (upload.ruling?.days, upload.reading().dating) {
+    (some(given), _) => some(given)
+    (none, :dated(date)) => account.days_covered(date)
+    else => none
+  }
+
+  upload.days() else account.days_covered(try upload.reading().date())
 }
 
 fn why_left_over(upload: Upload, placed: Placement, client: Client, tax_year: Year) -> Reason {
@@ -542,10 +554,7 @@ fn why_left_over(upload: Upload, placed: Placement, client: Client, tax_year: Ye
 // The file gives the account no period, though as far as its name says, it may be for the right
 // year.
 fn lacks_period(upload: Upload, account: Account, tax_year: Year) -> Bool {
-  if upload.reading().date() is some(date) and account.days_covered(date) is not none {
-    return false
-  }
-
+  if usual_days(upload, account) is not none { return false }
   first_year = Date.from_day_number(account.required(tax_year).first).year
   years = upload.reading().years
   years.is_empty() or years.any(year => year >= first_year)

@@ -3,9 +3,14 @@
 import time { DayNumber }
 import ./periods { Period, includes, without }
 
-// The days that a file would cover, if it went to this account, and its closing date, if
-// that's how it's dated.
-pub data Offer { account: Size, period: Period, closing: DayNumber? = none }
+// The days that a file would cover, if it went to this account, and its closing date, if it has
+// one.
+pub data Offer {
+  account: Size,
+  period: Period,
+  closing: DayNumber? = none,
+  is_exact: Bool = false,  // A decision gave its days, so it never reaches back.
+}
 
 // Returns the offer that's taken from each file, or none if the file would add no day. Earlier
 // files go first, but one that could help several accounts waits while any other is clear-cut.

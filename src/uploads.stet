@@ -30,7 +30,7 @@ fn File.intended_path(self) -> Str {
 fn File.folder(self) -> Str { @path[..@path.find_last('/') else 0] }
 
 // What a decision says that a file is.
-pub data Ruling { item: Item }
+pub data Ruling { item: Item, days: Period? }
 
 pub data Matches { documents: List<Size>, accounts: List<Size> }
 
@@ -200,6 +200,9 @@ pub fn Upload.reading(self) -> read Name {
   if @as_statement is some(name) { name.value } else { @name }
 }
 
+// The days that it covers, if a decision says so.
+pub fn Upload.days(self) -> Period? { @ruling?.days }
+
 pub fn Upload.is_assigned(self) -> Bool { @ruling is not none and @file.defect is none }
 
 // Of a paper's copies, one with the highest is kept.
@@ -249,13 +252,15 @@ pub fn Upload.corrects(self, other: Upload) -> Bool {
 fn Upload.is_other_paper_than(self, other: Upload) -> Bool {
   claim result == @is_ruled_apart_from(other)
 
-  @is_assigned() and other.is_assigned() and @ruling?.item != other.ruling?.item
+  (@is_assigned() and other.is_assigned() and @ruling?.item != other.ruling?.item)
+    or (@days() is some(ours) and other.days() is some(theirs) and ours != theirs)
 }
 
 // The accountant has said that these are two papers, whatever their names.
 spec fn Upload.is_ruled_apart_from(self, other: Upload) -> Bool {
   ours = @ruling else return false
   theirs = other.ruling else return false
+  if ours.days is not none and theirs.days is not none and ours.days != theirs.days { return true }
   ours.item != theirs.item and @file.defect is none and other.file.defect is none
 }
 

@@ -77,8 +77,8 @@ proof fn run_has_no_gap(
   claim leaves_no_gap(review, client, account, file, review.gaps[account])
 
   upload = review.uploads[file]
-  :dated(date) = upload.name.dating else return
-  if not has_closing(upload, review.outcomes[file], client, account, date.last) { return }
+  usual = usual_days(upload, client.accounts[account]) else return
+  if not has_closing(upload, review.outcomes[file], client, account, usual.last) { return }
   offer = offers[file].first_where(each => each.account == account) else return
   longer = placed.taken[file] else reaching_back(offer, placed.closings[account])
   reach_is_right(review, client, file, offers[file], placed.closings[account], longer)
