@@ -26,6 +26,11 @@ pub fn decide(
     }
   }
 
+  for file in 0..uploads.size {
+    uploads[file].has_namesake_by_days =
+      uploads.any(other => uploads[file].is_later_namesake_by_days(other))
+  }
+
   for edit upload in uploads {
     if upload.ruling?.item is some(:account(_)) {
       upload.as_statement = Frozen.of(upload.read_as_statement(client, tax_year, date_order))

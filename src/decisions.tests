@@ -98,3 +98,52 @@ test "a rejected file's days give no closing date" {
   expect outcomes([rejected], ["scan", "chase 2026-03-31"])
     == ["can't be used: it's torn.", "counts as chase*, March 2026."]
 }
+
+type Wording = chase | chase_savings | bank | bank_savings
+type Dates = nothing | year | last_year | unclear | march | april
+type Given = march | april
+
+// These are in order, from the earliest.
+table Mark  | text: Str {
+  original  | ""
+  second    | " v2"
+  corrected | " corrected"
+}
+
+data Statement { wording: Wording, dates: Dates, mark: Mark, given: Given? }
+type Statements = List<Statement> where it.size <= 8
+
+// Its number only makes it a copy.
+fn Statement.path(self, number: Int) -> Text {
+  dates = ["", "2026", "2025", "June 5", "2026-03", "April 2026"][Int(@dates)]
+  "{@wording.name} {dates}{@mark.text} ({number})"
+}
+
+test "a file also replaces, and is replaced, as it would be if it were renamed with its days" (
+  statements: Statements,
+) {
+  var paths = List<Text>(), new_paths = List<Text>(), decisions = List<Decision>()
+  for at, statement in statements {
+    paths.push(statement.path(at))
+    var renamed = statement
+    if statement.given is some(month) {
+      (from, to) = if month is :march { ("03-01", "03-31") } else { ("04-01", "04-30") }
+      decisions.push(give_days(paths[at], from, to))
+      renamed.dates = if month is :march { :march } else { :april }
+    }
+
+    new_paths.push(renamed.path(at))
+  }
+
+  decided = uploads_of(deciding(decisions), paths)
+  (plain, renamed) = (uploads_of(deciding([]), paths), uploads_of(deciding([]), new_paths))
+  for a, later in statements {
+    for b, earlier in statements {
+      differ = later.given is some(ours) and earlier.given is some(theirs) and ours != theirs
+      expect decided[a].corrects(decided[b])
+        == (not differ and (plain[a].corrects(plain[b]) or renamed[a].corrects(renamed[b])))
+      expect decided[a].is_whole_copy_of(decided[b])
+        == (not differ and plain[a].is_whole_copy_of(plain[b]))
+    }
+  }
+}

@@ -672,3 +672,24 @@ test "a file that's given days never reaches back, but the next may reach back t
 
     """
 }
+
+const chase_only = `"accounts": [{"name": "Chase", "patterns": ["*chase*"]}]`
+const for_march = `"item": "Chase", "from": "2026-03-01", "to": "2026-03-31"`
+
+test "a correction that's given days replaces the statement for those days" with scenarios {
+  items = deciding(chase_only, `{"file": "chase corrected.pdf", ` + for_march + "}")
+  paths: List<Text> = ["chase 2026-03.pdf", "chase 2026-04.pdf", "chase corrected.pdf"]
+  expect printed_for(items, paths, "--explain") == """
+    "chase 2026-03.pdf" is replaced by "chase corrected.pdf".
+    "chase 2026-04.pdf" counts as Chase, April 2026.
+    "chase corrected.pdf" counts as Chase, March 2026. Assigned.
+
+    """
+}
+
+test "a correction in another folder is warned of by the days that a file is given" with scenarios {
+  items = deciding(chase_only, `{"file": "old/chase March", ` + for_march + "}")
+  correction = each("new/chase 2026-03 corrected", "new/chase checking 2026-03 corrected")
+  expect run_for(list_with(items), ["old/chase March", correction]).stderr
+    .contains(warning_across_folders(correction, "old/chase March"))
+}

@@ -80,6 +80,7 @@ pub data Name {
   years: List<Year>,
   filed_under: List<Year>,  // The folder's years that it would have, if it matched no account.
   dating: Dating,
+  date_labels: List<Text>,  // The labels that are parts of its own date, if that's unclear.
   revision: Revision,
   sent_on: DayNumber?,  // From the nearest folder that gives the day.
   own: OwnName,
@@ -208,6 +209,7 @@ fn read_path(path: Str, conventions: Conventions, made: Run?) -> Name {
     years: if own.years.is_empty() { years } else { own.years },
     filed_under,
     dating,
+    date_labels: if dating is :unclear { part.date_labels() } else { [] },
     revision: revision.followed_by(marks),
     sent_on,
     own,
@@ -593,4 +595,8 @@ fn Part.labels(self, keeps_dates: Bool) -> List<Text> {
     .filter(word => word.kind is not :year(_) and (keeps_dates or not word.is_part_of_date()))
     .map(word => word.text)
     .filter(text => not text.is_empty())
+}
+
+fn Part.date_labels(self) -> List<Text> {
+  @words.filter(word => word.is_part_of_date() and word.kind is not :year(_)).map(word => word.text)
 }

@@ -47,6 +47,7 @@ pub data Upload {
   has_namesake: Bool = false,  // An earlier revision goes by the same name.
   by_name: Matches,            // What it would match with no decisions.
   ruling: Ruling? = none,
+  has_namesake_by_days: Bool = false,
   as_statement: Frozen<Name>? = none,  // Its name, if a decision made it match an account.
 }
 
@@ -234,9 +235,12 @@ pub fn Upload.corrects(self, other: Upload) -> Bool {
   claim if @is_ruled_apart_from(other) { not result }
 
   // A paper is never lost to the correction of another year's, another period's or another item's.
-  claim if result { not @is_for_other_years_than(other) }
-  claim if result and @name.dating is :dated(_) and other.name.dating is :dated(_) {
-    @name.dating == other.name.dating
+  claim if result {
+    not @is_for_other_years_than(other) or @shares_given_days(other)
+  }
+
+  claim if result and @name.dating is :dated(ours) and other.name.dating is :dated(theirs) {
+    ours == theirs or (@days() else ours) == (other.days() else theirs)
   }
 
   claim if result and @title != other.title {
@@ -245,8 +249,46 @@ pub fn Upload.corrects(self, other: Upload) -> Bool {
   }
 
   @outranks(other)
-    and (@is_namesake_of(other) or (not @has_namesake and @resembles(other)))
+    and (@is_namesake_of(other)
+      or (not @has_namesake and @resembles(other))
+      or @corrects_by_days(other))
     and not @is_other_paper_than(other)
+}
+
+// A file that's given days is also compared as if its name gave them, in place of any other date.
+fn Upload.corrects_by_days(self, other: Upload) -> Bool {
+  if not @shares_given_days(other) { return false }
+  (ours, theirs) = (@undated_title(), other.undated_title())
+  shares_item = @by_name.documents.any(item => other.by_name.documents.has(item))
+    or @by_name.accounts.any(item => other.by_name.accounts.has(item))
+  ours == theirs
+    or (not @has_namesake_by_days
+      and shares_item
+      and (has_all(ours, theirs) or has_all(theirs, ours)))
+}
+
+pub fn Upload.is_later_namesake_by_days(self, other: Upload) -> Bool {
+  @outranks(other) and @shares_given_days(other) and @undated_title() == other.undated_title()
+}
+
+fn Upload.shares_given_days(self, other: Upload) -> Bool {
+  claim if result { @days() is not none or other.days() is not none }
+
+  if @days() is none and other.days() is none { return false }
+  theirs = other.days() else other.date() else return false
+  if (@days() else @date()) is some(ours) { return ours == theirs }
+
+  // As in `has_date_of`, what was read as the correction's date may be the statement's.
+  @name.revision.made_on == theirs and @name.years.is_empty()
+}
+
+fn Upload.undated_title(self) -> List<Text> {
+  var title = copy @title
+  for label in @name.date_labels {
+    if title.find(label) is some(at) { _ = title.remove(at) }
+  }
+
+  title
 }
 
 fn Upload.is_other_paper_than(self, other: Upload) -> Bool {
@@ -280,10 +322,11 @@ pub fn corrections_elsewhere(uploads: [Upload]) -> List<List<Size>> {
 
       // It may be later with the folders' marks, or without them.
       if not (uploads[later].outranks(uploads[file]) or correction.outranks(other)) { continue }
-      if correction.is_namesake_of(other) {
+      if correction.is_namesake_of(other) or correction.is_later_namesake_by_days(other) {
         corrections[file].push(later)
         namesake_folders.add(folders[file])
-      } else if not correction.has_namesake and correction.resembles(other) {
+      } else if (not correction.has_namesake and correction.resembles(other))
+          or correction.corrects_by_days(other) {
         reworded.push(file)
       }
     }
