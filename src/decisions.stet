@@ -15,6 +15,7 @@ pub fn decide(
   if client.decisions.is_empty() { return uploads }
 
   by_path = files_by_path(uploads)
+  var assigned = List<Size>()
   for decision in client.decisions {
     for file in by_path.get(decision.path()) else continue {
       edit upload = uploads[file]
@@ -23,6 +24,8 @@ pub fn decide(
       if client.item_of(decision) is some(item) {
         follow(edit upload, Ruling { item, days: decision.days() })
       }
+
+      if upload.is_assigned() { assigned.push(file) }
     }
   }
 
@@ -31,6 +34,7 @@ pub fn decide(
       uploads.any(other => uploads[file].is_later_namesake_by_days(other))
   }
 
+  hand_over(edit uploads, assigned)
   for edit upload in uploads {
     if upload.ruling?.item is some(:account(_)) {
       upload.as_statement = Frozen.of(upload.read_as_statement(client, tax_year, date_order))
@@ -38,6 +42,23 @@ pub fn decide(
   }
 
   uploads
+}
+
+// Gives each undecided correction the ruling of the first of these files that it replaces. It then
+// joins the end of the list, since its own correction may not replace the file that was assigned.
+fn hand_over(edit uploads: List<Upload>, take ruled: List<Size>) {
+  var next = 0
+  while ruled.get(next) is some(replaced) {
+    next += 1
+    original = copy uploads[replaced]
+    ruling = original.ruling else panic("each of these files has a ruling")
+    for file, edit upload in uploads {
+      if upload.ruling is none and upload.corrects(original) {
+        follow(edit upload, Ruling { ..ruling, taken_from: original.file.path })
+        ruled.push(file)
+      }
+    }
+  }
 }
 
 fn follow(edit upload: Upload, take ruling: Ruling) {

@@ -12,6 +12,10 @@ fn give_days(file: Str, from: Str, to: Str, item: Str = "chase*") -> Decision {
   Decision { ..assign(file, item), from: date("2026-{from}"), to: date("2026-{to}") }
 }
 
+fn reject(file: Str, item: Text? = none) -> Decision {
+  Decision { file, item, reject: "it's torn", from: none, to: none }
+}
+
 fn deciding(decisions: List<Decision>) -> Client {
   var ann = client(["w2*", "*1099*"], ["chase*", "ally*"])
   ann.accounts[0].closes = :monthly
@@ -146,4 +150,39 @@ test "a file also replaces, and is replaced, as it would be if it were renamed w
         == (not differ and plain[a].is_whole_copy_of(plain[b]))
     }
   }
+}
+
+test "a correction takes over a statement's days and its precedence" {
+  correction = each("chase June v2", "chase 2026-06 v2")
+  paths: List<Text> = ["chase June", correction, "chase savings 2026-06 v2"]
+  expect outcomes([give_days(paths[0], "06-01", "06-30")], paths)
+    == ["is replaced by \"{correction}\".", "counts as chase*, June 2026.", "isn't needed."]
+}
+
+test "a correction that can't be used takes over too, so the request says why it asks" {
+  expect request_for([assign("scan", "w2*")], ["scan", "empty/scan v2"])
+    .contains("- w2*\n    (\"scan\" is replaced by \"scan v2\".)\n    (\"scan v2\" is empty.)")
+
+  decisions: List<Decision> = [give_days("scan", "06-01", "06-30"), reject("scan v2")]
+  expect request_for(decisions, ["scan", "scan v2", "chase Jan-Dec 2026"]).contains("""
+    - chase*, the corrected statement again, with its month and year in its name
+        ("scan v2" can't be used: it's torn.)
+    """)
+}
+
+test "a correction's own correction takes over in turn" {
+  paths: List<Text> = ["w2", "w2 acme corrected", "w2 acme corrected 2", "1099 corrected 3"]
+  expect outcomes([assign("w2", "*1099*")], paths)[2..] == ["counts as *1099*.", "isn't needed."]
+}
+
+test "a correction that takes over doesn't count beside its assigned copy" {
+  paths: List<Text> = ["w2", "w2c", "w2c (1)"]
+  expect outcomes([assign("w2", "w2*"), assign("w2c (1)", "*1099*")], paths)
+    == [`is replaced by "w2c".`, `seems to be a copy of "w2c (1)".`, "counts as *1099*. Assigned."]
+}
+
+test "a replaced file's line names the assigned copy of its correction" {
+  paths: List<Text> = ["bank 2026-03", "bank 2026-03 v2", "bank 2026-03 v2 (1)"]
+  expect outcomes([assign(paths[0], "chase*"), assign(paths[2], "chase*")], paths)[0]
+    == `is replaced by "bank 2026-03 v2 (1)".`
 }

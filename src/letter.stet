@@ -234,6 +234,28 @@ pub fn stray_corrections(client: Client, review: Review) -> List<Text> {
     .map(file => sentence(client, review, file))
 }
 
+// Describes each correction that took over a decision, since the accountant hasn't seen it.
+pub fn takeovers(client: Client, review: Review) -> List<Text> {
+  files_by_path(review).filter_map(file => {
+    correction = review.uploads[file]
+    ruling = try correction.ruling
+    original = try ruling.taken_from
+    item = match ruling.item {
+      :document(document) => client.documents[document].name
+      :account(account) => client.accounts[account].name
+    }
+
+    var text = "{quoted_path(review, file)} takes over {item} from {quoted(original)}."
+    for other in review.uploads {
+      if other.is_assigned() and correction.corrects(other) and other.file.path != original {
+        text.add(" It also replaces {quoted(other.file.path)}.")
+      }
+    }
+
+    text
+  })
+}
+
 // Describes each correction that only its folder kept from replacing a file that was counted.
 pub fn corrections_in_other_folders(review: Review) -> List<Text> {
   corrections = corrections_elsewhere(review.uploads)
@@ -272,7 +294,7 @@ fn sentence(client: Client, review: Review, file: Size) -> Text {
   "{quoted_path(review, file)} {outcome}."
 }
 
+fn quoted_path(review: Review, file: Size) -> Text { quoted(review.uploads[file].file.path) }
+
 // Clients choose these names, so one mustn't be able to add a line or control a terminal.
-fn quoted_path(review: Review, file: Size) -> Text {
-  "\"{printf.replace_control_chars(review.uploads[file].file.path)}\""
-}
+fn quoted(path: Str) -> Text { "\"{printf.replace_control_chars(path)}\"" }

@@ -81,9 +81,10 @@ fn page_for(client: Client, checklist: Checklist, uploads: io.Folder, explains: 
 
   decided = decide(identified, client, checklist.year, checklist.date_order)
   found = review(client, checklist.year, decided)
-  for stray in letter.stray_corrections(client, found)
+  for correction in letter.takeovers(client, found)
+      + letter.stray_corrections(client, found)
       + letter.corrections_in_other_folders(found) {
-    warn("check a correction from {client.name}: {stray}")
+    warn("check a correction from {client.name}: {correction}")
   }
 
   if explains {

@@ -693,3 +693,37 @@ test "a correction in another folder is warned of by the days that a file is giv
   expect run_for(list_with(items), ["old/chase March", correction]).stderr
     .contains(warning_across_folders(correction, "old/chase March"))
 }
+
+fn checking(what: Str) -> Text { "missing-papers: check a correction from Ann: {what}\n" }
+
+test "a correction takes over from an assigned file, with a warning" with scenarios {
+  decisions = `
+    {"file": "W2 Acme.pdf", "item": "Second W-2"}, {"file": "W2 Globex (1).pdf", "item": "First W-2"}
+    `
+  paths: List<Text> = [
+    "W2 Acme.pdf",
+    "W2 Acme corrected.pdf",
+    "W2 Globex (1).pdf",
+    "2027-02-10/W2 Globex.pdf",
+  ]
+  expect run_for(list_with(deciding(two_w2s, decisions)), paths, "--explain") == CommandResult {
+    stdout: """
+      "2027-02-10/W2 Globex.pdf" seems to be a copy of "W2 Globex (1).pdf".
+      "W2 Acme corrected.pdf" counts as Second W-2.
+      "W2 Acme.pdf" is replaced by "W2 Acme corrected.pdf".
+      "W2 Globex (1).pdf" counts as First W-2. Assigned.
+
+      """,
+    stderr: checking(`"W2 Acme corrected.pdf" takes over Second W-2 from "W2 Acme.pdf".`),
+  }
+}
+
+test "a correction of several assigned files takes over from the first listed" with scenarios {
+  decisions =
+    `{"file": "W2 Globex", "item": "Second W-2"}, {"file": "W2 Acme", "item": "First W-2"}`
+  paths: List<Text> = ["W2 Acme", "W2 Globex", "W2c"]
+  expect run_for(list_with(deciding(two_w2s, decisions)), paths) == CommandResult {
+    stdout: asking_for("- First W-2\n    (\"W2 Acme\" is replaced by \"W2c\".)"),
+    stderr: checking(`"W2c" takes over Second W-2 from "W2 Globex". It also replaces "W2 Acme".`),
+  }
+}

@@ -404,10 +404,10 @@ fn periods_for(outcomes: [Outcome], account: Size) -> List<Period> {
   })
 }
 
-// Assigned files come first. Statements come last, so that a document only takes one if nothing
-// else will do. Just before them are the files that look like statements, but cover no day. Then
-// later revisions come first, and files that fewer accounts could claim. A doubtful version is the
-// last of the statements, since it's only asked about if it's left over.
+// Files with precedence come first. Statements come last, so that a document only takes one if
+// nothing else will do. Just before them are the files that look like statements, but cover no day.
+// Then later revisions come first, and files that fewer accounts could claim. A doubtful version is
+// the last of the statements, since it's only asked about if it's left over.
 fn by_preference(uploads: [Upload], client: Client) -> List<Upload> {
   claim is_permutation(result, uploads)
 
@@ -470,14 +470,14 @@ fn reason_to_set_aside(file: Size, uploads: [Upload], corrections: [Int?]) -> Re
 
   upload = uploads[file]
   if corrections[file] is some(first) {
-    return :superseded(last_sent(uploads, first, at => uploads[at].corrects(upload)))
+    return :superseded(kept_copy(uploads, first, at => uploads[at].corrects(upload)))
   }
 
   if upload.file.defect is some(defect) { return :defective(defect) }
   for first, other in uploads {
     if corrections[first] is none and upload.repeats(other) {
       return :repeats(
-        last_sent(uploads, first, at => corrections[at] is none and upload.repeats(uploads[at]))
+        kept_copy(uploads, first, at => corrections[at] is none and upload.repeats(uploads[at]))
       )
     }
   }
@@ -485,19 +485,19 @@ fn reason_to_set_aside(file: Size, uploads: [Upload], corrections: [Int?]) -> Re
   none
 }
 
-// A reason names the last copy to be sent that `will_do`, since that's the one that's kept.
-fn last_sent(uploads: [Upload], first: Size, will_do: fn(Size) -> Bool) -> Size {
+// A reason names the copy that's kept, of those that `will_do`.
+fn kept_copy(uploads: [Upload], first: Size, will_do: fn(Size) -> Bool) -> Size {
   proved require first < uploads.size
   claim result < uploads.size and (result == first or will_do(result))
 
-  var last = first
+  var kept = first
   for at, other in uploads {
-    is_sent_again =
-      other.name.sent_on != uploads[last].name.sent_on and uploads[last].repeats(other)
-    if is_sent_again and will_do(at) { last = at }
+    is_tie = other.name.sent_on == uploads[kept].name.sent_on
+      and other.precedence() == uploads[kept].precedence()
+    if not is_tie and uploads[kept].repeats(other) and will_do(at) { kept = at }
   }
 
-  last
+  kept
 }
 
 // A name that gives no year is taken to be for the right one.

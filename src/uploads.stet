@@ -30,7 +30,11 @@ fn File.intended_path(self) -> Str {
 fn File.folder(self) -> Str { @path[..@path.find_last('/') else 0] }
 
 // What a decision says that a file is.
-pub data Ruling { item: Item, days: Period? }
+pub data Ruling {
+  item: Item,
+  days: Period?,
+  taken_from: Text? = none,  // The file that it replaces, if the decision isn't its own.
+}
 
 pub data Matches { documents: List<Size>, accounts: List<Size> }
 
@@ -204,11 +208,20 @@ pub fn Upload.reading(self) -> read Name {
 // The days that it covers, if a decision says so.
 pub fn Upload.days(self) -> Period? { @ruling?.days }
 
-pub fn Upload.is_assigned(self) -> Bool { @ruling is not none and @file.defect is none }
+// Days that it took over don't change which files it replaces.
+fn Upload.given_days(self) -> Period? {
+  if @has_taken_over() { none } else { @days() }
+}
 
-// Of a paper's copies, one with the highest is kept.
+fn Upload.has_taken_over(self) -> Bool { @ruling is some(ruling) and ruling.taken_from is not none }
+
+pub fn Upload.is_assigned(self) -> Bool {
+  @ruling is not none and not @has_taken_over() and @file.defect is none
+}
+
+// A file that has any goes to its item first. Of a paper's copies, one with the most is kept.
 pub fn Upload.precedence(self) -> Int {
-  if @is_assigned() { 1 } else { 0 }
+  if @is_assigned() { 2 } else if @has_taken_over() { 1 } else { 0 }
 }
 
 // A file that matches an account too keeps its own dates for that.
@@ -240,7 +253,7 @@ pub fn Upload.corrects(self, other: Upload) -> Bool {
   }
 
   claim if result and @name.dating is :dated(ours) and other.name.dating is :dated(theirs) {
-    ours == theirs or (@days() else ours) == (other.days() else theirs)
+    ours == theirs or (@given_days() else ours) == (other.given_days() else theirs)
   }
 
   claim if result and @title != other.title {
@@ -272,11 +285,11 @@ pub fn Upload.is_later_namesake_by_days(self, other: Upload) -> Bool {
 }
 
 fn Upload.shares_given_days(self, other: Upload) -> Bool {
-  claim if result { @days() is not none or other.days() is not none }
+  claim if result { @given_days() is not none or other.given_days() is not none }
 
-  if @days() is none and other.days() is none { return false }
-  theirs = other.days() else other.date() else return false
-  if (@days() else @date()) is some(ours) { return ours == theirs }
+  if @given_days() is none and other.given_days() is none { return false }
+  theirs = other.given_days() else other.date() else return false
+  if (@given_days() else @date()) is some(ours) { return ours == theirs }
 
   // As in `has_date_of`, what was read as the correction's date may be the statement's.
   @name.revision.made_on == theirs and @name.years.is_empty()
@@ -295,13 +308,14 @@ fn Upload.is_other_paper_than(self, other: Upload) -> Bool {
   claim result == @is_ruled_apart_from(other)
 
   (@is_assigned() and other.is_assigned() and @ruling?.item != other.ruling?.item)
-    or (@days() is some(ours) and other.days() is some(theirs) and ours != theirs)
+    or (@given_days() is some(ours) and other.given_days() is some(theirs) and ours != theirs)
 }
 
 // The accountant has said that these are two papers, whatever their names.
 spec fn Upload.is_ruled_apart_from(self, other: Upload) -> Bool {
   ours = @ruling else return false
   theirs = other.ruling else return false
+  if ours.taken_from is not none or theirs.taken_from is not none { return false }
   if ours.days is not none and theirs.days is not none and ours.days != theirs.days { return true }
   ours.item != theirs.item and @file.defect is none and other.file.defect is none
 }
@@ -370,8 +384,8 @@ spec fn are_other_years(years: [Year], others: [Year]) -> Bool {
   not years.is_empty() and not others.is_empty() and every year in years { not others.has(year) }
 }
 
-// Of several copies of one paper, an assigned one is kept, then the one sent last, and then the one
-// with the shortest name.
+// Of several copies of one paper, one with precedence is kept, then the one sent last, and then the
+// one with the shortest name.
 pub fn Upload.repeats(self, other: Upload) -> Bool {
   // A file only gives way to a whole copy that comes first in that order, so some copy is left.
   claim result == (@is_copy_of(other) and other.file.defect is none and other.comes_before(self))
@@ -408,6 +422,7 @@ pub spec fn Upload.is_copy_of(self, other: Upload) -> Bool {
 
 pub spec fn Upload.comes_before(self, other: Upload) -> Bool {
   if @is_assigned() != other.is_assigned() { return @is_assigned() }
+  if @has_taken_over() != other.has_taken_over() { return @has_taken_over() }
   if @name.sent_on != other.name.sent_on { return @was_sent_after(other) }
   @file.path.size < other.file.path.size
     or (@file.path.size == other.file.path.size and @file.path < other.file.path)
