@@ -35,8 +35,10 @@ pub fn decide(
   }
 
   hand_over(edit uploads, assigned)
+  match_fresh_copies(edit uploads)
   for edit upload in uploads {
-    if upload.ruling?.item is some(:account(_)) {
+    if upload.ruling?.item is some(:account(_))
+        or upload.accounts.size > upload.by_name.accounts.size {
       upload.as_statement = Frozen.of(upload.read_as_statement(client, tax_year, date_order))
     }
   }
@@ -57,6 +59,17 @@ fn hand_over(edit uploads: List<Upload>, take ruled: List<Size>) {
         follow(edit upload, Ruling { ..ruling, taken_from: original.file.path })
         ruled.push(file)
       }
+    }
+  }
+}
+
+// A rejected file's copies and corrections match its item, as an empty file's would.
+fn match_fresh_copies(edit uploads: List<Upload>) {
+  rejected = uploads.filter(upload => upload.ruling is not none and upload.precedence() == 0)
+  for edit upload in uploads {
+    if upload.ruling is not none { continue }
+    for other in rejected {
+      if upload.stands_in_for(other) { upload.add_items_of(other) }
     }
   }
 }

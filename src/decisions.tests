@@ -186,3 +186,24 @@ test "a replaced file's line names the assigned copy of its correction" {
   expect outcomes([assign(paths[0], "chase*"), assign(paths[2], "chase*")], paths)[0]
     == `is replaced by "bank 2026-03 v2 (1)".`
 }
+
+test "a rejected file's fresh copy matches its item" {
+  again = each("photo (1).jpg", "2027-02-10/photo.jpg", "photo corrected.pdf")
+  rejected: Text = if again.contains("corrected") {
+    "is replaced by \"{again}\"."
+  } else {
+    "can't be used: it's torn."
+  }
+
+  expect outcomes([reject("photo.jpg", "w2*")], ["photo.jpg", again, "photo 2.jpg"])
+    == [rejected, "counts as w2*.", "matches nothing on the checklist."]
+
+  path = "2025/bank 2026-01-31"
+  expect outcomes([reject(path, "chase*")], [path, "{path} (1)"])[1]
+    == "counts as chase*, January 2026."
+}
+
+test "a rejected file isn't assigned, so it still replaces another item's" {
+  expect outcomes([assign("w2", "w2*"), reject("w2c", "*1099*")], ["w2", "w2c"])[0]
+    == `is replaced by "w2c".`
+}

@@ -186,16 +186,24 @@ fn items_matching(items: [List<Line>], paths: [Text]) -> List<List<Size>> {
 fn Upload.with_namesakes(self, uploads: [Upload]) -> Upload {
   var upload = copy self
   for other in uploads {
-    if not @is_namesake_of(other) or other.outranks(self) { continue }
+    if not @stands_in_for(other) { continue }
     if @outranks(other) { upload.has_namesake = true }
-    for item in other.documents { upload.documents.push_unique(item) }
-    for item in other.accounts { upload.accounts.push_unique(item) }
+    upload.add_items_of(other)
   }
 
-  upload.documents.sort()
-  upload.accounts.sort()
   upload.by_name = Matches { documents: upload.documents, accounts: upload.accounts }
   upload
+}
+
+pub fn Upload.stands_in_for(self, other: Upload) -> Bool {
+  @is_namesake_of(other) and not other.outranks(self)
+}
+
+pub fn Upload.add_items_of(edit self, other: Upload) {
+  for item in other.documents { @documents.push_unique(item) }
+  for item in other.accounts { @accounts.push_unique(item) }
+  @documents.sort()
+  @accounts.sort()
 }
 
 fn Upload.date(self) -> Period? { @name.date() }
