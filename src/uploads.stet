@@ -267,6 +267,7 @@ pub fn Upload.corrects(self, other: Upload) -> Bool {
   claim if result and @title != other.title {
     @by_name.documents.any(item => other.by_name.documents.has(item))
       or @by_name.accounts.any(item => other.by_name.accounts.has(item))
+      or (@shares_given_days(other) and @undated_title() == other.undated_title())
   }
 
   @outranks(other)
