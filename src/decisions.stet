@@ -1,54 +1,115 @@
 // Applies what the accountant has decided to what was read from the files' names.
 import unicode
-import ./checklist { Client }
+import ./checklist { Client, Decision }
 import ./dates { DateOrder }
 import ./folders { is_hidden }
 import ./uploads { Ruling, Upload }
 import ./words { Year }
 
 pub fn decide(
-  take uploads: List<Upload>,
+  uploads: [Upload],
   client: Client,
   tax_year: Year,
   date_order: DateOrder,
 ) -> List<Upload> {
+  claim if client.decisions.is_empty() { result == uploads }
+  claim result.size == uploads.size
+  claim every file, upload in uploads { is_decided(result[file], upload, client) }
+
   if client.decisions.is_empty() { return uploads }
 
-  by_path = files_by_path(uploads)
-  var assigned = List<Size>()
-  for decision in client.decisions {
-    for file in by_path.get(decision.path()) else continue {
-      edit upload = uploads[file]
-      if upload.file.defect is not none { continue }
-      if decision.reject is some(reason) { upload.file.defect = :rejected(reason) }
-      if client.item_of(decision) is some(item) {
-        follow(edit upload, Ruling { item, days: decision.days() })
-      }
+  paths = client.decisions.map(decision => decision.path())
+  listed_at = uploads.map(upload => paths.find(unicode.nfc(upload.file.path)))
+  var decided = List.filled_by(uploads.size, file => {
+    at = listed_at[file] else return uploads[file]
+    with_decision(uploads[file], client.decisions[at], client)
+  })
 
-      if upload.is_assigned() { assigned.push(file) }
-    }
-  }
+  prove every file, upload in uploads { is_decided(decided[file], upload, client) }
 
-  for file in 0..uploads.size {
-    uploads[file].has_namesake_by_days =
-      uploads.any(other => uploads[file].is_later_namesake_by_days(other))
-  }
-
-  hand_over(edit uploads, assigned)
-  match_fresh_copies(edit uploads)
-  for edit upload in uploads {
-    if upload.ruling?.item is some(:account(_))
-        or upload.accounts.size > upload.by_name.accounts.size {
-      upload.as_statement = Frozen.of(upload.read_as_statement(client, tax_year, date_order))
-    }
-  }
-
-  uploads
+  find_namesakes_by_days(edit decided)
+  hand_over(edit decided, listed_at)
+  match_fresh_copies(edit decided)
+  read_statements(edit decided, client, tax_year, date_order)
+  decided
 }
 
-// Gives each undecided correction the ruling of the first of these files that it replaces. It then
-// joins the end of the list, since its own correction may not replace the file that was assigned.
-fn hand_over(edit uploads: List<Upload>, take ruled: List<Size>) {
+// A whole file follows its decision, whatever the others say. No decision mends a file, or changes
+// what its corrections and copies go by.
+spec fn is_decided(upload: Upload, before: Upload, client: Client) -> Bool {
+  opaque
+  if not is_named_as(upload, before) { return false }
+  listed_at =
+    client.decisions.find_where(each => unicode.nfc(each.file) == unicode.nfc(before.file.path))
+  if before.file.defect is none and listed_at is some(at) {
+    follows(upload, client.decisions[at], client)
+  } else {
+    upload.file.defect == before.file.defect
+  }
+}
+
+spec fn follows(upload: Upload, decision: Decision, client: Client) -> Bool {
+  (upload.file.defect is none) == (decision.reject is none)
+    and if client.item_of(decision) is some(item) {
+      upload.ruling is some(ruling)
+        and ruling.item == item
+        and ruling.days == decision.days()
+        and ruling.taken_from is none
+        and match item {
+          :document(document) => upload.documents == [document] and upload.accounts.is_empty()
+          :account(account) => upload.accounts == [account] and upload.documents.is_empty()
+        }
+    }
+}
+
+spec fn is_named_as(upload: Upload, other: Upload) -> Bool {
+  upload.file.path == other.file.path
+    and upload.name == other.name
+    and upload.title == other.title
+    and upload.by_name == other.by_name
+    and upload.assumed_year == other.assumed_year
+    and upload.has_namesake == other.has_namesake
+}
+
+// The later steps only add to what undecided files match.
+spec fn keeps_decisions(uploads: [Upload], before: [Upload]) -> Bool {
+  uploads.size == before.size and every file, upload in uploads {
+    is_named_as(upload, before[file])
+      and upload.file.defect == before[file].file.defect
+      and if before[file].ruling is not none {
+        upload.ruling == before[file].ruling
+          and upload.documents == before[file].documents
+          and upload.accounts == before[file].accounts
+      }
+  }
+}
+
+fn with_decision(take upload: Upload, decision: Decision, client: Client) -> Upload {
+  if upload.file.defect is not none { return upload }
+  if decision.reject is some(reason) { upload.file.defect = :rejected(reason) }
+  if client.item_of(decision) is some(item) {
+    follow(edit upload, Ruling { item, days: decision.days() })
+  }
+
+  upload
+}
+
+fn find_namesakes_by_days(edit uploads: List<Upload>) {
+  claim keeps_decisions(uploads, old uploads)
+
+  found = uploads.map(upload => uploads.any(other => upload.is_later_namesake_by_days(other)))
+  for file, edit upload in uploads { upload.has_namesake_by_days = found[file] }
+}
+
+// Gives each undecided correction the ruling of the first listed file that it replaces. It then
+// joins the end of that list, since its own correction may not replace the file that was assigned.
+fn hand_over(edit uploads: List<Upload>, listed_at: [Int?]) {
+  claim keeps_decisions(uploads, old uploads)
+
+  var ruled = List
+    .filled_by(uploads.size, file => Size(file))
+    .filter(file => uploads[file].is_assigned())
+    .sorted_by(file => listed_at[file] else panic("an assigned file has a decision"))
   var next = 0
   while ruled.get(next) is some(replaced) {
     next += 1
@@ -65,11 +126,29 @@ fn hand_over(edit uploads: List<Upload>, take ruled: List<Size>) {
 
 // A rejected file's copies and corrections match its item, as an empty file's would.
 fn match_fresh_copies(edit uploads: List<Upload>) {
+  claim keeps_decisions(uploads, old uploads)
+
   rejected = uploads.filter(upload => upload.ruling is not none and upload.precedence() == 0)
   for edit upload in uploads {
     if upload.ruling is not none { continue }
     for other in rejected {
       if upload.stands_in_for(other) { upload.add_items_of(other) }
+    }
+  }
+}
+
+fn read_statements(
+  edit uploads: List<Upload>,
+  client: Client,
+  tax_year: Year,
+  date_order: DateOrder,
+) {
+  claim keeps_decisions(uploads, old uploads)
+
+  for edit upload in uploads {
+    if upload.ruling?.item is some(:account(_))
+        or upload.accounts.size > upload.by_name.accounts.size {
+      upload.as_statement = Frozen.of(upload.read_as_statement(client, tax_year, date_order))
     }
   }
 }

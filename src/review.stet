@@ -88,6 +88,13 @@ pub fn review(client: Client, tax_year: Year, uploads: [Upload]) -> Review {
     }
   }
 
+  // A file that was given days never counts for any others.
+  claim every file, upload in result.uploads {
+    if result.outcomes[file] is :covers(offer) and upload.ruling?.days is some(days) {
+      offer.period == days
+    }
+  }
+
   // A file is set aside just when it isn't usable, and the reason that's given is true.
   claim every file, upload in result.uploads {
     if result.outcomes[file] is :unused(reason)
