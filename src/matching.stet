@@ -48,6 +48,11 @@ pub fn fill_most(options: [List<Size>], item_count: Size) -> List<Size?> {
     }
   }
 
+  // A file that fits just one item never loses it to a later file.
+  claim every file, items in options {
+    if items.size == 1 { result[items[0]] is some(holder) and holder <= file }
+  }
+
   var holders: List<Size?> = List.filled(item_count, none)
 
   // Items that no later search could free.
@@ -63,6 +68,15 @@ pub fn fill_most(options: [List<Size>], item_count: Size) -> List<Size?> {
     // A file is only left out if all of its items are settled.
     invariant every other in 0..file {
       items_held(holders, other) > 0 or all_marked(options[other], is_settled)
+    }
+
+    invariant every other in 0..file {
+      items_held(holders, other) > 0
+        or every item in options[other] { holders[item] is some(holder) and holder < other }
+    }
+
+    prove every holder in holders {
+      if holder is some(other) { other < file }
     }
 
     var is_tried = copy is_settled

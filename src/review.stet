@@ -140,6 +140,15 @@ pub fn review(client: Client, tax_year: Year, uploads: [Upload]) -> Review {
     every file in 0..uploads.size { leaves_no_gap(result, client, account, file, gaps) }
   }
 
+  // A usable file with precedence never loses its document to a file that has none.
+  claim every upload in result.uploads {
+    if upload.precedence() > 0
+        and is_usable(upload, result.uploads)
+        and upload.documents is [document] {
+      result.holders[document] is some(holder) and result.uploads[holder].precedence() > 0
+    }
+  }
+
   // No other choice of files fills more documents.
   claim every rival: List<Size?> {
     if is_allowed(rival, result.uploads, client, tax_year) {
@@ -417,6 +426,11 @@ fn periods_for(outcomes: [Outcome], account: Size) -> List<Period> {
 // the last of the statements, since it's only asked about if it's left over.
 fn by_preference(uploads: [Upload], client: Client) -> List<Upload> {
   claim is_permutation(result, uploads)
+  claim every file, upload in result {
+    every earlier in 0..file {
+      if upload.precedence() > 0 { result[earlier].precedence() > 0 }
+    }
+  }
 
   var sorted = uploads.sorted_by(upload => {
     (
