@@ -207,3 +207,104 @@ test "a rejected file isn't assigned, so it still replaces another item's" {
   expect outcomes([assign("w2", "w2*"), reject("w2c", "*1099*")], ["w2", "w2c"])[0]
     == `is replaced by "w2c".`
 }
+
+// What a file may be said to be, and how --explain puts that.
+table Target | text: Str {
+  wages      | "w2*"
+  interest   | "*1099*"
+  march      | "chase*, March 2026"
+  april      | "chase*, April 2026"
+}
+
+// No two of these are alike enough for one's correction to replace the other.
+table Paper | text: Str {
+  scan      | "scan001"
+  form      | "w2 acme 1099"
+  statement | "chase 2026-03"
+}
+
+data Sent { paper: Paper, mark: Mark, is_sent_late: Bool, target: Target?, is_rejected: Bool }
+type Folder = List<Sent> where it.size <= 7
+
+fn Sent.path(self, number: Int) -> Text {
+  "{if @is_sent_late { "2027-02-10/" } else { "" }}{@paper.text}{@mark.text} ({number})"
+}
+
+fn Sent.decision(self, path: Str) -> Decision? {
+  var decision = match @target {
+    none => return if @is_rejected { reject(path) } else { none }
+    some(:march) => give_days(path, "03-01", "03-31")
+    some(:april) => give_days(path, "04-01", "04-30")
+    some(document) => assign(path, document.text)
+  }
+
+  if @is_rejected { decision.reject = "it's torn" }
+  decision
+}
+
+fn Sent.is_assigned(self) -> Bool { @target is not none and not @is_rejected }
+
+fn Sent.is_paper_of(self, other: Sent) -> Bool {
+  have_days = @target is some(:march | :april) and other.target is some(:march | :april)
+  are_assigned = @is_assigned() and other.is_assigned()
+  @paper == other.paper and (@target == other.target or not (have_days or are_assigned))
+}
+
+fn Sent.replaces(self, other: Sent) -> Bool { @is_paper_of(other) and Int(@mark) > Int(other.mark) }
+
+test "any mix of decisions, copies and corrections keeps to the rules" (drawn: Folder) {
+  // The checklist is refused if a document has two assigned files.
+  var files = List<Sent>()
+  for sent in drawn {
+    is_second = sent.is_assigned()
+      and sent.target is some(:wages | :interest)
+      and files.any(other => other.is_assigned() and other.target == sent.target)
+    files.push(if is_second { Sent { ..sent, target: none } } else { sent })
+  }
+
+  paths = List.filled_by(files.size, at => files[at].path(at))
+  decisions = List.filled_by(files.size, at => files[at].decision(paths[at]))
+  lines = outcomes(decisions.filter_map(decision => decision), paths)
+  targets = files.map(sent => {
+    sent.target
+      else files.first_where(other => other.is_assigned() and sent.replaces(other))?.target
+  })
+
+  for at, sent in files {
+    line = lines[at]
+    counts = line.starts_with("counts")
+    expect line.starts_with("is replaced") == files.any(other => other.replaces(sent))
+    expect line.ends_with(" Assigned.") == (counts and sent.is_assigned())
+    expect not (counts and sent.is_rejected)
+    for earlier, other in files[..at] {
+      expect not (counts and lines[earlier].starts_with("counts") and sent.is_paper_of(other))
+    }
+
+    target = targets[at] else continue
+    if sent.is_rejected or line.starts_with("is replaced") { continue }
+    if line.starts_with("seems to be a copy") {
+      kept = paths.find_where(path => line.contains("\"{path}\"")) else panic("it names a file")
+      expect if sent.is_assigned() { files[kept].is_assigned() } else { targets[kept] is not none }
+      continue
+    }
+
+    // It counts for just its target, unless a file with as good a claim does.
+    expect lines.find_where(each => each.starts_with("counts as {target.text}.")) is some(holder)
+      and targets[holder] == target
+      and (holder == at or line == "isn't needed.")
+  }
+}
+
+test "a rejected file is treated just as an empty one is" (files: Folder) {
+  paths = List.filled_by(files.size, at => files[at].path(at)) + each([], ["chase Jan-Dec 2026"])
+  var emptied = copy paths, decisions = List<Decision>()
+  for at, sent in files {
+    if not sent.is_rejected { continue }
+    emptied[at] = "empty/{paths[at]}"
+    decisions.push(reject(paths[at]))
+  }
+
+  printed = outcomes(decisions, paths) + [request_for(decisions, paths)]
+  expect printed.map(text => text.replace("can't be used: it's torn", "is empty"))
+    == outcomes([], emptied) + [request_for([], emptied)]
+}
