@@ -59,8 +59,9 @@
   that matches no pattern itself goes by what its original matches.
 - A correction that's empty or unfinished still replaces its original, so the paper is asked for.
   An unfinished download is matched and read without its `.crdownload` or `.part`.
-- A corrected statement with no readable period replaces no dated one, but is always asked about.
-  So is one that's empty or unfinished, until a whole copy of it has come.
+- A corrected statement with no readable period replaces no dated one, except as a document that
+  takes its folder's year, but is always asked about. So is one that's empty, unfinished or rejected,
+  until a whole copy of it has come.
 - The limits in README.md are settled rules, even where they strain rule 3 or rule 6.
 - Files whose names differ only as a correction's may, or by a number in parentheses or after "copy",
   are one paper. That includes a word that only one of them splits, as with `PayPal`, `Pay-Pal` and
