@@ -17,13 +17,13 @@
    lacks a statement is never called complete.
 3. A superseded document is never chosen over its correction, wherever in its name the correction
    gives the day that it was made. It never counts because its correction was sent on another day.
-4. As many single-document items are filled as the files allow.
+4. As many single-document items are filled as the files and the decisions allow.
 5. A request names everything that's missing, and no document or day that's been accepted.
 6. A date that's only partly readable never counts as covering anything.
 7. A client who has sent an unbroken run of statements isn't asked for days between two of them,
-   within the limit of seven days.
+   within the limit of seven days, unless a decision gives the later one's days.
 8. A paper that's filed under last year, and named only with a later date, never fills this year's
-   document.
+   document, unless a decision says that it does.
 9. A rejected file never counts. An assigned file never counts for another item, or for days other
    than those it was given.
 10. No decision makes a file count twice, or count once it's replaced.
