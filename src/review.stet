@@ -232,6 +232,15 @@ pub fn review(client: Client, tax_year: Year, uploads: [Upload]) -> Review {
     }
   }
 
+  // Without this, showing that no day of a usable statement is asked for takes a long search.
+  prove every file, choices in offers {
+    every offer in choices {
+      if not counts_elsewhere(found.outcomes[file], offer.account) {
+        adds_nothing(offer, placed.taken, required)
+      }
+    }
+  }
+
   prove every account, left in found.gaps {
     every file in 0..uploads.size { leaves_no_gap(found, client, account, file, left) }
   } by {
