@@ -1,15 +1,13 @@
 # Notes
 
 ## Open questions
-- **Should a fresh copy of a rejected file match that file's `item`?** It does, as an empty file's
-  copy would. So once `photo.jpg` is rejected as the W-2, `photo (1).jpg` fills it, though a name like
-  that may be another paper's. The copy goes by its own year and dates, and has no precedence.
-- **Is a rejected file with an `item` a different paper from one that's assigned elsewhere?** It
-  isn't, as only one of them is *assigned*. So a rejected `W2 C Smith.pdf` still replaces an assigned
-  `W2 J Smith.pdf`, and both are asked for.
-- **Should a reworded correction replace a file that only a decision ties to its item?** It doesn't,
-  as it wouldn't with no decisions. So `statement.pdf`, assigned to Chase for March, counts ahead of
-  `chase 2026-03 corrected.pdf`, with a warning. That strains rule 3.
+- **Should a skipped correction still replace its original?** It does, though the ticket leaves a
+  skipped file out, because rule 3 outranks that. So with `*.heic` skipped, `W2 corrected.heic` keeps
+  `W2.pdf` from counting, and the W-2 is asked for, with a warning. The price is that a skipped
+  `W2 instructions revised.pdf` does the same, since its name reads as a correction too.
+- **Should a rejected file's fresh copy be a different paper from another item's file?** It isn't, as
+  it has no decision. So if `W2 C Smith.pdf` is rejected as the second W-2, `W2 C Smith (1).pdf` is
+  read as a W-2c, and takes over the first from `W2 J Smith.pdf`, with a warning.
 
 ## Rules that must always hold
 1. One file never satisfies two separate checklist items.
@@ -28,6 +26,9 @@
    than those it was given.
 10. No decision makes a file count twice, or count once it's replaced.
 11. Decisions change nothing for a client who has none.
+12. A skipped file never counts.
+13. One client's `skip` changes nothing for another, and skipping changes nothing for a checklist that
+    has no `skip`.
 
 ## Other rules
 - A partial match is a date that uses only part of what a name says, as in `2026-03-45`. Such a name
@@ -113,3 +114,12 @@
   asked for. A correction of that correction takes over in turn.
 - Taking over doesn't change which files a correction replaces or is a copy of. Among copies, it's
   kept after an assigned one, and ahead of the rest.
+- Two files whose decisions name different items are different papers, even if either is rejected.
+- A rejected file's fresh copy, or its correction under the same name, is warned of when it counts for
+  that file's `item`, even if a pattern matches it too. It isn't once it's assigned itself.
+- A decision keeps its file from being skipped even if it's ignored, as one on an empty file is.
+- `*.heic` skips `W2.heic.part`, and `*.part` doesn't, just as with an item's patterns.
+- A skipped file passes no item on to its copies or corrections, and takes over no decision.
+- A skipped correction is only heeded if it replaces a whole file that fits a document or gives an
+  account a period, and that only skipped files replace. Otherwise it's left out with no warning,
+  though its name may still show where a word such as `paypal` splits.
