@@ -203,9 +203,17 @@ test "a rejected file's fresh copy matches its item" {
     == "counts as chase*, January 2026."
 }
 
-test "a rejected file isn't assigned, so it still replaces another item's" {
-  expect outcomes([assign("w2", "w2*"), reject("w2c", "*1099*")], ["w2", "w2c"])[0]
-    == `is replaced by "w2c".`
+test "a rejected file neither replaces another item's file nor is replaced by one" {
+  paths: List<Text> = ["w2", "w2c"]
+  expect outcomes([assign("w2", "w2*"), reject("w2c", "*1099*")], paths)[0]
+    == "counts as w2*. Assigned."
+  later = each(assign("w2c", "*1099*"), reject("w2c", "*1099*"))
+  expect outcomes([reject("w2", "w2*"), later], paths)[0] == "can't be used: it's torn."
+}
+
+test "a rejected correction replaces an assigned file if it names the same item, or none" {
+  rejected = each(reject("w2c", "w2*"), reject("w2c"))
+  expect outcomes([assign("w2", "w2*"), rejected], ["w2", "w2c"])[0] == `is replaced by "w2c".`
 }
 
 // What a file may be said to be, and how --explain puts that.
@@ -245,9 +253,7 @@ fn Sent.decision(self, path: Str) -> Decision? {
 fn Sent.is_assigned(self) -> Bool { @target is not none and not @is_rejected }
 
 fn Sent.is_paper_of(self, other: Sent) -> Bool {
-  have_days = @target is some(:march | :april) and other.target is some(:march | :april)
-  are_assigned = @is_assigned() and other.is_assigned()
-  @paper == other.paper and (@target == other.target or not (have_days or are_assigned))
+  @paper == other.paper and (@target == other.target or @target is none or other.target is none)
 }
 
 fn Sent.replaces(self, other: Sent) -> Bool { @is_paper_of(other) and Int(@mark) > Int(other.mark) }

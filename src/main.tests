@@ -727,3 +727,16 @@ test "a correction of several assigned files takes over from the first listed" w
     stderr: checking(`"W2c" takes over Second W-2 from "W2 Globex". It also replaces "W2 Acme".`),
   }
 }
+
+test "a rejected file isn't the correction of another item's" with scenarios {
+  decisions = `
+    {"file": "W2 J Smith.pdf", "item": "First W-2"},
+    {"file": "W2 C Smith.pdf", "item": "Second W-2", "reject": "page 2 is missing"}
+    `
+  paths: List<Text> = ["W2 J Smith.pdf", "W2 C Smith.pdf"]
+  expect printed_for(deciding(two_w2s, decisions), paths, "--explain") == """
+    "W2 C Smith.pdf" can't be used: page 2 is missing.
+    "W2 J Smith.pdf" counts as First W-2. Assigned.
+
+    """
+}

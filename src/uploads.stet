@@ -223,6 +223,11 @@ fn Upload.given_days(self) -> Period? {
 
 fn Upload.has_taken_over(self) -> Bool { @ruling is some(ruling) and ruling.taken_from is not none }
 
+// The item that its own decision names, whether or not that rejects it.
+pub fn Upload.given_item(self) -> Item? {
+  if @has_taken_over() { none } else { @ruling?.item }
+}
+
 pub fn Upload.is_assigned(self) -> Bool {
   @ruling is not none and not @has_taken_over() and @file.defect is none
 }
@@ -316,7 +321,7 @@ fn Upload.undated_title(self) -> List<Text> {
 fn Upload.is_other_paper_than(self, other: Upload) -> Bool {
   claim result == @is_ruled_apart_from(other)
 
-  (@is_assigned() and other.is_assigned() and @ruling?.item != other.ruling?.item)
+  (@given_item() is some(item) and other.given_item() is some(other_item) and item != other_item)
     or (@given_days() is some(ours) and other.given_days() is some(theirs) and ours != theirs)
 }
 
@@ -326,7 +331,7 @@ spec fn Upload.is_ruled_apart_from(self, other: Upload) -> Bool {
   theirs = other.ruling else return false
   if ours.taken_from is not none or theirs.taken_from is not none { return false }
   if ours.days is not none and theirs.days is not none and ours.days != theirs.days { return true }
-  ours.item != theirs.item and @file.defect is none and other.file.defect is none
+  ours.item != theirs.item
 }
 
 // Returns, for each file, the files in other folders that would correct it if they shared a folder.
