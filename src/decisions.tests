@@ -1,6 +1,6 @@
 import ./checklist { Decision }
 import ./helpers { asked_for, client, date, uploads_of }
-import ./letter { explanation, request }
+import ./letter { explanation, fresh_copies, request }
 import ./review { review }
 
 fn assign(file: Str, item: Str) -> Decision {
@@ -201,6 +201,31 @@ test "a rejected file's fresh copy matches its item" {
   path = "2025/bank 2026-01-31"
   expect outcomes([reject(path, "chase*")], [path, "{path} (1)"])[1]
     == "counts as chase*, January 2026."
+}
+
+fn copies_to_check(decisions: List<Decision>, paths: List<Text>) -> List<Text> {
+  ann = deciding(decisions)
+  fresh_copies(ann, review(ann, 2026, uploads_of(ann, paths)))
+}
+
+test "a fresh copy is warned of when it counts for the rejected file's item" {
+  (path, item) = each(("photo", "w2*"), ("w2", "w2*"), ("bank 2026-03", "chase*"))
+  fresh = each("{path} (1)", "2027-02-10/{path}", "{path} corrected")
+  expect copies_to_check([reject(path, item)], [path, fresh])
+    == ["\"{fresh}\" counts as {item} in place of the rejected \"{path}\"."]
+}
+
+test "a fresh copy is warned of though it also takes over" {
+  decisions: List<Decision> = [assign("scan", "w2*"), reject("scan v2", "w2*")]
+  expect copies_to_check(decisions, ["scan", "scan v2", "scan v2 (1)"])
+    == [`"scan v2 (1)" counts as w2* in place of the rejected "scan v2".`]
+}
+
+test "a fresh copy isn't warned of if it's assigned, or doesn't count for that item" {
+  paths: List<Text> = ["photo", "photo (1)", "w2"]
+  holder = assign(each("photo (1)", "w2"), "w2*")
+  expect copies_to_check([reject("photo", "w2*"), holder], paths) == []
+  expect copies_to_check([each(reject("w2"), reject("w2", "chase*"))], ["w2", "w2 (1)"]) == []
 }
 
 test "a rejected file neither replaces another item's file nor is replaced by one" {

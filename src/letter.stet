@@ -2,7 +2,7 @@
 part proofs/letter
 
 import printf
-import ./checklist { Client, Line }
+import ./checklist { Client, Item, Line }
 import ./review { Review }
 import ./uploads { corrections_elsewhere }
 import ./words { Year }
@@ -240,11 +240,7 @@ pub fn takeovers(client: Client, review: Review) -> List<Text> {
     correction = review.uploads[file]
     ruling = try correction.ruling
     original = try ruling.taken_from
-    item = match ruling.item {
-      :document(document) => client.documents[document].name
-      :account(account) => client.accounts[account].name
-    }
-
+    item = item_name(client, ruling.item)
     var text = "{quoted_path(review, file)} takes over {item} from {quoted(original)}."
     for other in review.uploads {
       if other.is_assigned() and correction.corrects(other) and other.file.path != original {
@@ -254,6 +250,38 @@ pub fn takeovers(client: Client, review: Review) -> List<Text> {
 
     text
   })
+}
+
+// Describes each file that counts for a rejected file's item as its fresh copy. A name such as
+// "photo (1).jpg" may be another paper's.
+pub fn fresh_copies(client: Client, review: Review) -> List<Text> {
+  rejected = review.uploads.filter(upload => upload.file.defect is some(:rejected(_)))
+  files_by_path(review).flat_map(file => {
+    fresh = review.uploads[file]
+    item = match review.outcomes[file] {
+      :fills(document) => Item.document(document)
+      :covers(offer) => Item.account(offer.account)
+      :unused(_) => return List<Text>()
+    }
+
+    rejected
+      .filter(
+        other => not fresh.is_assigned()
+          and other.given_item() == item
+          and fresh.stands_in_for(other)
+      )
+      .map(other => {
+        "{quoted(fresh.file.path)} counts as {item_name(client, item)} "
+          + "in place of the rejected {quoted(other.file.path)}."
+      })
+  })
+}
+
+fn item_name(client: Client, item: Item) -> Line {
+  match item {
+    :document(document) => client.documents[document].name
+    :account(account) => client.accounts[account].name
+  }
 }
 
 // Describes each correction that only its folder kept from replacing a file that was counted.

@@ -87,6 +87,10 @@ fn page_for(client: Client, checklist: Checklist, uploads: io.Folder, explains: 
     warn("check a correction from {client.name}: {correction}")
   }
 
+  for fresh in letter.fresh_copies(client, found) {
+    warn("check a copy from {client.name}: {fresh}")
+  }
+
   if explains {
     letter.explanation(client, found)
   } else {

@@ -740,3 +740,13 @@ test "a rejected file isn't the correction of another item's" with scenarios {
 
     """
 }
+
+test "a rejected file's fresh copy fills its item, with a warning" with scenarios {
+  decision = `{"file": "photo.jpg", "item": "W-2", "reject": "it's too blurred to read"}`
+  warning = `"photo (1).jpg" counts as W-2 in place of the rejected "photo.jpg".`
+  expect run_for(list_with(deciding(one_w2, decision)), ["photo.jpg", "photo (1).jpg"])
+    == CommandResult {
+      stdout: ann_is_done.trim_prefix("== ann ==\n"),
+      stderr: "missing-papers: check a copy from Ann: {warning}\n",
+    }
+}
