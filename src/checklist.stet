@@ -18,7 +18,12 @@ fn is_folder_name(text: Str) -> Bool {
   is_line(text) and not text.has('/') and text is not "." | ".."
 }
 
-pub data Checklist is Json { year: Year, date_order: DateOrder = :unknown, clients: List<Client> }
+pub data Checklist is Json {
+  year: Year,
+  date_order: DateOrder = :unknown,
+  skip: List<Line> = [],
+  clients: List<Client>,
+}
 
 pub data Client is Json {
   name: Line,
@@ -26,6 +31,7 @@ pub data Client is Json {
   documents: List<Document> = [],
   accounts: List<Account> = [],
   not_dates: List<Text> = [],
+  skip: List<Line> = [],
   decisions: List<Decision> = [],
 }
 

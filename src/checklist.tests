@@ -53,6 +53,12 @@ test "a mistake is refused with its place" {
     == `"clients[0].folder": must be the name of one folder`
 }
 
+test "a pattern to skip is one line" {
+  pattern = each("", " ", `*.heic\n*.gif`, `*\u0000`)
+  expect refusal(`{"name": "Ann", "folder": "ann", "skip": ["` + pattern + `"]}`)
+    == `"clients[0].skip[0]": must be one line of text`
+}
+
 fn refusal_of_decisions(decisions: [Str]) -> Text {
   ann = `
     {"name": "Ann", "folder": "ann",

@@ -4,7 +4,7 @@ part proofs/letter
 import printf
 import ./checklist { Client, Item, Line }
 import ./review { Review }
-import ./uploads { corrections_elsewhere }
+import ./uploads { File, corrections_elsewhere }
 import ./words { Year }
 
 pub fn request(client: Client, tax_year: Year, review: Review) -> Text {
@@ -194,20 +194,23 @@ fn is_wanted_again(review: Review, file: Size) -> Bool {
 }
 
 // Says what became of every file, and where that was a choice between items.
-pub fn explanation(client: Client, review: Review) -> Text {
-  var text = ""
-  for file in files_by_path(review) {
-    text.add(sentence(client, review, file))
-    if review.uploads[file].is_assigned() and review.outcomes[file] is not :unused(_) {
-      text.add(" Assigned.")
-    }
+pub fn explanation(client: Client, review: Review, left_out: [File] = []) -> Text {
+  var lines = left_out.map(file => {
+    why = file.defect else panic("only skipped files are left out")
+    (file.path, "{quoted(file.path)} {why.description()}.")
+  })
+
+  for file, upload in review.uploads {
+    var text = sentence(client, review, file)
+    if upload.is_assigned() and review.outcomes[file] is not :unused(_) { text.add(" Assigned.") }
 
     others = other_matches(client, review, file)
     if not others.is_empty() { text.add(" It also matches {others.join("; ")}.") }
-    text.add("\n")
+    lines.push((upload.file.path, text))
   }
 
-  text
+  lines.sort()
+  lines.map(((_, line)) => "{line}\n").join("")
 }
 
 fn other_matches(client: Client, review: Review, file: Size) -> List<Line> {

@@ -9,6 +9,7 @@ import ./decisions { decide, ignored_decisions }
 import ./folders { files_of, is_hidden }
 import ./letter
 import ./review { review }
+import ./skips { sift }
 import ./uploads { identify }
 
 // Writes each client a request for the tax papers that are still missing.
@@ -37,10 +38,11 @@ fn load_checklist(file: cli.File) -> Checklist {
 fn page_for(client: Client, checklist: Checklist, uploads: io.Folder, explains: Bool) -> Text? {
   // A request is written from the review of this client's own folder, for the checklist's year.
   claim before files_of(_, folder) { folder == client.folder }
-  claim before identify(given, whose, year, order) {
+  claim before identify(given, whose, year, order, shared_skip) {
     whose == client
       and year == checklist.year
       and order == checklist.date_order
+      and shared_skip == checklist.skip
       and last files_of returned listed
       and given == (listed else [])
   }
@@ -53,8 +55,9 @@ fn page_for(client: Client, checklist: Checklist, uploads: io.Folder, explains: 
       and all == given
   }
 
-  claim before review(whose, year, reviewed) {
-    whose == client and year == checklist.year and last decide returned all and all == reviewed
+  claim before sift(given) { last decide returned all and all == given }
+  claim before review(whose, year, given) {
+    whose == client and year == checklist.year and last sift returned all and all.reviewed == given
   }
 
   claim before letter.request(whose, year, described) {
@@ -74,13 +77,14 @@ fn page_for(client: Client, checklist: Checklist, uploads: io.Folder, explains: 
     warn("{client.name} has no folder \"{client.folder}\", so everything is missing")
   }
 
-  identified = identify(files else [], client, checklist.year, checklist.date_order)
+  identified = identify(files else [], client, checklist.year, checklist.date_order, checklist.skip)
   for ignored in ignored_decisions(identified, client) {
     warn("a decision for {client.name} is ignored: {ignored}")
   }
 
   decided = decide(identified, client, checklist.year, checklist.date_order)
-  found = review(client, checklist.year, decided)
+  sifted = sift(decided)
+  found = review(client, checklist.year, sifted.reviewed)
   for correction in letter.takeovers(client, found)
       + letter.stray_corrections(client, found)
       + letter.corrections_in_other_folders(found) {
@@ -92,7 +96,7 @@ fn page_for(client: Client, checklist: Checklist, uploads: io.Folder, explains: 
   }
 
   if explains {
-    letter.explanation(client, found)
+    letter.explanation(client, found, sifted.left_out)
   } else {
     letter.request(client, checklist.year, found)
   }

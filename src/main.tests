@@ -750,3 +750,107 @@ test "a rejected file's fresh copy fills its item, with a warning" with scenario
       stderr: "missing-papers: check a copy from Ann: {warning}\n",
     }
 }
+
+const three_forms = `
+  "documents": [
+    {"name": "W-2", "patterns": ["*w2*"]}, {"name": "Mortgage", "patterns": ["*mortgage*"]},
+    {"name": "Interest", "patterns": ["*1099*"]}]
+  `
+
+// The patterns go at the top of the checklist.
+fn list_skipping(patterns: Str, items: Str) -> Text {
+  `{"skip": [` + patterns + "], " + list_with(items).trim_prefix(`{`)
+}
+
+test "a skipped file fills no document, and isn't remarked on" with scenarios {
+  list = list_skipping(`"*instructions*", "*.heic"`, three_forms + `, "skip": []`)
+  expect run_for(list, ["W2 instructions.pdf", "mortgage.HEIC", "1099 Ally.pdf"])
+    == CommandResult { stdout: asking_for("- W-2\n- Mortgage") }
+}
+
+test "an explanation names the first pattern that skips a file" with scenarios {
+  list = list_skipping(`"*.heic", "*Blank*"`, three_forms + `, "skip": ["drafts/*", "w2*.heic"]`)
+  paths: List<Text> = [
+    "1099 (1).pdf",
+    "1099.heic",
+    "W2 blank.heic",
+    "drafts/W2 blank.pdf",
+    "drafts/mortgage.pdf",
+    "empty/mortgage.heic",
+    "notes.txt",
+  ]
+  expect run_for(list, paths, "--explain") == CommandResult {
+    stdout: """
+      "1099 (1).pdf" counts as Interest.
+      "1099.heic" is skipped by "*.heic".
+      "W2 blank.heic" is skipped by "*.heic".
+      "drafts/W2 blank.pdf" is skipped by "*Blank*".
+      "drafts/mortgage.pdf" is skipped by "drafts/*".
+      "mortgage.heic" is skipped by "*.heic".
+      "notes.txt" matches nothing on the checklist.
+
+      """,
+  }
+}
+
+test "a pattern to skip is matched as an item's is, and named as it's written" with scenarios {
+  (pattern, path) = each(
+    ("w2*", "job/W2.pdf"),
+    ("*.heic", "W2.heic.part"),
+    ("*e\u{301}", "W2 é"),
+    ("*é", "W2 e\u{301}"),
+  )
+  expect run_for(list_skipping("\"{pattern}\"", one_w2), [path], "--explain")
+    == CommandResult { stdout: "\"{path}\" is skipped by \"{pattern}\".\n" }
+}
+
+test "a skipped statement covers nothing, and gives no closing date" with scenarios {
+  list = list_skipping(`"*.heic"`, one_account("Chase", `"closes": "monthly", "to": "2026-03-31"`))
+  paths: List<Text> = [
+    "chase 2026-01-31.pdf",
+    "chase 2026-02-27.heic",
+    "chase 2026-03-31.pdf",
+    "chase June.heic",
+  ]
+  expect run_for(list, paths)
+    == CommandResult { stdout: asking_for("- Chase, statements covering:\n    February 2026") }
+}
+
+test "a file that a decision names isn't skipped" with scenarios {
+  decisions = `
+    {"file": "IMG_0412.heic", "item": "W-2"},
+    {"file": "mortgage.heic", "reject": "it's too blurred to read"}
+    `
+  list = list_skipping(`"*.heic"`, deciding(three_forms, decisions))
+  expect run_for(list, ["IMG_0412.heic", "mortgage.heic", "1099.heic"]) == CommandResult {
+    stdout: asking_for("""
+      - Mortgage
+          ("mortgage.heic" can't be used: it's too blurred to read.)
+      - Interest
+      """),
+  }
+}
+
+test "a decision that's ignored still names its file" with scenarios {
+  list = list_skipping(`"*"`, deciding(one_w2, `{"file": "é", "item": "W-2"}`))
+  expect run_for(list, ["empty/e\u{301}"], "--explain")
+    == CommandResult { stdout: "\"e\u{301}\" is empty.\n", stderr: ignoring(`"é" is empty`) }
+}
+
+test "one client's patterns skip nothing of another's" with scenarios {
+  with_uploads(["ann/W2.jpg", "bob/W2.jpg"], () => {
+    bob = `{"name": "Bob", "folder": "bob", ` + one_w2
+    write_file("list.json", list_with(one_w2 + `, "skip": ["*.jpg"]}, ` + bob))
+    expect run_command("list.json up") == CommandResult {
+      stdout: "== ann ==\n{asking_for("- W-2")}\n"
+        + "== bob ==\nDear Bob,\n\nWe have everything on your 2026 checklist. Thank you.\n",
+    }
+  })
+}
+
+test "a blank pattern to skip stops the run" with scenarios {
+  expect run_for(list_skipping(`"*.heic", " "`, one_w2), ["W2.pdf"]) == CommandResult {
+    exit_code: 2,
+    stderr: "missing-papers: list.json: \"skip[1]\": must be one line of text\n",
+  }
+}

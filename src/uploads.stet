@@ -8,7 +8,7 @@ import ./periods { Period }
 import ./titles { Spellings }
 import ./words { Year }
 
-pub type Defect = empty | unfinished | not_a_file | rejected(reason: Line)
+pub type Defect = empty | unfinished | not_a_file | rejected(reason: Line) | skipped(pattern: Line)
 
 pub fn Defect.description(self) -> Text {
   match self {
@@ -16,6 +16,7 @@ pub fn Defect.description(self) -> Text {
     :unfinished => "is a download that didn't finish"
     :not_a_file => "isn't an ordinary file"
     :rejected(reason) => "can't be used: {reason}"
+    :skipped(pattern) => "is skipped by \"{pattern}\""
   }
 }
 
@@ -60,11 +61,13 @@ pub fn identify(
   client: Client,
   tax_year: Year,
   date_order: DateOrder,
+  shared_skip: [Line] = [],
 ) -> List<Upload> {
   // A Mac writes "é" as two characters, and most other systems as one.
   paths = files.map(file => unicode.nfc(file.intended_path()))
   documents = items_matching(client.documents.map(item => item.patterns), paths)
   accounts = items_matching(client.accounts.map(item => item.patterns), paths)
+  skips = reasons_to_skip(files, paths, client, shared_skip)
   not_dates = client.not_dates.map(text => unicode.nfc(text))
   conventions = List.filled_by(files.size, at => {
     Conventions {
@@ -79,13 +82,19 @@ pub fn identify(
   corrections = List.filled_by(files.size, at => read_dated_correction(paths[at], conventions[at]))
   readings =
     List.filled_by(files.size, at => corrections[at] else read_name(paths[at], conventions[at]))
-  spellings = Spellings.of(readings)
+
+  var heeded = List<Name>()
+  for at, name in readings {
+    if skips[at] is none { heeded.push(name) }
+  }
+
+  spellings = Spellings.of(heeded)
   var uploads = List<Upload>()
   for at, name in take readings {
     title = spellings.title_of(name.labels)
     own_title = spellings.title_of(name.own.labels)
     uploads.push(Upload {
-      file: files[at],
+      file: File { ..files[at], defect: skips[at] else files[at].defect },
       name,
       title,
       own_title,
@@ -182,6 +191,22 @@ fn items_matching(items: [List<Line>], paths: [Text]) -> List<List<Size>> {
   matched
 }
 
+// `paths` has each file's path as patterns see it.
+fn reasons_to_skip(
+  files: [File],
+  paths: [Text],
+  client: Client,
+  shared_skip: [Line],
+) -> List<Defect?> {
+  patterns = shared_skip + client.skip
+  matches = items_matching(patterns.map(pattern => List.filled(1, pattern)), paths)
+  decided = Set.of(client.decisions.map(decision => decision.path()))
+  List.filled_by(files.size, at => {
+    first = try matches[at].first()
+    if decided.has(unicode.nfc(files[at].path)) { none } else { Defect.skipped(patterns[first]) }
+  })
+}
+
 // "w2-corrected.pdf" stands in for "w2.pdf", even where a pattern is too exact to match it.
 fn Upload.with_namesakes(self, uploads: [Upload]) -> Upload {
   var upload = copy self
@@ -196,8 +221,10 @@ fn Upload.with_namesakes(self, uploads: [Upload]) -> Upload {
 }
 
 pub fn Upload.stands_in_for(self, other: Upload) -> Bool {
-  @is_namesake_of(other) and not other.outranks(self)
+  @is_namesake_of(other) and not other.outranks(self) and not other.is_skipped()
 }
+
+pub fn Upload.is_skipped(self) -> Bool { @file.defect is some(:skipped(_)) }
 
 pub fn Upload.add_items_of(edit self, other: Upload) {
   for item in other.documents { @documents.push_unique(item) }
@@ -295,7 +322,10 @@ fn Upload.corrects_by_days(self, other: Upload) -> Bool {
 }
 
 pub fn Upload.is_later_namesake_by_days(self, other: Upload) -> Bool {
-  @outranks(other) and @shares_given_days(other) and @undated_title() == other.undated_title()
+  @outranks(other)
+    and @shares_given_days(other)
+    and @undated_title() == other.undated_title()
+    and not other.is_skipped()
 }
 
 fn Upload.shares_given_days(self, other: Upload) -> Bool {
