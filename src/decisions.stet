@@ -116,7 +116,7 @@ fn hand_over(edit uploads: List<Upload>, listed_at: [Int?]) {
     original = copy uploads[replaced]
     ruling = original.ruling else panic("each of these files has a ruling")
     for file, edit upload in uploads {
-      if upload.ruling is none and upload.corrects(original) {
+      if upload.ruling is none and not upload.is_skipped() and upload.corrects(original) {
         follow(edit upload, Ruling { ..ruling, taken_from: original.file.path })
         ruled.push(file)
       }

@@ -55,7 +55,10 @@ fn page_for(client: Client, checklist: Checklist, uploads: io.Folder, explains: 
       and all == given
   }
 
-  claim before sift(given) { last decide returned all and all == given }
+  claim before sift(given, whose, year) {
+    whose == client and year == checklist.year and last decide returned all and all == given
+  }
+
   claim before review(whose, year, given) {
     whose == client and year == checklist.year and last sift returned all and all.reviewed == given
   }
@@ -83,7 +86,7 @@ fn page_for(client: Client, checklist: Checklist, uploads: io.Folder, explains: 
   }
 
   decided = decide(identified, client, checklist.year, checklist.date_order)
-  sifted = sift(decided)
+  sifted = sift(decided, client, checklist.year)
   found = review(client, checklist.year, sifted.reviewed)
   for correction in letter.takeovers(client, found)
       + letter.stray_corrections(client, found)

@@ -854,3 +854,22 @@ test "a blank pattern to skip stops the run" with scenarios {
     stderr: "missing-papers: list.json: \"skip[1]\": must be one line of text\n",
   }
 }
+
+test "a skipped correction still replaces its original, with a warning" with scenarios {
+  expect run_for(list_skipping(`"*.heic"`, one_w2), ["W2.pdf", "W2 corrected.heic"])
+    == CommandResult {
+      stdout: asking_for("- W-2\n    (\"W2.pdf\" is replaced by \"W2 corrected.heic\".)"),
+      stderr: checking(`"W2 corrected.heic" is skipped by "*.heic".`),
+    }
+}
+
+test "a skipped correction isn't mentioned once it has come in another form" with scenarios {
+  paths: List<Text> = ["W2.pdf", "W2 corrected.heic", "W2 corrected.pdf"]
+  expect run_for(list_skipping(`"*.heic"`, two_w2s), paths) == CommandResult {
+    stdout: asking_for("""
+      - Second W-2
+          ("W2 corrected.pdf" counts as First W-2.)
+          ("W2.pdf" is replaced by "W2 corrected.pdf".)
+      """),
+  }
+}

@@ -499,6 +499,7 @@ fn reason_to_set_aside(file: Size, uploads: [Upload], corrections: [Int?]) -> Re
   claim if result is some(reason) { rules_out(reason, uploads[file], uploads) }
 
   upload = uploads[file]
+  if upload.file.defect is some(defect) and defect is :skipped(_) { return :defective(defect) }
   if corrections[file] is some(first) {
     return :superseded(kept_copy(uploads, first, at => uploads[at].corrects(upload)))
   }
@@ -528,6 +529,13 @@ fn kept_copy(uploads: [Upload], first: Size, will_do: fn(Size) -> Bool) -> Size 
   }
 
   kept
+}
+
+// Says whether the file has anything to offer an item, whatever the other files are.
+pub fn could_count(upload: Upload, client: Client, tax_year: Year) -> Bool {
+  upload.file.defect is none
+    and not (documents_for(upload, client, tax_year).is_empty()
+      and offers_of(upload, client).is_empty())
 }
 
 // A name that gives no year is taken to be for the right one.

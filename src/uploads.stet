@@ -83,9 +83,10 @@ pub fn identify(
   readings =
     List.filled_by(files.size, at => corrections[at] else read_name(paths[at], conventions[at]))
 
+  // A skipped correction has to get the same title as its original.
   var heeded = List<Name>()
   for at, name in readings {
-    if skips[at] is none { heeded.push(name) }
+    if skips[at] is none or not name.revision.is_original() { heeded.push(name) }
   }
 
   spellings = Spellings.of(heeded)
@@ -221,10 +222,13 @@ fn Upload.with_namesakes(self, uploads: [Upload]) -> Upload {
 }
 
 pub fn Upload.stands_in_for(self, other: Upload) -> Bool {
-  @is_namesake_of(other) and not other.outranks(self) and not other.is_skipped()
+  @is_namesake_of(other) and not other.outranks(self) and @heeds(other)
 }
 
 pub fn Upload.is_skipped(self) -> Bool { @file.defect is some(:skipped(_)) }
+
+// A file that isn't skipped is read as if the skipped ones weren't there.
+fn Upload.heeds(self, other: Upload) -> Bool { @is_skipped() or not other.is_skipped() }
 
 pub fn Upload.add_items_of(edit self, other: Upload) {
   for item in other.documents { @documents.push_unique(item) }
@@ -325,7 +329,7 @@ pub fn Upload.is_later_namesake_by_days(self, other: Upload) -> Bool {
   @outranks(other)
     and @shares_given_days(other)
     and @undated_title() == other.undated_title()
-    and not other.is_skipped()
+    and @heeds(other)
 }
 
 fn Upload.shares_given_days(self, other: Upload) -> Bool {
