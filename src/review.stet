@@ -304,6 +304,15 @@ spec fn fits(upload: Upload, document: Size, client: Client, tax_year: Year) -> 
       or upload.document_years().has(client.documents[document].year else tax_year))
 }
 
+pub spec fn suits_an_item(upload: Upload, client: Client, tax_year: Year) -> Bool {
+  suits_document = any document in upload.documents { fits(upload, document, client, tax_year) }
+  suits_account = any account in upload.accounts {
+    account < client.accounts.size and usual_days(upload, client.accounts[account]) is not none
+  }
+
+  upload.file.defect is none and (suits_document or suits_account)
+}
+
 spec fn is_offer_of(upload: Upload, offer: Offer, client: Client) -> Bool {
   offer.account < client.accounts.size
     and upload.accounts.has(offer.account)
@@ -533,6 +542,8 @@ fn kept_copy(uploads: [Upload], first: Size, will_do: fn(Size) -> Bool) -> Size 
 
 // Says whether the file has anything to offer an item, whatever the other files are.
 pub fn could_count(upload: Upload, client: Client, tax_year: Year) -> Bool {
+  claim if suits_an_item(upload, client, tax_year) { result }
+
   upload.file.defect is none
     and not (documents_for(upload, client, tax_year).is_empty()
       and offers_of(upload, client).is_empty())
