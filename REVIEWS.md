@@ -95,3 +95,92 @@ I saw each of these. They follow README.md or NOTES.md, or could be what you wan
 - With the accounts `*chase*` and `*savings*`, a lone `chase savings 2026-01.pdf` goes to the first.
   The client is asked for January's savings statement, and not for the one that's missing.
 - `chase corrected.pdf` is still asked for once `chase 2026-03 corrected.pdf` has come.
+
+## 2027-01-08, a second review, at 8e7f151
+I looked where the first didn't, with about 300 hand-made names, folders and checklists: ranges, spans
+of years, two corrections of one paper, last year's folder inside this year's, files that match both a
+document and an account, `not_dates`, and malformed patterns and checklists. On 400 random runs of
+closing dates, the requests named just the days that a model of my own did. 3,000 clients with 37
+files each take 1.5 s, and 100 accounts that share one pattern take 4 s. Nothing panicked.
+
+The terms are the first review's, and so are the W-2 and Chase. Its five bugs aren't mended yet.
+
+### Bugs, worst first
+1. **One statement completes a whole year.** Chase is required for all of 2026, with or without
+   `month_first`. The only file is any one of these:
+
+   | File | What it's taken to cover |
+   |-|-|
+   | `chase 2026 01-12-2026.pdf` | January through December 2026 |
+   | `chase 2026 01-05-2027.pdf` | January 2026 through May 2027 |
+   | `chase 2026-01-05_2045.pdf`, with a time of day | January 2026 through May 2045 |
+   | `chase 1987 03-12-2026.pdf`, with no `not_dates` | March 1987 through December 2026 |
+
+   *Right:* each names one day, so it covers a month at most, or is asked about as
+   `chase 2026 01-13-2026.pdf` is. The rest of the year is asked for (SPEC.md, and rule 2). *Seen:* the
+   client is silently complete. The first two do it without `closes` too.
+
+   Documents have the like: `W2 2025 02-05-2026.pdf` fills the 2026 W-2, even inside `2025/`, though
+   `2025/W2 2025 02-15-2026.pdf` doesn't.
+2. **A corrected statement fills a document, and its original still counts.** A document and an
+   account both have the pattern `*fidelity*`. The files are `fidelity Q1 2026.pdf` to
+   `fidelity Q4 2026.pdf`, `fidelity 1099.pdf` and `fidelity Q1 corrected.pdf`. It's the same with
+   `fidelity Q1 corrected 2026.pdf`.
+
+   *Right:* the 1099 fills the document, and the correction is asked about and warned of, as it is when
+   there's no document. NOTES.md says that such a statement "is always asked about", and that documents
+   "only take an undecided statement if no other file will do". *Seen:* the correction fills the
+   document, the 1099 "isn't needed", the old Q1 counts, and the client is silently complete.
+3. **An earlier correction replaces a later one.** There's no `date_order`, and the files are
+   `W2 corrected 02-15-2027.pdf` and `W2 corrected 03-04-2027.pdf`. The second is later on either
+   reading. Likewise `W2 corrected 2027-02-15.pdf` replaces `W2 corrected March 15.pdf`, or with
+   `month_first`, `W2 corrected 3-15-27.pdf`.
+
+   *Right:* the later counts (rule 3), or at the least there's a warning, as there is when neither date
+   can be read. NOTES.md says that a name that reads two ways "isn't guessed at". *Seen:* February's
+   counts, the later one "is replaced by" it, and the client is silently complete.
+4. **One fiscal year's bill counts as the next one's.** A document has the pattern `*2026-2027*`. The
+   files are `property tax 2025-2026.pdf` and `property tax 2026-2027.pdf`.
+
+   *Right:* the second counts, since only it matches, and the first is neither its copy nor its
+   correction. *Seen:* the first counts, the second "isn't needed", and the client is silently
+   complete. If a document with `*2025-2026*` is listed next, each bill counts as the other. And
+   `property tax 2025-2026 corrected.pdf` replaces both bills, which it doesn't if they're written
+   `2025-26` and `2026-27`.
+5. **Last year's correction replaces this year's paper.** The files are `W2.pdf`, `2025/W2.pdf` and
+   `2025/W2 corrected.pdf`. It's the same with `W2 2025.pdf` and `W2 2025 corrected.pdf`.
+
+   *Right:* `W2.pdf` counts, as it does without the correction. NOTES.md takes it to be for 2026, and
+   the correction is for 2025 and has its own original beside it. *Seen:* `W2.pdf` is replaced and asked
+   for again, in a request that also says that its replacement "seems to be for other dates". There's a
+   warning, unless the checklist has a 2025 W-2 too.
+
+### For the owner to decide
+I saw each of these. They follow README.md or NOTES.md, or could be what you want, but could hurt.
+
+**The client is silently complete:**
+- **A correction that writes its period another way counts beside its original.** Chase is required
+  through March, and has statements up to `chase 2026-03-15.pdf`. `chase March 2026 corrected.pdf`
+  leaves that counting, and covers March 16 to 31 for April's missing one. With two quarterly accounts
+  that share a pattern, `chase Q1 2026.pdf` and `chase 2026-03-31 corrected.pdf` fill one each.
+- **The day of a correction is read as a closing date.** After February's statement,
+  `chase corrected on 2026-04-02.pdf` covers a missing March.
+- **A rejected file's copy counts, if the decision has no `item`.** Reject `W2.pdf` as last year's, and
+  `W2 (1).pdf` fills the W-2. A copy that was sent earlier does too. Should these be warned of?
+- **Account numbers from 1900 to 2099 don't tell folders apart** without `not_dates`.
+  `x2044/chase Q1 2026 corrected.pdf` replaces `x1987/chase Q1 2026.pdf`, and counts for `*1987*`.
+- **Part of a date covers a whole month,** which strains rule 6. That's `chase 2026-03-XX.pdf`, or
+  `chase x12 2026-03-12.pdf` with `"not_dates": ["12"]`.
+- **A year that's run into other digits isn't seen.** `W22025.pdf`, `W2%202025.pdf` and
+  `W2_20250131101500.pdf` each fill the 2026 W-2.
+- **Things that aren't papers count.** `W2.lnk` and `W2.bak` count ahead of `W2.pdf`, and
+  `$RECYCLE.BIN/W2.pdf` and `W2/thumbs.db` each fill the W-2.
+- `W2 Acme.pdf` counts ahead of `W2 Acme re-issued.pdf` and `W2CAcme.pdf`. `W2 Copy B.pdf` and
+  `W2 Copy C.pdf` fill two W-2s.
+
+**There's a warning:**
+- **A folder's name makes an original replace its correction,** which strains rule 3.
+  `Tax docs updated 2027-01-20/W2.pdf` replaces `2027-02-10/W2 corrected.pdf`, and the client is told
+  that we have everything.
+- A client's folder `garcía` isn't found if its accent is encoded the other way, so they're asked for
+  everything. Patterns and decisions take either encoding.
