@@ -873,3 +873,24 @@ test "a skipped correction isn't mentioned once it has come in another form" wit
       """),
   }
 }
+
+fn unclear(path: Str) -> Text {
+  "\"{path}\" doesn't say clearly in its name which dates it covers."
+}
+
+test "a day with a year beside it is asked about, and a range of months still counts"
+    with scenarios {
+  ranges: List<Text> = ["chase 2026-01-2026-03.pdf", "chase 04_2026-06_2026.pdf"]
+  days: List<Text> = [
+    "chase 2026 01-12-2026.pdf",
+    "chase 2026 05-Dec-2026.pdf",
+    "chase 2026-01-05_2045.pdf",
+  ]
+  expect printed_for(one_account("Chase", `"closes": "monthly"`), ranges + days) == asking_for("""
+    - Chase, statements covering:
+        July through December 2026
+        ({unclear(days[0])})
+        ({unclear(days[1])})
+        ({unclear(days[2])})
+    """)
+}
