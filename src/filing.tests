@@ -4,6 +4,7 @@ import time { Date }
 import ./checklist { Client }
 import ./helpers { client, date, uploads_of }
 import ./review { review }
+import ./words { Year }
 
 type Style = iso | digits | month_first | day_first
 
@@ -147,4 +148,50 @@ test "only the last revision of a bill counts, whichever year each was made in" 
   last_day = bills.filter_map(bill => bill.revised).max()
   latest = bills.filter(bill => bill.revised == last_day).map(bill => bill.path(year, mark))
   expect counted(ann, bills.map(bill => bill.path(year, mark))) is [only] and latest.has(only)
+}
+
+type Order = year_first | month_first | day_first
+
+table Separator | text: Str {
+  dash          | "-"
+  point         | "."
+  underscore    | "_"
+  space         | " "
+  nothing       | ""
+}
+
+// Any way to write a full day, even one that may read two ways.
+data Spelling { order: Order, separator: Separator, names_month: Bool }
+
+fn Spelling.text_of(self, day: Date) -> Text {
+  month: Text = if @names_month {
+    time.month_names[day.month - 1][..3]
+  } else {
+    day.month.zero_pad(2)
+  }
+
+  fields: List<Text> = match @order {
+    :year_first => ["{day.year}", month, day.day.zero_pad(2)]
+    :month_first => [month, day.day.zero_pad(2), "{day.year}"]
+    :day_first => [day.day.zero_pad(2), month, "{day.year}"]
+  }
+
+  // Nobody writes "Jan052026".
+  needs_space = @names_month and @order is :month_first and @separator is :nothing
+  fields.join(if needs_space { " " } else { @separator.text })
+}
+
+test "a statement with any year beside its one day covers nothing, and is asked about" (
+  month: time.Month,
+  number: time.Day,
+  spelling: Spelling,
+  other_year: Year,
+) {
+  day = spelling.text_of(Date { year: 2026, month, day: 1 }.with_day(number))
+  (year, between) = (each(2026, other_year), each(" ", "_", "-"))
+  path = each("chase {year}{between}{day}.pdf", "chase {day}{between}{year}.pdf")
+
+  var ann = client([], ["chase*"])
+  ann.accounts[0].closes = :monthly
+  expect review(ann, 2026, uploads_of(ann, [path])).outcomes == [:unused(:undated)]
 }
