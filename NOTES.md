@@ -29,6 +29,8 @@
 12. A skipped file never counts.
 13. One client's `skip` changes nothing for another, and skipping changes nothing for a checklist that
     has no `skip`.
+14. A name with one full day and no other date never covers more than one statement's period, unless a
+    decision gives its days.
 
 ## Other rules
 - A partial match is a date that uses only part of what a name says, as in `2026-03-45`. Such a name

@@ -147,6 +147,12 @@ fn whole_reading(scanned: Scanned, text_size: Size) -> Reading? {
 
 // Reads two days, two months or two quarters, with a dash or a word such as "to" between them.
 fn read_range(words: [Word], order: DateOrder) -> Period? {
+  // "2026 01-12-2026" is a year beside a day, whichever way that day is read.
+  if words.map(word => word.kind) is [:year(_), :number, :number | :month, :year(_)]
+      | [:year(_), :month, :number, :year(_)] {
+    return none
+  }
+
   var periods = List<Period>()
   for at in 1..words.size {
     if words[at].kind is not :through and words[at].joint is not :dash { continue }

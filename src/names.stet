@@ -80,6 +80,7 @@ pub data Name {
   years: List<Year>,
   filed_under: List<Year>,  // The folder's years that it would have, if it matched no account.
   dating: Dating,
+  day_beside_year: Date?,   // A day that gives no period, because a year runs into it.
   date_labels: List<Text>,  // The labels that are parts of its own date, if that's unclear.
   revision: Revision,
   sent_on: DayNumber?,  // From the nearest folder that gives the day.
@@ -143,7 +144,7 @@ fn Conventions.day_at(self, words: [Word], start: Size) -> Run? {
   runs = runs_in(words, @date_order)
   run = try runs.first_where(each => each.start == start)
 
-  // "2026-01-02 2026" is a day and a year, though it would pass for a range of months.
+  // Once a year after it is cut off, a day's parts needn't be joined alike.
   has_year_after = run.end == start + 4 and words[start + 3].kind is :year(_)
   days = days_in(words[..if has_year_after { start + 3 } else { run.end }], @date_order)
   days.first_where(day => day.start == start)
@@ -209,6 +210,7 @@ fn read_path(path: Str, conventions: Conventions, made: Run?) -> Name {
     years: if own.years.is_empty() { years } else { own.years },
     filed_under,
     dating,
+    day_beside_year: part.day_beside_year(),
     date_labels: if dating is :unclear { part.date_labels() } else { [] },
     revision: revision.followed_by(marks),
     sent_on,
@@ -564,6 +566,11 @@ fn Part.year_beside_date(self, run: Run) -> (Year, Period)? {
   }
 
   splits.min_by(((year, _)) => year)
+}
+
+fn Part.day_beside_year(self) -> Date? {
+  dates = @runs.filter_map(run => (try @year_beside_date(run)).1)
+  Date.from_day_number((try dates.first_where(date => date.day_count() == 1)).first)
 }
 
 // It has a date that's after the year, none before it, and no year apart from them.

@@ -605,6 +605,8 @@ fn why_left_over(upload: Upload, placed: Placement, client: Client, tax_year: Ye
 fn lacks_period(upload: Upload, account: Account, tax_year: Year) -> Bool {
   if usual_days(upload, account) is not none { return false }
   first_year = Date.from_day_number(account.required(tax_year).first).year
-  years = upload.reading().years
-  years.is_empty() or years.any(year => year >= first_year)
+  name = upload.reading()
+  name.years.is_empty()
+    or name.years.any(year => year >= first_year)
+    or (name.day_beside_year is some(day) and day.year >= first_year)
 }
