@@ -894,3 +894,29 @@ test "a day with a year beside it is asked about, and a range of months still co
         ({unclear(days[2])})
     """)
 }
+
+test "last year's paper doesn't count, whatever stands beside its year or its day" with scenarios {
+  items = `
+    "documents": [
+      {"name": "W-2", "patterns": ["*w2*"]}, {"name": "K-1", "patterns": ["*k-1*"]},
+      {"name": "Insurance", "patterns": ["*insurance*"]}, {"name": "Mortgage", "patterns": ["*1098*"]}]
+    `
+  paths: List<Text> = [
+    "W2_2025_20260131_1.pdf",
+    "W2 Acme 2025 2026-01-31 10.15.22.pdf",
+    "W2 2025 to Bob 2026-01-31.pdf",
+    "W2 Globex 2025 02-05-2026.pdf",
+    "K-1 Fund 2 2025 received 2026-03-15.pdf",
+    "insurance 2025-07-01 to 2026-06-30.pdf",
+    "1098_2026_20270131_1.pdf",
+  ]
+  expect printed_for(items, paths) == asking_for("""
+    - W-2
+        ("W2 2025 to Bob 2026-01-31.pdf" seems to be for other dates.)
+        ("W2 Acme 2025 2026-01-31 10.15.22.pdf" seems to be for other dates.)
+        ("W2 Globex 2025 02-05-2026.pdf" seems to be for other dates.)
+        ("W2_2025_20260131_1.pdf" seems to be for other dates.)
+    - K-1
+        ("K-1 Fund 2 2025 received 2026-03-15.pdf" seems to be for other dates.)
+    """)
+}
