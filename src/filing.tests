@@ -195,3 +195,42 @@ test "a statement with any year beside its one day covers nothing, and is asked 
   ann.accounts[0].closes = :monthly
   expect review(ann, 2026, uploads_of(ann, [path])).outcomes == [:unused(:undated)]
 }
+
+// What may stand beside a year or a day, which goes in place of the #.
+table Clutter    | text: Str {
+  nothing        | "#"
+  digit_before   | "Fund 2 #"
+  digit_after    | "#_1"
+  number_after   | "# 12"
+  time_after     | "# 10.15.22"
+  time_before    | "10.11.12 #"
+  time_like_year | "#_2045"
+  recipient      | "# to Bob"
+  word           | "received #"
+}
+
+type EarlierYear = Int where 2024 <= it <= 2025
+
+test "a paper that's named with its year and a later day fills just that year's item" (
+  year: EarlierYear,
+  saved: DayOfYear,
+  spelling: Spelling,
+  by_year: Clutter,
+  by_day: Clutter,
+) {
+  stated = by_year.text.replace("#", "{year}")
+  day = by_day.text.replace("#", spelling.text_of(day_in(year + 1, saved)))
+  name = each("{stated} {day}", "{day} {stated}", "{stated} - {day}")
+  path = each("W2 {name}.pdf", "{name}/W2.pdf", "2023/W2 {name}.pdf")
+
+  // "2024 12" is a month, and a name with only dates takes its folder's year.
+  if path.starts_with("2023/") and (name.contains("{year} 12") or name.contains(" 12 {year}")) {
+    return
+  }
+
+  var ann = client(["*w2*"], each([], ["*w2*"]))
+  for wanted in [year, year + 1] {
+    ann.documents[0].year = wanted
+    expect counted(ann, [path]).has(path) == (wanted == year)
+  }
+}
