@@ -76,6 +76,8 @@
   gives no year, and nor does a folder's date in or after the tax year.
 - A year counts ahead of a date's year in the same name, so `W2_2025_20260131.pdf` is for 2025.
   `2025-26` is both years. A file's own name counts ahead of its folders', except as README.md says.
+- A name's only full day gives a document no year (README.md) even if it reads two ways, or the
+  earlier year is a month's or a quarter's. That goes for a folder's name too, taken by itself.
 - A name takes its folder's year even if its later date reads two ways or has a time after it. It
   doesn't for a range that starts in that year, or beside a date before it. Of a folder's two years,
   both have to be before the date's.

@@ -84,6 +84,69 @@ pub fn days_in(words: [Word], order: DateOrder) -> List<Run> {
   })
 }
 
+// Says whether the words are just one day, in this order of month and day or in either.
+pub fn is_day(words: [Word], order: DateOrder = :unknown) -> Bool {
+  words.size == 3 and order.possible().any(each => read_single(words, each)?.unit == Unit.day)
+}
+
+// If the runs have just one full day, returns each place where it may start. Unlike `days_in`, this
+// finds a day that reads two ways, and one that shares words with another reading, as in
+// "2025 Jan 31 2026".
+pub fn starts_of_only_day(words: [Word], runs: [Run]) -> List<Size> {
+  var found = List<Size>()
+  for run in runs {
+    for start in run.start..run.end - 2 {
+      if not (holds_together(words, run, start) and is_day(words[start..start + 3])) { continue }
+
+      // A range has another day at its other end.
+      if run.period is some(period) and period.day_count() > 1 { return [] }
+
+      // In "01_31_2026_10_15_22", the year belongs to the day before it.
+      if not (found.any(other => other == start - 2) and is_time(words[start + 1..run.end])) {
+        found.push(start)
+      }
+    }
+  }
+
+  // "2025-12-31 Jan 2026" doesn't name January 31.
+  starts = found.filter(start => {
+    found.all(
+      other => (other - start).abs() >= 3 or spread(words[start..]) <= spread(words[other..])
+    )
+  })
+
+  if starts.all(start => start < starts[0] + 3) { starts } else { [] }
+}
+
+// Says whether three of a run's words may be taken out of it together.
+fn holds_together(words: [Word], run: Run, start: Size) -> Bool {
+  if run.end - run.start == 3 { return true }
+  three = words[start..start + 3]
+
+  // Neither "2026 10.15.22" nor "2026 1 10.15.22" takes part of a day from its time.
+  if not three.any(word => word.kind is :month) {
+    last = words[start + 2..run.end]
+    starts_time =
+      is_time(last) and last[0].separator != "." and last[1..3].all(word => word.separator == ".")
+    return three[1].separator == three[2].separator and not starts_time
+  }
+
+  // "2025-2026 Aug 15" starts with a span of years.
+  ends_span = start > run.start
+    and words[start - 1..start + 1].all(word => word.kind is :year(_))
+    and three[0].joint is :dash
+    and three[0].distance() < spread(three)
+
+  not ends_span
+}
+
+fn is_time(words: [Word]) -> Bool {
+  words.size >= 3 and words[..3].all(word => word.kind is :number and word.text.size == 2)
+}
+
+// How far apart the first three words stand.
+fn spread(words: [Word]) -> Int { max(words[1].distance(), words[2].distance()) }
+
 // A run takes in a "to" whatever follows it, so that "March 2026 to date" isn't read as March.
 fn continues_run(rest: [Word]) -> Bool {
   rest.first() is some(next) and next.joint is not :other and next.kind is not :label

@@ -1,7 +1,7 @@
 // What a file's name says about it: which paper it is, for which dates, and whether it's a
 // correction.
 import time { Date, DayNumber }
-import ./dates { DateOrder, Run, days_in, runs_in }
+import ./dates { DateOrder, Run, days_in, runs_in, starts_of_only_day }
 import ./periods { Period }
 import ./words { Word, Year, words_of }
 
@@ -78,7 +78,7 @@ pub data OwnName { labels: List<Text>, years: List<Year>, revision: Revision }
 pub data Name {
   labels: List<Text>,  // The words that say which paper this is, along with any fillers.
   years: List<Year>,
-  filed_under: List<Year>,  // The folder's years that it would have, if it matched no account.
+  as_document: List<Year>,  // Its years for a document, where those differ from an account's.
   dating: Dating,
   day_beside_year: Date?,   // A day that gives no period, because a year runs into it.
   date_labels: List<Text>,  // The labels that are parts of its own date, if that's unclear.
@@ -176,12 +176,9 @@ fn read_path(path: Str, conventions: Conventions, made: Run?) -> Name {
     revision = revision.followed_by(marks)
 
     // A folder's date may be when its files were sent, but nobody sends a paper before its year.
-    stated = part.stated_years()
-    implied = part.years(part.runs)
-    if not stated.is_empty() {
-      years = stated
-    } else if implied.any(year => year < conventions.tax_year) {
-      years = implied
+    given = conventions.document_years(part)
+    if not part.stated_years().is_empty() or given.any(year => year < conventions.tax_year) {
+      years = if conventions.is_statement() { part.own_years() } else { given }
     }
 
     sent_on = part.take_day_sent(conventions) else sent_on
@@ -190,25 +187,25 @@ fn read_path(path: Str, conventions: Conventions, made: Run?) -> Name {
 
   var marks = Revision {}
   words = own_words(path, conventions)
-  filed_under = if conventions.matches_account {
-    years_gained(words, path, conventions)
-  } else {
-    []
-  }
-
   part = read_part(words, conventions, made, edit marks)
+  document_years = conventions.document_years(part)
+  own_years = if conventions.matches_account { part.own_years() } else { document_years }
+
+  var as_document = List<Year>()
+  if conventions.matches_account { as_document = years_gained(words, path, conventions) }
+  if as_document.is_empty() and document_years != own_years { as_document = document_years }
+
   dating = part.dating()
-  stated = part.stated_years()
   own = OwnName {
     labels: part.labels(keeps_dates: dating is :unclear),
-    years: if stated.is_empty() { part.years(part.runs) } else { stated },
+    years: own_years,
     revision: marks,
   }
 
   Name {
     labels: labels + own.labels,
     years: if own.years.is_empty() { years } else { own.years },
-    filed_under,
+    as_document,
     dating,
     day_beside_year: part.day_beside_year(),
     date_labels: if dating is :unclear { part.date_labels() } else { [] },
@@ -278,7 +275,7 @@ fn years_gained(words: [Word], path: Str, conventions: Conventions) -> List<Year
   latest = years_in(words).max() else return []
   filed = years_filed_under(path, conventions)
   year = filed.max() else return []
-  if latest > year and conventions.unmarked(words).is_only_dated_after(year) { filed } else { [] }
+  if latest > year and conventions.is_only_dated_after(words, year) { filed } else { [] }
 }
 
 fn years_in(words: [Word]) -> List<Year> {
@@ -290,7 +287,7 @@ fn years_filed_under(path: Str, conventions: Conventions) -> List<Year> {
   for folder in reverse folders_in(path) {
     var part = conventions.unmarked(words_in(folder, conventions))
     _ = part.take_day_sent(conventions)
-    years = part.years_apart_from_dates()
+    years = conventions.years_apart_from_dates(part)
     if not years.is_empty() { return years }
   }
 
@@ -536,15 +533,44 @@ fn Part.stated_years(self) -> List<Year> {
   years.sorted()
 }
 
+fn Part.own_years(self) -> List<Year> {
+  stated = @stated_years()
+  if stated.is_empty() { @years(@runs) } else { stated }
+}
+
+// The day when a document was saved gives it no year.
+fn Conventions.document_years(self, part: Part) -> List<Year> {
+  rest = @without_day_saved(part) else return part.own_years()
+  elsewhere = rest.years(rest.runs)
+  stated = part.stated_years().filter(year => elsewhere.has(year))
+  if stated.is_empty() { elsewhere } else { stated }
+}
+
+// A name's only full day is when the paper was saved, if there's an earlier year elsewhere.
+// Returns none for any other name.
+fn Conventions.without_day_saved(self, part: Part) -> Part? {
+  [earliest, _, ..] = part.years(part.runs) else return none
+
+  // Most papers are saved just after the tax year, so that settles which year is the day's.
+  (start, year) = try starts_of_only_day(part.words, part.runs)
+    .map(at => (at, years_in(part.words[at..at + 3])[0]))
+    .min_by(((_, each)) => (each - (@tax_year + 1)).abs())
+  if year == earliest { return none }
+  @part_without(part.words, Run { start, end: start + 3, period: none })
+}
+
 // Unlike `stated_years`, these include a span such as "2025-26", a year that a stray number runs
 // into, and one beside a date that isn't later.
-fn Part.years_apart_from_dates(self) -> List<Year> {
+fn Conventions.years_apart_from_dates(self, whole: Part) -> List<Year> {
+  rest = @without_day_saved(whole)
+  part = rest else whole
   var years = List<Year>()
-  for run in @runs {
-    is_too_short_for_day = @words[run.start..run.end].count(word => word.is_part_of_date()) < 3
-    if @is_only_years(run) or (run.period is none and is_too_short_for_day) {
-      years.append(@years([run]))
-    } else if @year_beside_date(run) is some((year, _)) {
+  for run in part.runs {
+    may_be_day =
+      rest is none and part.words[run.start..run.end].count(word => word.is_part_of_date()) >= 3
+    if part.is_only_years(run) or (run.period is none and not may_be_day) {
+      years.append(part.years([run]))
+    } else if part.year_beside_date(run) is some((year, _)) {
       years.push(year)
     }
   }
@@ -573,12 +599,13 @@ fn Part.day_beside_year(self) -> Date? {
   Date.from_day_number((try dates.first_where(date => date.day_count() == 1)).first)
 }
 
-// It has a date that's after the year, none before it, and no year apart from them.
-fn Part.is_only_dated_after(self, year: Year) -> Bool {
-  starts = @runs.filter_map(run => @years([run]).min())
+// The words have a date that's after the year, none before it, and no year apart from them.
+fn Conventions.is_only_dated_after(self, words: [Word], year: Year) -> Bool {
+  part = @unmarked(words)
+  starts = part.runs.filter_map(run => part.years([run]).min())
   starts.any(start => start > year)
     and starts.all(start => start >= year)
-    and @years_apart_from_dates().is_empty()
+    and @years_apart_from_dates(part).is_empty()
 }
 
 // A name is dated only if it has one date, and nothing else in it looks like part of another.

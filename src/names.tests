@@ -57,6 +57,37 @@ test "a year that's stated counts before one in a date, and a file's before its 
   expect read(each("1099.pdf", "2027-01-05/w2.pdf", "w2 corrected 2027-02-10.pdf")).years == []
 }
 
+test "a day keeps its year beside another day, and so does a span or a month beside a day" {
+  path = each(
+    "policy 2025_07_01_2026_06_30",
+    "policy 2025 Jul 1-2026 Jun 30",
+    "policy 2025-12-31 Jan 2026",
+    "tuition 2025-2026 Aug 15 2025",
+    "tuition 2025-26 2026-01-15",
+    "tuition 2025-26 2027-01-15",
+  )
+  expect read(path).years == [2025, 2026]
+}
+
+test "a later day still gives an account its year" {
+  conventions = Conventions {
+    tax_year: 2026,
+    matches_document: each(false, true),
+    matches_account: true,
+  }
+
+  expect read_name("chase 2025 to Bob 2026-01-31", conventions).years == [2025, 2026]
+}
+
+test "a time of day isn't a second day" {
+  path = each(
+    "w2_2025_01_31_2026_10_15_22",
+    "w2 2025 Jan 31 2026 10.15",
+    "w2 2025 12 10.11.12 01_01_2026",
+  )
+  expect read(path).years == [2025]
+}
+
 test "revisions rank in this order" {
   ranks = [
     "w2.pdf",

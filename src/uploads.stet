@@ -270,7 +270,7 @@ pub fn Upload.precedence(self) -> Int {
 
 // A file that matches an account too keeps its own dates for that.
 pub fn Upload.document_years(self) -> [Year] {
-  if @name.filed_under.is_empty() { @name.years } else { @name.filed_under }
+  if @name.as_document.is_empty() { @name.years } else { @name.as_document }
 }
 
 // A correction that arrived empty still shows that the original is out of date.
@@ -527,7 +527,7 @@ fn Upload.shares_account(self, other: Upload) -> Bool {
 
 // As a document, "2025/chase 1099 2026-01-31" has no date but when it was issued.
 fn Upload.adds_date_issued_to(self, other: Upload) -> Bool {
-  not @name.filed_under.is_empty() and other.date() is none and has_all(@title, other.title)
+  not @name.as_document.is_empty() and other.date() is none and has_all(@title, other.title)
 }
 
 // In "chase corrected 2027-01-14", what was read as the correction's date may be the statement's.

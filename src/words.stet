@@ -17,8 +17,18 @@ pub type Kind =
   | through              // A word that joins the two ends of a range.
   | label                // Anything else.
 
-// `text` is in lower case.
-pub data Word { text: Text, joint: Joint, kind: Kind = :label }
+// `text` is in lower case, and `separator` is the joint as it's written.
+pub data Word { text: Text, joint: Joint, separator: Text = "", kind: Kind = :label }
+
+// How far it stands from the word before. Words that stand closer are likelier to belong together.
+pub fn Word.distance(self) -> Int {
+  match @separator {
+    "" => 0
+    "-" | "." => 1
+    "_" => 2
+    else => if @joint is :space { 3 } else { 4 }
+  }
+}
 
 pub fn Word.is_part_of_date(self) -> Bool { @kind is not :through | :label }
 
@@ -32,7 +42,7 @@ pub fn words_of(name: Str, is_statement: Bool = false) -> List<Word> {
       add_number(edit words, piece, pieces[at + 1..])
     } else if not is_ordinal_ending(piece, words) {
       text = if piece.text == "sept" { "sep" } else { piece.text }
-      words.push(Word { text, joint: piece.joint, kind: kind_of_letters(text) })
+      words.push(Word { ..piece, text, kind: kind_of_letters(text) })
     }
   }
 
@@ -63,15 +73,17 @@ fn Joint.followed_by(self, c: Char) -> Joint {
 }
 
 fn pieces_of(name: Str) -> List<Word> {
-  var pieces = List<Word>(), previous = CharClass.separator, joint = Joint.other
+  var pieces = List<Word>(), previous = CharClass.separator, joint = Joint.other, separator = ""
   for c in name.chars {
     class = class_of(c)
     if class is :separator {
       joint = joint.followed_by(c)
+      separator.push_char(c)
     } else {
-      if not continues_word(previous, class) { pieces.push(Word { text: "", joint }) }
+      if not continues_word(previous, class) { pieces.push(Word { text: "", joint, separator }) }
       pieces[pieces.size - 1].text.push_char(unicode.fold_char(c))
       joint = :nothing
+      separator.clear()
     }
 
     previous = class
@@ -125,7 +137,7 @@ fn may_end_day(middle: Word, year: Word) -> Bool {
 fn add_number(edit words: List<Word>, piece: Word, after: [Word]) {
   if edit words.last() is some(previous) and is_number_of_quarter(previous, piece, after) {
     if number_in(piece.text, 1, 4) is some(quarter) {
-      previous = Word { text: "q{quarter}", joint: previous.joint, kind: :quarter(3 * quarter - 2) }
+      previous = Word { ..previous, text: "q{quarter}", kind: :quarter(3 * quarter - 2) }
       return
     }
 
@@ -137,8 +149,12 @@ fn add_number(edit words: List<Word>, piece: Word, after: [Word]) {
   }
 
   for at, digits in date_fields(piece.text) {
-    joint = if at == 0 { piece.joint } else { :nothing }
-    words.push(Word { text: digits, joint, kind: kind_of_digits(digits) })
+    kind = kind_of_digits(digits)
+    if at == 0 {
+      words.push(Word { ..piece, text: digits, kind })
+    } else {
+      words.push(Word { text: digits, joint: :nothing, kind })
+    }
   }
 }
 
