@@ -920,3 +920,27 @@ test "last year's paper doesn't count, whatever stands beside its year or its da
         ("K-1 Fund 2 2025 received 2026-03-15.pdf" seems to be for other dates.)
     """)
 }
+
+test "a version that stands apart before a whole date replaces that statement" with scenarios {
+  paths: List<Text> = [
+    "chase 2026-01.pdf",
+    "chase rev 02 2026-01.pdf",
+    "chase February 28 2026.pdf",
+    "chase version 2 February 28 2026.pdf",
+    "chase 03-31-2026.pdf",
+    "chase rev 2 03-31-2026.pdf",
+    "chase rev 4-30-2026.pdf",
+    "chase.v2.5.31.2026.pdf",
+  ]
+  expect printed_for(one_account("Chase", `"closes": "monthly"`), paths, "--explain") == """
+    "chase 03-31-2026.pdf" is replaced by "chase rev 2 03-31-2026.pdf".
+    "chase 2026-01.pdf" is replaced by "chase rev 02 2026-01.pdf".
+    "chase February 28 2026.pdf" is replaced by "chase version 2 February 28 2026.pdf".
+    "chase rev 02 2026-01.pdf" counts as Chase, January 2026.
+    "chase rev 2 03-31-2026.pdf" counts as Chase, March 2026.
+    "chase rev 4-30-2026.pdf" counts as Chase, April 2026.
+    "chase version 2 February 28 2026.pdf" counts as Chase, February 2026.
+    "chase.v2.5.31.2026.pdf" counts as Chase, May 2026.
+
+    """
+}
