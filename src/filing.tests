@@ -2,8 +2,10 @@
 // papers really are.
 import time { Date }
 import ./checklist { Client }
+import ./dates { DateOrder }
 import ./helpers { client, date, uploads_of }
 import ./review { review }
+import ./uploads { File, identify }
 import ./words { Year }
 
 type Style = iso | digits | month_first | day_first
@@ -233,4 +235,34 @@ test "a paper that's named with its year and a later day fills just that year's 
     ann.documents[0].year = wanted
     expect counted(ann, [path]).has(path) == (wanted == year)
   }
+}
+
+type LaterVersion = Int where 2 <= it <= 99
+
+test "a statement is replaced by its later version, whatever whole date follows the number" (
+  number: LaterVersion,
+  is_padded: Bool,
+  closed: DayOfYear,
+  spelling: Spelling,
+  before: Separator,
+  after: Separator,
+) {
+  day = day_in(2026, closed)
+  dates = each(spelling.text_of(day), "{day.year_month()}", "{spelling.text_of(day)} to 2027-01-31")
+  digits = if is_padded { number.zero_pad(2) } else { "{number}" }
+  between = if after is :nothing { " - " } else { after.text }
+  paths: List<Text> = [
+    "chase {dates}.pdf",
+    "chase {each("v", "rev")}{before.text}{digits}{between}{dates}.pdf",
+  ]
+
+  var ann = client([], ["chase*"])
+  ann.accounts[0].closes = :monthly
+  order = if spelling.order is :day_first { DateOrder.day_first } else { :month_first }
+  uploads = identify(paths.map(path => File { path }), ann, 2026, order)
+  [:covers(offer)] = review(ann, 2026, uploads[..1]).outcomes else panic("it counts by itself")
+
+  found = review(ann, 2026, uploads)
+  expect found.uploads[0].file.path == paths[1]
+  expect found.outcomes == [:covers(offer), :unused(:superseded(0))]
 }
