@@ -31,6 +31,7 @@
     has no `skip`.
 14. A name with one full day and no other date never covers more than one statement's period, unless a
     decision gives its days.
+15. A paper never counts once its later version has come, in any form that README.md gives.
 
 ## Other rules
 - A partial match is a date that uses only part of what a name says, as in `2026-03-45`. Such a name
@@ -49,7 +50,10 @@
   `updated/W2 corrected.pdf` replaces `updated/W2.pdf`. Then the file's own date decides.
 - One digit between a mark and a year is the mark's number, as in `rev 3 2026`. After a word such as
   "corrected", it has to be joined to both in the same way, so `corrected 3-2026` has no number.
-  Two digits there are a month, unless they're run into a version's word, as in `v10 2026`.
+  From 01 to 12, two digits there are a month, unless they're run into a version's word, as in
+  `v10 2026`.
+- The first number of a mistaken day isn't a version (rule 6). So `rev 31-04-2026` gives no period,
+  and nor does `rev 15 03 2026` with `month_first`. The 1 in `rev 1-15 March 2026` is in doubt.
 - A number after `rev` is the statement's day, and not in doubt, if it starts a range of days, or if
   dashes join it to a date in digits and not to `rev`, as in `rev 15-03-2026`. A file whose number is
   in doubt is the last that a document takes, and isn't asked about if one does.

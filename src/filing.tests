@@ -262,7 +262,17 @@ test "a statement is replaced by its later version, whatever whole date follows 
   uploads = identify(paths.map(path => File { path }), ann, 2026, order)
   [:covers(offer)] = review(ann, 2026, uploads[..1]).outcomes else panic("it counts by itself")
 
+  // "rev 2-15 Jan 2026" may be for January 2 to 15, so it's asked about.
+  may_be_first_day = before is not :nothing | :dash
+    and after is :dash
+    and number < day.day
+    and spelling.names_month
+    and dates.starts_with("{day.day.zero_pad(2)} ")
   found = review(ann, 2026, uploads)
-  expect found.uploads[0].file.path == paths[1]
-  expect found.outcomes == [:covers(offer), :unused(:superseded(0))]
+  expect (found.uploads[0].file.path, found.outcomes)
+    == if may_be_first_day {
+      (paths[0], [:covers(offer), :unused(:undated)])
+    } else {
+      (paths[1], [:covers(offer), :unused(:superseded(0))])
+    }
 }

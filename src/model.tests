@@ -5,7 +5,7 @@ import ./checklist { Cycle }
 import ./dates { DateOrder }
 import ./helpers { asked_for, client, date, period, uploads_of }
 import ./letter { request }
-import ./periods { Period }
+import ./periods { Period, gaps_in }
 import ./review { Outcome, review }
 import ./uploads { File, identify }
 
@@ -335,7 +335,7 @@ test "a W-2 counts just if it's the tax year's, whatever date is beside its year
 
 type Version = Int where 1 <= it <= 99
 
-test "a version before a statement's month covers no day, and is asked about if it may be one" (
+test "a version up to 31 before a month covers no day, and is asked about if it may be one" (
   number: Version,
   month: time.Month,
   order: DateOrder,
@@ -353,7 +353,12 @@ test "a version before a statement's month covers no day, and is asked about if 
     File { path: "letter from chase" },
   ]
   found = review(ann, 2026, identify(files, ann, 2026, order))
-  expect found.gaps == [[period("2026-01-01", "2026-12-31")]]
+  year = period("2026-01-01", "2026-12-31")
+  if number <= 31 {
+    expect found.gaps == [[year]]
+  } else {
+    expect found.gaps == [gaps_in(year, [Period.of_month(time.YearMonth { year: 2026, month })])]
+  }
 
   may_be_day = if is_named or order is not :month_first {
     Date.of(2026, month, number) is not none

@@ -3,6 +3,7 @@
 import time { Date, DayNumber }
 import ./dates { DateOrder, Run, days_in, runs_in, starts_of_only_day }
 import ./periods { Period }
+import ./versions { Named, version_words, with_versions }
 import ./words { Word, Year, words_of }
 
 // What it takes to read a name.
@@ -96,9 +97,6 @@ const correction_words: List<Text> = [
   "reissued", "updated",
 ]
 
-// These only mark a copy if they have a number.
-const version_words: List<Text> = ["v", "ver", "version", "rev"]
-
 // The words of a file's or a folder's name, with what they say about the revision taken out.
 data Part { words: List<Word>, runs: List<Run> }
 
@@ -172,7 +170,7 @@ fn read_path(path: Str, conventions: Conventions, made: Run?) -> Name {
   var sent_on: DayNumber? = none
   for folder in folders_in(path) {
     var marks = Revision {}
-    var part = read_part(words_in(folder, conventions), conventions, none, edit marks)
+    var part = read_part(words_in(folder, :folder, conventions), conventions, none, edit marks)
     revision = revision.followed_by(marks)
 
     // A folder's date may be when its files were sent, but nobody sends a paper before its year.
@@ -222,51 +220,12 @@ fn folders_in(path: Str) -> List<Str> {
 
 // Returns the words of the last name in the path.
 fn own_words(path: Str, conventions: Conventions) -> List<Word> {
-  words = words_in(without_file_type(path.cut_last('/').1 else path), conventions)
-  if conventions.matches_account {
-    with_doubtful_versions(words, conventions.date_order)
-  } else {
-    gained = years_gained(words, path, conventions)
-    words + gained.map(year => Word { text: "{year}", joint: :other, kind: :year(year) })
-  }
-}
+  name = without_file_type(path.cut_last('/').1 else path)
+  if conventions.matches_account { return words_in(name, :statement, conventions) }
 
-fn with_doubtful_versions(take words: List<Word>, order: DateOrder) -> List<Word> {
-  for at in 1..words.size {
-    if version_words.has(words[at - 1].text) and may_be_version_or_day(words[at..], order) {
-      words[at].kind = :doubtful
-    }
-  }
-
-  words
-}
-
-// After "rev", "2 March 2026" is a day, or else the second version of March's statement.
-fn may_be_version_or_day(words: [Word], order: DateOrder) -> Bool {
-  number = words[0]
-  if number.kind is not :number or number.joint is :nothing { return false }
-
-  // A range of days can't do without its first number.
-  run = runs_in(words, order)[0]
-  if run.period is some(days) and days.day_count() > 1 { return false }
-
-  rest = words[1..run.end]
-  match rest.map(word => word.kind) {
-    [:month, :number, ..] => false
-    [:month, ..] => number.text.to_int() is some(day) and 1 <= day <= 31
-    [:number, :year(_), ..] => {
-      // The number in "rev 3-10-2026" doesn't stand apart from its date.
-      is_joined = number.joint is not :dash and rest[..2].all(word => word.joint is :dash)
-      not is_joined
-        and is_one_date(rest[..2], order)
-        and order.possible().any(each => is_one_date(words[..3], each))
-    }
-    else => false
-  }
-}
-
-fn is_one_date(words: [Word], order: DateOrder) -> Bool {
-  runs_in(words, order) is [run] and run.period is not none
+  words = words_in(name, :document, conventions)
+  gained = years_gained(words, path, conventions)
+  words + gained.map(year => Word { text: "{year}", joint: :other, kind: :year(year) })
 }
 
 // A form is issued after its year, so a name with only a later date gains the year it's filed
@@ -285,7 +244,7 @@ fn years_in(words: [Word]) -> List<Year> {
 // Goes by the nearest folder that has a year apart from any date.
 fn years_filed_under(path: Str, conventions: Conventions) -> List<Year> {
   for folder in reverse folders_in(path) {
-    var part = conventions.unmarked(words_in(folder, conventions))
+    var part = conventions.unmarked(words_in(folder, :folder, conventions))
     _ = part.take_day_sent(conventions)
     years = conventions.years_apart_from_dates(part)
     if not years.is_empty() { return years }
@@ -316,7 +275,7 @@ fn Part.take_day_sent(edit self, conventions: Conventions) -> DayNumber? {
   days.max()
 }
 
-fn words_in(text: Str, conventions: Conventions) -> List<Word> {
+fn words_in(text: Str, named: Named, conventions: Conventions) -> List<Word> {
   var words = words_of(without_copy_numbers(text), conventions.is_statement())
     .flat_map(word => apart_from_mark(word))
   for phrase in conventions.not_dates { mark_as_labels(edit words, words_of(phrase)) }
@@ -326,7 +285,7 @@ fn words_in(text: Str, conventions: Conventions) -> List<Word> {
     }
   }
 
-  words
+  with_versions(words, named, conventions.date_order)
 }
 
 // The number isn't the start of a date, as it is in "copy 3-15-2026".
@@ -450,8 +409,13 @@ fn blank_out_marks(edit words: List<Word>, edit revision: Revision) -> List<Size
     }
 
     is_correction = correction_words.has(words[at].text) or ends_in_w2c(words[..at + 1])
-    number = revision_number(words[at + 1..], is_correction)
-    if not is_correction and (number is none or not version_words.has(words[at].text)) { continue }
+    number = if is_correction {
+      correction_number(words[at + 1..])
+    } else {
+      version_number(words[at + 1..])
+    }
+
+    if not is_correction and number is none { continue }
 
     revision.is_corrected = revision.is_corrected or is_correction
     count = max(number else 1, 1)
@@ -470,25 +434,23 @@ fn ends_in_w2c(words: [Word]) -> Bool {
   words.last_items(3) is [w, two, c] and w.text == "w" and two.text == "2" and c.text == "c"
 }
 
-// Reads the number after a mark, unless it may start a date, as in "corrected 3-15-2026".
-fn revision_number(after: [Word], is_correction: Bool) -> Int? {
+// Reads the number after a correction's mark, unless it may start a date, as in "corrected
+// 3-15-2026".
+fn correction_number(after: [Word]) -> Int? {
   word = try after.first()
   if word.kind is not :number { return none }
   if after.get(1) is some(next) and next.joint is not :other and next.is_part_of_date() {
-    // A quarter has no day, so the number in "rev 2 Q1 2026" can only be the version.
-    if next.kind is :quarter(_) and not is_correction { return word.text.to_int() }
-
-    // "v10" is one word, unless it runs on into a day, as in "v10-15-2026".
-    is_one_word = word.joint is :nothing and not is_correction
-    if is_one_word and (next.joint is :space or next.kind is :year(_)) { return word.text.to_int() }
-
-    // A month needs two digits, so "rev 3 2026" has none. But "corrected 3-2026" may be the
+    // A month needs two digits, so "corrected 3 2026" has none. But "corrected 3-2026" may be the
     // correction of a paper that's named "3-2026".
-    is_before_year = next.kind is :year(_) and (next.joint == word.joint or not is_correction)
+    is_before_year = next.kind is :year(_) and next.joint == word.joint
     if word.text.size > 1 or not (word.joint is :nothing or is_before_year) { return none }
   }
 
   word.text.to_int()
+}
+
+fn version_number(after: [Word]) -> Int? {
+  if after.first()?.kind is some(:version(number)) { number } else { none }
 }
 
 fn Part.is_only_years(self, run: Run) -> Bool {

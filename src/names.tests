@@ -331,6 +331,7 @@ test "a number that could be a version or a day makes a correction with no dates
   conventions = Conventions { tax_year: 2026, matches_account: true }
   path = each(
     "chase rev 1 March 2026",
+    "chase rev 1-15 March 2026",
     "chase ver. 14 Jan 2027",
     "chase rev #2 Mar-2026",
     "2026 chase v 2 March",
@@ -347,4 +348,31 @@ test "a number between a version's word and a quarter is the version" (number: V
   name = read_name(words.join(each(" ", "_", "-")), conventions)
   expect name.revision.number == number and name.dating is :dated(_)
   expect name == read_name("chase {quarter} v{number}", conventions)
+}
+
+test "a number that can't be part of the date after it is the version" {
+  conventions = Conventions { tax_year: 2026, matches_account: each(false, true) }
+  (number, date) = each(
+    ("2", each("03-04-2026", "March 31", "03-31-26", "2026-3-31", "03-31-2026 10.15.22")),
+    ("02", each("2026 March", "202603", "2026 Q1", "31st March 2026")),
+    ("13", "2026"),
+    ("32", "March 2026"),
+  )
+  name = read_name("chase rev {number} {date}", conventions)
+  expect name == read_name("chase {date} v{number}", conventions)
+  expect not name.revision.is_original()
+}
+
+test "the first number of a date that can't be read is no version, and leaves no period" {
+  conventions = Conventions { tax_year: 2026, date_order: :month_first, matches_account: true }
+  path = each(
+    "chase rev 31-04-2026",
+    "chase_rev_15_03_2026",
+    "chase rev31022026",
+    "chase rev 3-15-26",
+    "chase rev 45-Mar-2026",
+    "chase rev 03-2026 01",
+  )
+  name = read_name(path, conventions)
+  expect name.dating == :unclear and name.revision.is_original()
 }

@@ -15,6 +15,7 @@ pub type Kind =
   | month                // Its name, in full or cut short.
   | quarter(time.Month)  // It holds the quarter's first month.
   | through              // A word that joins the two ends of a range.
+  | version(Int)         // The number after a word such as "rev".
   | label                // Anything else.
 
 // `text` is in lower case, and `separator` is the joint as it's written.
@@ -30,7 +31,7 @@ pub fn Word.distance(self) -> Int {
   }
 }
 
-pub fn Word.is_part_of_date(self) -> Bool { @kind is not :through | :label }
+pub fn Word.is_part_of_date(self) -> Bool { @kind is not :through | :version(_) | :label }
 
 pub fn words_of(name: Str, is_statement: Bool = false) -> List<Word> {
   var words = List<Word>()
