@@ -944,3 +944,30 @@ test "a version that stands apart before a whole date replaces that statement" w
 
     """
 }
+
+test "a document is replaced by its later version, in any form" with scenarios {
+  (earlier, later) = each(
+    ("version 1.0", "version 2.0"),
+    ("v1.0", "v1.1"),
+    ("v001", "v002"),
+    ("rev 0", "rev 1"),
+    ("v9.5", "v10"),
+    ("Dec 2026", "rev 2 Dec 2026"),
+  )
+  explained = printed_for(two_w2s, ["W2 {earlier}.pdf", "W2 {later}.pdf"], "--explain").lines()
+  expect explained.has("\"W2 {earlier}.pdf\" is replaced by \"W2 {later}.pdf\".")
+  expect explained.has("\"W2 {later}.pdf\" counts as First W-2. It also matches Second W-2.")
+}
+
+test "the digit after a version's point isn't a statement's closing day" with scenarios {
+  items = one_account("Chase", `"closes": "monthly", "to": "2026-03-31"`)
+  paths: List<Text> = ["chase 2026-01-31.pdf", "chase 2026-03-31.pdf", "chase v2.1 March 2026.pdf"]
+  expect run_for(list_with(items), paths) == CommandResult {
+    stdout: asking_for("""
+      - Chase, statements covering:
+          February 2026
+          ({unclear(paths[2])})
+      """),
+    stderr: checking(unclear(paths[2])),
+  }
+}
