@@ -276,3 +276,55 @@ test "a statement is replaced by its later version, whatever whole date follows 
       (paths[1], [:covers(offer), :unused(:superseded(0))])
     }
 }
+
+type WholeVersion = Int where 0 <= it <= 999
+type Digit = Int where 0 <= it <= 9
+type Width = Int where 1 <= it <= 3
+type VersionWord = v | ver | version | rev
+
+data Version {
+  word: VersionWord,
+  separator: Separator,
+  whole: WholeVersion,
+  width: Width,
+  tenth: Digit?,
+}
+
+fn Version.text(self) -> Text {
+  whole = "{@word.name}{@separator.text}{@whole.zero_pad(@width)}"
+  if @tenth is some(digit) { "{whole}.{digit}" } else { whole }
+}
+
+// A name with no version is the first.
+fn order_of(version: Version?) -> (Int, Int) { (version?.whole else 1, version?.tenth else 0) }
+
+type Versions = List<Version?> where 1 <= it.size <= 5
+
+test "of a paper's versions, just the highest counts" (versions: Versions) {
+  name = each(
+    "W2 #.pdf",
+    "W2 # 2026.pdf",
+    "W2 # Dec 2026.pdf",
+    "W2-#-Dec-2026.pdf",
+    "W2 # 12-2026.pdf",
+    "W2 # corrected.pdf",
+    "taxes #/W2.pdf",
+    "chase 2026-03 #.pdf",
+    "chase # 2026-03.pdf",
+    "chase_#_Q1_2026.pdf",
+    "chase # March 31 2026.pdf",
+    "chase # 03-31-2026.pdf",
+  )
+  paths = versions.map(version => name.replace("#", version?.text() else ""))
+
+  var ann = client(["*w2*", "*w2*"], ["chase*", "chase*"])
+  for edit account in ann.accounts { account.closes = :monthly }
+  found = review(ann, 2026, uploads_of(ann, Set.of(paths).keys()))
+
+  expect found.outcomes.count(outcome => outcome is not :unused(_)) == 1
+  for file, upload in found.uploads {
+    version = versions[paths.find(upload.file.path) else panic("it was uploaded")]
+    expect (found.outcomes[file] is :unused(:superseded(_)))
+      == versions.any(other => order_of(other) > order_of(version))
+  }
+}
