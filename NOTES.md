@@ -52,6 +52,8 @@
   "corrected", it has to be joined to both in the same way, so `corrected 3-2026` has no number.
   From 01 to 12, two digits there are a month, unless they're run into a version's word, as in
   `v10 2026`.
+- A document's number is the version wherever a statement's is in doubt, as in `rev 2 12-2026`, unless
+  it's written as one day in digits, as in `rev 3.10.2026`.
 - The first number of a mistaken day isn't a version (rule 6). So `rev 31-04-2026` gives no period,
   and nor does `rev 15 03 2026` with `month_first`. The 1 in `rev 1-15 March 2026` is in doubt.
 - A number after `rev` is the statement's day, and not in doubt, if it starts a range of days, or if

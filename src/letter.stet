@@ -5,7 +5,7 @@ import printf
 import ./checklist { Client, Item, Line }
 import ./review { Review }
 import ./uploads { File, corrections_elsewhere }
-import ./words { Year }
+import ./words { Year, first_version }
 
 pub fn request(client: Client, tax_year: Year, review: Review) -> Text {
   proved require is_review_of(client, review)
@@ -64,7 +64,7 @@ spec fn is_unusable_correction(review: Review, file: Size) -> Bool {
     other.is_copy_of(upload) and other.file.defect is none
   }
 
-  (upload.reading().revision.is_corrected or upload.reading().revision.number > 1)
+  (upload.reading().revision.is_corrected or upload.reading().revision.number() > first_version)
     and (reason is :undated or (reason is :defective(_) and not has_come_whole))
 }
 

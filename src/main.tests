@@ -434,6 +434,7 @@ test "a file that counts is warned of just if it would be replaced in one folder
 test "a correction is warned of whatever marks and years the folders have" with scenarios {
   (original, correction) = each(
     ("first/W2", "corrected ones/W2"),
+    ("a/W2 rev 0", each("b/W2 rev 1", "b/W2")),
     ("Dept of Corrections/W2", "new/W2 v2"),
     ("2026/W2", "2025/W2 corrected"),
     ("old/chase 2026-03", "empty/new/chase March 2026 revised"),
@@ -952,6 +953,7 @@ test "a document is replaced by its later version, in any form" with scenarios {
     ("v001", "v002"),
     ("rev 0", "rev 1"),
     ("v9.5", "v10"),
+    ("rev 0-Dec-2026", "Dec-2026"),
     ("Dec 2026", "rev 2 Dec 2026"),
   )
   explained = printed_for(two_w2s, ["W2 {earlier}.pdf", "W2 {later}.pdf"], "--explain").lines()

@@ -3,8 +3,8 @@
 import time { Date, DayNumber }
 import ./dates { DateOrder, Run, days_in, runs_in, starts_of_only_day }
 import ./periods { Period }
-import ./versions { Named, version_words, with_versions }
-import ./words { Word, Year, words_of }
+import ./versions { Named, mark_long_versions, version_words, with_versions }
+import ./words { Tenths, Word, Year, first_version, words_of }
 
 // What it takes to read a name.
 pub data Conventions {
@@ -22,17 +22,19 @@ pub type Dating = undated | unclear | dated(Period)
 // What the marks in a file's name and its folders say, taken together.
 pub data Revision {
   is_corrected: Bool = false,
-  number: Int = 1,            // The highest that a mark has.
+  highest: Tenths? = none,    // The highest number that a mark has, if there are any marks.
   latest: Period? = none,     // The latest date that a mark has.
-  steps: Int = 0,             // The revisions that the marks add up to. "v3 corrected" has three.
+  steps: Tenths = 0,          // The revisions that the marks add up to. "v3 corrected" has 3.0.
   made_on: Period? = none,    // The date in the file's own name, or else its nearest folder's.
   is_doubtful: Bool = false,  // A version's number may be the statement's day instead.
 }
 
+pub fn Revision.number(self) -> Tenths { @highest else first_version }
+
 // A copy with a higher rank replaces one with a lower rank.
 pub fn Revision.rank(self) -> (Bool, Int, Int, Int, Int) {
   no_date = Int.min_value()
-  (@is_corrected, @number, @latest?.first else no_date, @steps, @made_on?.first else no_date)
+  (@is_corrected, @number(), @latest?.first else no_date, @steps, @made_on?.first else no_date)
 }
 
 // A correction comes after any plain version. Then the higher number is later, and then the later
@@ -41,7 +43,8 @@ pub fn Revision.rank(self) -> (Bool, Int, Int, Int, Int) {
 // Claims use this in place of `rank`, so that a slip in that can't change them too.
 pub spec fn Revision.is_later_than(self, other: Revision) -> Bool {
   if @is_corrected != other.is_corrected { return @is_corrected }
-  if @number != other.number { return @number > other.number }
+  (ours, theirs) = (@highest else 10, other.highest else 10)  // An unmarked name is version 1.0.
+  if ours != theirs { return ours > theirs }
   if starts_after(@latest, other.latest) { return true }
   if starts_after(other.latest, @latest) { return false }
   if @steps != other.steps { return @steps > other.steps }
@@ -54,18 +57,28 @@ spec fn starts_after(date: Period?, other: Period?) -> Bool {
   later.first > earlier.first
 }
 
-pub fn Revision.is_original(self) -> Bool { not @is_corrected and @number <= 1 }
+pub fn Revision.is_original(self) -> Bool { not @is_corrected and @number() <= first_version }
+
+// Even an original replaces a "rev 0". `lowest` is the lowest number among the client's files.
+pub fn Revision.may_replace(self, lowest: Tenths) -> Bool {
+  not @is_original() or @number() > lowest
+}
 
 // Adds the marks of a name that's further down the path.
 fn Revision.followed_by(self, inner: Revision) -> Revision {
   Revision {
     is_corrected: @is_corrected or inner.is_corrected,
-    number: max(@number, inner.number),
+    highest: higher_of(@highest, inner.highest),
     latest: later_of(@latest, inner.latest),
     steps: @steps + inner.steps,
     made_on: inner.made_on else @made_on,
     is_doubtful: @is_doubtful or inner.is_doubtful,
   }
+}
+
+fn higher_of(number: Tenths?, other: Tenths?) -> Tenths? {
+  first = number else return other
+  max(first, other else first)
 }
 
 fn later_of(date: Period?, other: Period?) -> Period? {
@@ -278,6 +291,7 @@ fn Part.take_day_sent(edit self, conventions: Conventions) -> DayNumber? {
 fn words_in(text: Str, named: Named, conventions: Conventions) -> List<Word> {
   var words = words_of(without_copy_numbers(text), conventions.is_statement())
     .flat_map(word => apart_from_mark(word))
+  mark_long_versions(edit words)
   for phrase in conventions.not_dates { mark_as_labels(edit words, words_of(phrase)) }
   for at in 1..words.size {
     if words[at - 1].text == "copy" and starts_with_lone_number(words[at..]) {
@@ -418,9 +432,11 @@ fn blank_out_marks(edit words: List<Word>, edit revision: Revision) -> List<Size
     if not is_correction and number is none { continue }
 
     revision.is_corrected = revision.is_corrected or is_correction
-    count = max(number else 1, 1)
-    revision.number = max(revision.number, count)
-    revision.steps += if is_correction { count } else { count - 1 }
+    count = number else first_version
+    revision.highest = higher_of(revision.highest, count)
+
+    // Even "revision 0" is a step past a name that lacks it.
+    revision.steps += if is_correction { max(count, 1) } else { count - first_version }
     end = at + if number is not none or words.get(at + 1)?.text == "on" { 2 } else { 1 }
     for edit word in words[at..end] { blank_out(edit word) }
     ends.push(end)
@@ -436,7 +452,7 @@ fn ends_in_w2c(words: [Word]) -> Bool {
 
 // Reads the number after a correction's mark, unless it may start a date, as in "corrected
 // 3-15-2026".
-fn correction_number(after: [Word]) -> Int? {
+fn correction_number(after: [Word]) -> Tenths? {
   word = try after.first()
   if word.kind is not :number { return none }
   if after.get(1) is some(next) and next.joint is not :other and next.is_part_of_date() {
@@ -446,10 +462,10 @@ fn correction_number(after: [Word]) -> Int? {
     if word.text.size > 1 or not (word.joint is :nothing or is_before_year) { return none }
   }
 
-  word.text.to_int()
+  10 * try word.text.to_int()
 }
 
-fn version_number(after: [Word]) -> Int? {
+fn version_number(after: [Word]) -> Tenths? {
   if after.first()?.kind is some(:version(number)) { number } else { none }
 }
 

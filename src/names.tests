@@ -90,9 +90,15 @@ test "a time of day isn't a second day" {
 
 test "revisions rank in this order" {
   ranks = [
+    "w2 rev 0.pdf",
+    "w2 v0.9.pdf",
     "w2.pdf",
+    "w2 v1.1.pdf",
     "w2 v2.pdf",
+    "w2 version 3.0.1.pdf",
     "w2 rev 10.pdf",
+    "w2 v100.pdf",
+    "w2 revision 0.pdf",
     "w2 corrected.pdf",
     "w2 corrected 2027-02-10.pdf",
     "w2 corrected 2027-03-01.pdf",
@@ -107,8 +113,8 @@ test "revisions rank in this order" {
 test "one digit between a mark and a year is the mark's number" {
   expect read(each("w2 rev 3 2026", "w2_rev_3_2026", "w2-rev 3-2026")) == read("w2 2026 rev 3")
   expect read("chase corrected 2 2026-03") == read("chase 2026-03 corrected 2")
-  expect read(each("w2 corrected 3-2026", "w2 rev 03 2026", "w2 rev 3 15 2026")).revision.number
-    == 1
+  expect read(each("w2 corrected 3-2026", "w2 rev 03 2026", "w2 rev 3 15 2026")).revision.number()
+    == first_version
 }
 
 fn as_correction(path: Str) -> Name? { read_dated_correction(path, Conventions { tax_year: 2026 }) }
@@ -125,7 +131,12 @@ test "a correction's later day reads as it does after the mark" {
   )
   var expected = read("w2 {own} corrected {day}.pdf")
   if path.starts_with("corrected/") {
-    expected.own.revision = Revision { ..expected.revision, is_corrected: false, steps: 0 }
+    expected.own.revision = Revision {
+      ..expected.revision,
+      is_corrected: false,
+      highest: none,
+      steps: 0,
+    }
   }
 
   expect as_correction(path) == expected
@@ -218,7 +229,7 @@ test "a version that's written as one word reads the same on either side of a da
   date = each("2026", "2026-03", "03-2026", "202603", "March 2026", "Q1 2026", "3-31-2026")
   between = each(" ", "_")
   first = read(["chase", version, date].join(between))
-  expect first.revision.number == number
+  expect first.revision.number() == 10 * number
   expect first == read(["chase", date, version].join(between))
 }
 
@@ -314,6 +325,10 @@ test "a number after a version's word is read as usual, unless it could be a sta
   conventions = Conventions { tax_year: 2026, date_order: :month_first }
   path = each(
     "chase v2 March 2026",
+    "chase v2.0 March 2026",
+    "chase rev 002 March 2026",
+    "chase rev 0 March 2026",
+    "chase rev 3.31.2026",
     "chase rev 3-31-2026",
     "chase_rev_3_31_2026",
     "chase rev 3-10-2026",
@@ -332,6 +347,10 @@ test "a number that could be a version or a day makes a correction with no dates
   path = each(
     "chase rev 1 March 2026",
     "chase rev 1-15 March 2026",
+    "chase v2.1 March 2026",
+    "chase version 002.1 03-2026",
+    "chase v2.3-10-2026",
+    "chase v2.1 March 2026 to 1 April 2026",
     "chase ver. 14 Jan 2027",
     "chase rev #2 Mar-2026",
     "2026 chase v 2 March",
@@ -346,7 +365,7 @@ test "a number between a version's word and a quarter is the version" (number: V
   quarter = each("Q1 2026", "Q04-2026", "quarter 2 2026", "Q1-Q3 2026")
   words: List<Text> = ["chase", each("v", "ver", "Version", "rev"), "{number}", quarter]
   name = read_name(words.join(each(" ", "_", "-")), conventions)
-  expect name.revision.number == number and name.dating is :dated(_)
+  expect name.revision.number() == 10 * number and name.dating is :dated(_)
   expect name == read_name("chase {quarter} v{number}", conventions)
 }
 
@@ -370,9 +389,18 @@ test "the first number of a date that can't be read is no version, and leaves no
     "chase_rev_15_03_2026",
     "chase rev31022026",
     "chase rev 3-15-26",
-    "chase rev 45-Mar-2026",
+    "chase rev 45-03-2026",
     "chase rev 03-2026 01",
   )
   name = read_name(path, conventions)
   expect name.dating == :unclear and name.revision.is_original()
+}
+
+test "the checklist can say that a number isn't a version" {
+  expect read("trust v 529", ["529"]).revision.is_original()
+}
+
+test "a document's day in digits isn't split to make a version" {
+  path = each("w2 rev 3-10-2026", "w2 rev 3.10.2026", "w2 rev 03102026", "w2 rev03102026")
+  expect read(path).revision.is_original()
 }

@@ -6,7 +6,7 @@ import ./glibc { Glibc }
 import ./names { Conventions, Name, read_dated_correction, read_name }
 import ./periods { Period }
 import ./titles { Spellings }
-import ./words { Year }
+import ./words { Year, first_version }
 
 pub type Defect = empty | unfinished | not_a_file | rejected(reason: Line) | skipped(pattern: Line)
 
@@ -85,8 +85,9 @@ pub fn identify(
 
   // A skipped correction has to get the same title as its original.
   var heeded = List<Name>()
+  lowest = readings.map(name => name.revision.number()).min() else first_version
   for at, name in readings {
-    if skips[at] is none or not name.revision.is_original() { heeded.push(name) }
+    if skips[at] is none or name.revision.may_replace(lowest) { heeded.push(name) }
   }
 
   spellings = Spellings.of(heeded)
@@ -118,9 +119,13 @@ pub fn identify(
   for at, edit upload in uploads {
     if statements.is_empty() or not upload.accounts.is_empty() { continue }
     statement = upload.read_as(read_for_account(paths[at], conventions[at]), spellings)
-    if statement.name != upload.name
-        and not statement.with_namesakes(statements).accounts.is_empty() {
+    if statement.name == upload.name { continue }
+    if not statement.with_namesakes(statements).accounts.is_empty() {
       upload = statement
+    } else if statement.name.revision.is_doubtful and upload.documents.is_empty() {
+      // It only has an original if its number is a version, so that stays in doubt.
+      matched = upload.with_namesakes(statements).accounts
+      if not matched.is_empty() { upload = Upload { ..statement, accounts: matched } }
     }
   }
 
@@ -375,8 +380,9 @@ pub fn corrections_elsewhere(uploads: [Upload]) -> List<List<Size>> {
   if folders.all(folder => folder == folders[0]) { return corrections }
 
   moved = uploads.map(upload => upload.out_of_folder())
+  lowest = uploads.map(upload => upload.name.revision.number()).min() else first_version
   for later, correction in moved {
-    if uploads[later].name.revision.is_original() { continue }
+    if not uploads[later].name.revision.may_replace(lowest) { continue }
 
     var reworded = List<Size>(), namesake_folders = Set<Text>()
     for file, other in moved {

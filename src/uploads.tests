@@ -95,3 +95,9 @@ test "a correction that only matches an account by its original keeps a statemen
   expect uploads[0].date() == period("2026-01-14", "2026-01-14")
   expect uploads[0].accounts == [0] and uploads[0].corrects(uploads[1])
 }
+
+test "a doubtful version stays in doubt if it only matches an account by its original" {
+  path = each("rev 2 March 2026 chase", "v2.1 March 2026 chase")
+  upload = uploads_of(client([], ["chase*"]), [path, "chase March 2026"])[0]
+  expect upload.accounts == [0] and upload.name.revision.is_doubtful
+}

@@ -1,6 +1,6 @@
 // Tells the number after a word such as "rev" from the start of a date.
 import ./dates { DateOrder, is_day, runs_in }
-import ./words { Word }
+import ./words { Kind, Word }
 
 // These only mark a copy if they have a number.
 pub const version_words: List<Text> = ["v", "ver", "version", "rev"]
@@ -8,31 +8,80 @@ pub const version_words: List<Text> = ["v", "ver", "version", "rev"]
 // Whose name it is. That settles a number that could be a version or a day.
 pub type Named = folder | document | statement
 
-// Gives each such number the kind `version` or `doubtful`, unless it's part of a date.
-pub fn with_versions(take words: List<Word>, named: Named, order: DateOrder) -> List<Word> {
+// Three digits are only a number after one of those words.
+pub fn mark_long_versions(edit words: List<Word>) {
   for at in 1..words.size {
+    if version_words.has(words[at - 1].text) and words[at].text.size == 3 and is_digits(words[at]) {
+      words[at].kind = :number
+    }
+  }
+}
+
+// Gives each such number the kind `version` or `doubtful`, unless it's part of a date. A version
+// takes in the digit after its point.
+pub fn with_versions(take words: List<Word>, named: Named, order: DateOrder) -> List<Word> {
+  for at in reverse 1..words.size {
     if words[at].kind is not :number or not version_words.has(words[at - 1].text) { continue }
 
-    if named is :statement and may_be_version_or_day(words[at..], order) {
+    if not has_tenth(words[at..]) {
+      words[at].kind = kind_of_whole(words[at..], named, order)
+    } else if named is :statement and may_be_day(words[at + 1..], order) {
       words[at].kind = :doubtful
-    } else if is_plainly_version(words[at..]) or not may_start_date(words[at..], order) {
-      words[at].kind = :version(value_of(words[at]))
+    } else {
+      tenth = words.remove(at + 1)
+      words[at].kind = :version(10 * value_of(words[at]) + value_of(tenth))
     }
   }
 
   words
 }
 
-// After "rev", "2 March 2026" is a day, or else the second version of March's statement.
+// "v2.5" has one, but "v2.5.31.2026" has a day.
+fn has_tenth(words: [Word]) -> Bool {
+  [_, digit, ..] = words else return false
+  goes_on = words.get(2) is some(next) and next.separator == "." and is_digits(next)
+  digit.separator == "." and digit.kind is :number and digit.text.size == 1 and not goes_on
+}
+
+fn kind_of_whole(words: [Word], named: Named, order: DateOrder) -> Kind {
+  version = Kind.version(10 * value_of(words[0]))
+  if is_plainly_version(words) { return version }
+
+  if may_be_version_or_day(words, order) {
+    if named is :document and not is_written_as_day(words) { return version }
+    if named is :statement and words[0].joint is not :nothing { return :doubtful }
+  }
+
+  if may_start_date(words, order) { :number } else { version }
+}
+
+// After "rev", "2 March 2026" is a day, or else the second version of March's paper.
 fn may_be_version_or_day(words: [Word], order: DateOrder) -> Bool {
-  number = words[0]
-  if number.joint is :nothing { return false }
-
   // A range of days can't do without its first number.
-  run = runs_in(words, order)[0]
-  if run.period is some(days) and days.day_count() > 1 { return false }
+  starts_range = runs_in(words, order)[0].period is some(days) and days.day_count() > 1
 
-  rest = words[1..run.end]
+  // The number in "rev 3-10-2026" doesn't stand apart from its date.
+  is_joined = words is [number, month, year, ..]
+    and month.kind is :number
+    and number.joint is not :dash
+    and month.joint is :dash
+    and year.joint is :dash
+  not starts_range and not is_joined and may_be_day(words, order)
+}
+
+// The digits of "rev 03102026" or "rev 3.10.2026" plainly belong together.
+fn is_written_as_day(words: [Word]) -> Bool {
+  [number, month, year, ..] = words else return false
+  month.kind is :number
+    and month.separator == year.separator
+    and (month.joint is :nothing or month.separator != number.separator)
+    and month.separator != " "
+}
+
+// The first word could be a day of the month that follows it.
+fn may_be_day(words: [Word], order: DateOrder) -> Bool {
+  number = words[0]
+  rest = words[1..runs_in(words, order)[0].end]
   match rest.map(word => word.kind) {
     [:month, :number, ..] => false
     [:month, ..] => is_day_of_month(number)
@@ -41,13 +90,7 @@ fn may_be_version_or_day(words: [Word], order: DateOrder) -> Bool {
       and rest[0].separator == "-"
       and rest[1].separator == " "
       and 1 <= value_of(number) < value_of(rest[0])
-    [:number, :year(_), ..] => {
-      // The number in "rev 3-10-2026" doesn't stand apart from its date.
-      is_joined = number.joint is not :dash and rest[..2].all(word => word.joint is :dash)
-      not is_joined
-        and is_one_date(rest[..2], order)
-        and order.possible().any(each => is_one_date(words[..3], each))
-    }
+    [:number, :year(_), ..] => is_one_date(rest[..2], order) and is_day(words[..3], order)
     else => false
   }
 }
@@ -57,7 +100,8 @@ fn is_plainly_version(words: [Word]) -> Bool {
   [number, next, ..] = words else return true
   if next.joint is :other or not next.is_part_of_date() or next.kind is :quarter(_) { return true }
 
-  // A month needs two digits, so "rev 3 2026" has none.
+  // A month needs two digits, so "rev 3 2026" and "rev 003 2026" have none.
+  if number.text.size == 3 { return true }
   if number.text.size == 1 { return number.joint is :nothing or next.kind is :year(_) }
 
   // "v10" is one word, unless it runs on into a day, as in "v10-15-2026".
@@ -84,14 +128,18 @@ fn may_start_date(words: [Word], order: DateOrder) -> Bool {
     }
     [:number | :month, :number, :year(_), ..] | [:number, :month, ..] => false
     [:month, :number, ..] => is_joined
-    [:month, ..] => is_joined or is_day_of_month(number)
+    [:month, ..] => is_day_of_month(number)
     [:number, :year(_), ..] => {
       looks_like_day = is_joined or (is_day_of_month(number) and next.separator == third.separator)
       looks_like_day or is_day(words[..3], order) or not is_one_date(rest[..2], order)
     }
-    else => next.distance() <= third.distance()
+    // "rev 3-15-26" may be a day, but "version 2.0.1" isn't.
+    [:number, :number, ..] => next.distance() <= third.distance() and third.text.size == 2
+    else => true
   }
 }
+
+fn is_digits(word: Word) -> Bool { word.text.get(0) is some(byte) and byte.is_digit() }
 
 fn value_of(number: Word) -> Int { number.text.to_int() else panic("a number has digits") }
 

@@ -5,17 +5,21 @@ import unicode
 // Other numbers of four digits, such as 1099, are forms and accounts.
 pub type Year = Int where 1900 <= it <= 2099
 
+// A revision's number, in tenths. So "v2" and "v2.0" are both 20.
+pub type Tenths = Int
+pub const first_version: Tenths = 10
+
 // What comes between a word and the one before it.
 pub type Joint = nothing | space | dash | other
 
 pub type Kind =
   | year(Year)
-  | number               // One or two digits.
+  | number               // One or two digits, or a version's three.
   | doubtful             // A number that may be something else, so no date is read with it.
   | month                // Its name, in full or cut short.
   | quarter(time.Month)  // It holds the quarter's first month.
   | through              // A word that joins the two ends of a range.
-  | version(Int)         // The number after a word such as "rev".
+  | version(Tenths)      // The number after a word such as "rev".
   | label                // Anything else.
 
 // `text` is in lower case, and `separator` is the joint as it's written.
