@@ -973,3 +973,27 @@ test "the digit after a version's point isn't a statement's closing day" with sc
     stderr: checking(unclear(paths[2])),
   }
 }
+
+const fidelity = `
+  "documents": [{"name": "1099", "patterns": ["*fidelity*"]}],
+  "accounts": [{"name": "Fidelity", "patterns": ["*fidelity*"]}]
+  `
+
+const four_quarters: List<Text> = [
+  "fidelity Q1 2026.pdf",
+  "fidelity Q2 2026.pdf",
+  "fidelity Q3 2026.pdf",
+  "fidelity Q4 2026.pdf",
+]
+
+test "a corrected quarter is asked about, and leaves the document to the 1099" with scenarios {
+  correction = "fidelity Q1 corrected.pdf"
+  expect run_for(list_with(fidelity), four_quarters + ["fidelity 1099.pdf", correction])
+    == CommandResult {
+      stdout: asking_for("""
+        - Fidelity, the corrected statement again, with its month and year in its name
+            ({unclear(correction)})
+        """),
+      stderr: checking(unclear(correction)),
+    }
+}
