@@ -997,3 +997,37 @@ test "a corrected quarter is asked about, and leaves the document to the 1099" w
       stderr: checking(unclear(correction)),
     }
 }
+
+table Unclear  | text: Str      | names_quarter: Bool {
+  quarter      | "Q2"           | true
+  quarters     | "Q1-Q3"        | true
+  year_apart   | "qtr 4 (2026)" | true
+  stray_number | "Q3 2026 p 2"  | true
+  month        | "March"        | false
+  two_ways     | "03-04-2026"   | false
+  no_such_day  | "2026-03-45"   | false
+}
+
+type Rival = nothing | form | corrected_form | statements
+
+test "a correction that may be a statement's is always warned of, and a quarter's is taken last" (
+  dates: Unclear,
+  rival: Rival,
+  is_version: Bool,
+) with scenarios {
+  correction = "fidelity {dates.text} {if is_version { "v2" } else { "amended" }}.pdf"
+  others: List<Text> = match rival {
+    :nothing => []
+    :form => ["fidelity consolidated 1099 for 2026.pdf"]
+    :corrected_form => ["fidelity 1099 corrected.pdf"]
+    :statements => four_quarters
+  }
+
+  ran = run_for(list_with(fidelity), others + [correction], "--explain")
+  expect ran.stderr.lines() is [warning] and warning.contains("\"{correction}\"")
+  if rival is :nothing {
+    expect ran.stdout.starts_with("\"{correction}\" counts as 1099.")
+  } else {
+    expect ran.stdout.contains(unclear(correction)) == dates.names_quarter
+  }
+}
