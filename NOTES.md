@@ -58,7 +58,8 @@
   and nor does `rev 15 03 2026` with `month_first`. The 1 in `rev 1-15 March 2026` is in doubt.
 - A number after `rev` is the statement's day, and not in doubt, if it starts a range of days, or if
   dashes join it to a date in digits and not to `rev`, as in `rev 15-03-2026`. A file whose number is
-  in doubt is the last that a document takes, and isn't asked about if one does.
+  in doubt is the last that a document takes, but for a corrected quarter (README.md). Either is
+  only warned of, and isn't asked about, if a document does take it.
 - A number between v, ver, version or rev and a quarter is the version. After a word such as
   "corrected", one that stands apart leaves the name with no period.
 - A date just after a correction's mark is when it was made, if the name has another date or it's

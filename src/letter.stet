@@ -237,6 +237,15 @@ pub fn stray_corrections(client: Client, review: Review) -> List<Text> {
     .map(file => sentence(client, review, file))
 }
 
+// Describes each correction that fills a document, though it may be a statement's.
+pub fn possible_statements(client: Client, review: Review) -> List<Text> {
+  files_by_path(review)
+    .filter(
+      file => review.outcomes[file] is :fills(_) and review.uploads[file].is_unclear_correction()
+    )
+    .map(file => "{sentence(client, review, file)} It may be a corrected statement.")
+}
+
 // Describes each correction that took over a decision, since the accountant hasn't seen it.
 pub fn takeovers(client: Client, review: Review) -> List<Text> {
   files_by_path(review).filter_map(file => {

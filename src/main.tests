@@ -1024,7 +1024,7 @@ test "a correction that may be a statement's is always warned of, and a quarter'
   }
 
   ran = run_for(list_with(fidelity), others + [correction], "--explain")
-  expect ran.stderr.lines() is [warning] and warning.contains("\"{correction}\"")
+  expect ran.stderr.count("\"{correction}\"") == 1
   if rival is :nothing {
     expect ran.stdout.starts_with("\"{correction}\" counts as 1099.")
   } else {

@@ -95,6 +95,7 @@ pub data Name {
   as_document: List<Year>,  // Its years for a document, where those differ from an account's.
   dating: Dating,
   day_beside_year: Date?,   // A day that gives no period, because a year runs into it.
+  has_quarter: Bool,        // Its own name has one, even if that gives no period.
   date_labels: List<Text>,  // The labels that are parts of its own date, if that's unclear.
   revision: Revision,
   sent_on: DayNumber?,  // From the nearest folder that gives the day.
@@ -219,6 +220,7 @@ fn read_path(path: Str, conventions: Conventions, made: Run?) -> Name {
     as_document,
     dating,
     day_beside_year: part.day_beside_year(),
+    has_quarter: part.words.any(word => word.kind is :quarter(_)),
     date_labels: if dating is :unclear { part.date_labels() } else { [] },
     revision: revision.followed_by(marks),
     sent_on,

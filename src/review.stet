@@ -440,8 +440,9 @@ fn periods_for(outcomes: [Outcome], account: Size) -> List<Period> {
 
 // Files with precedence come first. Statements come last, so that a document only takes one if
 // nothing else will do. Just before them are the files that look like statements, but cover no day.
-// Then later revisions come first, and files that fewer accounts could claim. A doubtful version is
-// the last of the statements, since it's only asked about if it's left over.
+// Then later revisions come first, and files that fewer accounts could claim. A doubtful version
+// and a corrected quarter with no period are last of all, since they're only asked about if left
+// over.
 fn by_preference(uploads: [Upload], client: Client) -> List<Upload> {
   claim is_permutation(result, uploads)
   claim every file, upload in result {
@@ -464,6 +465,7 @@ fn by_preference(uploads: [Upload], client: Client) -> List<Upload> {
     looks_like_statement = not upload.accounts.is_empty() and upload.reading().date() is not none
     (
       upload.precedence() == 0,
+      upload.is_corrected_quarter(),
       upload.reading().revision.is_doubtful,
       not offers_of(upload, client).is_empty(),
       looks_like_statement,
@@ -594,8 +596,9 @@ fn why_left_over(upload: Upload, placed: Placement, client: Client, tax_year: Ye
   is_undated =
     upload.accounts.any(account => lacks_period(upload, client.accounts[account], tax_year))
 
-  // A doubtful version is taken for a statement, even if a document could have had it.
-  if is_undated and upload.reading().revision.is_doubtful { return :undated }
+  // These are taken for statements, even if a document could have had them.
+  is_statement = upload.reading().revision.is_doubtful or upload.is_corrected_quarter()
+  if is_undated and is_statement { return :undated }
   if is_in_period or not documents_for(upload, client, tax_year).is_empty() { return :spare }
   if is_undated { :undated } else { :other_year }
 }

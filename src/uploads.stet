@@ -249,6 +249,17 @@ pub fn Upload.reading(self) -> read Name {
   if @as_statement is some(name) { name.value } else { @name }
 }
 
+// It may be a corrected statement, though its name doesn't say of which days.
+pub fn Upload.is_unclear_correction(self) -> Bool {
+  not @accounts.is_empty()
+    and not @reading().revision.is_original()
+    and @reading().dating is :unclear
+}
+
+pub fn Upload.is_corrected_quarter(self) -> Bool {
+  @is_unclear_correction() and @reading().has_quarter
+}
+
 // The days that it covers, if a decision says so.
 pub fn Upload.days(self) -> Period? { @ruling?.days }
 
