@@ -1031,3 +1031,11 @@ test "a correction that may be a statement's is always warned of, and a quarter'
     expect ran.stdout.contains(unclear(correction)) == dates.names_quarter
   }
 }
+
+test "a skipped correction is warned of, though it replaces nothing" with scenarios {
+  expect run_for(list_skipping(`"*.heic"`, one_w2), ["jan/W2.pdf", "feb/W2 corrected.heic"])
+    == CommandResult {
+      stdout: ann_is_done.trim_prefix("== ann ==\n"),
+      stderr: checking(`"feb/W2 corrected.heic" is skipped by "*.heic".`),
+    }
+}
