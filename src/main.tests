@@ -1039,3 +1039,39 @@ test "a skipped correction is warned of, though it replaces nothing" with scenar
       stderr: checking(`"feb/W2 corrected.heic" is skipped by "*.heic".`),
     }
 }
+
+table Subject | stem: Str       | is_listed: Bool {
+  january_w2  | "jan/W2"        | true
+  february_w2 | "feb/W2"        | true
+  statement   | "chase 2026-03" | true
+  undated     | "chase March"   | true
+  unlisted    | "letter"        | false
+}
+
+// These are in order, from the earliest.
+table Mark  | text: Str {
+  original  | ""
+  second    | " v2"
+  corrected | " corrected"
+}
+
+data Photo { subject: Subject, mark: Mark, is_skipped: Bool }
+type Photos = List<Photo> where it.size <= 6
+
+fn Photo.path(self) -> Text {
+  "{@subject.stem}{@mark.text}.{if @is_skipped { "heic" } else { "jpg" }}"
+}
+
+test "a listed paper's skipped correction is warned of, unless it or a later one counts" (
+  photos: Photos,
+) with scenarios {
+  list = list_skipping(`"*.heic"`, "{one_w2}, {chase_only}")
+  ran = run_for(list, photos.map(photo => photo.path()), "--explain")
+  counted = photos.filter(photo => ran.stdout.contains("\"{photo.path()}\" counts"))
+  for photo in photos.filter(each => each.is_skipped) {
+    has_come =
+      counted.any(other => other.subject == photo.subject and Int(other.mark) >= Int(photo.mark))
+    is_missed = photo.subject.is_listed and photo.mark is not :original and not has_come
+    expect ran.stderr.count("\"{photo.path()}\" is skipped") == if is_missed { 1 } else { 0 }
+  }
+}
