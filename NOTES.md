@@ -1,10 +1,6 @@
 # Notes
 
 ## Open questions
-- **Should a skipped correction still replace its original?** It does, though the ticket leaves a
-  skipped file out, because rule 3 outranks that. So with `*.heic` skipped, `W2 corrected.heic` keeps
-  `W2.pdf` from counting, and the W-2 is asked for, with a warning. The price is that a skipped
-  `W2 instructions revised.pdf` does the same, since its name reads as a correction too.
 - **Should a rejected file's fresh copy be a different paper from another item's file?** It isn't, as
   it has no decision. So if `W2 C Smith.pdf` is rejected as the second W-2, `W2 C Smith (1).pdf` is
   read as a W-2c, and takes over the first from `W2 J Smith.pdf`, with a warning.
@@ -132,5 +128,7 @@
 - `*.heic` skips `W2.heic.part`, and `*.part` doesn't, just as with an item's patterns.
 - A skipped file passes no item on to its copies or corrections, and takes over no decision.
 - A skipped correction is only heeded if it replaces a whole file that fits a document or gives an
-  account a period, and that only skipped files replace. Otherwise it's left out with no warning,
-  though its name may still show where a word such as `paypal` splits.
+  account a period, and that only skipped files replace. Otherwise it's left out, though its name
+  may still show where a word such as `paypal` splits.
+- A skipped correction is also warned of whenever it's heeded, and when it only matches a pattern
+  through its original's name.

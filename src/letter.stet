@@ -4,7 +4,7 @@ part proofs/letter
 import printf
 import ./checklist { Client, Item, Line }
 import ./review { Review }
-import ./uploads { File, corrections_elsewhere }
+import ./uploads { Upload, corrections_elsewhere }
 import ./words { Year, first_version }
 
 pub fn request(client: Client, tax_year: Year, review: Review) -> Text {
@@ -194,12 +194,8 @@ fn is_wanted_again(review: Review, file: Size) -> Bool {
 }
 
 // Says what became of every file, and where that was a choice between items.
-pub fn explanation(client: Client, review: Review, left_out: [File] = []) -> Text {
-  var lines = left_out.map(file => {
-    why = file.defect else panic("only skipped files are left out")
-    (file.path, "{quoted(file.path)} {why.description()}.")
-  })
-
+pub fn explanation(client: Client, review: Review, left_out: [Upload] = []) -> Text {
+  var lines = left_out.map(upload => (upload.file.path, why_left_out(upload)))
   for file, upload in review.uploads {
     var text = sentence(client, review, file)
     if upload.is_assigned() and review.outcomes[file] is not :unused(_) { text.add(" Assigned.") }
@@ -211,6 +207,11 @@ pub fn explanation(client: Client, review: Review, left_out: [File] = []) -> Tex
 
   lines.sort()
   lines.map(((_, line)) => "{line}\n").join("")
+}
+
+fn why_left_out(upload: Upload) -> Text {
+  why = upload.file.defect else panic("only skipped files are left out")
+  "{quoted(upload.file.path)} {why.description()}."
 }
 
 fn other_matches(client: Client, review: Review, file: Size) -> List<Line> {
@@ -235,6 +236,22 @@ pub fn stray_corrections(client: Client, review: Review) -> List<Text> {
         and reason is not :superseded(_) | :repeats(_)
     })
     .map(file => sentence(client, review, file))
+}
+
+// Describes each correction that matches an item but was left out of the review, unless a copy or a
+// later revision of it counts.
+pub fn skipped_corrections(review: Review, left_out: [Upload]) -> List<Text> {
+  counted = files_by_path(review).filter(file => review.outcomes[file] is not :unused(_))
+  left_out
+    .filter(skipped => {
+      not skipped.name.revision.is_original()
+        and not (skipped.by_name.documents.is_empty() and skipped.by_name.accounts.is_empty())
+        and not counted.any(file => {
+          review.uploads[file].is_whole_copy_of(skipped) or review.uploads[file].corrects(skipped)
+        })
+    })
+    .sorted_by(skipped => skipped.file.path[..])
+    .map(skipped => why_left_out(skipped))
 }
 
 // Describes each correction that fills a document, though it may be a statement's.

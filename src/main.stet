@@ -90,6 +90,7 @@ fn page_for(client: Client, checklist: Checklist, uploads: io.Folder, explains: 
   found = review(client, checklist.year, sifted.reviewed)
   for correction in letter.takeovers(client, found)
       + letter.stray_corrections(client, found)
+      + letter.skipped_corrections(found, sifted.left_out)
       + letter.possible_statements(client, found)
       + letter.corrections_in_other_folders(found) {
     warn("check a correction from {client.name}: {correction}")

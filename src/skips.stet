@@ -1,10 +1,10 @@
 // Keeps skipped files out of a client's review, unless that would let a superseded file count.
 import ./checklist { Client }
 import ./review { could_count, review, suits_an_item }
-import ./uploads { File, Upload }
+import ./uploads { Upload }
 import ./words { Year }
 
-pub data Sifted { reviewed: List<Upload>, left_out: List<File> }
+pub data Sifted { reviewed: List<Upload>, left_out: List<Upload> }
 
 pub fn sift(uploads: [Upload], client: Client, tax_year: Year) -> Sifted {
   // Only skipped files are left out, and one that stays is still skipped.
@@ -29,7 +29,7 @@ pub fn sift(uploads: [Upload], client: Client, tax_year: Year) -> Sifted {
       and not kept.any(other => other.corrects(upload))
   })
 
-  left_out = skipped.filter(upload => not corrects_any(upload, outdated)).map(upload => upload.file)
+  left_out = skipped.filter(upload => not corrects_any(upload, outdated))
   Sifted { reviewed: kept + corrections_of(outdated, skipped), left_out }
 }
 
