@@ -1075,3 +1075,16 @@ test "a listed paper's skipped correction is warned of, unless it or a later one
     expect ran.stderr.count("\"{photo.path()}\" is skipped") == if is_missed { 1 } else { 0 }
   }
 }
+
+test "a correction with its day before its mark takes over from an assigned scan" with scenarios {
+  items = deciding(w2_and_mortgage, `{"file": "scan001.pdf", "item": "Mortgage"}`)
+  correction = "scan001 2027-02-10 corrected.pdf"
+  expect run_for(list_with(items), ["scan001.pdf", correction], "--explain") == CommandResult {
+    stdout: """
+      "{correction}" counts as Mortgage.
+      "scan001.pdf" is replaced by "{correction}".
+
+      """,
+    stderr: checking("\"{correction}\" takes over Mortgage from \"scan001.pdf\"."),
+  }
+}
