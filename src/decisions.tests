@@ -339,3 +339,46 @@ test "a rejected file is treated just as an empty one is" (files: Folder) {
   expect printed.map(text => text.replace("can't be used: it's torn", "is empty"))
     == outcomes([], emptied) + [request_for([], emptied)]
 }
+
+type Place = Int where 0 <= it <= 1
+
+test "a decided paper's correction is treated the same, wherever it gives the day it was made" (
+  target: Target,
+  first_is_rejected: Bool,
+  first_is_dated: Bool,
+  is_rejected: Bool,
+  places: (Place, Place),
+) {
+  // A day in the name of an account's own file is when the statement closed.
+  is_dated = first_is_dated and target is :wages | :interest
+  decided = Sent {
+    paper: :scan,
+    mark: :original,
+    is_sent_late: false,
+    target,
+    is_rejected: first_is_rejected,
+  }
+
+  var explained = List<Text>()
+  for (first_place, later_place) in [(2, 2), (Int(places.0), Int(places.1))] {
+    earlier = if is_dated { scan_with_day("v2", "2027-01-20", first_place) } else { "scan001" }
+    later = scan_with_day("corrected", "2027-02-10", later_place)
+    var decisions: List<Decision> = [decided.decision(earlier) else panic("it has a target")]
+    if is_rejected { decisions.push(reject(later)) }
+
+    lines = outcomes(decisions, [earlier, later])
+    expect lines[0] == "is replaced by \"{later}\"."
+    explained.push(lines[1])
+  }
+
+  // With no days to take over, a statement goes by its own.
+  if not (decided.is_rejected and decided.target is some(:march | :april)) {
+    expect explained[0] == explained[1]
+  }
+}
+
+fn scan_with_day(mark: Str, day: Str, place: Int) -> Text {
+  var words: List<Text> = ["scan001", mark]
+  words.insert(place, day)
+  words.join(" ")
+}
