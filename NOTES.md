@@ -119,6 +119,9 @@
   so June's aren't those of `2026-06-30`. They never make two files copies.
 - A correction takes over even if it's empty, unfinished, or rejected with no `item`, so the item is
   asked for. A correction of that correction takes over in turn.
+- A correction that matches no pattern may also give its day anywhere if its own decision names a
+  document, or if its original is rejected with an `item`. A day that it shares with a statement of the
+  same name stays its closing date.
 - Taking over doesn't change which files a correction replaces or is a copy of. Among copies, it's
   kept after an assigned one, and ahead of the rest.
 - Two files whose decisions name different items are different papers, even if either is rejected.

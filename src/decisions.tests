@@ -382,3 +382,14 @@ fn scan_with_day(mark: Str, day: Str, place: Int) -> Text {
   words.insert(place, day)
   words.join(" ")
 }
+
+test "a statement's correction keeps its closing day, beside a scan that has none" {
+  paths: List<Text> = ["scan", "scan 2027-01-14 corrected", "scan 2027-01-14"]
+  decisions: List<Decision> = [
+    give_days("scan", "03-01", "03-31"),
+    assign(paths[each(1, 2)], "chase*"),
+  ]
+  lines = outcomes(decisions, paths)
+  expect lines[0] == "counts as chase*, March 2026. Assigned."
+  expect lines[1].starts_with("counts as chase*, December 15, 2026 through January 14, 2027.")
+}

@@ -114,6 +114,8 @@ pub fn identify(
     uploads[at] = uploads[at].read_as(read_name(paths[at], conventions[at]), spellings)
   }
 
+  date_decided_corrections(edit uploads, corrections, client, spellings)
+
   // A file that only matches an account by its original has to be read as that is.
   statements = uploads.filter(upload => not upload.accounts.is_empty())
   for at, edit upload in uploads {
@@ -141,6 +143,44 @@ pub fn identify(
   }
 
   identified
+}
+
+// A correction that matches nothing is also read with the day it was made, if a decision ties it to
+// a document, or ties its original to any item. `corrections` has each file's reading with that
+// day.
+fn date_decided_corrections(
+  edit uploads: List<Upload>,
+  corrections: [Name?],
+  client: Client,
+  spellings: Spellings,
+) {
+  if client.decisions.is_empty() { return }
+
+  by_path = Map.of(client.decisions, decision => (decision.path(), client.item_of(decision)))
+  items = uploads.map(upload => {
+    if upload.file.defect is none { try by_path.get(unicode.nfc(upload.file.path)) } else { none }
+  })
+
+  // The decided files come first, since the rest go by how those are read.
+  files = List.filled_by(uploads.size, at => Size(at)).sorted_by(at => items[at] is none)
+  decided = files.filter(at => items[at] is not none)
+  statements =
+    files.filter(at => items[at] is some(:account(_)) or not uploads[at].accounts.is_empty())
+  for at in files {
+    correction = corrections[at] else continue
+    if statements.has(at) or not uploads[at].documents.is_empty() { continue }
+
+    (plain, dated) = (uploads[at], uploads[at].read_as(correction, spellings))
+    has_day_of_original = statements.any(other => plain.stands_in_for(uploads[other]))
+      or decided.any(other => {
+        other != at
+          and plain.stands_in_for(uploads[other])
+          and not dated.stands_in_for(uploads[other])
+      })
+
+    is_tied = decided.any(other => other == at or dated.stands_in_for(uploads[other]))
+    if is_tied and not has_day_of_original { uploads[at] = dated }
+  }
 }
 
 // For a file that a decision has matched to an account.
