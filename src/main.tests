@@ -1088,3 +1088,9 @@ test "a correction with its day before its mark takes over from an assigned scan
     stderr: checking("\"{correction}\" takes over Mortgage from \"scan001.pdf\"."),
   }
 }
+
+test "a reason that ends in a full stop gets no second one" with scenarios {
+  items = deciding(one_w2, `{"file": "W2.pdf", "reject": "Page 2 is missing."}`)
+  expect printed_for(items, ["W2.pdf"])
+    == asking_for("- W-2\n    (\"W2.pdf\" can't be used: Page 2 is missing.)")
+}
