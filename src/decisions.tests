@@ -393,3 +393,20 @@ test "a statement's correction keeps its closing day, beside a scan that has non
   expect lines[0] == "counts as chase*, March 2026. Assigned."
   expect lines[1].starts_with("counts as chase*, December 15, 2026 through January 14, 2027.")
 }
+
+test "a sentence ends with just one mark, whatever the accountant's words end with" {
+  (words, ending) = each(
+    (each("Acme Inc.", "Sign it!", "Whose is it?", "Wait..."), ""),
+    (each("Acme", "p. 2", "Acme (Inc.)"), "."),
+  )
+  ann = Client {
+    ..client([words]),
+    decisions: [assign("a", words), Decision { ..reject("b"), reject: words }],
+  }
+
+  expect explanation(ann, review(ann, 2026, uploads_of(ann, ["a", "b"]))) == """
+    "a" counts as {words}{ending} Assigned.
+    "b" can't be used: {words}{ending}
+
+    """
+}
