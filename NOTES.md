@@ -112,6 +112,7 @@
 - A checklist is refused if two clients share a folder, or two of a client's items share a name.
 - A mistake in a decision refuses the checklist even if its file is absent. Any number of rejected
   files may name one document.
+- No full stop is added after a reason or an item's name that ends in `.`, `!` or `?`.
 - A decision goes for both of two files whose paths differ only in how their accents are encoded.
 - An assigned statement that adds no required day to the other assigned ones doesn't count.
 - Two files are only "given different days" if both have `from` and `to`. Either may be rejected.

@@ -348,7 +348,9 @@ fn sentence(client: Client, review: Review, file: Size) -> Text {
     :unused(:spare) => "isn't needed"
   }
 
-  "{quoted_path(review, file)} {outcome}."
+  // A reason or an item's name may end the sentence itself.
+  stop = if outcome.trim_end().bytes.last() is some('.' | '!' | '?') { "" } else { "." }
+  "{quoted_path(review, file)} {outcome}{stop}"
 }
 
 fn quoted_path(review: Review, file: Size) -> Text { quoted(review.uploads[file].file.path) }
