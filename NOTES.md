@@ -1,9 +1,7 @@
 # Notes
 
 ## Open questions
-- **Should a rejected file's fresh copy be a different paper from another item's file?** It isn't, as
-  it has no decision. So if `W2 C Smith.pdf` is rejected as the second W-2, `W2 C Smith (1).pdf` is
-  read as a W-2c, and takes over the first from `W2 J Smith.pdf`, with a warning.
+None.
 
 ## Rules that must always hold
 1. One file never satisfies two separate checklist items.
@@ -126,6 +124,8 @@
 - Taking over doesn't change which files a correction replaces or is a copy of. Among copies, it's
   kept after an assigned one, and ahead of the rest.
 - Two files whose decisions name different items are different papers, even if either is rejected.
+  A fresh copy goes by its rejected file's item here, even if it's empty or skipped, and takes over
+  no other. A copy of several rejected files may be the paper of any of their items.
 - A rejected file's fresh copy, or its correction under the same name, is warned of when it counts for
   that file's `item`, even if a pattern matches it too. It isn't once it's assigned itself.
 - A decision keeps its file from being skipped even if it's ignored, as one on an empty file is.

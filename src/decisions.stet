@@ -27,6 +27,7 @@ pub fn decide(
 
   prove every file, upload in uploads { is_decided(decided[file], upload, client) }
 
+  find_fresh_copies(edit decided)
   find_namesakes_by_days(edit decided)
   hand_over(edit decided, listed_at)
   match_fresh_copies(edit decided)
@@ -94,6 +95,19 @@ fn with_decision(take upload: Upload, decision: Decision, client: Client) -> Upl
   upload
 }
 
+// A rejected file's fresh copy is a different paper from another item's file, just as that is.
+fn find_fresh_copies(edit uploads: List<Upload>) {
+  claim keeps_decisions(uploads, old uploads)
+
+  rejected = uploads.filter(upload => upload.ruling is not none and not upload.is_assigned())
+  for edit upload in uploads {
+    if upload.ruling is not none { continue }
+    upload.resent_for = rejected.filter_map(other => {
+      if upload.is_same_paper_as(other) { other.given_item() } else { none }
+    })
+  }
+}
+
 fn find_namesakes_by_days(edit uploads: List<Upload>) {
   claim keeps_decisions(uploads, old uploads)
 
@@ -116,7 +130,9 @@ fn hand_over(edit uploads: List<Upload>, listed_at: [Int?]) {
     original = copy uploads[replaced]
     ruling = original.ruling else panic("each of these files has a ruling")
     for file, edit upload in uploads {
-      if upload.ruling is none and not upload.is_skipped() and upload.corrects(original) {
+      is_free = upload.ruling is none
+        and (upload.resent_for.is_empty() or upload.resent_for.has(ruling.item))
+      if is_free and not upload.is_skipped() and upload.corrects(original) {
         follow(edit upload, Ruling { ..ruling, taken_from: original.file.path })
         ruled.push(file)
       }
@@ -132,7 +148,9 @@ fn match_fresh_copies(edit uploads: List<Upload>) {
   for edit upload in uploads {
     if upload.ruling is not none { continue }
     for other in rejected {
-      if upload.stands_in_for(other) { upload.add_items_of(other) }
+      if upload.stands_in_for(other) and not upload.is_other_paper_than(other) {
+        upload.add_items_of(other)
+      }
     }
   }
 }

@@ -236,6 +236,26 @@ test "a rejected file neither replaces another item's file nor is replaced by on
   expect outcomes([reject("w2", "w2*"), later], paths)[0] == "can't be used: it's torn."
 }
 
+test "a fresh copy neither replaces another item's file nor is replaced by one" {
+  decisions: List<Decision> = [assign("w2", "w2*"), reject("w2c", "*1099*")]
+  expect outcomes(decisions, ["w2", "w2c", each("w2c (1)", "empty/w2c (1)")])[0]
+    == "counts as w2*. Assigned."
+  expect outcomes([reject("w2", "w2*"), assign("w2c", "*1099*")], ["w2 (1)", "w2", "w2c"])[0]
+    == "counts as w2*."
+}
+
+test "a fresh copy doesn't take over another item, even from a correction that took it over" {
+  decisions: List<Decision> = [assign("scan", "w2*"), reject("scan v3", "*1099*")]
+  expect outcomes(decisions, ["scan v3 (1)", "scan", "scan v2", "scan v3"])[0]
+    == "counts as *1099*."
+}
+
+test "the fresh copies of two items' rejected files each match their own item" {
+  decisions: List<Decision> = [reject("scan", "w2*"), reject("scan v2", "*1099*")]
+  expect outcomes(decisions, ["scan (1)", "scan v2 (1)", "scan", "scan v2"])[..2]
+    == ["counts as w2*.", "counts as *1099*."]
+}
+
 test "a rejected correction replaces an assigned file if it names the same item, or none" {
   rejected = each(reject("w2c", "w2*"), reject("w2c"))
   expect outcomes([assign("w2", "w2*"), rejected], ["w2", "w2c"])[0] == `is replaced by "w2c".`
@@ -277,11 +297,29 @@ fn Sent.decision(self, path: Str) -> Decision? {
 
 fn Sent.is_assigned(self) -> Bool { @target is not none and not @is_rejected }
 
-fn Sent.is_paper_of(self, other: Sent) -> Bool {
-  @paper == other.paper and (@target == other.target or @target is none or other.target is none)
+// The item that its own decision names, or else those of the rejected files that it's a copy of.
+fn Sent.items(self, files: [Sent]) -> List<Text> {
+  rejected =
+    files.filter(other => other.is_rejected and other.paper == @paper and other.mark == @mark)
+  targets: List<Target> = if @target is some(own) {
+    [own]
+  } else {
+    rejected.filter_map(other => other.target)
+  }
+
+  targets.map(target => Text(target.text.cut(',').0))
 }
 
-fn Sent.replaces(self, other: Sent) -> Bool { @is_paper_of(other) and Int(@mark) > Int(other.mark) }
+fn Sent.is_paper_of(self, other: Sent, files: [Sent]) -> Bool {
+  (ours, theirs) = (@items(files), other.items(files))
+  @paper == other.paper
+    and (@target == other.target or @target is none or other.target is none)
+    and (ours.is_empty() or theirs.is_empty() or ours.any(item => theirs.has(item)))
+}
+
+fn Sent.replaces(self, other: Sent, files: [Sent]) -> Bool {
+  @is_paper_of(other, files) and Int(@mark) > Int(other.mark)
+}
 
 test "any mix of decisions, copies and corrections keeps to the rules" (drawn: Folder) {
   // The checklist is refused if a document has two assigned files.
@@ -298,17 +336,19 @@ test "any mix of decisions, copies and corrections keeps to the rules" (drawn: F
   lines = outcomes(decisions.filter_map(decision => decision), paths)
   targets = files.map(sent => {
     sent.target
-      else files.first_where(other => other.is_assigned() and sent.replaces(other))?.target
+      else files.first_where(other => other.is_assigned() and sent.replaces(other, files))?.target
   })
 
   for at, sent in files {
     line = lines[at]
     counts = line.starts_with("counts")
-    expect line.starts_with("is replaced") == files.any(other => other.replaces(sent))
+    expect line.starts_with("is replaced") == files.any(other => other.replaces(sent, files))
     expect line.ends_with(" Assigned.") == (counts and sent.is_assigned())
     expect not (counts and sent.is_rejected)
     for earlier, other in files[..at] {
-      expect not (counts and lines[earlier].starts_with("counts") and sent.is_paper_of(other))
+      expect not (counts
+        and lines[earlier].starts_with("counts")
+        and sent.is_paper_of(other, files))
     }
 
     target = targets[at] else continue

@@ -1094,3 +1094,17 @@ test "a reason that ends in a full stop gets no second one" with scenarios {
   expect printed_for(items, ["W2.pdf"])
     == asking_for("- W-2\n    (\"W2.pdf\" can't be used: Page 2 is missing.)")
 }
+
+test "a rejected file's fresh copy isn't the correction of another item's" with scenarios {
+  decisions = `
+    {"file": "W2 J Smith.pdf", "item": "First W-2"},
+    {"file": "W2 C Smith.pdf", "item": "Second W-2", "reject": "it's blurred"}
+    `
+  paths: List<Text> = ["W2 J Smith.pdf", "W2 C Smith.pdf", "W2 C Smith (1).pdf"]
+  warning = `"W2 C Smith (1).pdf" counts as Second W-2 in place of the rejected "W2 C Smith.pdf".`
+  expect run_for(list_with(deciding(two_w2s, decisions)), paths) == CommandResult {
+    stdout: ann_is_done.trim_prefix("== ann ==\n"),
+    stderr: checking(`"W2 C Smith.pdf" can't be used: it's blurred.`)
+      + "missing-papers: check a copy from Ann: {warning}\n",
+  }
+}

@@ -52,6 +52,7 @@ pub data Upload {
   has_namesake: Bool = false,  // An earlier revision goes by the same name.
   by_name: Matches,            // What it would match with no decisions.
   ruling: Ruling? = none,
+  resent_for: List<Item> = [],  // The items of the rejected files that it's a fresh copy of.
   has_namesake_by_days: Bool = false,
   as_statement: Frozen<Name>? = none,  // Its name, if a decision made it match an account.
 }
@@ -408,20 +409,34 @@ fn Upload.undated_title(self) -> List<Text> {
   title
 }
 
-fn Upload.is_other_paper_than(self, other: Upload) -> Bool {
+pub fn Upload.is_other_paper_than(self, other: Upload) -> Bool {
   claim result == @is_ruled_apart_from(other)
 
-  (@given_item() is some(item) and other.given_item() is some(other_item) and item != other_item)
+  (items, others) = (@paper_items(), other.paper_items())
+  (not items.is_empty() and not others.is_empty() and not items.any(item => others.has(item)))
     or (@given_days() is some(ours) and other.given_days() is some(theirs) and ours != theirs)
+}
+
+// The items that decisions say its paper is for.
+fn Upload.paper_items(self) -> List<Item> {
+  if @given_item() is some(item) { [item] } else { @resent_for }
 }
 
 // The accountant has said that these are two papers, whatever their names.
 spec fn Upload.is_ruled_apart_from(self, other: Upload) -> Bool {
-  ours = @ruling else return false
-  theirs = other.ruling else return false
-  if ours.taken_from is not none or theirs.taken_from is not none { return false }
-  if ours.days is not none and theirs.days is not none and ours.days != theirs.days { return true }
-  ours.item != theirs.item
+  match (@own_ruling(), other.own_ruling()) {
+    (some(ours), some(theirs)) => ours.item != theirs.item
+      or (ours.days is not none and theirs.days is not none and ours.days != theirs.days)
+    (some(ours), none) => not other.resent_for.is_empty() and not other.resent_for.has(ours.item)
+    (none, some(theirs)) => not @resent_for.is_empty() and not @resent_for.has(theirs.item)
+    (none, none) => not @resent_for.is_empty()
+      and not other.resent_for.is_empty()
+      and every item in @resent_for { not other.resent_for.has(item) }
+  }
+}
+
+spec fn Upload.own_ruling(self) -> Ruling? {
+  if @ruling is some(ruling) and ruling.taken_from is none { ruling } else { none }
 }
 
 // Returns, for each file, the files in other folders that would correct it if they shared a folder.
@@ -506,11 +521,17 @@ fn Upload.order_of_copy(self) -> (Int, Int, Int, Str) {
 pub fn Upload.is_whole_copy_of(self, other: Upload) -> Bool {
   claim result == (@is_copy_of(other) and @file.defect is none)
 
+  @is_same_paper_as(other) and @file.defect is none
+}
+
+// The two are copies, whether or not either is whole.
+pub fn Upload.is_same_paper_as(self, other: Upload) -> Bool {
+  claim result == @is_copy_of(other)
+
   @title == other.title
     and @date() == other.date()
     and @name.revision.rank() == other.name.revision.rank()
     and (@name.years == other.name.years or @years() == other.years())
-    and @file.defect is none
     and not @is_other_paper_than(other)
 }
 
