@@ -1108,3 +1108,15 @@ test "a rejected file's fresh copy isn't the correction of another item's" with 
       + "missing-papers: check a copy from Ann: {warning}\n",
   }
 }
+
+test "a copy doesn't count once its twin is replaced by the days it was given" with scenarios {
+  decision =
+    `{"file": "chase 2026-05.pdf", "item": "Chase", "from": "2026-06-01", "to": "2026-06-30"}`
+  paths: List<Text> = ["chase 2026-05.pdf", "chase 2026-05 (1).pdf", "chase 2026-06 corrected.pdf"]
+  expect printed_for(deciding(chase_only, decision), paths, "--explain") == """
+    "chase 2026-05 (1).pdf" is replaced by "chase 2026-06 corrected.pdf".
+    "chase 2026-05.pdf" is replaced by "chase 2026-06 corrected.pdf".
+    "chase 2026-06 corrected.pdf" counts as Chase, June 2026.
+
+    """
+}
