@@ -107,6 +107,10 @@ type Wording = chase | chase_savings | bank | bank_savings
 type Dates = nothing | year | last_year | unclear | march | april
 type Given = march | april
 
+fn Given.decision(self, path: Str) -> Decision {
+  if self is :march { give_days(path, "03-01", "03-31") } else { give_days(path, "04-01", "04-30") }
+}
+
 // These are in order, from the earliest.
 table Mark  | text: Str {
   original  | ""
@@ -131,8 +135,7 @@ test "a file also replaces, and is replaced, as it would be if it were renamed w
     paths.push(statement.path(at))
     var renamed = statement
     if statement.given is some(month) {
-      (from, to) = if month is :march { ("03-01", "03-31") } else { ("04-01", "04-30") }
-      decisions.push(give_days(paths[at], from, to))
+      decisions.push(month.decision(paths[at]))
       renamed.dates = if month is :march { :march } else { :april }
     }
 
@@ -449,4 +452,17 @@ test "a sentence ends with just one mark, whatever the accountant's words end wi
     "b" can't be used: {words}{ending}
 
     """
+}
+
+test "a second download of a file that's given days never counts, whatever else is sent" (
+  first: Statement,
+  given: Given,
+  others: Statements,
+) {
+  again = Statement { ..first, given: none }
+  correction = Statement { ..again, dates: each(Dates.all), mark: :corrected }
+  statements = [Statement { ..first, given }, again, correction] + others
+  paths = List.filled_by(statements.size, at => statements[at].path(at))
+  decisions = List.filled_by(statements.size, at => statements[at].given?.decision(paths[at]))
+  expect not outcomes(decisions.filter_map(decision => decision), paths)[1].starts_with("counts")
 }
