@@ -30,6 +30,7 @@ pub fn decide(
   find_fresh_copies(edit decided)
   find_namesakes_by_days(edit decided)
   hand_over(edit decided, listed_at)
+  replace_left_copies(edit decided)
   match_fresh_copies(edit decided)
   read_statements(edit decided, client, tax_year, date_order)
   decided
@@ -138,6 +139,32 @@ fn hand_over(edit uploads: List<Upload>, listed_at: [Int?]) {
       }
     }
   }
+}
+
+// Where a file is replaced only by the days that it was given, its undecided copies go with it.
+fn replace_left_copies(edit uploads: List<Upload>) {
+  claim keeps_decisions(uploads, old uploads)
+
+  undecided = uploads.filter(upload => upload.given_item() is none)
+  twins = uploads.filter(upload => {
+    upload.given_item() is not none and undecided.any(other => other.is_same_paper_as(upload))
+  })
+
+  replaced = twins.filter(twin => twin.given_days() is not none and is_replaced(twin, uploads))
+  kept = twins.filter(twin => twin.is_assigned() and not is_replaced(twin, uploads))
+  days = uploads.map(upload => {
+    twin = try replaced.first_where(other => upload.is_same_paper_as(other))
+    is_left = upload.given_item() is none
+      and not kept.any(other => upload.is_same_paper_as(other))
+      and not is_replaced(upload, uploads)
+    if is_left { twin.given_days() } else { none }
+  })
+
+  for file, edit upload in uploads { upload.copied_days = days[file] }
+}
+
+fn is_replaced(upload: Upload, uploads: [Upload]) -> Bool {
+  uploads.any(other => other.corrects(upload))
 }
 
 // A rejected file's copies and corrections match its item, as an empty file's would.

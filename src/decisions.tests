@@ -121,6 +121,10 @@ table Mark  | text: Str {
 data Statement { wording: Wording, dates: Dates, mark: Mark, given: Given? }
 type Statements = List<Statement> where it.size <= 8
 
+fn Statement.has_other_days_than(self, other: Statement) -> Bool {
+  @given is some(ours) and other.given is some(theirs) and ours != theirs
+}
+
 // Its number only makes it a copy.
 fn Statement.path(self, number: Int) -> Text {
   dates = ["", "2026", "2025", "June 5", "2026-03", "April 2026"][Int(@dates)]
@@ -144,13 +148,24 @@ test "a file also replaces, and is replaced, as it would be if it were renamed w
 
   decided = uploads_of(deciding(decisions), paths)
   (plain, renamed) = (uploads_of(deciding([]), paths), uploads_of(deciding([]), new_paths))
-  for a, later in statements {
-    for b, earlier in statements {
-      differ = later.given is some(ours) and earlier.given is some(theirs) and ours != theirs
-      expect decided[a].corrects(decided[b])
-        == (not differ and (plain[a].corrects(plain[b]) or renamed[a].corrects(renamed[b])))
+  files = List.filled_by(statements.size, at => at)
+  corrections = files.map(b => files.filter(a => {
+    not statements[a].has_other_days_than(statements[b])
+      and (plain[a].corrects(plain[b]) or renamed[a].corrects(renamed[b]))
+  }))
+
+  for b, earlier in statements {
+    // A copy that would be the last one left is replaced along with the first that was given days.
+    twins =
+      files.filter(at => statements[at].given is not none and plain[at].is_whole_copy_of(plain[b]))
+    is_left = earlier.given is none
+      and corrections[b].is_empty()
+      and twins.all(at => not corrections[at].is_empty())
+    goes_by = if is_left { twins.first() else b } else { b }
+    for a, later in statements {
+      expect decided[a].corrects(decided[b]) == corrections[goes_by].has(a)
       expect decided[a].is_whole_copy_of(decided[b])
-        == (not differ and plain[a].is_whole_copy_of(plain[b]))
+        == (not later.has_other_days_than(earlier) and plain[a].is_whole_copy_of(plain[b]))
     }
   }
 }

@@ -146,3 +146,9 @@ fn Printed.would_use(self, path: Str) -> Bool {
 
   outcome.starts_with("counts") or outcome == "isn't needed."
 }
+
+test "a skipped correction replaces the copy of a file that it replaces by its days" {
+  paths: List<Text> = ["chase 2026-02", "chase 2026-02 (1)", "chase 2026-03 v2.heic"]
+  expect printed_for(paths, [for_march(paths[0])]).explained[..2]
+    == paths[..2].map(path => "\"{path}\" is replaced by \"{paths[2]}\".")
+}

@@ -53,6 +53,7 @@ pub data Upload {
   by_name: Matches,            // What it would match with no decisions.
   ruling: Ruling? = none,
   resent_for: List<Item> = [],  // The items of the rejected files that it's a fresh copy of.
+  copied_days: Period? = none,  // The days given to a replaced file that it's a copy of.
   has_namesake_by_days: Bool = false,
   as_statement: Frozen<Name>? = none,  // Its name, if a decision made it match an account.
 }
@@ -305,9 +306,12 @@ pub fn Upload.is_corrected_quarter(self) -> Bool {
 pub fn Upload.days(self) -> Period? { @ruling?.days }
 
 // Days that it took over don't change which files it replaces.
-fn Upload.given_days(self) -> Period? {
+pub fn Upload.given_days(self) -> Period? {
   if @has_taken_over() { none } else { @days() }
 }
+
+// A correction for these days replaces it, whatever dates are in its name.
+fn Upload.known_days(self) -> Period? { @given_days() else @copied_days }
 
 fn Upload.has_taken_over(self) -> Bool { @ruling is some(ruling) and ruling.taken_from is not none }
 
@@ -354,7 +358,7 @@ pub fn Upload.corrects(self, other: Upload) -> Bool {
   }
 
   claim if result and @name.dating is :dated(ours) and other.name.dating is :dated(theirs) {
-    ours == theirs or (@given_days() else ours) == (other.given_days() else theirs)
+    ours == theirs or (@given_days() else ours) == (other.known_days() else theirs)
   }
 
   claim if result and @title != other.title {
@@ -390,10 +394,10 @@ pub fn Upload.is_later_namesake_by_days(self, other: Upload) -> Bool {
 }
 
 fn Upload.shares_given_days(self, other: Upload) -> Bool {
-  claim if result { @given_days() is not none or other.given_days() is not none }
+  claim if result { @given_days() is not none or other.known_days() is not none }
 
-  if @given_days() is none and other.given_days() is none { return false }
-  theirs = other.given_days() else other.date() else return false
+  if @given_days() is none and other.known_days() is none { return false }
+  theirs = other.known_days() else other.date() else return false
   if (@given_days() else @date()) is some(ours) { return ours == theirs }
 
   // As in `has_date_of`, what was read as the correction's date may be the statement's.
