@@ -150,8 +150,9 @@ test "a file also replaces, and is replaced, as it would be if it were renamed w
   (plain, renamed) = (uploads_of(deciding([]), paths), uploads_of(deciding([]), new_paths))
   files = List.filled_by(statements.size, at => at)
   corrections = files.map(b => files.filter(a => {
+    has_days = statements[a].given is not none or statements[b].given is not none
     not statements[a].has_other_days_than(statements[b])
-      and (plain[a].corrects(plain[b]) or renamed[a].corrects(renamed[b]))
+      and (plain[a].corrects(plain[b]) or (has_days and renamed[a].corrects(renamed[b])))
   }))
 
   for b, earlier in statements {
@@ -168,6 +169,11 @@ test "a file also replaces, and is replaced, as it would be if it were renamed w
         == (not later.has_other_days_than(earlier) and plain[a].is_whole_copy_of(plain[b]))
     }
   }
+}
+
+test "one file's days don't make two others one paper" {
+  paths: List<Text> = ["chase June 5", "chase v2", "chase 2025"]
+  expect outcomes([give_days(paths[2], "04-01", "04-30")], paths)[0] == outcomes([], paths)[0]
 }
 
 test "a correction takes over a statement's days and its precedence" {
