@@ -176,6 +176,12 @@ test "one file's days don't make two others one paper" {
   expect outcomes([give_days(paths[2], "04-01", "04-30")], paths)[0] == outcomes([], paths)[0]
 }
 
+test "a correction that has its own original leaves alone a file that's given the same days" {
+  paths: List<Text> = ["chase 2026-04", "chase savings 2026-04", "chase savings 2026-04 corrected"]
+  expect outcomes([give_days(paths[0], "04-01", "04-30")], paths)[0]
+    == "counts as chase*, April 2026. Assigned."
+}
+
 test "a correction takes over a statement's days and its precedence" {
   correction = each("chase June v2", "chase 2026-06 v2")
   paths: List<Text> = ["chase June", correction, "chase savings 2026-06 v2"]
