@@ -386,11 +386,12 @@ fn Upload.corrects_by_days(self, other: Upload) -> Bool {
       and (has_all(ours, theirs) or has_all(theirs, ours)))
 }
 
+// It would be a later revision under the same name, if each name had any days that its file is
+// given.
 pub fn Upload.is_later_namesake_by_days(self, other: Upload) -> Bool {
-  @outranks(other)
-    and @shares_given_days(other)
-    and @undated_title() == other.undated_title()
-    and @heeds(other)
+  if not (@outranks(other) and @heeds(other)) { return false }
+  if @given_days() is none and other.known_days() is none { return @is_namesake_of(other) }
+  @shares_given_days(other) and @undated_title() == other.undated_title()
 }
 
 fn Upload.shares_given_days(self, other: Upload) -> Bool {
