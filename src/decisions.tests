@@ -156,19 +156,29 @@ test "a file also replaces, and is replaced, as it would be if it were renamed w
   }))
 
   for b, earlier in statements {
-    // A copy that would be the last one left is replaced along with the first that was given days.
+    // A copy that would be the last one left is replaced by the days given to its first twin.
     twins =
       files.filter(at => statements[at].given is not none and plain[at].is_whole_copy_of(plain[b]))
     is_left = earlier.given is none
       and corrections[b].is_empty()
       and twins.all(at => not corrections[at].is_empty())
-    goes_by = if is_left { twins.first() else b } else { b }
+    expected = if is_left and twins.first() is some(twin) {
+      corrections[twin].filter(a => renamed[a].corrects(renamed[twin]))
+    } else {
+      corrections[b]
+    }
+
     for a, later in statements {
-      expect decided[a].corrects(decided[b]) == corrections[goes_by].has(a)
+      expect decided[a].corrects(decided[b]) == expected.has(a)
       expect decided[a].is_whole_copy_of(decided[b])
         == (not later.has_other_days_than(earlier) and plain[a].is_whole_copy_of(plain[b]))
     }
   }
+}
+
+test "a copy isn't lost to another year's correction, which replaces its twin by name" {
+  paths: List<Text> = ["chase 2026", "chase", "chase 2025 corrected"]
+  expect outcomes([give_days("chase", "04-01", "04-30")], paths)[0] == outcomes([], paths)[0]
 }
 
 test "one file's days don't make two others one paper" {
