@@ -145,9 +145,10 @@ fn hand_over(edit uploads: List<Upload>, listed_at: [Int?]) {
 fn replace_left_copies(edit uploads: List<Upload>) {
   claim keeps_decisions(uploads, old uploads)
 
-  undecided = uploads.filter(upload => upload.given_item() is none)
+  undecided = uploads.filter(upload => upload.given_item() is none).group_by(upload => upload.title)
   twins = uploads.filter(upload => {
-    upload.given_item() is not none and undecided.any(other => other.is_same_paper_as(upload))
+    namesakes = undecided.get(upload.title) else return false
+    upload.given_item() is not none and namesakes.any(other => other.is_same_paper_as(upload))
   })
 
   replaced = twins.filter(twin => twin.given_days() is not none and is_replaced(twin, uploads))
