@@ -1,7 +1,11 @@
 # Notes
 
 ## Open questions
-None.
+- **Should the bugs in REVIEWS.md that no ticket has named be mended?** They keep today's answers. The
+  worst strains rule 3: with no `date_order`, `W2 corrected 02-15-2027.pdf` replaces
+  `W2 corrected 03-04-2027.pdf`, with no warning.
+- **Is `W2 rev 15 Feb 2027.pdf` version 15?** It is, since it has the form of `rev 2 Dec 2026`. So it
+  replaces `W2 rev 3 Mar 2027.pdf` with no warning, though the client may have meant two days.
 
 ## Rules that must always hold
 1. One file never satisfies two separate checklist items.

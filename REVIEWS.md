@@ -1,4 +1,6 @@
 # Reviews
+Each review says what the program did at the time. The bugs that are still open are the first review's
+5 and the second case of its 4, and the second review's 3, 4 and 5.
 
 ## 2027-01-08, at 464dc8d
 I ran about 200 hand-made names and folders through the built program: years beside dates, versions,

@@ -452,8 +452,7 @@ fn ends_in_w2c(words: [Word]) -> Bool {
   words.last_items(3) is [w, two, c] and w.text == "w" and two.text == "2" and c.text == "c"
 }
 
-// Reads the number after a correction's mark, unless it may start a date, as in "corrected
-// 3-15-2026".
+// Reads the number after the mark, unless it may start a date, as in "corrected 3-15-2026".
 fn correction_number(after: [Word]) -> Tenths? {
   word = try after.first()
   if word.kind is not :number { return none }
