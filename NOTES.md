@@ -1,18 +1,12 @@
 # Notes
 
-## Open questions
-- **Should the bugs in REVIEWS.md that no ticket has named be mended?** They keep today's answers. The
-  worst strains rule 3: with no `date_order`, `W2 corrected 02-15-2027.pdf` replaces
-  `W2 corrected 03-04-2027.pdf`, with no warning.
-- **Is `W2 rev 15 Feb 2027.pdf` version 15?** It is, since it has the form of `rev 2 Dec 2026`. So it
-  replaces `W2 rev 3 Mar 2027.pdf` with no warning, though the client may have meant two days.
-
 ## Rules that must always hold
-1. One file never satisfies two separate checklist items.
+1. One file never satisfies two separate checklist items, and no decision makes a file count twice.
 2. An account is complete only when every day of its required period is covered, so one that
    lacks a statement is never called complete.
-3. A superseded document is never chosen over its correction, wherever in its name the correction
-   gives the day that it was made. It never counts because its correction was sent on another day.
+3. A paper never counts once its correction or its later version has come, in any form that README.md
+   gives. That's so on whatever day either was sent, wherever in its name the correction gives the day
+   that it was made, and whatever a decision says of the replaced file.
 4. As many single-document items are filled as the files and the decisions allow.
 5. A request names everything that's missing, and no document or day that's been accepted.
 6. A date that's only partly readable never counts as covering anything.
@@ -22,14 +16,11 @@
    document, unless a decision says that it does.
 9. A rejected file never counts. An assigned file never counts for another item, or for days other
    than those it was given.
-10. No decision makes a file count twice, or count once it's replaced.
-11. Decisions change nothing for a client who has none.
-12. A skipped file never counts.
-13. One client's `skip` changes nothing for another, and skipping changes nothing for a checklist that
-    has no `skip`.
-14. A name with one full day and no other date never covers more than one statement's period, unless a
+10. A skipped file never counts, and one client's `skip` changes nothing for another.
+11. A name with one full day and no other date never covers more than one statement's period, unless a
     decision gives its days.
-15. A paper never counts once its later version has come, in any form that README.md gives.
+
+The limits in README.md are settled answers, even where they strain these rules.
 
 ## Other rules
 - A partial match is a date that uses only part of what a name says, as in `2026-03-45`. Such a name
@@ -70,7 +61,6 @@
 - A corrected statement with no readable period replaces no dated one, except as a document that
   takes its folder's year, but is always asked about. So is one that's empty, unfinished or rejected,
   until a whole copy of it has come.
-- The limits in README.md are settled rules, even where they strain rule 3 or rule 6.
 - Files whose names differ only as a correction's may, or by a number in parentheses or after "copy",
   are one paper. That includes a word that only one of them splits, as with `PayPal`, `Pay-Pal` and
   `paypal`. Any ending of two to five letters is a file type, unless it's a month.
