@@ -1120,3 +1120,116 @@ test "a copy doesn't count once its twin is replaced by the days it was given" w
 
     """
 }
+
+test "a checklist's date_order and not_dates both reach the names" with scenarios {
+  account = one_account("Chase", `"closes": "monthly", "to": "2026-04-30"`)
+  items = account + `, "not_dates": ["1987", "April Diaz"]`
+  list = `{"date_order": "day_first", ` + list_with(items).trim_prefix(`{`)
+  expect run_for(list, ["chase 1987 03-02-2026.pdf", "April Diaz chase 2026-04.pdf"])
+    == CommandResult {
+      stdout: asking_for("""
+        - Chase, statements covering:
+            January 1, 2026 through January 3, 2026
+            February 4, 2026 through March 31, 2026
+        """),
+    }
+}
+
+test "an explanation says when a file had to leave an item to another" with scenarios {
+  items = `
+    "documents": [
+      {"name": "Interest", "patterns": ["*1099*"]}, {"name": "Acme", "patterns": ["*acme*"]}]
+    `
+  expect printed_for(items, ["1099 acme.pdf", "1099 bank.pdf"], "--explain") == """
+    "1099 acme.pdf" counts as Acme. It also matches Interest.
+    "1099 bank.pdf" counts as Interest.
+
+    """
+}
+
+test "a request remarks on no hidden file, and gives a document's own year" with scenarios {
+  with_uploads(["ann/._W2.pdf", "ann/__MACOSX/W2.pdf", "ann/W2.pdf.crdownload"], () => {
+    bob = `
+      {"name": "Bob", "folder": "bob",
+        "documents": [{"name": "Return", "patterns": ["*return*"], "year": 2025}]
+      `
+    write_file("list.json", list_with(one_w2 + "}, " + bob))
+    ann = asking_for("- W-2\n    (\"W2.pdf.crdownload\" is a download that didn't finish.)")
+    expect run_command("list.json up") == CommandResult {
+      stdout: "== ann ==\n{ann}\n== bob ==\n"
+        + asking_for("- Return, for 2025").replace("Ann", "Bob"),
+      stderr: "missing-papers: Bob has no folder \"bob\", so everything is missing\n",
+    }
+  })
+}
+
+test "a correction that matches no pattern is read as its original is" with scenarios {
+  items = `
+    "documents": [{"name": "W-2", "patterns": ["w2*"]}],
+    "accounts": [{"name": "Chase", "patterns": ["chase*"], "closes": "monthly"}]
+    `
+  paths: List<Text> = [
+    "w2 acme 2026.pdf",
+    "2027-02-10 w2 acme corrected.pdf",
+    "2025/chase 2026-01-14.pdf",
+    "2025/2026-01-14 chase corrected.pdf",
+  ]
+  expect printed_for(items, paths, "--explain") == """
+    "2025/2026-01-14 chase corrected.pdf" counts as Chase, December 15, 2025 through January 14, 2026.
+    "2025/chase 2026-01-14.pdf" is replaced by "2025/2026-01-14 chase corrected.pdf".
+    "2027-02-10 w2 acme corrected.pdf" counts as W-2.
+    "w2 acme 2026.pdf" is replaced by "2027-02-10 w2 acme corrected.pdf".
+
+    """
+}
+
+test "a replaced file's copy leaves the month in its name to be asked for" with scenarios {
+  decision =
+    `{"file": "chase 2026-05.pdf", "item": "Chase", "from": "2026-06-01", "to": "2026-06-30"}`
+  items = deciding(one_account("Chase", `"from": "2026-05-01", "to": "2026-06-30"`), decision)
+  paths: List<Text> = ["chase 2026-05.pdf", "chase 2026-05 (1).pdf", "chase 2026-06 corrected.pdf"]
+  expect run_for(list_with(items), paths) == CommandResult {
+    stdout: asking_for("- Chase, statements covering:\n    May 2026"),
+    stderr: checking(`"chase 2026-06 corrected.pdf" takes over Chase from "chase 2026-05.pdf".`),
+  }
+}
+
+test "a request remarks on a skipped correction's original, and on a rejected file" with scenarios {
+  items = deciding(w2_and_mortgage, `{"file": "mortgage.pdf", "reject": "Page 2 is missing."}`)
+  expect run_for(list_skipping(`"*.heic"`, items), ["W2.pdf", "W2 corrected.heic", "mortgage.pdf"])
+    == CommandResult {
+      stdout: asking_for("""
+        - W-2
+            ("W2.pdf" is replaced by "W2 corrected.heic".)
+        - Mortgage
+            ("mortgage.pdf" can't be used: Page 2 is missing.)
+        """),
+      stderr: checking(`"W2 corrected.heic" is skipped by "*.heic".`),
+    }
+}
+
+test "an empty corrected statement is asked for and warned of, though every day is covered"
+    with scenarios {
+  paths: List<Text> = ["chase Jan-Dec 2026.pdf", "empty/chase 2026-03 corrected.pdf"]
+  expect run_for(list_with(chase_only), paths) == CommandResult {
+    stdout: asking_for("""
+      - Chase, the corrected statement again, with its month and year in its name
+          ("chase 2026-03 corrected.pdf" is empty.)
+      """),
+    stderr: checking(`"chase 2026-03 corrected.pdf" is empty.`),
+  }
+}
+
+test "a corrected month with no year may fill a document, with a warning" with scenarios {
+  paths: List<Text> = ["fidelity Jan-Dec 2026.pdf", "fidelity March corrected.pdf"]
+  expect run_for(list_with(fidelity), paths, "--explain") == CommandResult {
+    stdout: """
+      "fidelity Jan-Dec 2026.pdf" counts as Fidelity, January through December 2026. It also matches 1099.
+      "fidelity March corrected.pdf" counts as 1099. It also matches Fidelity.
+
+      """,
+    stderr: checking(
+      `"fidelity March corrected.pdf" counts as 1099. It may be a corrected statement.`
+    ),
+  }
+}
