@@ -3,6 +3,7 @@ import unicode
 import ./checklist { Client, Decision }
 import ./dates { DateOrder }
 import ./folders { is_hidden }
+import ./readings { read_as_statement }
 import ./uploads { Ruling, Upload }
 import ./words { Year }
 
@@ -194,7 +195,7 @@ fn read_statements(
   for edit upload in uploads {
     if upload.ruling?.item is some(:account(_))
         or upload.accounts.size > upload.by_name.accounts.size {
-      upload.as_statement = Frozen.of(upload.read_as_statement(client, tax_year, date_order))
+      upload.as_statement = Frozen.of(read_as_statement(upload, client, tax_year, date_order))
     }
   }
 }

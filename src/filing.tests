@@ -4,8 +4,9 @@ import time { Date }
 import ./checklist { Client }
 import ./dates { DateOrder }
 import ./helpers { client, date, uploads_of }
+import ./readings { identify }
 import ./review { review }
-import ./uploads { File, identify }
+import ./uploads { File }
 import ./words { Year }
 
 type Style = iso | digits | month_first | day_first

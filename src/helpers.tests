@@ -2,7 +2,8 @@ import time { Date }
 import ./checklist { Account, Client, Document }
 import ./decisions { decide }
 import ./periods { Period }
-import ./uploads { File, Upload, identify }
+import ./readings { identify }
+import ./uploads { File, Upload }
 
 pub fn date(text: Str) -> Date { Date.parse(text) else panic("a test's dates are valid") }
 

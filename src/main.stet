@@ -8,9 +8,9 @@ import ./checklist { Checklist, Client, InvalidChecklist, read_checklist }
 import ./decisions { decide, ignored_decisions }
 import ./folders { files_of, is_hidden }
 import ./letter
+import ./readings { identify }
 import ./review { review }
 import ./skips { sift }
-import ./uploads { identify }
 
 // Writes each client a request for the tax papers that are still missing.
 data Options {

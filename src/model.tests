@@ -6,8 +6,9 @@ import ./dates { DateOrder }
 import ./helpers { asked_for, client, date, period, uploads_of }
 import ./letter { request }
 import ./periods { Period, gaps_in }
+import ./readings { identify }
 import ./review { Outcome, review }
-import ./uploads { File, identify }
+import ./uploads { File }
 
 type Style = Int where 0 <= it <= 2
 type Revision = Int where 0 <= it <= 2
