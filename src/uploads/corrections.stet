@@ -1,0 +1,245 @@
+// Which files replace others, as their corrections or later versions.
+part of uploads
+
+// A correction that arrived empty still shows that the original is out of date.
+pub fn Upload.corrects(self, other: Upload) -> Bool {
+  // Adding "corrected" to a name is always enough, and an original never displaces a correction.
+  claim if @title == other.title
+      and @name.dating == other.name.dating
+      and @name.years == other.name.years
+      and not @is_ruled_apart_from(other) {
+    if @name.revision.is_corrected and not other.name.revision.is_corrected { result }
+  }
+
+  claim if other.name.revision.is_corrected and not @name.revision.is_corrected { not result }
+
+  // Under one name, the later revision always replaces the earlier. Nothing else ever does, so
+  // files can't replace each other in a circle and leave none.
+  claim if @goes_by_name_of(other) and @name.revision.is_later_than(other.name.revision) { result }
+  claim if result { @name.revision.is_later_than(other.name.revision) }
+  claim if @is_ruled_apart_from(other) { not result }
+
+  // A paper is never lost to the correction of another year's, another period's or another item's.
+  claim if result {
+    not @is_for_other_years_than(other) or @shares_given_days(other)
+  }
+
+  claim if result and @name.dating is :dated(ours) and other.name.dating is :dated(theirs) {
+    ours == theirs or (@given_days() else ours) == (other.known_days() else theirs)
+  }
+
+  claim if result and @title != other.title {
+    @by_name.documents.any(item => other.by_name.documents.has(item))
+      or @by_name.accounts.any(item => other.by_name.accounts.has(item))
+      or (@shares_given_days(other) and @undated_title() == other.undated_title())
+  }
+
+  @outranks(other)
+    and (@is_namesake_of(other)
+      or (not @has_namesake and @resembles(other))
+      or @corrects_by_days(other))
+    and not @is_other_paper_than(other)
+}
+
+pub fn Upload.outranks(self, other: Upload) -> Bool {
+  @name.revision.rank() > other.name.revision.rank()
+}
+
+pub fn Upload.stands_in_for(self, other: Upload) -> Bool {
+  @is_namesake_of(other) and not other.outranks(self) and @heeds(other)
+}
+
+// A file that isn't skipped is read as if the skipped ones weren't there.
+fn Upload.heeds(self, other: Upload) -> Bool { @is_skipped() or not other.is_skipped() }
+
+// A file that's given days is also compared as if its name gave them, in place of any other date.
+fn Upload.corrects_by_days(self, other: Upload) -> Bool {
+  if not @shares_given_days(other) { return false }
+  (ours, theirs) = (@undated_title(), other.undated_title())
+  shares_item = @by_name.documents.any(item => other.by_name.documents.has(item))
+    or @by_name.accounts.any(item => other.by_name.accounts.has(item))
+  ours == theirs
+    or (not @has_namesake_by_days
+      and shares_item
+      and (has_all(ours, theirs) or has_all(theirs, ours)))
+}
+
+// It would be a later revision under the same name, if each name had any days that its file is
+// given.
+pub fn Upload.is_later_namesake_by_days(self, other: Upload) -> Bool {
+  if not (@outranks(other) and @heeds(other)) { return false }
+  if @given_days() is none and other.known_days() is none { return @is_namesake_of(other) }
+  @shares_given_days(other) and @undated_title() == other.undated_title()
+}
+
+fn Upload.shares_given_days(self, other: Upload) -> Bool {
+  claim if result { @given_days() is not none or other.known_days() is not none }
+
+  if @given_days() is none and other.known_days() is none { return false }
+  theirs = other.known_days() else other.date() else return false
+  if (@given_days() else @date()) is some(ours) { return ours == theirs }
+
+  // As in `has_date_of`, what was read as the correction's date may be the statement's.
+  @name.revision.made_on == theirs and @name.years.is_empty()
+}
+
+fn Upload.undated_title(self) -> List<Text> {
+  var title = copy @title
+  for label in @name.date_labels {
+    if title.find(label) is some(at) { _ = title.remove(at) }
+  }
+
+  title
+}
+
+pub fn Upload.is_other_paper_than(self, other: Upload) -> Bool {
+  claim result == @is_ruled_apart_from(other)
+
+  (items, others) = (@paper_items(), other.paper_items())
+  (not items.is_empty() and not others.is_empty() and not items.any(item => others.has(item)))
+    or (@given_days() is some(ours) and other.given_days() is some(theirs) and ours != theirs)
+}
+
+// The items that decisions say its paper is for.
+fn Upload.paper_items(self) -> List<Item> {
+  if @given_item() is some(item) { [item] } else { @resent_for }
+}
+
+// Returns, for each file, the files in other folders that would correct it if they shared a folder.
+pub fn corrections_elsewhere(uploads: [Upload]) -> List<List<Size>> {
+  var corrections = List.filled(uploads.size, List<Size>())
+  folders = uploads.map(upload => upload.file.folder())
+  if folders.all(folder => folder == folders[0]) { return corrections }
+
+  moved = uploads.map(upload => upload.out_of_folder())
+  lowest = uploads.map(upload => upload.name.revision.number()).min() else first_version
+  for later, correction in moved {
+    if not uploads[later].name.revision.may_replace(lowest) { continue }
+
+    var reworded = List<Size>(), namesake_folders = Set<Text>()
+    for file, other in moved {
+      if folders[file] == folders[later] { continue }
+
+      // It may be later with the folders' marks, or without them.
+      if not (uploads[later].outranks(uploads[file]) or correction.outranks(other)) { continue }
+      if correction.is_namesake_of(other) or correction.is_later_namesake_by_days(other) {
+        corrections[file].push(later)
+        namesake_folders.add(folders[file])
+      } else if (not correction.has_namesake and correction.resembles(other))
+          or correction.corrects_by_days(other) {
+        reworded.push(file)
+      }
+    }
+
+    for file in reworded {
+      if not namesake_folders.has(folders[file]) { corrections[file].push(later) }
+    }
+  }
+
+  for file, edit found in corrections {
+    found.retain(later => not uploads[later].is_other_paper_than(uploads[file]))
+  }
+
+  corrections
+}
+
+fn Upload.out_of_folder(self) -> Upload {
+  own = @name.own
+  name = Name { ..@name, labels: own.labels, years: own.years, revision: own.revision }
+  Upload { ..self, name, title: @own_title }
+}
+
+// The accountant has said that these are two papers, whatever their names.
+spec fn Upload.is_ruled_apart_from(self, other: Upload) -> Bool {
+  match (@own_ruling(), other.own_ruling()) {
+    (some(ours), some(theirs)) => ours.item != theirs.item
+      or (ours.days is not none and theirs.days is not none and ours.days != theirs.days)
+    (some(ours), none) => not other.resent_for.is_empty() and not other.resent_for.has(ours.item)
+    (none, some(theirs)) => not @resent_for.is_empty() and not @resent_for.has(theirs.item)
+    (none, none) => not @resent_for.is_empty()
+      and not other.resent_for.is_empty()
+      and every item in @resent_for { not other.resent_for.has(item) }
+  }
+}
+
+spec fn Upload.own_ruling(self) -> Ruling? {
+  if @ruling is some(ruling) and ruling.taken_from is none { ruling } else { none }
+}
+
+// The names have the same words and the same period, though one may leave out the year, and no
+// decision tells them apart.
+pub spec fn Upload.goes_by_name_of(self, other: Upload) -> Bool {
+  @title == other.title
+    and (@name.dating == other.name.dating
+      or (@name.dating is not :dated(_) and other.name.dating is not :dated(_)))
+    and not are_other_years(@name.years, other.name.years)
+    and not @is_ruled_apart_from(other)
+}
+
+spec fn Upload.is_for_other_years_than(self, other: Upload) -> Bool {
+  are_other_years(@name.years, other.name.years)
+    and (@by_name.documents.is_empty()
+      or other.by_name.documents.is_empty()
+      or are_other_years(@document_years(), other.document_years()))
+}
+
+spec fn are_other_years(years: [Year], others: [Year]) -> Bool {
+  not years.is_empty() and not others.is_empty() and every year in years { not others.has(year) }
+}
+
+fn Upload.is_namesake_of(self, other: Upload) -> Bool {
+  @title == other.title
+    and @has_date_of(other)
+    and (may_share_year(@name.years, other.name.years) or @shares_document(other))
+}
+
+// Clients often reword a name when they send a correction. So two files are taken for one paper if
+// they match the same item, and one name only adds to the other. A statement's dates have to agree.
+fn Upload.resembles(self, other: Upload) -> Bool {
+  shares_document = @shares_document(other)
+  if not (shares_document or @shares_account(other)) { return false }
+  if shares_document and (@adds_date_issued_to(other) or other.adds_date_issued_to(self)) {
+    return true
+  }
+
+  // A later day that's read as when a correction was made leaves its original's date unclear.
+  may_have_same_day =
+    shares_document and @name.revision.made_on is not none and other.name.dating is :unclear
+  is_date_optional =
+    (@by_name.accounts.is_empty() and other.by_name.accounts.is_empty()) or may_have_same_day
+  (@has_date_of(other) or (is_date_optional and (@date() is none or other.date() is none)))
+    and (has_all(@title, other.title) or has_all(other.title, @title))
+}
+
+fn Upload.shares_document(self, other: Upload) -> Bool {
+  @by_name.documents.any(item => other.by_name.documents.has(item))
+    and may_share_year(@document_years(), other.document_years())
+}
+
+fn Upload.shares_account(self, other: Upload) -> Bool {
+  @by_name.accounts.any(item => other.by_name.accounts.has(item))
+    and may_share_year(@name.years, other.name.years)
+}
+
+// As a document, "2025/chase 1099 2026-01-31" has no date but when it was issued.
+fn Upload.adds_date_issued_to(self, other: Upload) -> Bool {
+  not @name.as_document.is_empty() and other.date() is none and has_all(@title, other.title)
+}
+
+// In "chase corrected 2027-01-14", what was read as the correction's date may be the statement's.
+// A document's next correction may then give that day as its own.
+fn Upload.has_date_of(self, other: Upload) -> Bool {
+  @date() == other.date()
+    or (@date() is none and @name.revision.made_on == other.date())
+    or (other.date() is none
+      and other.by_name.accounts.is_empty()
+      and other.name.revision.made_on == @date())
+}
+
+fn may_share_year(years: [Year], others: [Year]) -> Bool {
+  years.is_empty() or others.is_empty() or years.any(year => others.has(year))
+}
+
+fn has_all(whole: [Text], part: [Text]) -> Bool {
+  part.all(label => part.count(each => each == label) <= whole.count(each => each == label))
+}
