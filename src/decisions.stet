@@ -105,7 +105,7 @@ fn find_fresh_copies(edit uploads: List<Upload>) {
   for edit upload in uploads {
     if upload.ruling is not none { continue }
     upload.resent_for = rejected.filter_map(other => {
-      if upload.is_same_paper_as(other) { other.given_item() } else { none }
+      if upload.is_same_paper_as(other) { other.ruling?.item } else { none }
     })
   }
 }
@@ -146,23 +146,24 @@ fn hand_over(edit uploads: List<Upload>, listed_at: [Int?]) {
 fn replace_left_copies(edit uploads: List<Upload>) {
   claim keeps_decisions(uploads, old uploads)
 
-  undecided = uploads.filter(upload => upload.given_item() is none).group_by(upload => upload.title)
+  undecided =
+    uploads.filter(upload => upload.own_decision() is none).group_by(upload => upload.title)
   twins = uploads.filter(upload => {
     namesakes = undecided.get(upload.title) else return false
-    upload.given_item() is not none and namesakes.any(other => other.is_same_paper_as(upload))
+    upload.own_decision() is not none and namesakes.any(other => other.is_same_paper_as(upload))
   })
 
-  replaced = twins.filter(twin => twin.given_days() is not none and is_replaced(twin, uploads))
+  replaced = twins.filter(twin => twin.ruling?.days is not none and is_replaced(twin, uploads))
   kept = twins.filter(twin => twin.is_assigned() and not is_replaced(twin, uploads))
-  days = uploads.map(upload => {
+  rulings = uploads.map(upload => {
     twin = try replaced.first_where(other => upload.is_same_paper_as(other))
-    is_left = upload.given_item() is none
+    is_left = upload.own_decision() is none
       and not kept.any(other => upload.is_same_paper_as(other))
       and not is_replaced(upload, uploads)
-    if is_left { twin.given_days() } else { none }
+    if is_left { twin.ruling } else { none }
   })
 
-  for file, edit upload in uploads { upload.copied_days = days[file] }
+  for file, edit upload in uploads { upload.replaced_twin = rulings[file] }
 }
 
 fn is_replaced(upload: Upload, uploads: [Upload]) -> Bool {

@@ -296,7 +296,7 @@ pub fn fresh_copies(client: Client, review: Review) -> List<Text> {
     rejected
       .filter(
         other => not fresh.is_assigned()
-          and other.given_item() == item
+          and other.own_decision()?.item == item
           and fresh.stands_in_for(other)
       )
       .map(other => {

@@ -281,7 +281,9 @@ spec fn gives_no_period(upload: Upload, client: Client) -> Bool {
 
 // The file is a statement that's dated by the day it closed.
 spec fn may_reach_back(upload: Upload) -> Bool {
-  upload.days() is none and upload.reading().dating is :dated(date) and date.first == date.last
+  upload.ruling?.days is none
+    and upload.reading().dating is :dated(date)
+    and date.first == date.last
 }
 
 spec fn counts_elsewhere(outcome: Outcome, account: Size) -> Bool {
@@ -384,7 +386,7 @@ spec fn has_closing(
   day: Int,
 ) -> Bool {
   upload.accounts.has(account)
-    and (may_reach_back(upload) or upload.days() is not none)
+    and (may_reach_back(upload) or upload.ruling?.days is not none)
     and usual_days(upload, client.accounts[account]) is some(usual)
     and usual.last == day
     and match outcome {
@@ -399,7 +401,7 @@ spec fn are_offers_of(upload: Upload, client: Client, offers: [Offer]) -> Bool {
     offer.account < client.accounts.size
       and upload.accounts.has(offer.account)
       and usual_days(upload, client.accounts[offer.account]) == offer.period
-      and offer.is_exact == (upload.days() is not none)
+      and offer.is_exact == (upload.ruling?.days is not none)
       and offer.closing
         == if offer.is_exact or may_reach_back(upload) { some(offer.period.last) } else { none }
   }
@@ -454,7 +456,7 @@ fn by_preference(uploads: [Upload], client: Client) -> List<Upload> {
   var sorted = uploads.sorted_by(upload => {
     (
       upload.accounts.size,
-      -((upload.days() else upload.reading().date())?.day_count() else 0),
+      -((upload.ruling?.days else upload.reading().date())?.day_count() else 0),
       upload.file.path.size,
       upload.file.path[..],
     )
@@ -563,7 +565,7 @@ fn documents_for(upload: Upload, client: Client, tax_year: Year) -> List<Size> {
 fn offers_of(upload: Upload, client: Client) -> List<Offer> {
   claim are_offers_of(upload, client, result)
 
-  is_exact = upload.days() is not none
+  is_exact = upload.ruling?.days is not none
   has_closing_date = is_exact or upload.reading().date()?.day_count() == 1
   upload.accounts.filter_map(account => {
     period = try usual_days(upload, client.accounts[account])
@@ -580,7 +582,7 @@ fn usual_days(upload: Upload, account: Account) -> Period? {
     else => none
   }
 
-  upload.days() else account.days_covered(try upload.reading().date())
+  upload.ruling?.days else account.days_covered(try upload.reading().date())
 }
 
 fn why_left_over(upload: Upload, placed: Placement, client: Client, tax_year: Year) -> Reason {

@@ -31,27 +31,33 @@ fn File.folder(self) -> Str { @path[..@path.find_last('/') else 0] }
 // What a decision says that a file is.
 pub data Ruling {
   item: Item,
-  days: Period?,
+  days: Period?,             // Exactly the days that it covers, if the decision gives them.
   taken_from: Text? = none,  // The file that it replaces, if the decision isn't its own.
 }
 
+// The positions of some of a client's items.
 pub data Matches { documents: List<Size>, accounts: List<Size> }
 
-// `documents` and `accounts` are the positions of the client's items that the file matches.
-// Corrections and copies go by `name` and `by_name`, so decisions leave those alone.
+// A file counts by its `ruling`, whoever's decision that came from. So any days that it covers in
+// place of its name's are `ruling?.days`. It's compared with other files by `own_decision()`.
 pub data Upload {
   file: File,
+  documents: List<Size>,  // The positions of the items that it may count for.
+  accounts: List<Size>,
+
+  // `identify` settles these, and `decide` leaves them alone. Corrections and copies go by them.
   name: Name,
   title: List<Text>,
-  own_title: List<Text>,  // Its title without its folders' words.
-  documents: List<Size>,
-  accounts: List<Size>,
+  own_title: List<Text>,       // Its title without its folders' words.
+  by_name: Matches,            // What it matches before any decision is applied.
   assumed_year: Year,          // The year that it's taken to be for, if its name gives none.
   has_namesake: Bool = false,  // An earlier revision goes by the same name.
-  by_name: Matches,            // What it would match with no decisions.
+
+  // `decide` fills these in.
   ruling: Ruling? = none,
-  resent_for: List<Item> = [],  // The items of the rejected files that it's a fresh copy of.
-  copied_days: Period? = none,  // The days given to a replaced file that it's a copy of.
+  resent_for: List<Item> = [],    // The items of the rejected files that it's a fresh copy of.
+  replaced_twin: Ruling? = none,  // The decision on a replaced file that it's a copy of.
+  // It would have one, if names gave the days that decisions do.
   has_namesake_by_days: Bool = false,
   as_statement: Frozen<Name>? = none,  // Its name, if a decision made it match an account.
 }
@@ -83,27 +89,15 @@ pub fn Upload.is_corrected_quarter(self) -> Bool {
   @is_unclear_correction() and @reading().has_quarter
 }
 
-// The days that it covers, if a decision says so.
-pub fn Upload.days(self) -> Period? { @ruling?.days }
-
-// Days that it took over don't change which files it replaces.
-pub fn Upload.given_days(self) -> Period? {
-  if @has_taken_over() { none } else { @days() }
-}
-
-// A correction for these days replaces it, whatever dates are in its name.
-fn Upload.known_days(self) -> Period? { @given_days() else @copied_days }
-
 fn Upload.has_taken_over(self) -> Bool { @ruling is some(ruling) and ruling.taken_from is not none }
 
-// The item that its own decision names, whether or not that rejects it.
-pub fn Upload.given_item(self) -> Item? {
-  if @has_taken_over() { none } else { @ruling?.item }
+// What its own decision says, whether or not that rejects it. One that it took over doesn't change
+// which files it replaces or is a copy of.
+pub fn Upload.own_decision(self) -> read Ruling? {
+  if @ruling is some(ruling) and ruling.taken_from is none { ruling } else { none }
 }
 
-pub fn Upload.is_assigned(self) -> Bool {
-  @ruling is not none and not @has_taken_over() and @file.defect is none
-}
+pub fn Upload.is_assigned(self) -> Bool { @own_decision() is not none and @file.defect is none }
 
 // A file that has any goes to its item first. Of a paper's copies, one with the most is kept.
 pub fn Upload.precedence(self) -> Int {

@@ -25,7 +25,9 @@ pub fn Upload.corrects(self, other: Upload) -> Bool {
   }
 
   claim if result and @name.dating is :dated(ours) and other.name.dating is :dated(theirs) {
-    ours == theirs or (@given_days() else ours) == (other.known_days() else theirs)
+    ours == theirs
+      or (@own_ruling()?.days else ours)
+        == (other.own_ruling()?.days else other.replaced_twin?.days else theirs)
   }
 
   claim if result and @title != other.title {
@@ -68,16 +70,26 @@ fn Upload.corrects_by_days(self, other: Upload) -> Bool {
 // given.
 pub fn Upload.is_later_namesake_by_days(self, other: Upload) -> Bool {
   if not (@outranks(other) and @heeds(other)) { return false }
-  if @given_days() is none and other.known_days() is none { return @is_namesake_of(other) }
+  if @given_days_against(other) is (none, none) { return @is_namesake_of(other) }
   @shares_given_days(other) and @undated_title() == other.undated_title()
 }
 
-fn Upload.shares_given_days(self, other: Upload) -> Bool {
-  claim if result { @given_days() is not none or other.known_days() is not none }
+// Returns the days that decisions give a correction, and a file that it may replace. A copy is
+// replaced by its twin's days, but replaces nothing by them.
+fn Upload.given_days_against(self, other: Upload) -> (Period?, Period?) {
+  (@own_decision()?.days, other.own_decision()?.days else other.replaced_twin?.days)
+}
 
-  if @given_days() is none and other.known_days() is none { return false }
-  theirs = other.known_days() else other.date() else return false
-  if (@given_days() else @date()) is some(ours) { return ours == theirs }
+// At least one of the two is given days, and the other is for the same ones.
+fn Upload.shares_given_days(self, other: Upload) -> Bool {
+  claim if result {
+    (@own_ruling()?.days else other.own_ruling()?.days else other.replaced_twin?.days) is not none
+  }
+
+  (given, other_given) = @given_days_against(other)
+  if given is none and other_given is none { return false }
+  theirs = other_given else other.date() else return false
+  if (given else @date()) is some(ours) { return ours == theirs }
 
   // As in `has_date_of`, what was read as the correction's date may be the statement's.
   @name.revision.made_on == theirs and @name.years.is_empty()
@@ -97,12 +109,14 @@ pub fn Upload.is_other_paper_than(self, other: Upload) -> Bool {
 
   (items, others) = (@paper_items(), other.paper_items())
   (not items.is_empty() and not others.is_empty() and not items.any(item => others.has(item)))
-    or (@given_days() is some(ours) and other.given_days() is some(theirs) and ours != theirs)
+    or (@own_decision()?.days is some(ours)
+      and other.own_decision()?.days is some(theirs)
+      and ours != theirs)
 }
 
 // The items that decisions say its paper is for.
 fn Upload.paper_items(self) -> List<Item> {
-  if @given_item() is some(item) { [item] } else { @resent_for }
+  if @own_decision() is some(ruling) { [ruling.item] } else { @resent_for }
 }
 
 // Returns, for each file, the files in other folders that would correct it if they shared a folder.
