@@ -54,6 +54,9 @@ pub data Decision is Json { file: Text, item: Text?, reject: Line?, from: Date?,
 // Items go by their positions.
 pub type Item = document(Size) | account(Size)
 
+// The positions of some of a client's items.
+pub data Matches { documents: List<Size>, accounts: List<Size> }
+
 pub data InvalidChecklist { reason: Text }
 
 pub fn read_checklist(source: [u8]) -> Checklist {

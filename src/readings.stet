@@ -1,11 +1,11 @@
 // Reads each of a client's file names, and finds the items that it matches.
 import unicode
-import ./checklist { Client, Line }
+import ./checklist { Client, Line, Matches }
 import ./dates { DateOrder }
 import ./names { Conventions, Name, read_dated_correction, read_name }
 import ./patterns { items_matching, reasons_to_skip }
 import ./titles { Spellings }
-import ./uploads { File, Matches, Upload }
+import ./uploads { File, Upload }
 import ./words { Year, first_version }
 
 pub fn identify(

@@ -1,8 +1,9 @@
 // What's known of one of a client's files. Its two parts compare one file with another.
 part uploads/copies, uploads/corrections
 
-import ./checklist { Client, Item, Line }
-import ./names { Conventions, Name, read_dated_correction, read_name }
+import ./checklist { Item, Line, Matches }
+import ./papers { Paper, Tie }
+import ./names { Name }
 import ./periods { Period }
 import ./words { Year, first_version }
 
@@ -34,9 +35,6 @@ pub data Ruling {
   days: Period?,             // Exactly the days that it covers, if the decision gives them.
   taken_from: Text? = none,  // The file that it replaces, if the decision isn't its own.
 }
-
-// The positions of some of a client's items.
-pub data Matches { documents: List<Size>, accounts: List<Size> }
 
 // A file counts by its `ruling`, whoever's decision that came from. So any days that it covers in
 // place of its name's are `ruling?.days`. It's compared with other files by `own_decision()`.

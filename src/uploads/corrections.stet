@@ -36,11 +36,26 @@ pub fn Upload.corrects(self, other: Upload) -> Bool {
       or (@shares_given_days(other) and @undated_title() == other.undated_title())
   }
 
-  @outranks(other)
-    and (@is_namesake_of(other)
-      or (not @has_namesake and @resembles(other))
-      or @corrects_by_days(other))
-    and not @is_other_paper_than(other)
+  @outranks(other) and @is_tied_to(other) and not @is_other_paper_than(other)
+}
+
+fn Upload.is_tied_to(self, other: Upload) -> Bool {
+  @paper().tie_to(other.paper()) is not none or @tie_by_days(other) is not none
+}
+
+fn Upload.is_namesake_of(self, other: Upload) -> Bool { @paper().is_namesake_of(other.paper()) }
+
+fn Upload.paper(self) -> Paper {
+  Paper {
+    title: @title,
+    matches: @by_name,
+    has_namesake: @has_namesake,
+    dating: @name.dating,
+    made_on: @name.revision.made_on,
+    years: @name.years,
+    document_years: @document_years(),
+    has_date_issued: not @name.as_document.is_empty(),
+  }
 }
 
 pub fn Upload.outranks(self, other: Upload) -> Bool {
@@ -55,15 +70,12 @@ pub fn Upload.stands_in_for(self, other: Upload) -> Bool {
 fn Upload.heeds(self, other: Upload) -> Bool { @is_skipped() or not other.is_skipped() }
 
 // A file that's given days is also compared as if its name gave them, in place of any other date.
-fn Upload.corrects_by_days(self, other: Upload) -> Bool {
-  if not @shares_given_days(other) { return false }
+// So once the days agree, the names are compared without their dates.
+fn Upload.tie_by_days(self, other: Upload) -> Tie? {
+  if not @shares_given_days(other) { return none }
   (ours, theirs) = (@undated_title(), other.undated_title())
-  shares_item = @by_name.documents.any(item => other.by_name.documents.has(item))
-    or @by_name.accounts.any(item => other.by_name.accounts.has(item))
-  ours == theirs
-    or (not @has_namesake_by_days
-      and shares_item
-      and (has_all(ours, theirs) or has_all(theirs, ours)))
+  paper = Paper { title: ours, matches: @by_name, has_namesake: @has_namesake_by_days }
+  paper.tie_to(Paper { title: theirs, matches: other.by_name })
 }
 
 // It would be a later revision under the same name, if each name had any days that its file is
@@ -71,7 +83,7 @@ fn Upload.corrects_by_days(self, other: Upload) -> Bool {
 pub fn Upload.is_later_namesake_by_days(self, other: Upload) -> Bool {
   if not (@outranks(other) and @heeds(other)) { return false }
   if @given_days_against(other) is (none, none) { return @is_namesake_of(other) }
-  @shares_given_days(other) and @undated_title() == other.undated_title()
+  @tie_by_days(other) == Tie.namesake
 }
 
 // Returns the days that decisions give a correction, and a file that it may replace. A copy is
@@ -91,7 +103,7 @@ fn Upload.shares_given_days(self, other: Upload) -> Bool {
   theirs = other_given else other.date() else return false
   if (given else @date()) is some(ours) { return ours == theirs }
 
-  // As in `has_date_of`, what was read as the correction's date may be the statement's.
+  // As in `Paper.has_date_of`, what was read as the correction's date may be the statement's.
   @name.revision.made_on == theirs and @name.years.is_empty()
 }
 
@@ -136,15 +148,16 @@ pub fn corrections_elsewhere(uploads: [Upload]) -> List<List<Size>> {
 
       // It may be later with the folders' marks, or without them.
       if not (uploads[later].outranks(uploads[file]) or correction.outranks(other)) { continue }
+      if not correction.is_tied_to(other) { continue }
       if correction.is_namesake_of(other) or correction.is_later_namesake_by_days(other) {
         corrections[file].push(later)
         namesake_folders.add(folders[file])
-      } else if (not correction.has_namesake and correction.resembles(other))
-          or correction.corrects_by_days(other) {
+      } else {
         reworded.push(file)
       }
     }
 
+    // A folder that has its namesake would keep it from replacing a reworded name there.
     for file in reworded {
       if not namesake_folders.has(folders[file]) { corrections[file].push(later) }
     }
@@ -199,61 +212,4 @@ spec fn Upload.is_for_other_years_than(self, other: Upload) -> Bool {
 
 spec fn are_other_years(years: [Year], others: [Year]) -> Bool {
   not years.is_empty() and not others.is_empty() and every year in years { not others.has(year) }
-}
-
-fn Upload.is_namesake_of(self, other: Upload) -> Bool {
-  @title == other.title
-    and @has_date_of(other)
-    and (may_share_year(@name.years, other.name.years) or @shares_document(other))
-}
-
-// Clients often reword a name when they send a correction. So two files are taken for one paper if
-// they match the same item, and one name only adds to the other. A statement's dates have to agree.
-fn Upload.resembles(self, other: Upload) -> Bool {
-  shares_document = @shares_document(other)
-  if not (shares_document or @shares_account(other)) { return false }
-  if shares_document and (@adds_date_issued_to(other) or other.adds_date_issued_to(self)) {
-    return true
-  }
-
-  // A later day that's read as when a correction was made leaves its original's date unclear.
-  may_have_same_day =
-    shares_document and @name.revision.made_on is not none and other.name.dating is :unclear
-  is_date_optional =
-    (@by_name.accounts.is_empty() and other.by_name.accounts.is_empty()) or may_have_same_day
-  (@has_date_of(other) or (is_date_optional and (@date() is none or other.date() is none)))
-    and (has_all(@title, other.title) or has_all(other.title, @title))
-}
-
-fn Upload.shares_document(self, other: Upload) -> Bool {
-  @by_name.documents.any(item => other.by_name.documents.has(item))
-    and may_share_year(@document_years(), other.document_years())
-}
-
-fn Upload.shares_account(self, other: Upload) -> Bool {
-  @by_name.accounts.any(item => other.by_name.accounts.has(item))
-    and may_share_year(@name.years, other.name.years)
-}
-
-// As a document, "2025/chase 1099 2026-01-31" has no date but when it was issued.
-fn Upload.adds_date_issued_to(self, other: Upload) -> Bool {
-  not @name.as_document.is_empty() and other.date() is none and has_all(@title, other.title)
-}
-
-// In "chase corrected 2027-01-14", what was read as the correction's date may be the statement's.
-// A document's next correction may then give that day as its own.
-fn Upload.has_date_of(self, other: Upload) -> Bool {
-  @date() == other.date()
-    or (@date() is none and @name.revision.made_on == other.date())
-    or (other.date() is none
-      and other.by_name.accounts.is_empty()
-      and other.name.revision.made_on == @date())
-}
-
-fn may_share_year(years: [Year], others: [Year]) -> Bool {
-  years.is_empty() or others.is_empty() or years.any(year => others.has(year))
-}
-
-fn has_all(whole: [Text], part: [Text]) -> Bool {
-  part.all(label => part.count(each => each == label) <= whole.count(each => each == label))
 }
