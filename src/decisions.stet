@@ -28,11 +28,15 @@ pub fn decide(
 
   prove every file, upload in uploads { is_decided(decided[file], upload, client) }
 
-  find_fresh_copies(edit decided)
+  // These two come first, since `corrects` goes by what they find.
+  tie_to_rejected(edit decided)
   find_namesakes_by_days(edit decided)
+
+  // Corrections take over before copies get their twins' days, or they'd take over by those too.
   hand_over(edit decided, listed_at)
   replace_left_copies(edit decided)
-  match_fresh_copies(edit decided)
+
+  // Only now is it known which files match an account.
   read_statements(edit decided, client, tax_year, date_order)
   decided
 }
@@ -97,16 +101,23 @@ fn with_decision(take upload: Upload, decision: Decision, client: Client) -> Upl
   upload
 }
 
-// A rejected file's fresh copy is a different paper from another item's file, just as that is.
-fn find_fresh_copies(edit uploads: List<Upload>) {
+// A rejected file's fresh copy is a different paper from another item's file, just as that is. Its
+// copies and corrections also match its item, as an empty file's would.
+fn tie_to_rejected(edit uploads: List<Upload>) {
   claim keeps_decisions(uploads, old uploads)
 
-  rejected = uploads.filter(upload => upload.ruling is not none and not upload.is_assigned())
+  rejected = uploads.filter(upload => upload.is_rejected() and upload.ruling is not none)
   for edit upload in uploads {
     if upload.ruling is not none { continue }
     upload.resent_for = rejected.filter_map(other => {
       if upload.is_same_paper_as(other) { other.ruling?.item } else { none }
     })
+
+    for other in rejected {
+      if upload.stands_in_for(other) and not upload.is_other_paper_than(other) {
+        upload.add_items_of(other)
+      }
+    }
   }
 }
 
@@ -168,21 +179,6 @@ fn replace_left_copies(edit uploads: List<Upload>) {
 
 fn is_replaced(upload: Upload, uploads: [Upload]) -> Bool {
   uploads.any(other => other.corrects(upload))
-}
-
-// A rejected file's copies and corrections match its item, as an empty file's would.
-fn match_fresh_copies(edit uploads: List<Upload>) {
-  claim keeps_decisions(uploads, old uploads)
-
-  rejected = uploads.filter(upload => upload.ruling is not none and upload.precedence() == 0)
-  for edit upload in uploads {
-    if upload.ruling is not none { continue }
-    for other in rejected {
-      if upload.stands_in_for(other) and not upload.is_other_paper_than(other) {
-        upload.add_items_of(other)
-      }
-    }
-  }
 }
 
 fn read_statements(

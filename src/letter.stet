@@ -284,7 +284,7 @@ pub fn takeovers(client: Client, review: Review) -> List<Text> {
 // Describes each file that counts for a rejected file's item as its fresh copy. A name such as
 // "photo (1).jpg" may be another paper's.
 pub fn fresh_copies(client: Client, review: Review) -> List<Text> {
-  rejected = review.uploads.filter(upload => upload.file.defect is some(:rejected(_)))
+  rejected = review.uploads.filter(upload => upload.is_rejected())
   files_by_path(review).flat_map(file => {
     fresh = review.uploads[file]
     item = match review.outcomes[file] {

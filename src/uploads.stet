@@ -62,6 +62,8 @@ pub data Upload {
 
 pub fn Upload.is_skipped(self) -> Bool { @file.defect is some(:skipped(_)) }
 
+pub fn Upload.is_rejected(self) -> Bool { @file.defect is some(:rejected(_)) }
+
 pub fn Upload.add_items_of(edit self, other: Upload) {
   for item in other.documents { @documents.push_unique(item) }
   for item in other.accounts { @accounts.push_unique(item) }
