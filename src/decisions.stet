@@ -3,7 +3,8 @@ import unicode
 import ./checklist { Client, Decision }
 import ./dates { DateOrder }
 import ./folders { is_hidden }
-import ./readings { read_as_statement }
+import ./names { Conventions }
+import ./readings { conventions_for, read_for_decided_account }
 import ./uploads { Ruling, Upload }
 import ./words { Year }
 
@@ -37,7 +38,7 @@ pub fn decide(
   replace_left_copies(edit decided)
 
   // Only now is it known which files match an account.
-  read_statements(edit decided, client, tax_year, date_order)
+  read_statements(edit decided, conventions_for(client, tax_year, date_order))
   decided
 }
 
@@ -181,18 +182,13 @@ fn is_replaced(upload: Upload, uploads: [Upload]) -> Bool {
   uploads.any(other => other.corrects(upload))
 }
 
-fn read_statements(
-  edit uploads: List<Upload>,
-  client: Client,
-  tax_year: Year,
-  date_order: DateOrder,
-) {
+fn read_statements(edit uploads: List<Upload>, conventions: Conventions) {
   claim keeps_decisions(uploads, old uploads)
 
   for edit upload in uploads {
     if upload.ruling?.item is some(:account(_))
         or upload.accounts.size > upload.by_name.accounts.size {
-      upload.as_statement = Frozen.of(read_as_statement(upload, client, tax_year, date_order))
+      upload.as_statement = Frozen.of(read_for_decided_account(upload, conventions))
     }
   }
 }

@@ -1,4 +1,8 @@
 // Reads each of a client's file names, and finds the items that it matches.
+//
+// How a name is read depends on the kind of paper, since a statement's later day may be when it
+// closed, and a document's is when it was corrected. Its patterns usually say which kind it is, but
+// a correction may have to go by its original. `chosen_reading` settles that.
 import unicode
 import ./checklist { Client, Line, Matches }
 import ./dates { DateOrder }
@@ -15,72 +19,16 @@ pub fn identify(
   date_order: DateOrder,
   shared_skip: [Line] = [],
 ) -> List<Upload> {
-  // A Mac writes "é" as two characters, and most other systems as one.
-  paths = files.map(file => unicode.nfc(file.intended_path()))
-  documents = items_matching(client.documents.map(item => item.patterns), paths)
-  accounts = items_matching(client.accounts.map(item => item.patterns), paths)
-  skips = reasons_to_skip(files, paths, client, shared_skip)
-  not_dates = client.not_dates.map(text => unicode.nfc(text))
-  conventions = List.filled_by(files.size, at => {
-    Conventions {
-      tax_year,
-      date_order,
-      not_dates,
-      matches_document: not documents[at].is_empty(),
-      matches_account: not accounts[at].is_empty(),
-    }
-  })
+  conventions = conventions_for(client, tax_year, date_order)
+  candidates = candidates_of(files, client, conventions, shared_skip)
+  spellings = spellings_of(candidates)
+  usual = candidates.map(candidate => candidate.read_as(candidate.usual, spellings))
+  dated = dated_corrections(candidates, usual, client, spellings)
+  statements = usual.filter(upload => not upload.accounts.is_empty())
 
-  corrections = List.filled_by(files.size, at => read_dated_correction(paths[at], conventions[at]))
-  readings =
-    List.filled_by(files.size, at => corrections[at] else read_name(paths[at], conventions[at]))
-
-  // A skipped correction has to get the same title as its original.
-  var heeded = List<Name>()
-  lowest = readings.map(name => name.revision.number()).min() else first_version
-  for at, name in readings {
-    if skips[at] is none or name.revision.may_replace(lowest) { heeded.push(name) }
-  }
-
-  spellings = Spellings.of(heeded)
   var uploads = List<Upload>()
-  for at, name in take readings {
-    title = spellings.title_of(name.labels)
-    own_title = spellings.title_of(name.own.labels)
-    uploads.push(Upload {
-      file: File { ..files[at], defect: skips[at] else files[at].defect },
-      name,
-      title,
-      own_title,
-      documents: documents[at],
-      accounts: accounts[at],
-      assumed_year: tax_year,
-      by_name: Matches { documents: documents[at], accounts: accounts[at] },
-    })
-  }
-
-  // That reading is only for a document's correction. A statement's later day may be when it
-  // closed.
-  for at, correction in corrections {
-    if correction is none or is_for_document(uploads[at], uploads) { continue }
-    uploads[at] = read_as(uploads[at], read_name(paths[at], conventions[at]), spellings)
-  }
-
-  date_decided_corrections(edit uploads, corrections, client, spellings)
-
-  // A file that only matches an account by its original has to be read as that is.
-  statements = uploads.filter(upload => not upload.accounts.is_empty())
-  for at, edit upload in uploads {
-    if statements.is_empty() or not upload.accounts.is_empty() { continue }
-    statement = read_as(upload, read_for_account(paths[at], conventions[at]), spellings)
-    if statement.name == upload.name { continue }
-    if not with_namesakes(statement, statements).accounts.is_empty() {
-      upload = statement
-    } else if statement.name.revision.is_doubtful and upload.documents.is_empty() {
-      // It only has an original if its number is a version, so that stays in doubt.
-      matched = with_namesakes(upload, statements).accounts
-      if not matched.is_empty() { upload = Upload { ..statement, accounts: matched } }
-    }
+  for at, upload in take usual {
+    uploads.push(chosen_reading(candidates[at], upload, dated[at], statements, spellings))
   }
 
   by_title = uploads.group_by(upload => upload.title)
@@ -97,81 +45,186 @@ pub fn identify(
   identified
 }
 
-// A correction that matches nothing is also read with the day it was made, if a decision ties it to
-// a document, or ties its original to any item. `corrections` has each file's reading with that
-// day.
-fn date_decided_corrections(
-  edit uploads: List<Upload>,
-  corrections: [Name?],
-  client: Client,
+// Returns the file with the name that it keeps for good. That's the first of these that applies:
+// 1. a statement's reading, if its original matches an account and it doesn't
+// 2. `dated`, the reading with the day that it was made, if `dated_corrections` found one
+// 3. `usual`, the reading for the items that its own patterns match
+//
+// A decision may then match it to an account. It counts there by `read_for_decided_account`, but is
+// still compared by this name.
+fn chosen_reading(
+  candidate: Candidate,
+  take usual: Upload,
+  dated: Upload?,
+  statements: [Upload],
   spellings: Spellings,
-) {
-  if client.decisions.is_empty() { return }
+) -> Upload {
+  upload = dated else usual
+  if statements.is_empty() or not upload.accounts.is_empty() { return upload }
 
-  by_path = Map.of(client.decisions, decision => (decision.path(), client.item_of(decision)))
-  items = uploads.map(upload => {
-    if upload.file.defect is none { try by_path.get(unicode.nfc(upload.file.path)) } else { none }
-  })
+  name = read_for(candidate.path, Conventions { ..candidate.conventions, matches_account: true })
+  if name == upload.name { return upload }
+  statement = candidate.read_as(name, spellings)
+  if statements.any(other => statement.stands_in_for(other)) { return statement }
 
-  // The decided files come first, since the rest go by how those are read.
-  files = List.filled_by(uploads.size, at => Size(at)).sorted_by(at => items[at] is none)
-  decided = files.filter(at => items[at] is not none)
-  statements =
-    files.filter(at => items[at] is some(:account(_)) or not uploads[at].accounts.is_empty())
-  for at in files {
-    correction = corrections[at] else continue
-    if statements.has(at) or not uploads[at].documents.is_empty() { continue }
-
-    (plain, dated) = (uploads[at], read_as(uploads[at], correction, spellings))
-    has_day_of_original = statements.any(other => plain.stands_in_for(uploads[other]))
-      or decided.any(other => {
-        other != at
-          and plain.stands_in_for(uploads[other])
-          and not dated.stands_in_for(uploads[other])
-      })
-
-    is_tied = decided.any(other => other == at or dated.stands_in_for(uploads[other]))
-    if is_tied and not has_day_of_original { uploads[at] = dated }
+  // It only has an original if its number is a version, so that stays in doubt.
+  if name.revision.is_doubtful and upload.documents.is_empty() {
+    accounts = with_namesakes(upload, statements).accounts
+    if not accounts.is_empty() { return Upload { ..statement, accounts } }
   }
+
+  upload
 }
 
-fn read_for_account(path: Str, usual: Conventions) -> Name {
-  conventions = Conventions { ..usual, matches_account: true }
-  if usual.matches_document and read_dated_correction(path, conventions) is some(name) {
+pub fn conventions_for(client: Client, tax_year: Year, date_order: DateOrder) -> Conventions {
+  Conventions { tax_year, date_order, not_dates: client.not_dates.map(text => unicode.nfc(text)) }
+}
+
+// Reads a name for the kinds of item that it matches. Only a document's correction may give the day
+// that it was made anywhere in its name.
+fn read_for(path: Str, conventions: Conventions) -> Name {
+  if conventions.matches_document and read_dated_correction(path, conventions) is some(name) {
     return name
   }
 
   read_name(path, conventions)
 }
 
-// For a file that a decision has matched to an account.
-pub fn read_as_statement(
-  upload: Upload,
-  client: Client,
-  tax_year: Year,
-  date_order: DateOrder,
-) -> Name {
-  read_for_account(unicode.nfc(upload.file.intended_path()), Conventions {
-    tax_year,
-    date_order,
-    not_dates: client.not_dates.map(text => unicode.nfc(text)),
+pub fn read_for_decided_account(upload: Upload, usual: Conventions) -> Name {
+  read_for(unicode.nfc(upload.file.intended_path()), Conventions {
+    ..usual,
     matches_document: not upload.documents.is_empty(),
+    matches_account: true,
   })
 }
 
-fn read_as(upload: Upload, name: Name, spellings: Spellings) -> Upload {
+// What's known of a file before the others are looked at.
+data Candidate {
+  file: File,
+  path: Text,  // As patterns see it.
+  matches: Matches,
+  conventions: Conventions,
+  usual: Name,
+  dated: Name?,  // With the day that it was made, if it has one but matches no document.
+}
+
+fn candidates_of(
+  files: [File],
+  client: Client,
+  shared: Conventions,
+  shared_skip: [Line],
+) -> List<Candidate> {
+  // A Mac writes "é" as two characters, and most other systems as one.
+  paths = files.map(file => unicode.nfc(file.intended_path()))
+  documents = items_matching(client.documents.map(item => item.patterns), paths)
+  accounts = items_matching(client.accounts.map(item => item.patterns), paths)
+  skips = reasons_to_skip(files, paths, client, shared_skip)
+  List.filled_by(files.size, at => {
+    path = paths[at]
+    conventions = Conventions {
+      ..shared,
+      matches_document: not documents[at].is_empty(),
+      matches_account: not accounts[at].is_empty(),
+    }
+
+    usual = read_for(path, conventions)
+    dated = if conventions.matches_document {
+      none
+    } else {
+      read_dated_correction(path, conventions)
+    }
+
+    Candidate {
+      file: File { ..files[at], defect: skips[at] else files[at].defect },
+      path,
+      matches: Matches { documents: documents[at], accounts: accounts[at] },
+      conventions,
+      usual,
+      dated,
+    }
+  })
+}
+
+fn Candidate.read_as(self, take name: Name, spellings: Spellings) -> Upload {
+  title = spellings.title_of(name.labels)
+  own_title = spellings.title_of(name.own.labels)
   Upload {
-    ..upload,
+    file: @file,
+    documents: @matches.documents,
+    accounts: @matches.accounts,
     name,
-    title: spellings.title_of(name.labels),
-    own_title: spellings.title_of(name.own.labels),
+    title,
+    own_title,
+    by_name: @matches,
+    assumed_year: @conventions.tax_year,
   }
 }
 
-// A file that matches nothing itself goes by what its original matches.
-fn is_for_document(upload: Upload, uploads: [Upload]) -> Bool {
-  not upload.documents.is_empty()
-    or (upload.accounts.is_empty() and not with_namesakes(upload, uploads).documents.is_empty())
+// Titles are needed to choose a reading, so spellings can't wait for that. They go by `dated`
+// wherever there is one. A skipped correction has to get the same title as its original.
+fn spellings_of(candidates: [Candidate]) -> Spellings {
+  lowest =
+    candidates.map(each => (each.dated else each.usual).revision.number()).min() else first_version
+  Spellings.of(candidates.filter_map(candidate => {
+    name = candidate.dated else candidate.usual
+    is_skipped = candidate.file.defect is some(:skipped(_))
+    if not is_skipped or name.revision.may_replace(lowest) { name } else { none }
+  }))
+}
+
+// A correction that matches no pattern is read with the day that it was made if its original
+// matches a document, if a decision ties it to a document, or if one ties its original to any item.
+// Returns that reading for each such file.
+fn dated_corrections(
+  candidates: [Candidate],
+  usual: [Upload],
+  client: Client,
+  spellings: Spellings,
+) -> List<Upload?> {
+  possible = candidates.map(candidate => {
+    name = try candidate.dated
+    if candidate.matches.accounts.is_empty() { candidate.read_as(name, spellings) } else { none }
+  })
+
+  var found = possible.map(each => {
+    dated = try each
+    has_original = usual.any(other => not other.documents.is_empty() and dated.stands_in_for(other))
+    if has_original { dated } else { none }
+  })
+
+  if client.decisions.is_empty() { return found }
+
+  by_path = Map.of(client.decisions, decision => (decision.path(), client.item_of(decision)))
+  items = usual.map(upload => {
+    if upload.file.defect is none { try by_path.get(unicode.nfc(upload.file.path)) } else { none }
+  })
+
+  // The decided files come first, since the rest go by how those are read.
+  files = List.filled_by(usual.size, at => Size(at)).sorted_by(at => items[at] is none)
+  decided = files.filter(at => items[at] is not none)
+  statements =
+    files.filter(at => items[at] is some(:account(_)) or not usual[at].accounts.is_empty())
+  for at in files {
+    dated = possible[at] else continue
+    if found[at] is not none or statements.has(at) { continue }
+
+    // The day isn't when it was made if it's what makes this a statement's or a decided file's
+    // name.
+    plain = usual[at]
+    has_day_of_original = statements.any(
+      other => plain.stands_in_for(found[other] else usual[other])
+    )
+      or decided.any(other => {
+        original = found[other] else usual[other]
+        other != at and plain.stands_in_for(original) and not dated.stands_in_for(original)
+      })
+
+    is_tied =
+      decided.any(other => other == at or dated.stands_in_for(found[other] else usual[other]))
+    if is_tied and not has_day_of_original { found[at] = dated }
+  }
+
+  found
 }
 
 // "w2-corrected.pdf" stands in for "w2.pdf", even where a pattern is too exact to match it.

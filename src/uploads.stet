@@ -43,7 +43,8 @@ pub data Upload {
   documents: List<Size>,  // The positions of the items that it may count for.
   accounts: List<Size>,
 
-  // `identify` settles these, and `decide` leaves them alone. Corrections and copies go by them.
+  // Corrections and copies go by these. `identify` settles them, and looks at decisions only to
+  // choose how a name is read. `decide` leaves them alone.
   name: Name,
   title: List<Text>,
   own_title: List<Text>,       // Its title without its folders' words.
