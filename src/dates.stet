@@ -154,7 +154,7 @@ fn continues_run(rest: [Word]) -> Bool {
 
 // Reads one day, month or quarter.
 fn read_single(words: [Word], order: DateOrder) -> Reading? {
-  if words.any(word => word.kind is :doubtful) { return none }
+  if words.any(word => word.kind is :bad_quarter | :version_or_day) { return none }
   match words.map(word => word.kind) {
     [:year(year), :quarter(month)] | [:quarter(month), :year(year)] => {
       first = YearMonth { year, month }

@@ -2,9 +2,10 @@
 // correction.
 import time { Date, DayNumber }
 import ./dates { DateOrder, Run, days_in, runs_in, starts_of_only_day }
+import ./marks { Named, apart_from_mark, blank_out_marks, mark_long_versions, with_versions }
 import ./periods { Period }
-import ./versions { Named, mark_long_versions, version_words, with_versions }
-import ./words { Tenths, Word, Year, first_version, words_of }
+import ./revisions { Revision }
+import ./words { Word, Year, words_of }
 
 // What it takes to read a name.
 pub data Conventions {
@@ -18,73 +19,6 @@ pub data Conventions {
 fn Conventions.is_statement(self) -> Bool { @matches_account and not @matches_document }
 
 pub type Dating = undated | unclear | dated(Period)
-
-// What the marks in a file's name and its folders say, taken together.
-pub data Revision {
-  is_corrected: Bool = false,
-  highest: Tenths? = none,    // The highest number that a mark has, if there are any marks.
-  latest: Period? = none,     // The latest date that a mark has.
-  steps: Tenths = 0,          // The revisions that the marks add up to. "v3 corrected" has 3.0.
-  made_on: Period? = none,    // The date in the file's own name, or else its nearest folder's.
-  is_doubtful: Bool = false,  // A version's number may be the statement's day instead.
-}
-
-pub fn Revision.number(self) -> Tenths { @highest else first_version }
-
-// A copy with a higher rank replaces one with a lower rank.
-pub fn Revision.rank(self) -> (Bool, Int, Int, Int, Int) {
-  no_date = Int.min_value()
-  (@is_corrected, @number(), @latest?.first else no_date, @steps, @made_on?.first else no_date)
-}
-
-// A correction comes after any plain version. Then the higher number is later, and then the later
-// date. Those may come from a mark that both files have, as in a folder named "updated", so then
-// their other marks decide.
-// Claims use this in place of `rank`, so that a slip in that can't change them too.
-pub spec fn Revision.is_later_than(self, other: Revision) -> Bool {
-  if @is_corrected != other.is_corrected { return @is_corrected }
-  (ours, theirs) = (@highest else 10, other.highest else 10)  // An unmarked name is version 1.0.
-  if ours != theirs { return ours > theirs }
-  if starts_after(@latest, other.latest) { return true }
-  if starts_after(other.latest, @latest) { return false }
-  if @steps != other.steps { return @steps > other.steps }
-  starts_after(@made_on, other.made_on)
-}
-
-spec fn starts_after(date: Period?, other: Period?) -> Bool {
-  later = date else return false
-  earlier = other else return true
-  later.first > earlier.first
-}
-
-pub fn Revision.is_original(self) -> Bool { not @is_corrected and @number() <= first_version }
-
-// Even an original replaces a "rev 0". `lowest` is the lowest number among the client's files.
-pub fn Revision.may_replace(self, lowest: Tenths) -> Bool {
-  not @is_original() or @number() > lowest
-}
-
-// Adds the marks of a name that's further down the path.
-fn Revision.followed_by(self, inner: Revision) -> Revision {
-  Revision {
-    is_corrected: @is_corrected or inner.is_corrected,
-    highest: higher_of(@highest, inner.highest),
-    latest: later_of(@latest, inner.latest),
-    steps: @steps + inner.steps,
-    made_on: inner.made_on else @made_on,
-    is_doubtful: @is_doubtful or inner.is_doubtful,
-  }
-}
-
-fn higher_of(number: Tenths?, other: Tenths?) -> Tenths? {
-  first = number else return other
-  max(first, other else first)
-}
-
-fn later_of(date: Period?, other: Period?) -> Period? {
-  first = date else return other
-  if other is some(second) and second.first > first.first { second } else { first }
-}
 
 // What the last name in a path says.
 pub data OwnName { labels: List<Text>, years: List<Year>, revision: Revision }
@@ -105,11 +39,6 @@ pub data Name {
 pub fn Name.date(self) -> Period? {
   if @dating is :dated(period) { period } else { none }
 }
-
-const correction_words: List<Text> = [
-  "corrected", "corrections", "correction", "amended", "amendment", "revised", "revision",
-  "reissued", "updated",
-]
 
 // The words of a file's or a folder's name, with what they say about the revision taken out.
 data Part { words: List<Word>, runs: List<Run> }
@@ -171,7 +100,7 @@ fn Conventions.is_in_stated_year(self, words: [Word], run: Run) -> Bool {
 
 fn Conventions.part_without(self, words: [Word], run: Run) -> Part {
   var rest = copy words
-  for edit word in rest[run.start..run.end] { blank_out(edit word) }
+  for edit word in rest[run.start..run.end] { word.blank_out() }
   Part { words: rest, runs: runs_in(rest, @date_order) }
 }
 
@@ -297,7 +226,7 @@ fn words_in(text: Str, named: Named, conventions: Conventions) -> List<Word> {
   for phrase in conventions.not_dates { mark_as_labels(edit words, words_of(phrase)) }
   for at in 1..words.size {
     if words[at - 1].text == "copy" and starts_with_lone_number(words[at..]) {
-      blank_out(edit words[at])
+      words[at].blank_out()
     }
   }
 
@@ -378,19 +307,6 @@ fn without_copy_numbers(text: Str) -> Text {
   kept
 }
 
-// "acmecorrected" is two words, but "uncorrected" is one.
-fn apart_from_mark(word: Word) -> List<Word> {
-  for mark in correction_words {
-    (before, some(after)) = word.text.cut_text(mark) else continue
-    if before.ends_with("un") { continue }
-    return [before, mark[..], after]
-      .filter(text => not text.is_empty())
-      .map(text => { Word { text, joint: word.joint } })
-  }
-
-  [word]
-}
-
 fn mark_as_labels(edit words: List<Word>, phrase: [Word]) {
   texts = words.map(word => word.text)
   wanted = phrase.map(word => word.text)
@@ -401,73 +317,11 @@ fn mark_as_labels(edit words: List<Word>, phrase: [Word]) {
   }
 }
 
-// A blank word says nothing, but still keeps its neighbors apart.
-fn blank_out(edit word: Word) { word = Word { text: "", joint: word.joint } }
-
 // Moves the date when a correction was made into the revision.
 fn blank_out_date_made(edit words: List<Word>, made: Run, edit revision: Revision) {
   date = made.period else panic("only a date that can be read says when a correction was made")
-  revision.made_on = date
-  revision.latest = later_of(revision.latest, date)
-  for edit word in words[made.start..made.end] { blank_out(edit word) }
-}
-
-// Moves marks such as "corrected" and "v2" into the revision, and returns where each one ends.
-fn blank_out_marks(edit words: List<Word>, edit revision: Revision) -> List<Size> {
-  var ends = List<Size>()
-  for at in 0..words.size {
-    // A doubtful version is a correction. Its number stays, and leaves the date unclear.
-    if words.get(at + 1)?.kind is some(:doubtful) and version_words.has(words[at].text) {
-      revision.is_doubtful = true
-      revision.is_corrected = true
-      revision.steps += 1
-      continue
-    }
-
-    is_correction = correction_words.has(words[at].text) or ends_in_w2c(words[..at + 1])
-    number = if is_correction {
-      correction_number(words[at + 1..])
-    } else {
-      version_number(words[at + 1..])
-    }
-
-    if not is_correction and number is none { continue }
-
-    revision.is_corrected = revision.is_corrected or is_correction
-    count = number else first_version
-    revision.highest = higher_of(revision.highest, count)
-
-    // Even "revision 0" is a step past a name that lacks it.
-    revision.steps += if is_correction { max(count, 1) } else { count - first_version }
-    end = at + if number is not none or words.get(at + 1)?.text == "on" { 2 } else { 1 }
-    for edit word in words[at..end] { blank_out(edit word) }
-    ends.push(end)
-  }
-
-  ends
-}
-
-// Form W-2c corrects a W-2.
-fn ends_in_w2c(words: [Word]) -> Bool {
-  words.last_items(3) is [w, two, c] and w.text == "w" and two.text == "2" and c.text == "c"
-}
-
-// Reads the number after the mark, unless it may start a date, as in "corrected 3-15-2026".
-fn correction_number(after: [Word]) -> Tenths? {
-  word = try after.first()
-  if word.kind is not :number { return none }
-  if after.get(1) is some(next) and next.joint is not :other and next.is_part_of_date() {
-    // A month needs two digits, so "corrected 3 2026" has none. But "corrected 3-2026" may be the
-    // correction of a paper that's named "3-2026".
-    is_before_year = next.kind is :year(_) and next.joint == word.joint
-    if word.text.size > 1 or not (word.joint is :nothing or is_before_year) { return none }
-  }
-
-  10 * try word.text.to_int()
-}
-
-fn version_number(after: [Word]) -> Tenths? {
-  if after.first()?.kind is some(:version(number)) { number } else { none }
+  revision.add_date_made(date)
+  for edit word in words[made.start..made.end] { word.blank_out() }
 }
 
 fn Part.is_only_years(self, run: Run) -> Bool {

@@ -1,5 +1,6 @@
 import time
 import ./helpers { Piece, date, period }
+import ./words { first_version }
 
 fn read(path: Str, not_dates: List<Text> = []) -> Name {
   read_name(path, Conventions { tax_year: 2026, not_dates })

@@ -15,11 +15,12 @@ pub type Joint = nothing | space | dash | other
 pub type Kind =
   | year(Year)
   | number               // One or two digits, or a version's three.
-  | doubtful             // A number that may be something else, so no date is read with it.
   | month                // Its name, in full or cut short.
   | quarter(time.Month)  // It holds the quarter's first month.
+  | bad_quarter          // The digits of "Q05". No date is read with them.
   | through              // A word that joins the two ends of a range.
   | version(Tenths)      // The number after a word such as "rev".
+  | version_or_day       // Such a number that may be a statement's day. No date is read with it.
   | label                // Anything else.
 
 // `text` is in lower case, and `separator` is the joint as it's written.
@@ -34,6 +35,9 @@ pub fn Word.distance(self) -> Int {
     else => if @joint is :space { 3 } else { 4 }
   }
 }
+
+// A blank word says nothing, but still keeps its neighbors apart.
+pub fn Word.blank_out(edit self) { self = Word { text: "", joint: @joint } }
 
 pub fn Word.is_part_of_date(self) -> Bool { @kind is not :through | :version(_) | :label }
 
@@ -148,7 +152,7 @@ fn add_number(edit words: List<Word>, piece: Word, after: [Word]) {
 
     // "Q05" is no quarter, but it isn't May either.
     if previous.text == "q" and piece.joint is :nothing and piece.text.size == 2 {
-      words.push(Word { ..piece, kind: :doubtful })
+      words.push(Word { ..piece, kind: :bad_quarter })
       return
     }
   }

@@ -1,9 +1,87 @@
-// Tells the number after a word such as "rev" from the start of a date.
+// Finds the marks in a name, such as "corrected" and "v2", and reads their numbers.
+//
+// A number after a mark may start a date instead. `with_versions` settles that for a version's word
+// before any date is read, and `correction_number` for the other marks as they're taken out.
 import ./dates { DateOrder, is_day, runs_in }
-import ./words { Kind, Word }
+import ./revisions { Revision }
+import ./words { Kind, Tenths, Word, first_version }
+
+const correction_words: List<Text> = [
+  "corrected", "corrections", "correction", "amended", "amendment", "revised", "revision",
+  "reissued", "updated",
+]
 
 // These only mark a copy if they have a number.
-pub const version_words: List<Text> = ["v", "ver", "version", "rev"]
+const version_words: List<Text> = ["v", "ver", "version", "rev"]
+
+// Even "revision 0" is this far past a name that lacks it, and so is a version that's in doubt.
+const least_step: Tenths = 1
+
+// "acmecorrected" is two words, but "uncorrected" is one.
+pub fn apart_from_mark(word: Word) -> List<Word> {
+  for mark in correction_words {
+    (before, some(after)) = word.text.cut_text(mark) else continue
+    if before.ends_with("un") { continue }
+    return [before, mark[..], after]
+      .filter(text => not text.is_empty())
+      .map(text => { Word { text, joint: word.joint } })
+  }
+
+  [word]
+}
+
+// Moves the marks into the revision, and returns where each one ends.
+pub fn blank_out_marks(edit words: List<Word>, edit revision: Revision) -> List<Size> {
+  var ends = List<Size>()
+  for at in 0..words.size {
+    after = words[at + 1..]
+
+    // A doubtful version is a correction. Its number stays, and leaves the date unclear.
+    if after.first()?.kind is some(:version_or_day) {
+      revision.is_doubtful = true
+      revision.is_corrected = true
+      revision.steps += least_step
+      continue
+    }
+
+    var end = at + 2
+    if correction_words.has(words[at].text) or ends_in_w2c(words[..at + 1]) {
+      given = correction_number(after)
+      number = given else first_version
+      revision.is_corrected = true
+      revision.add_mark(number, steps: max(number, least_step))
+      if given is none and after.first()?.text != "on" { end = at + 1 }
+    } else if after.first()?.kind is some(:version(number)) {
+      revision.add_mark(number, steps: number - first_version)
+    } else {
+      continue
+    }
+
+    for edit word in words[at..end] { word.blank_out() }
+    ends.push(end)
+  }
+
+  ends
+}
+
+// Form W-2c corrects a W-2.
+fn ends_in_w2c(words: [Word]) -> Bool {
+  words.last_items(3) is [w, two, c] and w.text == "w" and two.text == "2" and c.text == "c"
+}
+
+// Reads the number after the mark, unless it may start a date, as in "corrected 3-15-2026".
+fn correction_number(after: [Word]) -> Tenths? {
+  word = try after.first()
+  if word.kind is not :number { return none }
+  if after.get(1) is some(next) and next.joint is not :other and next.is_part_of_date() {
+    // A month needs two digits, so "corrected 3 2026" has none. But "corrected 3-2026" may be the
+    // correction of a paper that's named "3-2026".
+    is_before_year = next.kind is :year(_) and next.joint == word.joint
+    if word.text.size > 1 or not (word.joint is :nothing or is_before_year) { return none }
+  }
+
+  10 * try word.text.to_int()
+}
 
 // Whose name it is. That settles a number that could be a version or a day.
 pub type Named = folder | document | statement
@@ -17,16 +95,16 @@ pub fn mark_long_versions(edit words: List<Word>) {
   }
 }
 
-// Gives each such number the kind `version` or `doubtful`, unless it's part of a date. A version
-// takes in the digit after its point.
+// Gives each such number the kind `version` or `version_or_day`, unless it's part of a date. A
+// version takes in the digit after its point.
 pub fn with_versions(take words: List<Word>, named: Named, order: DateOrder) -> List<Word> {
   for at in reverse 1..words.size {
     if words[at].kind is not :number or not version_words.has(words[at - 1].text) { continue }
 
     if not has_tenth(words[at..]) {
       words[at].kind = kind_of_whole(words[at..], named, order)
-    } else if named is :statement and may_be_day(words[at + 1..], order) {
-      words[at].kind = :doubtful
+    } else if named is :statement and is_day_of_month_after(words[at + 1..], order) {
+      words[at].kind = :version_or_day
     } else {
       tenth = words.remove(at + 1)
       words[at].kind = :version(10 * value_of(words[at]) + value_of(tenth))
@@ -47,16 +125,16 @@ fn kind_of_whole(words: [Word], named: Named, order: DateOrder) -> Kind {
   version = Kind.version(10 * value_of(words[0]))
   if is_plainly_version(words) { return version }
 
-  if may_be_version_or_day(words, order) {
+  if reads_both_ways(words, order) {
     if named is :document and not is_written_as_day(words) { return version }
-    if named is :statement and words[0].joint is not :nothing { return :doubtful }
+    if named is :statement and words[0].joint is not :nothing { return :version_or_day }
   }
 
-  if may_start_date(words, order) { :number } else { version }
+  if belongs_to_date(words, order) { :number } else { version }
 }
 
 // After "rev", "2 March 2026" is a day, or else the second version of March's paper.
-fn may_be_version_or_day(words: [Word], order: DateOrder) -> Bool {
+fn reads_both_ways(words: [Word], order: DateOrder) -> Bool {
   // A range of days can't do without its first number.
   starts_range = runs_in(words, order)[0].period is some(days) and days.day_count() > 1
 
@@ -66,7 +144,7 @@ fn may_be_version_or_day(words: [Word], order: DateOrder) -> Bool {
     and number.joint is not :dash
     and month.joint is :dash
     and year.joint is :dash
-  not starts_range and not is_joined and may_be_day(words, order)
+  not starts_range and not is_joined and is_day_of_month_after(words, order)
 }
 
 // The digits of "rev 03102026" or "rev 3.10.2026" plainly belong together.
@@ -79,7 +157,7 @@ fn is_written_as_day(words: [Word]) -> Bool {
 }
 
 // The first word could be a day of the month that follows it.
-fn may_be_day(words: [Word], order: DateOrder) -> Bool {
+fn is_day_of_month_after(words: [Word], order: DateOrder) -> Bool {
   number = words[0]
   rest = words[1..runs_in(words, order)[0].end]
   match rest.map(word => word.kind) {
@@ -109,7 +187,7 @@ fn is_plainly_version(words: [Word]) -> Bool {
 }
 
 // The first word may belong to the date that follows it, even if that date can't be read.
-fn may_start_date(words: [Word], order: DateOrder) -> Bool {
+fn belongs_to_date(words: [Word], order: DateOrder) -> Bool {
   run = runs_in(words, order)[0]
   if run.period is not none or words[1].joint is :nothing { return true }
 
