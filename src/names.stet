@@ -1,5 +1,7 @@
 // What a file's name says about it: which paper it is, for which dates, and whether it's a
 // correction.
+part names/years
+
 import time { Date, DayNumber }
 import ./dates { DateOrder, Run, days_in, runs_in, starts_of_only_day }
 import ./marks { Named, apart_from_mark, blank_out_marks, mark_long_versions, with_versions }
@@ -21,12 +23,18 @@ fn Conventions.is_statement(self) -> Bool { @matches_account and not @matches_do
 pub type Dating = undated | unclear | dated(Period)
 
 // What the last name in a path says.
-pub data OwnName { labels: List<Text>, years: List<Year>, revision: Revision }
+pub data OwnName {
+  labels: List<Text>,
+  years: List<Year>,
+  document_years: List<Year>,
+  revision: Revision,
+}
 
 pub data Name {
   labels: List<Text>,  // The words that say which paper this is, along with any fillers.
-  years: List<Year>,
-  as_document: List<Year>,  // Its years for a document, where those differ from an account's.
+  years: List<Year>,   // An account's, if it matches one, and otherwise a document's.
+  document_years: List<Year>,
+  has_date_issued: Bool,  // An account goes by its date, but for a document that gives no year.
   dating: Dating,
   day_beside_year: Date?,   // A day that gives no period, because a year runs into it.
   has_quarter: Bool,        // Its own name has one, even if that gives no period.
@@ -40,32 +48,38 @@ pub fn Name.date(self) -> Period? {
   if @dating is :dated(period) { period } else { none }
 }
 
-// The words of a file's or a folder's name, with what they say about the revision taken out.
-data Part { words: List<Word>, runs: List<Run> }
+// The words of a file's or a folder's name, with what they say about the revision taken out. It's
+// read as if it also stated `filed_years`.
+data Part { words: List<Word>, runs: List<Run>, filed_years: List<Year> = [] }
 
-pub fn read_name(path: Str, conventions: Conventions) -> Name { read_path(path, conventions, none) }
+// The same, before anything is taken out or any date is read.
+data Draft { words: List<Word>, filed_years: List<Year> = [] }
+
+pub fn read_name(path: Str, conventions: Conventions) -> Name {
+  read_path(path, own_draft(path, conventions), conventions, none)
+}
 
 // Reads a correction's one day after the tax year as when it was made, wherever that day stands. If
 // the name has no such year, one day after the year that it states will do.
 // Returns none for any other name.
 pub fn read_dated_correction(path: Str, conventions: Conventions) -> Name? {
-  var words = own_words(path, conventions)
-  years = years_in(words)
+  draft = own_draft(path, conventions)
+  years = draft.words.filter_map(word => word.year()) + draft.filed_years
   has_later_year = years.any(year => year > conventions.tax_year)
   if not has_later_year and years.size < 2 { return none }
 
   // A mark's own number, as in "v2 Feb 2027", is no part of a day.
-  var revision = Revision {}
-  _ = blank_out_marks(edit words, edit revision)
-  [made] = days_in(words, conventions.date_order).filter(run => {
+  var unmarked = copy draft, revision = Revision {}
+  _ = blank_out_marks(edit unmarked.words, edit revision)
+  [made] = days_in(unmarked.words, conventions.date_order).filter(run => {
     if has_later_year {
       run.period is some(day) and conventions.is_after_tax_year(day)
     } else {
-      conventions.is_after_stated_year(words, run)
+      conventions.is_after_stated_year(unmarked, run)
     }
   }) else return none
 
-  name = read_path(path, conventions, made)
+  name = read_path(path, draft, conventions, made)
   if name.revision.is_original() { none } else { name }
 }
 
@@ -74,9 +88,9 @@ fn Conventions.is_after_tax_year(self, date: Period) -> Bool {
 }
 
 // The rest of the words say which year the paper is for, and this date is in a later one.
-fn Conventions.is_after_stated_year(self, words: [Word], run: Run) -> Bool {
+fn Conventions.is_after_stated_year(self, draft: Draft, run: Run) -> Bool {
   date = run.period else return false
-  stated = @part_without(words, run).stated_years()
+  stated = @part_without(draft.words, run).stated_years() + draft.filed_years
   stated.max() is some(year) and Date.from_day_number(date.first).year > year
 }
 
@@ -91,11 +105,10 @@ fn Conventions.day_at(self, words: [Word], start: Size) -> Run? {
   days.first_where(day => day.start == start)
 }
 
-fn Conventions.is_in_stated_year(self, words: [Word], run: Run) -> Bool {
-  run.period is some(date)
-    and @part_without(words, run)
-      .stated_years()
-      .any(year => year == Date.from_day_number(date.first).year)
+fn Conventions.is_in_stated_year(self, draft: Draft, run: Run) -> Bool {
+  date = run.period else return false
+  stated = @part_without(draft.words, run).stated_years() + draft.filed_years
+  stated.any(year => year == Date.from_day_number(date.first).year)
 }
 
 fn Conventions.part_without(self, words: [Word], run: Run) -> Part {
@@ -108,18 +121,23 @@ fn Conventions.part_without(self, words: [Word], run: Run) -> Part {
 // when the file was sent. They never give a period, since a folder for one quarter may hold a
 // statement for one month.
 // `made` is where the file's own name says when it was made, if that's already known.
-fn read_path(path: Str, conventions: Conventions, made: Run?) -> Name {
+fn read_path(path: Str, draft: Draft, conventions: Conventions, made: Run?) -> Name {
   var revision = Revision {}, labels = List<Text>(), years = List<Year>()
   var sent_on: DayNumber? = none
   for folder in folders_in(path) {
     var marks = Revision {}
-    var part = read_part(words_in(folder, :folder, conventions), conventions, none, edit marks)
+    var part = read_part(
+      Draft { words: words_in(folder, :folder, conventions) },
+      conventions,
+      none,
+      edit marks,
+    )
     revision = revision.followed_by(marks)
 
     // A folder's date may be when its files were sent, but nobody sends a paper before its year.
-    given = conventions.document_years(part)
+    given = part.years_for_document(conventions)
     if not part.stated_years().is_empty() or given.any(year => year < conventions.tax_year) {
-      years = if conventions.is_statement() { part.own_years() } else { given }
+      years = if conventions.is_statement() { part.years_for_account() } else { given }
     }
 
     sent_on = part.take_day_sent(conventions) else sent_on
@@ -127,26 +145,30 @@ fn read_path(path: Str, conventions: Conventions, made: Run?) -> Name {
   }
 
   var marks = Revision {}
-  words = own_words(path, conventions)
-  part = read_part(words, conventions, made, edit marks)
-  document_years = conventions.document_years(part)
-  own_years = if conventions.matches_account { part.own_years() } else { document_years }
-
-  var as_document = List<Year>()
-  if conventions.matches_account { as_document = years_gained(words, path, conventions) }
-  if as_document.is_empty() and document_years != own_years { as_document = document_years }
-
+  part = read_part(draft, conventions, made, edit marks)
   dating = part.dating()
-  own = OwnName {
+  document_years = part.years_for_document(conventions)
+  var own = OwnName {
     labels: part.labels(keeps_dates: dating is :unclear),
-    years: own_years,
+    years: document_years,
+    document_years,
     revision: marks,
+  }
+
+  // A file that matches an account keeps its own dates, so only as a document is it filed by year.
+  var has_date_issued = false
+  if conventions.matches_account {
+    own.years = part.years_for_account()
+    filed = filed_years_of(draft.words, path, conventions)
+    has_date_issued = not filed.is_empty() or own.document_years != own.years
+    if not filed.is_empty() { own.document_years = filed }
   }
 
   Name {
     labels: labels + own.labels,
     years: if own.years.is_empty() { years } else { own.years },
-    as_document,
+    document_years: if own.document_years.is_empty() { years } else { own.document_years },
+    has_date_issued,
     dating,
     day_beside_year: part.day_beside_year(),
     has_quarter: part.words.any(word => word.kind is :quarter(_)),
@@ -162,53 +184,22 @@ fn folders_in(path: Str) -> List<Str> {
   folders.split('/').list()
 }
 
-// Returns the words of the last name in the path.
-fn own_words(path: Str, conventions: Conventions) -> List<Word> {
+// Returns the last name in the path.
+fn own_draft(path: Str, conventions: Conventions) -> Draft {
   name = without_file_type(path.cut_last('/').1 else path)
-  if conventions.matches_account { return words_in(name, :statement, conventions) }
-
-  words = words_in(name, :document, conventions)
-  gained = years_gained(words, path, conventions)
-  words + gained.map(year => Word { text: "{year}", joint: :other, kind: :year(year) })
-}
-
-// A form is issued after its year, so a name with only a later date gains the year it's filed
-// under.
-fn years_gained(words: [Word], path: Str, conventions: Conventions) -> List<Year> {
-  latest = years_in(words).max() else return []
-  filed = years_filed_under(path, conventions)
-  year = filed.max() else return []
-  if latest > year and conventions.is_only_dated_after(words, year) { filed } else { [] }
-}
-
-fn years_in(words: [Word]) -> List<Year> {
-  words.filter_map(word => if word.kind is :year(year) { year } else { none })
-}
-
-// Goes by the nearest folder that has a year apart from any date.
-fn years_filed_under(path: Str, conventions: Conventions) -> List<Year> {
-  for folder in reverse folders_in(path) {
-    var part = conventions.unmarked(words_in(folder, :folder, conventions))
-    _ = part.take_day_sent(conventions)
-    years = conventions.years_apart_from_dates(part)
-    if not years.is_empty() { return years }
+  if conventions.matches_account {
+    return Draft { words: words_in(name, :statement, conventions) }
   }
 
-  []
-}
-
-// A mark's own number, as in "v2 Feb 2027", is no part of a date.
-fn Conventions.unmarked(self, take words: List<Word>) -> Part {
-  var revision = Revision {}
-  _ = blank_out_marks(edit words, edit revision)
-  runs = runs_in(words, @date_order)
-  Part { words, runs }
+  words = words_in(name, :document, conventions)
+  filed_years = filed_years_of(words, path, conventions)
+  Draft { words, filed_years }
 }
 
 // Takes each day after the tax year out of a folder's words, and returns the latest.
 fn Part.take_day_sent(edit self, conventions: Conventions) -> DayNumber? {
   var days = List<DayNumber>()
-  while @years(@runs).any(year => year > conventions.tax_year) {
+  while @years_in(@runs).any(year => year > conventions.tax_year) {
     found = days_in(@words, conventions.date_order)
     run = found.first_where(each => each.period is some(day) and conventions.is_after_tax_year(day))
       else break
@@ -252,26 +243,27 @@ fn without_file_type(path: Str) -> Str {
 }
 
 fn read_part(
-  take words: List<Word>,
+  take draft: Draft,
   conventions: Conventions,
   made: Run?,
   edit revision: Revision,
 ) -> Part {
-  if made is some(run) { blank_out_date_made(edit words, run, edit revision) }
+  if made is some(run) { blank_out_date_made(edit draft.words, run, edit revision) }
 
-  mark_ends = blank_out_marks(edit words, edit revision)
+  mark_ends = blank_out_marks(edit draft.words, edit revision)
 
   // A document that states its year has no need of a day in it, so that dates the mark before it.
   if not conventions.matches_account and not revision.is_original() {
     for end in mark_ends {
-      if conventions.day_at(words, end) is some(day) and conventions.is_in_stated_year(words, day) {
-        blank_out_date_made(edit words, day, edit revision)
+      if conventions.day_at(draft.words, end) is some(day)
+          and conventions.is_in_stated_year(draft, day) {
+        blank_out_date_made(edit draft.words, day, edit revision)
       }
     }
   }
 
-  var runs = runs_in(words, conventions.date_order)
-  part = Part { words, runs }
+  var runs = runs_in(draft.words, conventions.date_order)
+  part = Part { words: draft.words, filed_years: draft.filed_years, runs }
 
   // So does any other date just after a mark, unless it could be the paper's own.
   if made is none
@@ -279,17 +271,22 @@ fn read_part(
       and runs[at].period is some(date) {
     has_own_date = runs.count(run => not part.is_only_years(run)) > 1
     is_later =
-      conventions.is_after_tax_year(date) or conventions.is_after_stated_year(words, runs[at])
+      conventions.is_after_tax_year(date) or conventions.is_after_stated_year(draft, runs[at])
 
     // Nothing is corrected before its period starts.
-    others = Part { words, runs: runs.filter(run => run != runs[at]) }
+    others = Part {
+      words: draft.words,
+      filed_years: draft.filed_years,
+      runs: runs.filter(run => run != runs[at]),
+    }
+
     is_too_early = others.dating() is :dated(own) and date.last < own.first
     if (has_own_date or is_later) and not is_too_early {
-      blank_out_date_made(edit words, runs.remove(at), edit revision)
+      blank_out_date_made(edit draft.words, runs.remove(at), edit revision)
     }
   }
 
-  Part { words, runs }
+  Part { words: draft.words, filed_years: draft.filed_years, runs }
 }
 
 // A browser saves a second download of "w2.pdf" as "w2 (1).pdf".
@@ -324,121 +321,9 @@ fn blank_out_date_made(edit words: List<Word>, made: Run, edit revision: Revisio
   for edit word in words[made.start..made.end] { word.blank_out() }
 }
 
-fn Part.is_only_years(self, run: Run) -> Bool {
-  @words[run.start..run.end].all(word => word.kind is :year(_))
-}
-
-fn Part.years(self, runs: [Run]) -> List<Year> {
-  var years = List<Year>()
-  for run in runs {
-    for word in @words[run.start..run.end] {
-      if word.kind is :year(year) { years.push_unique(year) }
-    }
-
-    if end_of_span(@words[run.start..run.end]) is some(year) { years.push_unique(year) }
-  }
-
-  years.sorted()
-}
-
-// "2025-26" ends in 2026, but "2011-12" is a month.
-fn end_of_span(words: [Word]) -> Year? {
-  [first, last] = words else return none
-  :year(year) = first.kind else return none
-  next = try Year.of(year + 1)
-  if last.joint is :dash and last.text.to_int() == next % 100 and next % 100 > 12 {
-    next
-  } else {
-    none
-  }
-}
-
-// Returns the years that stand alone, or beside a later date, which is when the paper was saved.
-fn Part.stated_years(self) -> List<Year> {
-  var years = @years(@runs.filter(run => @is_only_years(run)))
-  for run in @runs {
-    if @year_beside_date(run) is some((year, date))
-        and Date.from_day_number(date.first).year > year {
-      years.push_unique(year)
-    }
-  }
-
-  years.sorted()
-}
-
-fn Part.own_years(self) -> List<Year> {
-  stated = @stated_years()
-  if stated.is_empty() { @years(@runs) } else { stated }
-}
-
-// The day when a document was saved gives it no year.
-fn Conventions.document_years(self, part: Part) -> List<Year> {
-  rest = @without_day_saved(part) else return part.own_years()
-  elsewhere = rest.years(rest.runs)
-  stated = part.stated_years().filter(year => elsewhere.has(year))
-  if stated.is_empty() { elsewhere } else { stated }
-}
-
-// A name's only full day is when the paper was saved, if there's an earlier year elsewhere.
-// Returns none for any other name.
-fn Conventions.without_day_saved(self, part: Part) -> Part? {
-  [earliest, _, ..] = part.years(part.runs) else return none
-
-  // Most papers are saved just after the tax year, so that settles which year is the day's.
-  (start, year) = try starts_of_only_day(part.words, part.runs)
-    .map(at => (at, years_in(part.words[at..at + 3])[0]))
-    .min_by(((_, each)) => (each - (@tax_year + 1)).abs())
-  if year == earliest { return none }
-  @part_without(part.words, Run { start, end: start + 3, period: none })
-}
-
-// Unlike `stated_years`, these include a span such as "2025-26", a year that a stray number runs
-// into, and one beside a date that isn't later.
-fn Conventions.years_apart_from_dates(self, whole: Part) -> List<Year> {
-  rest = @without_day_saved(whole)
-  part = rest else whole
-  var years = List<Year>()
-  for run in part.runs {
-    may_be_day =
-      rest is none and part.words[run.start..run.end].count(word => word.is_part_of_date()) >= 3
-    if part.is_only_years(run) or (run.period is none and not may_be_day) {
-      years.append(part.years([run]))
-    } else if part.year_beside_date(run) is some((year, _)) {
-      years.push(year)
-    }
-  }
-
-  years
-}
-
-// In "2025 2026-01-31", a year runs into a date. If either end could be that year, as in
-// "2025 Jan 2026", it's the earlier.
-fn Part.year_beside_date(self, run: Run) -> (Year, Period)? {
-  if run.period is not none { return none }
-  words = @words[run.start..run.end]
-  var splits = List<(Year, Period)>()
-  for (end, rest) in [(words.first(), words[1..]), (words.last(), words[..words.size - 1])] {
-    some(:year(year)) = end?.kind else continue
-    for order in [DateOrder.month_first, :day_first] {
-      if runs_in(rest, order) is [only] and only.period is some(date) { splits.push((year, date)) }
-    }
-  }
-
-  splits.min_by(((year, _)) => year)
-}
-
 fn Part.day_beside_year(self) -> Date? {
   dates = @runs.filter_map(run => (try @year_beside_date(run)).1)
   Date.from_day_number((try dates.first_where(date => date.day_count() == 1)).first)
-}
-
-// The words have a date that's after the year, none before it, and no year apart from them.
-fn Conventions.is_only_dated_after(self, words: [Word], year: Year) -> Bool {
-  part = @unmarked(words)
-  starts = part.runs.filter_map(run => part.years([run]).min())
-  starts.any(start => start > year)
-    and starts.all(start => start >= year)
-    and @years_apart_from_dates(part).is_empty()
 }
 
 // A name is dated only if it has one date, and nothing else in it looks like part of another.
@@ -448,8 +333,8 @@ fn Part.dating(self) -> Dating {
   [date] = dates else return :unclear
   period = date.period else return :unclear
 
-  stated = @years(@runs.filter(run => @is_only_years(run)))
-  if stated.is_empty() or @years(dates).any(year => stated.has(year)) {
+  alone = @years_in(@runs.filter(run => @is_only_years(run))) + @filed_years
+  if alone.is_empty() or @years_in(dates).any(year => alone.has(year)) {
     :dated(period)
   } else {
     :unclear

@@ -302,8 +302,8 @@ spec fn fits(upload: Upload, document: Size, client: Client, tax_year: Year) -> 
   document < client.documents.size
     and upload.documents.has(document)
     and (upload.ruling is not none
-      or upload.document_years().is_empty()
-      or upload.document_years().has(client.documents[document].year else tax_year))
+      or upload.name.document_years.is_empty()
+      or upload.name.document_years.has(client.documents[document].year else tax_year))
 }
 
 pub spec fn suits_an_item(upload: Upload, client: Client, tax_year: Year) -> Bool {
@@ -556,7 +556,7 @@ pub fn could_count(upload: Upload, client: Client, tax_year: Year) -> Bool {
 // A name that gives no year is taken to be for the right one.
 fn documents_for(upload: Upload, client: Client, tax_year: Year) -> List<Size> {
   if upload.ruling is not none { return upload.documents }
-  years = upload.document_years()
+  years = upload.name.document_years
   upload.documents.filter(
     item => years.is_empty() or years.has(client.documents[item].year else tax_year)
   )

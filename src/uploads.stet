@@ -104,8 +104,3 @@ pub fn Upload.is_assigned(self) -> Bool { @own_decision() is not none and @file.
 pub fn Upload.precedence(self) -> Int {
   if @is_assigned() { 2 } else if @has_taken_over() { 1 } else { 0 }
 }
-
-// A file that matches an account too keeps its own dates for that.
-pub fn Upload.document_years(self) -> [Year] {
-  if @name.as_document.is_empty() { @name.years } else { @name.as_document }
-}

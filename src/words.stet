@@ -39,6 +39,10 @@ pub fn Word.distance(self) -> Int {
 // A blank word says nothing, but still keeps its neighbors apart.
 pub fn Word.blank_out(edit self) { self = Word { text: "", joint: @joint } }
 
+pub fn Word.year(self) -> Year? {
+  if @kind is :year(year) { year } else { none }
+}
+
 pub fn Word.is_part_of_date(self) -> Bool { @kind is not :through | :version(_) | :label }
 
 pub fn words_of(name: Str, is_statement: Bool = false) -> List<Word> {

@@ -53,8 +53,8 @@ fn Upload.paper(self) -> Paper {
     dating: @name.dating,
     made_on: @name.revision.made_on,
     years: @name.years,
-    document_years: @document_years(),
-    has_date_issued: not @name.as_document.is_empty(),
+    document_years: @name.document_years,
+    has_date_issued: @name.has_date_issued,
   }
 }
 
@@ -172,7 +172,14 @@ pub fn corrections_elsewhere(uploads: [Upload]) -> List<List<Size>> {
 
 fn Upload.out_of_folder(self) -> Upload {
   own = @name.own
-  name = Name { ..@name, labels: own.labels, years: own.years, revision: own.revision }
+  name = Name {
+    ..@name,
+    labels: own.labels,
+    years: own.years,
+    document_years: own.document_years,
+    revision: own.revision,
+  }
+
   Upload { ..self, name, title: @own_title }
 }
 
@@ -207,7 +214,7 @@ spec fn Upload.is_for_other_years_than(self, other: Upload) -> Bool {
   are_other_years(@name.years, other.name.years)
     and (@by_name.documents.is_empty()
       or other.by_name.documents.is_empty()
-      or are_other_years(@document_years(), other.document_years()))
+      or are_other_years(@name.document_years, other.name.document_years))
 }
 
 spec fn are_other_years(years: [Year], others: [Year]) -> Bool {
