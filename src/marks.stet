@@ -64,6 +64,13 @@ pub fn blank_out_marks(edit words: List<Word>, edit revision: Revision) -> List<
   ends
 }
 
+// A mark's own number, as in "v2 Feb 2027", is no part of a date.
+pub fn without_marks(words: [Word]) -> List<Word> {
+  var rest = copy words, revision = Revision {}
+  _ = blank_out_marks(edit rest, edit revision)
+  rest
+}
+
 // Form W-2c corrects a W-2.
 fn ends_in_w2c(words: [Word]) -> Bool {
   words.last_items(3) is [w, two, c] and w.text == "w" and two.text == "2" and c.text == "c"

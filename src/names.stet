@@ -1,10 +1,12 @@
 // What a file's name says about it: which paper it is, for which dates, and whether it's a
 // correction.
-part names/years
+part names/made, names/years
 
 import time { Date, DayNumber }
 import ./dates { DateOrder, Run, days_in, runs_in, starts_of_only_day }
-import ./marks { Named, apart_from_mark, blank_out_marks, mark_long_versions, with_versions }
+import ./marks {
+  Named, apart_from_mark, blank_out_marks, mark_long_versions, with_versions, without_marks,
+}
 import ./periods { Period }
 import ./revisions { Revision }
 import ./words { Word, Year, words_of }
@@ -59,56 +61,12 @@ pub fn read_name(path: Str, conventions: Conventions) -> Name {
   read_path(path, own_draft(path, conventions), conventions, none)
 }
 
-// Reads a correction's one day after the tax year as when it was made, wherever that day stands. If
-// the name has no such year, one day after the year that it states will do.
-// Returns none for any other name.
+// Reads a correction that gives the day it was made anywhere in its name. Returns none for any
+// other name.
 pub fn read_dated_correction(path: Str, conventions: Conventions) -> Name? {
   draft = own_draft(path, conventions)
-  years = draft.words.filter_map(word => word.year()) + draft.filed_years
-  has_later_year = years.any(year => year > conventions.tax_year)
-  if not has_later_year and years.size < 2 { return none }
-
-  // A mark's own number, as in "v2 Feb 2027", is no part of a day.
-  var unmarked = copy draft, revision = Revision {}
-  _ = blank_out_marks(edit unmarked.words, edit revision)
-  [made] = days_in(unmarked.words, conventions.date_order).filter(run => {
-    if has_later_year {
-      run.period is some(day) and conventions.is_after_tax_year(day)
-    } else {
-      conventions.is_after_stated_year(unmarked, run)
-    }
-  }) else return none
-
-  name = read_path(path, draft, conventions, made)
+  name = read_path(path, draft, conventions, try draft.day_made_anywhere(conventions))
   if name.revision.is_original() { none } else { name }
-}
-
-fn Conventions.is_after_tax_year(self, date: Period) -> Bool {
-  Date.from_day_number(date.first).year > @tax_year
-}
-
-// The rest of the words say which year the paper is for, and this date is in a later one.
-fn Conventions.is_after_stated_year(self, draft: Draft, run: Run) -> Bool {
-  date = run.period else return false
-  stated = @part_without(draft.words, run).stated_years() + draft.filed_years
-  stated.max() is some(year) and Date.from_day_number(date.first).year > year
-}
-
-// Returns the day that starts at this word, if one does.
-fn Conventions.day_at(self, words: [Word], start: Size) -> Run? {
-  runs = runs_in(words, @date_order)
-  run = try runs.first_where(each => each.start == start)
-
-  // Once a year after it is cut off, a day's parts needn't be joined alike.
-  has_year_after = run.end == start + 4 and words[start + 3].kind is :year(_)
-  days = days_in(words[..if has_year_after { start + 3 } else { run.end }], @date_order)
-  days.first_where(day => day.start == start)
-}
-
-fn Conventions.is_in_stated_year(self, draft: Draft, run: Run) -> Bool {
-  date = run.period else return false
-  stated = @part_without(draft.words, run).stated_years() + draft.filed_years
-  stated.any(year => year == Date.from_day_number(date.first).year)
 }
 
 fn Conventions.part_without(self, words: [Word], run: Run) -> Part {
@@ -120,7 +78,7 @@ fn Conventions.part_without(self, words: [Word], run: Run) -> Part {
 // `path` is below the client's folder. The folders in it can give a year, mark a correction and say
 // when the file was sent. They never give a period, since a folder for one quarter may hold a
 // statement for one month.
-// `made` is where the file's own name says when it was made, if that's already known.
+// `draft` is the file's own name, and `made` is its `day_made_anywhere`, if that's to be heeded.
 fn read_path(path: Str, draft: Draft, conventions: Conventions, made: Run?) -> Name {
   var revision = Revision {}, labels = List<Text>(), years = List<Year>()
   var sent_on: DayNumber? = none
@@ -201,8 +159,7 @@ fn Part.take_day_sent(edit self, conventions: Conventions) -> DayNumber? {
   var days = List<DayNumber>()
   while @years_in(@runs).any(year => year > conventions.tax_year) {
     found = days_in(@words, conventions.date_order)
-    run = found.first_where(each => each.period is some(day) and conventions.is_after_tax_year(day))
-      else break
+    run = found.first_where(each => conventions.is_after_tax_year(each)) else break
     days.push(run.period?.first else panic("a day has a period"))
     self = conventions.part_without(@words, run)
   }
@@ -242,53 +199,6 @@ fn without_file_type(path: Str) -> Str {
   if is_type { stem } else { path }
 }
 
-fn read_part(
-  take draft: Draft,
-  conventions: Conventions,
-  made: Run?,
-  edit revision: Revision,
-) -> Part {
-  if made is some(run) { blank_out_date_made(edit draft.words, run, edit revision) }
-
-  mark_ends = blank_out_marks(edit draft.words, edit revision)
-
-  // A document that states its year has no need of a day in it, so that dates the mark before it.
-  if not conventions.matches_account and not revision.is_original() {
-    for end in mark_ends {
-      if conventions.day_at(draft.words, end) is some(day)
-          and conventions.is_in_stated_year(draft, day) {
-        blank_out_date_made(edit draft.words, day, edit revision)
-      }
-    }
-  }
-
-  var runs = runs_in(draft.words, conventions.date_order)
-  part = Part { words: draft.words, filed_years: draft.filed_years, runs }
-
-  // So does any other date just after a mark, unless it could be the paper's own.
-  if made is none
-      and runs.find_where(run => mark_ends.has(run.start)) is some(at)
-      and runs[at].period is some(date) {
-    has_own_date = runs.count(run => not part.is_only_years(run)) > 1
-    is_later =
-      conventions.is_after_tax_year(date) or conventions.is_after_stated_year(draft, runs[at])
-
-    // Nothing is corrected before its period starts.
-    others = Part {
-      words: draft.words,
-      filed_years: draft.filed_years,
-      runs: runs.filter(run => run != runs[at]),
-    }
-
-    is_too_early = others.dating() is :dated(own) and date.last < own.first
-    if (has_own_date or is_later) and not is_too_early {
-      blank_out_date_made(edit draft.words, runs.remove(at), edit revision)
-    }
-  }
-
-  Part { words: draft.words, filed_years: draft.filed_years, runs }
-}
-
 // A browser saves a second download of "w2.pdf" as "w2 (1).pdf".
 fn without_copy_numbers(text: Str) -> Text {
   var kept = ""
@@ -312,13 +222,6 @@ fn mark_as_labels(edit words: List<Word>, phrase: [Word]) {
     if texts[start..end] != wanted { continue }
     for edit word in words[start..end] { word.kind = :label }
   }
-}
-
-// Moves the date when a correction was made into the revision.
-fn blank_out_date_made(edit words: List<Word>, made: Run, edit revision: Revision) {
-  date = made.period else panic("only a date that can be read says when a correction was made")
-  revision.add_date_made(date)
-  for edit word in words[made.start..made.end] { word.blank_out() }
 }
 
 fn Part.day_beside_year(self) -> Date? {

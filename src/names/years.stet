@@ -134,10 +134,8 @@ fn Part.year_beside_date(self, run: Run) -> (Year, Period)? {
   splits.min_by(((year, _)) => year)
 }
 
-// A mark's own number, as in "v2 Feb 2027", is no part of a date.
-fn Conventions.unmarked(self, take words: List<Word>) -> Part {
-  var revision = Revision {}
-  _ = blank_out_marks(edit words, edit revision)
-  runs = runs_in(words, @date_order)
-  Part { words, runs }
+fn Conventions.unmarked(self, words: [Word]) -> Part {
+  rest = without_marks(words)
+  runs = runs_in(rest, @date_order)
+  Part { words: rest, runs }
 }
