@@ -2,7 +2,6 @@
 import unicode
 import ./checklist { Client, Decision }
 import ./dates { DateOrder }
-import ./folders { is_hidden }
 import ./names { Conventions }
 import ./readings { conventions_for, read_for_decided_account }
 import ./uploads { Ruling, Upload }
@@ -197,29 +196,4 @@ fn follow(edit upload: Upload, take ruling: Ruling) {
   upload.documents = if ruling.item is :document(document) { [document] } else { [] }
   upload.accounts = if ruling.item is :account(account) { [account] } else { [] }
   upload.ruling = ruling
-}
-
-// Says why each decision that `decide` ignores has no file to apply to.
-pub fn ignored_decisions(uploads: [Upload], client: Client) -> List<Text> {
-  if client.decisions.is_empty() { return [] }
-
-  by_path = files_by_path(uploads)
-  client.decisions.filter_map(decision => {
-    why = if by_path.get(decision.path()) is some(files) {
-      (try files.filter_map(file => uploads[file].file.defect).first()).description()
-    } else if decision.file.split('/').any(name => is_hidden(name) and name is not "." | "..") {
-      Text("is hidden")
-    } else {
-      Text("isn't a file in their folder")
-    }
-
-    "\"{decision.file}\" {why}."
-  })
-}
-
-// Two files share a path if they differ only in how their accents are encoded.
-fn files_by_path(uploads: [Upload]) -> Map<Text, List<Size>> {
-  List
-    .filled_by(uploads.size, file => Size(file))
-    .group_by(file => unicode.nfc(uploads[file].file.path))
 }

@@ -1,6 +1,6 @@
 import ./checklist { Decision }
-import ./helpers { asked_for, client, date, uploads_of }
-import ./letter { explanation, fresh_copies, request }
+import ./helpers { asked_for, client, date, printed_of, uploads_of }
+import ./letter { explanation, request }
 import ./review { review }
 
 fn assign(file: Str, item: Str) -> Decision {
@@ -244,8 +244,8 @@ test "a rejected file's fresh copy matches its item" {
 }
 
 fn copies_to_check(decisions: List<Decision>, paths: List<Text>) -> List<Text> {
-  ann = deciding(decisions)
-  fresh_copies(ann, review(ann, 2026, uploads_of(ann, paths)))
+  printed_of(deciding(decisions), paths).warnings
+    .filter_map(warning => Text(try warning.strip_prefix("check a copy from Ann: ")))
 }
 
 test "a fresh copy is warned of when it counts for the rejected file's item" {

@@ -1,9 +1,13 @@
 import time { Date }
 import ./checklist { Account, Client, Document }
 import ./decisions { decide }
+import ./letter { explanation, request }
 import ./periods { Period }
 import ./readings { identify }
+import ./review { review }
+import ./skips { sift }
 import ./uploads { File, Upload }
+import ./warnings { warnings_for }
 
 pub fn date(text: Str) -> Date { Date.parse(text) else panic("a test's dates are valid") }
 
@@ -24,16 +28,32 @@ pub fn client(documents: List<Text>, accounts: List<Text> = []) -> Client {
 }
 
 // A file whose name starts with "empty/" is empty, and that isn't part of its path.
-pub fn uploads_of(client: Client, paths: List<Text>) -> List<Upload> {
-  files = paths.map(path => {
+fn files_at(paths: List<Text>) -> List<File> {
+  paths.map(path => {
     if path.strip_prefix("empty/") is some(rest) {
       File { path: rest, defect: :empty }
     } else {
       File { path }
     }
   })
+}
 
-  decide(identify(files, client, 2026, :unknown), client, 2026, :unknown)
+pub fn uploads_of(client: Client, paths: List<Text>) -> List<Upload> {
+  decide(identify(files_at(paths), client, 2026, :unknown), client, 2026, :unknown)
+}
+
+pub data Printed { request: Text, explained: List<Text>, warnings: List<Text> }
+
+// Returns all that the command prints for these files, without the time that it takes to run it.
+pub fn printed_of(client: Client, paths: List<Text>) -> Printed {
+  identified = identify(files_at(paths), client, 2026, :unknown)
+  sifted = sift(decide(identified, client, 2026, :unknown), client, 2026)
+  found = review(client, 2026, sifted.reviewed)
+  Printed {
+    request: request(client, 2026, found),
+    explained: explanation(client, found, sifted.left_out).lines().map(line => Text(line)),
+    warnings: warnings_for(client, identified, found, sifted.left_out),
+  }
 }
 
 // Leaves out the greeting and the remarks on files.

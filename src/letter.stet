@@ -1,10 +1,10 @@
 // Puts a review into words: a request for the client, and an explanation for the accountant.
 part proofs/letter
 
-import printf
-import ./checklist { Client, Item, Line }
+import ./checklist { Client, Line }
 import ./review { Review }
-import ./uploads { Upload, corrections_elsewhere }
+import ./sentences { sentence, why_left_out }
+import ./uploads { Upload }
 import ./words { Year, first_version }
 
 pub fn request(client: Client, tax_year: Year, review: Review) -> Text {
@@ -140,7 +140,7 @@ fn document_lines(client: Client, review: Review, position: Size) -> List<Text> 
   heading: List<Text> = [
     if document.year is some(year) { "- {document.name}, for {year}" } else { "- {document.name}" },
   ]
-  files = files_by_path(review).filter(file => review.uploads[file].documents.has(position))
+  files = review.files_by_path().filter(file => review.uploads[file].documents.has(position))
   heading + remarks_on(client, review, files)
 }
 
@@ -153,7 +153,7 @@ fn account_lines(client: Client, review: Review, position: Size) -> List<Text> {
 
   name = client.accounts[position].name
   gaps = review.gaps[position]
-  files = files_by_path(review).filter(file => review.uploads[file].accounts.has(position))
+  files = review.files_by_path().filter(file => review.uploads[file].accounts.has(position))
   if gaps.is_empty() {
     wanted = files.filter(file => is_wanted_again(review, file))
     if wanted.is_empty() { return [] }
@@ -209,11 +209,6 @@ pub fn explanation(client: Client, review: Review, left_out: [Upload] = []) -> T
   lines.map(((_, line)) => "{line}\n").join("")
 }
 
-fn why_left_out(upload: Upload) -> Text {
-  why = upload.file.defect else panic("only skipped files are left out")
-  "{quoted(upload.file.path)} {why.description()}."
-}
-
 fn other_matches(client: Client, review: Review, file: Size) -> List<Line> {
   var documents = review.uploads[file].documents, accounts = review.uploads[file].accounts
   match review.outcomes[file] {
@@ -225,135 +220,3 @@ fn other_matches(client: Client, review: Review, file: Size) -> List<Line> {
   documents.map(item => client.documents[item].name)
     + accounts.map(item => client.accounts[item].name)
 }
-
-// Describes each correction that went unused. It may belong to a file that was counted, under a
-// name too different to tell.
-pub fn stray_corrections(client: Client, review: Review) -> List<Text> {
-  files_by_path(review)
-    .filter(file => {
-      not review.uploads[file].reading().revision.is_original()
-        and review.outcomes[file] is :unused(reason)
-        and reason is not :superseded(_) | :repeats(_)
-    })
-    .map(file => sentence(client, review, file))
-}
-
-// Describes each correction that matches an item but was left out of the review, unless a copy or a
-// later revision of it counts.
-pub fn skipped_corrections(review: Review, left_out: [Upload]) -> List<Text> {
-  counted = files_by_path(review).filter(file => review.outcomes[file] is not :unused(_))
-  left_out
-    .filter(skipped => {
-      not skipped.name.revision.is_original()
-        and not (skipped.by_name.documents.is_empty() and skipped.by_name.accounts.is_empty())
-        and not counted.any(file => {
-          review.uploads[file].is_whole_copy_of(skipped) or review.uploads[file].corrects(skipped)
-        })
-    })
-    .sorted_by(skipped => skipped.file.path[..])
-    .map(skipped => why_left_out(skipped))
-}
-
-// Describes each correction that fills a document, though it may be a statement's.
-pub fn possible_statements(client: Client, review: Review) -> List<Text> {
-  files_by_path(review)
-    .filter(
-      file => review.outcomes[file] is :fills(_) and review.uploads[file].is_unclear_correction()
-    )
-    .map(file => "{sentence(client, review, file)} It may be a corrected statement.")
-}
-
-// Describes each correction that took over a decision, since the accountant hasn't seen it.
-pub fn takeovers(client: Client, review: Review) -> List<Text> {
-  files_by_path(review).filter_map(file => {
-    correction = review.uploads[file]
-    ruling = try correction.ruling
-    original = try ruling.taken_from
-    item = item_name(client, ruling.item)
-    var text = "{quoted_path(review, file)} takes over {item} from {quoted(original)}."
-    for other in review.uploads {
-      if other.is_assigned() and correction.corrects(other) and other.file.path != original {
-        text.add(" It also replaces {quoted(other.file.path)}.")
-      }
-    }
-
-    text
-  })
-}
-
-// Describes each file that counts for a rejected file's item as its fresh copy. A name such as
-// "photo (1).jpg" may be another paper's.
-pub fn fresh_copies(client: Client, review: Review) -> List<Text> {
-  rejected = review.uploads.filter(upload => upload.is_rejected())
-  files_by_path(review).flat_map(file => {
-    fresh = review.uploads[file]
-    item = match review.outcomes[file] {
-      :fills(document) => Item.document(document)
-      :covers(offer) => Item.account(offer.account)
-      :unused(_) => return List<Text>()
-    }
-
-    rejected
-      .filter(
-        other => not fresh.is_assigned()
-          and other.own_decision()?.item == item
-          and fresh.stands_in_for(other)
-      )
-      .map(other => {
-        "{quoted(fresh.file.path)} counts as {item_name(client, item)} "
-          + "in place of the rejected {quoted(other.file.path)}."
-      })
-  })
-}
-
-fn item_name(client: Client, item: Item) -> Line {
-  match item {
-    :document(document) => client.documents[document].name
-    :account(account) => client.accounts[account].name
-  }
-}
-
-// Describes each correction that only its folder kept from replacing a file that was counted.
-pub fn corrections_in_other_folders(review: Review) -> List<Text> {
-  corrections = corrections_elsewhere(review.uploads)
-  files_by_path(review).filter(file => review.outcomes[file] is not :unused(_)).flat_map(file => {
-    counted = quoted_path(review, file)
-    corrections[file].map(later => {
-      "{quoted_path(review, later)} would replace {counted} if they shared a folder."
-    })
-  })
-}
-
-fn files_by_path(review: Review) -> List<Size> {
-  claim every file: Size { result.has(file) == (file < review.uploads.size) }
-
-  List
-    .filled_by(review.uploads.size, file => Size(file))
-    .sorted_by(file => review.uploads[file].file.path[..])
-}
-
-// Says what became of one file.
-fn sentence(client: Client, review: Review, file: Size) -> Text {
-  claim not result.has('\n')
-
-  outcome = match review.outcomes[file] {
-    :fills(document) => "counts as {client.documents[document].name}"
-    :covers(offer) => "counts as {client.accounts[offer.account].name}, {offer.period.in_words()}"
-    :unused(:superseded(correction)) => "is replaced by {quoted_path(review, correction)}"
-    :unused(:repeats(first)) => "seems to be a copy of {quoted_path(review, first)}"
-    :unused(:defective(defect)) => defect.description()
-    :unused(:unmatched) => "matches nothing on the checklist"
-    :unused(:other_year) => "seems to be for other dates"
-    :unused(:undated) => "doesn't say clearly in its name which dates it covers"
-    :unused(:spare) => "isn't needed"
-  }
-
-  // A reason or an item's name may end the sentence itself.
-  stop = if outcome.trim_end().bytes.last() is some('.' | '!' | '?') { "" } else { "." }
-  "{quoted_path(review, file)} {outcome}{stop}"
-}
-
-fn quoted_path(review: Review, file: Size) -> Text { quoted(review.uploads[file].file.path) }
-
-// Clients choose these names, so one mustn't be able to add a line or control a terminal.
-fn quoted(path: Str) -> Text { "\"{printf.replace_control_chars(path)}\"" }

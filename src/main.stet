@@ -5,12 +5,13 @@ import cli
 import io
 import system
 import ./checklist { Checklist, Client, InvalidChecklist, read_checklist }
-import ./decisions { decide, ignored_decisions }
+import ./decisions { decide }
 import ./folders { files_of, is_hidden }
 import ./letter
 import ./readings { identify }
 import ./review { review }
 import ./skips { sift }
+import ./warnings { warnings_for }
 
 // Writes each client a request for the tax papers that are still missing.
 data Options {
@@ -81,24 +82,10 @@ fn page_for(client: Client, checklist: Checklist, uploads: io.Folder, explains: 
   }
 
   identified = identify(files else [], client, checklist.year, checklist.date_order, checklist.skip)
-  for ignored in ignored_decisions(identified, client) {
-    warn("a decision for {client.name} is ignored: {ignored}")
-  }
-
   decided = decide(identified, client, checklist.year, checklist.date_order)
   sifted = sift(decided, client, checklist.year)
   found = review(client, checklist.year, sifted.reviewed)
-  for correction in letter.takeovers(client, found)
-      + letter.stray_corrections(client, found)
-      + letter.skipped_corrections(found, sifted.left_out)
-      + letter.possible_statements(client, found)
-      + letter.corrections_in_other_folders(found) {
-    warn("check a correction from {client.name}: {correction}")
-  }
-
-  for fresh in letter.fresh_copies(client, found) {
-    warn("check a copy from {client.name}: {fresh}")
-  }
+  for warning in warnings_for(client, identified, found, sifted.left_out) { warn(warning) }
 
   if explains {
     letter.explanation(client, found, sifted.left_out)

@@ -33,6 +33,12 @@ pub data Review {
   gaps: List<List<Period>>,  // What each account lacks.
 }
 
+pub fn Review.files_by_path(self) -> List<Size> {
+  claim every file: Size { result.has(file) == (file < @uploads.size) }
+
+  List.filled_by(@uploads.size, file => Size(file)).sorted_by(file => @uploads[file].file.path[..])
+}
+
 pub fn review(client: Client, tax_year: Year, uploads: [Upload]) -> Review {
   claim is_permutation(result.uploads, uploads) and result.outcomes.size == uploads.size
   claim result.holders.size == client.documents.size and result.gaps.size == client.accounts.size

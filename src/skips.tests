@@ -1,9 +1,5 @@
 import ./checklist { Decision }
-import ./helpers { client, date, uploads_of }
-import ./letter { explanation, request, stray_corrections, takeovers }
-import ./review { review }
-
-data Printed { request: Text, explained: List<Text>, warnings: List<Text> }
+import ./helpers { Printed, asked_for, client, date, printed_of, uploads_of }
 
 fn skipping(decisions: List<Decision>) -> Client {
   var ann = client(["w2*", "*1099*"], ["chase*"])
@@ -14,27 +10,25 @@ fn skipping(decisions: List<Decision>) -> Client {
 }
 
 fn printed_for(paths: List<Text>, decisions: List<Decision> = []) -> Printed {
-  ann = skipping(decisions)
-  sifted = sift(uploads_of(ann, paths), ann, 2026)
-  found = review(ann, 2026, sifted.reviewed)
-  Printed {
-    request: request(ann, 2026, found),
-    explained: explanation(ann, found, sifted.left_out).lines().map(line => Text(line)),
-    warnings: takeovers(ann, found) + stray_corrections(ann, found),
-  }
+  printed_of(skipping(decisions), paths)
 }
 
 fn skipped_line(path: Str) -> Text { "\"{path.trim_prefix("empty/")}\" is skipped by \"*.heic\"." }
+
+fn skipped_warning(path: Str) -> Text { "check a correction from Ann: {skipped_line(path)}" }
 
 fn for_march(file: Str) -> Decision {
   Decision { file, item: "chase*", reject: none, from: date("2026-03-01"), to: date("2026-03-31") }
 }
 
-// What would be printed if the skipped files were hidden, but still listed.
-fn as_if_hidden(paths: List<Text>, decisions: List<Decision> = []) -> Printed {
+// What would be printed if the skipped files were hidden, but still listed, and those in `warned`
+// were warned of.
+fn as_if_hidden(paths: List<Text>, warned: List<Text>, decisions: List<Decision> = []) -> Printed {
   var printed = printed_for(paths.filter(path => not path.ends_with(".heic")), decisions)
   printed.explained += paths.filter(path => path.ends_with(".heic")).map(path => skipped_line(path))
   printed.explained.sort_by(line => line[1..].cut('"').0)
+  printed.warnings += warned.sorted().map(path => skipped_warning(path))
+  printed.warnings.sort_by(warning => warning.starts_with("check a copy"))
   printed
 }
 
@@ -47,19 +41,19 @@ test "a skipped correction replaces its original, however it's worded" {
   )
   printed = printed_for([original, each("{correction}", "empty/{correction}")])
   expect printed.explained.has("\"{original}\" is replaced by \"{correction}\".")
-  expect printed.warnings == [skipped_line(correction)]
+  expect printed.warnings == [skipped_warning(correction)]
 }
 
 test "a skipped correction replaces an assigned file, without taking over or being remarked on" {
   printed = printed_for(["scan", "scan v2.heic", "scan v3.heic"], [for_march("scan")])
-  skipped = ["scan v2.heic", "scan v3.heic"].map(path => skipped_line(path))
+  skipped = ["scan v2.heic", "scan v3.heic"]
   expect printed.explained[0].starts_with(`"scan" is replaced by`)
-  expect printed.explained[1..] == skipped
-  expect printed.warnings == skipped
+  expect printed.explained[1..] == skipped.map(path => skipped_line(path))
+  expect printed.warnings == skipped.map(path => skipped_warning(path))
   expect printed.request == printed_for([]).request
 }
 
-test "a skipped correction is left out if it replaces nothing that could count" {
+test "a skipped correction is only warned of if it replaces nothing that could count" {
   paths: List<Text> = each(
     ["chase Jan-Dec 2026", "chase 2026-03 corrected.heic", "chase corrected.heic"],
     ["chase Jan-Dec 2026", "chase v2", "chase v3.heic"],
@@ -68,7 +62,8 @@ test "a skipped correction is left out if it replaces nothing that could count" 
     ["empty/w2", "w2c.heic"],
     ["w2.heic", "w2c.heic", "w2 spouse"],
   )
-  expect printed_for(paths) == as_if_hidden(paths)
+  corrections = paths.filter(path => path.ends_with(".heic") and path != "w2.heic")
+  expect printed_for(paths) == as_if_hidden(paths, warned: corrections)
 }
 
 test "a skipped original doesn't change what other files match or replace" {
@@ -78,7 +73,8 @@ test "a skipped original doesn't change what other files match or replace" {
     ["w2.heic", "w2c", "w2 acme"],
     ["Wells Fargo.heic", "1099 wellsfargo", "1099 wells corrected"],
   )
-  expect printed_for(paths) == as_if_hidden(paths)
+  expect printed_for(paths)
+    == as_if_hidden(paths, warned: paths.filter(path => path == "w2 v2.heic"))
 }
 
 table Paper | text: Str {
@@ -103,7 +99,9 @@ type State = whole | empty | assigned | rejected | skipped | skipped_and_empty
 data Sent { paper: Paper, mark: Mark, state: State }
 type Folder = List<Sent> where it.size <= 8
 
-test "skipped files change nothing, unless one corrects a file that would be used" (files: Folder) {
+test "skipped files only add warnings, unless one corrects a file that would be used" (
+  files: Folder,
+) {
   var paths = List<Text>(), decisions = List<Decision>()
   for at, sent in files {
     ending = if sent.state is :skipped | :skipped_and_empty { "heic" } else { "pdf" }
@@ -118,17 +116,39 @@ test "skipped files change nothing, unless one corrects a file that would be use
   // A skipped file is read as it would be with no patterns to skip, and the rest by themselves.
   plain = Client { ..skipping(decisions), skip: [] }
   unskipped = uploads_of(plain, paths)
-  outdated = uploads_of(plain, paths.filter(path => not path.ends_with(".heic")))
-    .filter(
-      upload => unskipped.any(
-        other => other.file.path.ends_with(".heic") and other.corrects(upload)
-      )
-    )
+  skipped = unskipped.filter(upload => upload.file.path.ends_with(".heic"))
+  rest = uploads_of(plain, paths.filter(path => not path.ends_with(".heic")))
+
+  // A skipped correction that replaces a file by its days replaces that file's copies too.
+  copies = unskipped
+    .filter(upload => upload.replaced_twin is not none)
+    .filter(upload => not upload.file.path.ends_with(".heic"))
+  outdated = (rest + copies)
+    .filter(upload => skipped.any(other => other.corrects(upload)))
     .map(upload => upload.file.path)
 
-  (printed, hidden) = (printed_for(paths, decisions), as_if_hidden(paths, decisions))
-  expect not outdated.any(path => printed.would_use(path))
-  if not outdated.any(path => hidden.would_use(path)) { expect printed == hidden }
+  // A correction that matches an item is warned of, unless a copy or a later revision of it counts.
+  printed = printed_for(paths, decisions)
+  uploads = uploads_of(skipping(decisions), paths)
+  counted = uploads.filter(upload => outcome_of(printed, upload.file.path).starts_with("counts"))
+  warned = List.filled_by(files.size, at => at).filter_map(at => {
+    upload = uploads[at]
+    is_warned = files[at].state is :skipped | :skipped_and_empty
+      and files[at].mark is not :original
+      and not (upload.by_name.documents.is_empty() and upload.by_name.accounts.is_empty())
+      and not counted.any(other => other.is_same_paper_as(upload) or other.corrects(upload))
+    if is_warned { Text(upload.file.path) } else { none }
+  })
+
+  hidden = as_if_hidden(paths, warned, decisions)
+  expect not outdated.any(path => would_use(printed, path))
+  if not outdated.any(path => would_use(hidden, path)) {
+    // README.md gives this case as a limit, and the next test has its exact answers.
+    has_copy_with_two_corrections =
+      rest.any(upload => upload.replaced_twin is not none and outdated.has(upload.file.path))
+    expect printed == hidden
+      or (has_copy_with_two_corrections and asked_for(printed.request) == asked_for(hidden.request))
+  }
 
   expect printed.explained.size == paths.size
   for path in paths.filter(path => path.ends_with(".heic")) {
@@ -137,11 +157,26 @@ test "skipped files change nothing, unless one corrects a file that would be use
   }
 }
 
+test "a copy that has a skipped correction of its own isn't replaced by its twin's days" {
+  (name, outcome) = each(
+    ("chase 2026-02", `is replaced by "chase 2026-02 corrected.heic".`),
+    ("chase", "doesn't say clearly in its name which dates it covers."),
+  )
+  paths: List<Text> = ["{name} v2", "{name} v2 (1)", "chase 2026-03 corrected"]
+  decisions: List<Decision> = [Decision { ..for_march(paths[1]), reject: "it's torn" }]
+  expect outcome_of(printed_for(paths, decisions), paths[0]) == "is replaced by \"{paths[2]}\"."
+  expect outcome_of(printed_for(paths + ["{name} corrected.heic"], decisions), paths[0]) == outcome
+}
+
+fn outcome_of(printed: Printed, path: Str) -> Text {
+  printed.explained.filter_map(line => line.strip_prefix("\"{path}\" "))[0]
+}
+
 // The file counts, or would if others didn't.
-fn Printed.would_use(self, path: Str) -> Bool {
-  outcome = @explained.filter_map(line => line.strip_prefix("\"{path}\" "))[0]
+fn would_use(printed: Printed, path: Str) -> Bool {
+  outcome = outcome_of(printed, path)
   if outcome.strip_prefix(`seems to be a copy of "`) is some(kept) {
-    return @would_use(kept.trim_suffix(`".`))
+    return would_use(printed, kept.trim_suffix(`".`))
   }
 
   outcome.starts_with("counts") or outcome == "isn't needed."
