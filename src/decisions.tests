@@ -1,4 +1,5 @@
 import ./checklist { Decision }
+import ./drawn { Mark }
 import ./helpers { asked_for, client, date, printed_of, uploads_of }
 import ./letter { explanation, request }
 import ./review { review }
@@ -109,13 +110,6 @@ type Given = march | april
 
 fn Given.decision(self, path: Str) -> Decision {
   if self is :march { give_days(path, "03-01", "03-31") } else { give_days(path, "04-01", "04-30") }
-}
-
-// These are in order, from the earliest.
-table Mark  | text: Str {
-  original  | ""
-  second    | " v2"
-  corrected | " corrected"
 }
 
 data Statement { wording: Wording, dates: Dates, mark: Mark, given: Given? }

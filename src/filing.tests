@@ -2,30 +2,12 @@
 // papers really are.
 import time { Date }
 import ./checklist { Client }
-import ./dates { DateOrder }
-import ./helpers { client, date, uploads_of }
+import ./drawn { ClearSpelling, DayOfYear, Mark, PaddedSpelling, PaperYear, Separator, day_in }
+import ./helpers { client, uploads_of }
 import ./readings { identify }
 import ./review { review }
 import ./uploads { File }
 import ./words { Year }
-
-type Style = iso | digits | month_first | day_first
-
-fn Style.text_of(self, day: Date) -> Text {
-  month = time.month_names[day.month - 1]
-  match self {
-    :iso => "{day}"
-    :digits => "{day}".replace("-", "")
-    :month_first => "{month} {day.day}, {day.year}"
-    :day_first => "{day.day}{month[..3]}{day.year}"
-  }
-}
-
-type DayOfYear = Int where 0 <= it < 365
-
-fn day_in(year: Int, day: DayOfYear) -> Date {
-  date("{year}-01-01").plus_days(day) else panic("that's in the same year")
-}
 
 // Returns the paths of the files that fill a document.
 fn counted(client: Client, paths: List<Text>) -> List<Text> {
@@ -35,22 +17,15 @@ fn counted(client: Client, paths: List<Text>) -> List<Text> {
 
 type Owner = ann | bob
 
-// These are in order, from the earliest.
-table Revision | mark: Str {
-  original     | ""
-  second       | " v2"
-  corrected    | " corrected"
-}
-
 // Where a path gives the day that its file was sent.
 type Layout = above_owner | below_owner | after_owner | after_year | below_another_day
 
 data Delivery {
   owner: Owner,
-  revision: Revision,
+  mark: Mark,
   sent: DayOfYear?,
   layout: Layout,
-  style: Style,
+  spelling: ClearSpelling,
   is_empty: Bool,
 }
 
@@ -58,7 +33,7 @@ type Deliveries = List<Delivery> where it.size <= 8
 
 fn Delivery.folder(self) -> Text {
   sent = @sent else return @owner.name
-  day = @style.text_of(day_in(2027, sent))
+  day = @spelling.text_of(day_in(2027, sent))
   match @layout {
     :above_owner => "{day}/{@owner.name}"
     :below_owner => "{@owner.name}/{day}"
@@ -69,7 +44,7 @@ fn Delivery.folder(self) -> Text {
 }
 
 fn Delivery.path(self) -> Text {
-  name = "{@folder()}/W2{@revision.mark}"
+  name = "{@folder()}/W2{@mark.text}"
   if @is_empty { "empty/{name}.jpg" } else { "{name}.pdf" }
 }
 
@@ -79,8 +54,8 @@ test "a paper counts once, in the last whole copy of its latest revision, whenev
   paths = counted(client(["*w2*", "*w2*", "*w2*"]), deliveries.map(delivery => delivery.path()))
   for owner in Owner.all {
     own = deliveries.filter(delivery => delivery.owner == owner)
-    latest = own.map(delivery => Int(delivery.revision)).max()
-    whole = own.filter(delivery => Int(delivery.revision) == latest and not delivery.is_empty)
+    latest = own.map(delivery => Int(delivery.mark)).max()
+    whole = own.filter(delivery => Int(delivery.mark) == latest and not delivery.is_empty)
     last_day = whole.filter_map(delivery => delivery.sent).max()
     wanted = whole.filter(delivery => delivery.sent == last_day).map(delivery => delivery.path())
 
@@ -89,7 +64,6 @@ test "a paper counts once, in the last whole copy of its latest revision, whenev
   }
 }
 
-type PaperYear = Int where 2024 <= it <= 2026
 type Filing = bare | nested | under_another_year | above_a_day | beside_a_day
 
 fn Filing.folder(self, year: PaperYear) -> Text {
@@ -107,17 +81,17 @@ test "a form that's filed under its year, and named with a later date, fills jus
   wanted: PaperYear,
   filing: Filing,
   issued: DayOfYear,
-  style: Style,
-  revision: Revision,
+  spelling: ClearSpelling,
+  mark: Mark,
 ) {
   day = day_in(year + 1, issued)
   written = each(
-    style.text_of(day),
+    spelling.text_of(day),
     "{day.year_month()}",
     "{day.month}-{day.day}-{day.year}",
     "{day} 10.15.32",
   )
-  name = each("W2 {written}{revision.mark}", "W2{revision.mark} {written}")
+  name = each("W2 {written}{mark.text}", "W2{mark.text} {written}")
 
   var ann = client(["*w2*"], each([], ["*w2*"]))
   ann.documents[0].year = wanted
@@ -127,13 +101,15 @@ test "a form that's filed under its year, and named with a later date, fills jus
 type Place = Int where 0 <= it <= 3
 
 // A bill as it was first issued, or as it was revised in its own year or the next.
-data Bill { revised: (Bool, DayOfYear)?, style: Style, year_place: Place }
+data Bill { revised: (Bool, DayOfYear)?, spelling: ClearSpelling, year_place: Place }
 type Bills = List<Bill> where 1 <= it.size <= 5
 
 fn Bill.path(self, year: PaperYear, mark: Str) -> Text {
   var words: List<Text> = ["property", "tax"]
   if @revised is some((is_next_year, day)) {
-    words.push("{mark} {@style.text_of(day_in(if is_next_year { year + 1 } else { year }, day))}")
+    words.push(
+      "{mark} {@spelling.text_of(day_in(if is_next_year { year + 1 } else { year }, day))}"
+    )
   }
 
   words.insert(@year_place % (words.size + 1), "{year}")
@@ -153,41 +129,10 @@ test "only the last revision of a bill counts, whichever year each was made in" 
   expect counted(ann, bills.map(bill => bill.path(year, mark))) is [only] and latest.has(only)
 }
 
-type Order = year_first | month_first | day_first
-
-table Separator | text: Str {
-  dash          | "-"
-  point         | "."
-  underscore    | "_"
-  space         | " "
-  nothing       | ""
-}
-
-// Any way to write a full day, even one that may read two ways.
-data Spelling { order: Order, separator: Separator, names_month: Bool }
-
-fn Spelling.text_of(self, day: Date) -> Text {
-  month: Text = if @names_month {
-    time.month_names[day.month - 1][..3]
-  } else {
-    day.month.zero_pad(2)
-  }
-
-  fields: List<Text> = match @order {
-    :year_first => ["{day.year}", month, day.day.zero_pad(2)]
-    :month_first => [month, day.day.zero_pad(2), "{day.year}"]
-    :day_first => [day.day.zero_pad(2), month, "{day.year}"]
-  }
-
-  // Nobody writes "Jan052026".
-  needs_space = @names_month and @order is :month_first and @separator is :nothing
-  fields.join(if needs_space { " " } else { @separator.text })
-}
-
 test "a statement with any year beside its one day covers nothing, and is asked about" (
   month: time.Month,
   number: time.Day,
-  spelling: Spelling,
+  spelling: PaddedSpelling,
   other_year: Year,
 ) {
   day = spelling.text_of(Date { year: 2026, month, day: 1 }.with_day(number))
@@ -217,7 +162,7 @@ type EarlierYear = Int where 2024 <= it <= 2025
 test "a paper that's named with its year and a later day fills just that year's item" (
   year: EarlierYear,
   saved: DayOfYear,
-  spelling: Spelling,
+  spelling: PaddedSpelling,
   by_year: Clutter,
   by_day: Clutter,
 ) {
@@ -244,7 +189,7 @@ test "a statement is replaced by its later version, whatever whole date follows 
   number: LaterVersion,
   is_padded: Bool,
   closed: DayOfYear,
-  spelling: Spelling,
+  spelling: PaddedSpelling,
   before: Separator,
   after: Separator,
 ) {
@@ -259,15 +204,14 @@ test "a statement is replaced by its later version, whatever whole date follows 
 
   var ann = client([], ["chase*"])
   ann.accounts[0].closes = :monthly
-  order = if spelling.order is :day_first { DateOrder.day_first } else { :month_first }
-  uploads = identify(paths.map(path => File { path }), ann, 2026, order)
+  uploads = identify(paths.map(path => File { path }), ann, 2026, spelling.date_order())
   [:covers(offer)] = review(ann, 2026, uploads[..1]).outcomes else panic("it counts by itself")
 
   // "rev 2-15 Jan 2026" may be for January 2 to 15, so it's asked about.
   may_be_first_day = before is not :nothing | :dash
     and after is :dash
     and number < day.day
-    and spelling.names_month
+    and spelling.month is not :digits
     and dates.starts_with("{day.day.zero_pad(2)} ")
   found = review(ann, 2026, uploads)
   expect (found.uploads[0].file.path, found.outcomes)

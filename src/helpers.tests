@@ -56,6 +56,10 @@ pub fn printed_of(client: Client, paths: List<Text>) -> Printed {
   }
 }
 
+pub fn asking_for(lines: Str) -> Text {
+  "Dear Ann,\n\nFor your 2026 taxes, please send us:\n\n{lines}\n\nThank you.\n"
+}
+
 // Leaves out the greeting and the remarks on files.
 pub fn asked_for(letter: Str) -> List<Text> {
   letter.lines()
@@ -63,23 +67,4 @@ pub fn asked_for(letter: Str) -> List<Text> {
     .filter_map(line => {
       if line.contains("(") { none } else { Text(line.trim()) }
     })
-}
-
-// What drawn names are made of.
-pub table Piece | text: Str {
-  year          | "2026"
-  later         | "2027"
-  number        | "03"
-  digit         | "2"
-  month         | "mar"
-  quarter       | "q"
-  dash          | "-"
-  space         | " "
-  to            | " to "
-  mark          | "corrected"
-  version       | "v"
-  open          | "("
-  close         | ")"
-  slash         | "/"
-  form          | "w2c"
 }

@@ -1,12 +1,8 @@
-import ./helpers { client, uploads_of }
+import ./helpers { asking_for, client, uploads_of }
 import ./review as reviewing
 
 fn request_for(client: Client, paths: List<Text>) -> Text {
   request(client, 2026, reviewing.review(client, 2026, uploads_of(client, paths)))
-}
-
-fn asking_for(lines: Str) -> Text {
-  "Dear Ann,\n\nFor your 2026 taxes, please send us:\n\n{lines}\n\nThank you.\n"
 }
 
 test "a client who has sent everything is thanked" {

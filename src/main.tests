@@ -1,6 +1,7 @@
 // These tests run the real main on a simulated machine.
 import server/scenarios { CommandResult, run_command, write_file }
-import ./helpers { asked_for }
+import ./drawn { Mark }
+import ./helpers { asked_for, asking_for }
 import ./seasons { AccountSeason, DocumentSeason }
 
 const two_clients = `
@@ -154,10 +155,6 @@ fn printed_for(items: Str, paths: List<Text>, flags: Str = "") -> Text {
   ran = run_for(list_with(items), paths, flags)
   expect ran.exit_code == 0
   ran.stdout
-}
-
-fn asking_for(lines: Str) -> Text {
-  "Dear Ann,\n\nFor your 2026 taxes, please send us:\n\n{lines}\n\nThank you.\n"
 }
 
 const one_w2 = `"documents": [{"name": "W-2", "patterns": ["*w2*"]}]`
@@ -1046,13 +1043,6 @@ table Subject | stem: Str       | is_listed: Bool {
   statement   | "chase 2026-03" | true
   undated     | "chase March"   | true
   unlisted    | "letter"        | false
-}
-
-// These are in order, from the earliest.
-table Mark  | text: Str {
-  original  | ""
-  second    | " v2"
-  corrected | " corrected"
 }
 
 data Photo { subject: Subject, mark: Mark, is_skipped: Bool }

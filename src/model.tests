@@ -3,6 +3,7 @@
 import time { Date }
 import ./checklist { Cycle }
 import ./dates { DateOrder }
+import ./drawn { ClearSpelling, Gap, PaperYear }
 import ./helpers { asked_for, client, date, period, uploads_of }
 import ./letter { request }
 import ./periods { Period, gaps_in }
@@ -70,12 +71,12 @@ test "the most documents are filled, each by the latest copy of its own paper" (
   expect asked_for(request(ann, 2026, found)) == missing
 }
 
-table Mark  | text: Str {
-  corrected | "corrected"
-  amended   | "Amended"
-  second    | "corrected 2"
-  v2        | "v2"
-  rev3      | "rev 3"
+table LaterMark | text: Str {
+  corrected     | "corrected"
+  amended       | "Amended"
+  second        | "corrected 2"
+  v2            | "v2"
+  rev3          | "rev 3"
 }
 
 // What all of a client's names start with, whether or not they're corrections.
@@ -87,12 +88,6 @@ table Prefix | text: Str {
   dated      | "Amended 2027-06-30/"
 }
 
-table Separator | text: Str {
-  space         | " "
-  underscore    | "_"
-  dash          | "-"
-}
-
 type Place = Int where 0 <= it <= 4
 
 // A W-2 as it was first sent, or a correction that was made some weeks after the W-2's year.
@@ -102,26 +97,20 @@ data Sending {
   has_year: Bool,
   mark_place: Place,
   day_place: Place,
-  style: Style,
-  separator: Separator,
+  spelling: ClearSpelling,
+  separator: Gap,
 }
 
 type Sendings = List<Sending> where it.size <= 6
 
-type PaperYear = Int where 2024 <= it <= 2026
-
 // Only the tax year may be left out of a name.
-fn Sending.path(self, year: PaperYear, prefix: Prefix, mark: Mark) -> Text {
+fn Sending.path(self, year: PaperYear, prefix: Prefix, mark: LaterMark) -> Text {
   has_year = @has_year or year < 2026
   var words: List<Text> = ["W2", @payer.name]
   if has_year { words.push("{year}") }
   if @weeks_later is some(weeks) {
     day = date("{year + 1}-01-01").plus_days(7 * Int(weeks)) else panic("that's within five years")
-    written = match @style {
-      0 => "{day}"
-      1 => "{day}".replace("-", "")
-      else => "{time.month_names[day.month - 1]} {day.day}, {day.year}"
-    }
+    written = @spelling.text_of(day)
 
     // "corrected 2-2026" reads two ways, as its number could be a month, so it follows the year.
     place = @mark_place % (words.size + 1)
@@ -137,7 +126,7 @@ test "only a payer's latest W-2 counts, wherever its name says when it was made"
   sendings: Sendings,
   year: PaperYear,
   prefix: Prefix,
-  mark: Mark,
+  mark: LaterMark,
 ) {
   var ann = client(["*w2*", "*w2*", "*w2*"])
   for edit document in ann.documents { document.year = year }
@@ -309,7 +298,7 @@ test "a W-2 counts just if it's the tax year's, whatever date is beside its year
   year: PaperYear,
   place: YearPlace,
   month: time.Month,
-  separator: Separator,
+  separator: Gap,
 ) {
   digits = month.zero_pad(2)
   name = time.month_names[month - 1]
@@ -340,7 +329,7 @@ test "a version up to 31 before a month covers no day, and is asked about if it 
   number: Version,
   month: time.Month,
   order: DateOrder,
-  separator: Separator,
+  separator: Gap,
   is_named: Bool,
 ) {
   var ann = client(each([], ["*chase*"]), ["chase*"])

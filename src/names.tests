@@ -1,5 +1,6 @@
 import time
-import ./helpers { Piece, date, period }
+import ./drawn { Piece, Spelling }
+import ./helpers { date, period }
 import ./words { first_version }
 
 fn read(path: Str, not_dates: List<Text> = []) -> Name {
@@ -169,31 +170,10 @@ test "any name can be read" (pieces: List<Piece>, ending: Text, phrase: Text) {
   expect as_correction(path)?.revision.is_original() != true
 }
 
-table DayStyle | order: DateOrder {
-  iso          | :unknown
-  month_first  | :month_first
-  day_first    | :day_first
-  day_by_name  | :unknown
-  ordinal      | :unknown
-}
-
-fn DayStyle.text_of(self, day: Date, between: Str) -> Text {
-  month = time.month_names[day.month - 1]
-  fields: List<Text> = match self {
-    :iso => ["{day.year}", day.month.zero_pad(2), day.day.zero_pad(2)]
-    :month_first => ["{day.month}", "{day.day}", "{day.year}"]
-    :day_first => ["{day.day}", "{day.month}", "{day.year}"]
-    :day_by_name => ["{day.day}", month, "{day.year}"]
-    :ordinal => ["{day.day}th", month, "{day.year}"]
-  }
-
-  fields.join(between)
-}
-
 test "a statement's day is read whole, whatever name, initial or form comes before it" (
   month: time.Month,
   number: time.Day,
-  style: DayStyle,
+  drawn: Spelling,
 ) {
   day = Date { year: 2026, month, day: 1 }.with_day(number)
   before = each(
@@ -212,10 +192,14 @@ test "a statement's day is read whole, whatever name, initial or form comes befo
     "K1_",
     "K-1 ",
   )
-  path = "{before}{style.text_of(day, each("-", "_", " "))}.pdf"
+  spelling = Spelling { ..drawn, separator: each(:dash, :underscore, :space) }
+  path = "{before}{spelling.text_of(day)}.pdf"
+
+  // Only a day that could read two ways is given its order.
+  is_clear = spelling.month is not :digits or spelling.order is :year_first
   expect read_name(path, Conventions {
     tax_year: 2026,
-    date_order: style.order,
+    date_order: if is_clear { :unknown } else { spelling.date_order() },
     matches_account: true,
   }).dating == :dated(period("{day}", "{day}"))
 }

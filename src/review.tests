@@ -1,4 +1,5 @@
-import ./helpers { Piece, client, period, uploads_of }
+import ./drawn { Piece }
+import ./helpers { client, period, uploads_of }
 import ./words { words_of }
 
 fn review_of(client: Client, paths: List<Text>) -> Review {

@@ -1,4 +1,5 @@
 import ./checklist { Decision }
+import ./drawn { Mark }
 import ./helpers { Printed, asked_for, client, date, printed_of, uploads_of }
 
 fn skipping(decisions: List<Decision>) -> Client {
@@ -87,12 +88,6 @@ table Paper | text: Str {
   month     | "chase 2026-03"
   savings   | "chase savings 2026-03"
   undated   | "chase"
-}
-
-table Mark  | text: Str {
-  original  | ""
-  second    | " v2"
-  corrected | " corrected"
 }
 
 type State = whole | empty | assigned | rejected | skipped | skipped_and_empty
