@@ -1,5 +1,9 @@
 // These tests run the real main on a simulated machine.
 import server/scenarios { CommandResult, run_command, write_file }
+import ./command {
+  chase_only, checking, ignoring, list_skipping, list_with, one_account, one_w2, printed_for,
+  run_for, thanks, two_w2s, unclear, w2_and_mortgage, warning_across_folders, with_decisions,
+}
 import ./drawn { Mark }
 import ./helpers { asked_for, asking_for }
 import ./seasons { AccountSeason, DocumentSeason }
@@ -11,9 +15,6 @@ const two_clients = `
       {"name": "Visa", "patterns": ["visa*"], "closes": "monthly", "from": "2026-11-01"}]}
   ]}
   `
-
-const ann_is_done =
-  "== ann ==\nDear Ann,\n\nWe have everything on your 2026 checklist. Thank you.\n"
 
 fn bob_lacks(dates: Str) -> Text {
   "== bob ==\nDear Bob,\n\nFor your 2026 taxes, please send us:\n\n"
@@ -30,7 +31,7 @@ fn with_uploads(paths: [Str], scene: fn()) {
 test "each client gets one request" with scenarios {
   with_uploads(["ann/work/W2.pdf", "bob/visa 2026-11-14.pdf", "bob/visa 2026-12-14.pdf"], () => {
     expect run_command("list.json up") == CommandResult {
-      stdout: "{ann_is_done}\n{bob_lacks("December 15, 2026 through December 31, 2026")}",
+      stdout: "== ann ==\n{thanks}\n{bob_lacks("December 15, 2026 through December 31, 2026")}",
     }
   })
 }
@@ -56,7 +57,7 @@ test "an empty or unfinished file isn't a paper" with scenarios {
 test "a client with no folder is asked for everything" with scenarios {
   with_uploads(["ann/w2.pdf"], () => {
     expect run_command("list.json up") == CommandResult {
-      stdout: "{ann_is_done}\n{bob_lacks("November through December 2026")}",
+      stdout: "== ann ==\n{thanks}\n{bob_lacks("November through December 2026")}",
       stderr: "missing-papers: Bob has no folder \"bob\", so everything is missing\n",
     }
   })
@@ -66,7 +67,7 @@ test "a client whose folder can't be read gets no request" with scenarios {
   with_uploads(["ann/w2.pdf", "bob"], () => {
     expect run_command("list.json up") == CommandResult {
       exit_code: 1,
-      stdout: ann_is_done,
+      stdout: "== ann ==\n{thanks}",
       stderr: "missing-papers: there's no request for Bob: \"up/bob\": it isn't a folder\n",
     }
   })
@@ -94,8 +95,7 @@ test "bad input stops the run before any request" with scenarios {
 
 test "one client's request can be printed by itself" with scenarios {
   with_uploads(["ann/w2.pdf"], () => {
-    expect run_command("--client ann list.json up")
-      == CommandResult { stdout: ann_is_done.trim_prefix("== ann ==\n") }
+    expect run_command("--client ann list.json up") == CommandResult { stdout: thanks }
     expect run_command("--client cy list.json up")
       == CommandResult { exit_code: 2, stderr: "missing-papers: no client has the folder \"cy\"\n" }
   })
@@ -128,37 +128,6 @@ test "the accountant is warned of what may have been overlooked" with scenarios 
   })
 }
 
-// Runs the command for Ann. A path that starts with "empty/" is an empty file.
-fn run_for(list: Str, paths: List<Text>, flags: Str = "") -> CommandResult {
-  var ran = CommandResult {}
-  scenarios.run(main, autostart: false, files: [("list.json", list)], () => {
-    write_file("up/ann/.keep", "")
-    for path in paths {
-      write_file(
-        "up/ann/{path.trim_prefix("empty/")}",
-        if path.starts_with("empty/") { "" } else { "x" },
-      )
-    }
-
-    ran = run_command("--client ann list.json up {flags}".trim())
-  })
-
-  ran
-}
-
-fn list_with(items: Str) -> Text {
-  `{"year": 2026, "clients": [{"name": "Ann", "folder": "ann", ` + items + "}]}"
-}
-
-// Returns what's printed for Ann, who has these items.
-fn printed_for(items: Str, paths: List<Text>, flags: Str = "") -> Text {
-  ran = run_for(list_with(items), paths, flags)
-  expect ran.exit_code == 0
-  ran.stdout
-}
-
-const one_w2 = `"documents": [{"name": "W-2", "patterns": ["*w2*"]}]`
-
 test "a Safari download counts, even if it didn't finish" with scenarios {
   expect printed_for(one_w2, ["W2.pdf.download/W2.pdf"]).contains("We have everything")
 }
@@ -171,11 +140,6 @@ test "a correction that starts with its day replaces the original" with scenario
 
     """
 }
-
-const two_w2s = `
-  "documents": [
-    {"name": "First W-2", "patterns": ["*w2*"]}, {"name": "Second W-2", "patterns": ["*w2*"]}]
-  `
 
 test "the original of a dated correction doesn't fill a second item" with scenarios {
   paths: List<Text> = ["2027-01-20 W2 Acme 2026.pdf", "2027-02-10 W2 Acme 2026 corrected.pdf"]
@@ -215,11 +179,6 @@ test "a later year, or a statement's later day, isn't when a correction was made
     """
 }
 
-// The account is named for the word that its pattern looks for.
-fn one_account(name: Str, fields: Str) -> Text {
-  `"accounts": [{"name": "` + name + `", "patterns": ["*` + name + `*"], ` + fields + "}]"
-}
-
 fn chase_closing_on(days: Str) -> List<Text> { days.words().map(day => "chase 2026-{day}.pdf") }
 
 test "a year of statements that close on different days is complete" with scenarios {
@@ -229,8 +188,7 @@ test "a year of statements that close on different days is complete" with scenar
   )
   last = if days.ends_with("12-30") { "12-30" } else { "12-31" }
   items = one_account("Chase", `"closes": "monthly", "to": "2026-` + last + `"`)
-  expect printed_for(items, chase_closing_on(days))
-    == "Dear Ann,\n\nWe have everything on your 2026 checklist. Thank you.\n"
+  expect printed_for(items, chase_closing_on(days)) == thanks
 }
 
 test "a statement that's missing or empty is still asked for" with scenarios {
@@ -389,15 +347,10 @@ test "an explanation names the copy that was sent last, though a pattern wants a
     """
 }
 
-fn warning_across_folders(correction: Str, original: Str) -> Text {
-  "missing-papers: check a correction from Ann: "
-    + "\"{correction}\" would replace \"{original}\" if they shared a folder.\n"
-}
-
 test "a correction in another folder replaces nothing, but the accountant is warned"
     with scenarios {
   expect run_for(list_with(two_w2s), ["ann/W2.pdf", "bob/W2 corrected.pdf"]) == CommandResult {
-    stdout: "Dear Ann,\n\nWe have everything on your 2026 checklist. Thank you.\n",
+    stdout: thanks,
     stderr: warning_across_folders("bob/W2 corrected.pdf", "ann/W2.pdf"),
   }
 }
@@ -530,19 +483,12 @@ test "a version that stands apart before a quarter replaces that quarter's state
     """
 }
 
-const w2_and_mortgage = `
-  "documents": [
-    {"name": "W-2", "patterns": ["*w2*"]}, {"name": "Mortgage", "patterns": ["*mortgage*"]}]
-  `
-
-fn deciding(items: Str, decisions: Str) -> Text { "{items}, \"decisions\": [{decisions}]" }
-
 test "two decisions on one file stop the run" with scenarios {
   decisions = `
     {"file": "everything.pdf", "item": "W-2"}, {"file": "everything.pdf", "item": "Mortgage"}
     `
   mistake = `Ann's decision on "everything.pdf" isn't the only one on that file`
-  expect run_for(list_with(deciding(w2_and_mortgage, decisions)), ["everything.pdf"])
+  expect run_for(list_with(with_decisions(w2_and_mortgage, decisions)), ["everything.pdf"])
     == CommandResult { exit_code: 2, stderr: "missing-papers: list.json: {mistake}\n" }
 }
 
@@ -552,18 +498,16 @@ test "a rejected correction still replaces its original, and a fresh copy counts
     {"file": "mortgage.pdf", "reject": "it needs a password"}
     `
   paths: List<Text> = ["W2.pdf", "W2 corrected.pdf", "mortgage.pdf", "mortgage (1).pdf"]
-  expect printed_for(deciding(w2_and_mortgage, decisions), paths) == asking_for("""
+  expect printed_for(with_decisions(w2_and_mortgage, decisions), paths) == asking_for("""
     - W-2
         ("W2 corrected.pdf" can't be used: page 2 is missing.)
         ("W2.pdf" is replaced by "W2 corrected.pdf".)
     """)
 }
 
-fn ignoring(why: Str) -> Text { "missing-papers: a decision for Ann is ignored: {why}.\n" }
-
 test "a decision on an absent or empty file is ignored, with a warning" with scenarios {
   decisions = `{"file": "scan009.pdf", "item": "Mortgage"}, {"file": "W2.pdf", "item": "W-2"}`
-  expect run_for(list_with(deciding(w2_and_mortgage, decisions)), ["empty/W2.pdf"])
+  expect run_for(list_with(with_decisions(w2_and_mortgage, decisions)), ["empty/W2.pdf"])
     == CommandResult {
       stdout: asking_for("- W-2\n    (\"W2.pdf\" is empty.)\n- Mortgage"),
       stderr: ignoring(`"scan009.pdf" isn't a file in their folder`)
@@ -579,7 +523,7 @@ test "a decision needs the exact path of a whole file that isn't hidden" with sc
     (each("job", "W2.pdf", "job/w2.pdf", "job/*", "mortgage.pdf"), "isn't a file in their folder"),
   )
   decision = `{"file": "` + file + `", ` + each(`"item": "Mortgage"}`, `"reject": "torn"}`)
-  expect run_for(list_with(deciding(w2_and_mortgage, decision)), paths) == CommandResult {
+  expect run_for(list_with(with_decisions(w2_and_mortgage, decision)), paths) == CommandResult {
     stdout: printed_for(w2_and_mortgage, paths),
     stderr: ignoring("\"{file}\" {why}"),
   }
@@ -588,7 +532,7 @@ test "a decision needs the exact path of a whole file that isn't hidden" with sc
 test "a decision finds its file, however either encodes its accents" with scenarios {
   paths: List<Text> = each(["W2 é"], ["W2 e\u{301}"], ["W2 e\u{301}", "W2 é"])
   decision = `{"file": "` + each("W2 é", "W2 e\u{301}") + `", "reject": "it's torn"}`
-  expect run_for(list_with(deciding(one_w2, decision)), paths, "--explain") == CommandResult {
+  expect run_for(list_with(with_decisions(one_w2, decision)), paths, "--explain") == CommandResult {
     stdout: paths.map(path => "\"{path}\" can't be used: it's torn.\n").join(""),
   }
 }
@@ -618,7 +562,7 @@ test "an assigned file goes to its item, and isn't the correction of another ite
 
 test "a correction in another folder isn't warned of once it's another item's" with scenarios {
   decisions = `{"file": "ann/W2", "item": "First W-2"}, {"file": "bob/W2c", "item": "Second W-2"}`
-  expect run_for(list_with(deciding(two_w2s, decisions)), ["ann/W2", "bob/W2c"]).stderr == ""
+  expect run_for(list_with(with_decisions(two_w2s, decisions)), ["ann/W2", "bob/W2c"]).stderr == ""
 }
 
 test "a request follows the decisions" with scenarios {
@@ -655,7 +599,7 @@ test "a file that's given days never reaches back, but the next may reach back t
     {"file": "statement (1).pdf", "item": "Chase", "from": "2026-01-31", "to": "2026-02-27"},
     {"file": "eStmt 2026-04-30.pdf", "item": "Chase"}
     `
-  items = deciding(one_account("Chase", `"closes": "monthly"`), decisions)
+  items = with_decisions(one_account("Chase", `"closes": "monthly"`), decisions)
   paths: List<Text> = [
     "statement.pdf",
     "statement (1).pdf",
@@ -671,11 +615,10 @@ test "a file that's given days never reaches back, but the next may reach back t
     """
 }
 
-const chase_only = `"accounts": [{"name": "Chase", "patterns": ["*chase*"]}]`
 const for_march = `"item": "Chase", "from": "2026-03-01", "to": "2026-03-31"`
 
 test "a correction that's given days replaces the statement for those days" with scenarios {
-  items = deciding(chase_only, `{"file": "chase corrected.pdf", ` + for_march + "}")
+  items = with_decisions(chase_only, `{"file": "chase corrected.pdf", ` + for_march + "}")
   paths: List<Text> = ["chase 2026-03.pdf", "chase 2026-04.pdf", "chase corrected.pdf"]
   expect printed_for(items, paths, "--explain") == """
     "chase 2026-03.pdf" is replaced by "chase corrected.pdf".
@@ -686,13 +629,11 @@ test "a correction that's given days replaces the statement for those days" with
 }
 
 test "a correction in another folder is warned of by the days that a file is given" with scenarios {
-  items = deciding(chase_only, `{"file": "old/chase March", ` + for_march + "}")
+  items = with_decisions(chase_only, `{"file": "old/chase March", ` + for_march + "}")
   correction = each("new/chase 2026-03 corrected", "new/chase checking 2026-03 corrected")
   expect run_for(list_with(items), ["old/chase March", correction]).stderr
     .contains(warning_across_folders(correction, "old/chase March"))
 }
-
-fn checking(what: Str) -> Text { "missing-papers: check a correction from Ann: {what}\n" }
 
 test "a correction takes over from an assigned file, with a warning" with scenarios {
   decisions = `
@@ -704,23 +645,24 @@ test "a correction takes over from an assigned file, with a warning" with scenar
     "W2 Globex (1).pdf",
     "2027-02-10/W2 Globex.pdf",
   ]
-  expect run_for(list_with(deciding(two_w2s, decisions)), paths, "--explain") == CommandResult {
-    stdout: """
-      "2027-02-10/W2 Globex.pdf" seems to be a copy of "W2 Globex (1).pdf".
-      "W2 Acme corrected.pdf" counts as Second W-2.
-      "W2 Acme.pdf" is replaced by "W2 Acme corrected.pdf".
-      "W2 Globex (1).pdf" counts as First W-2. Assigned.
+  expect run_for(list_with(with_decisions(two_w2s, decisions)), paths, "--explain")
+    == CommandResult {
+      stdout: """
+        "2027-02-10/W2 Globex.pdf" seems to be a copy of "W2 Globex (1).pdf".
+        "W2 Acme corrected.pdf" counts as Second W-2.
+        "W2 Acme.pdf" is replaced by "W2 Acme corrected.pdf".
+        "W2 Globex (1).pdf" counts as First W-2. Assigned.
 
-      """,
-    stderr: checking(`"W2 Acme corrected.pdf" takes over Second W-2 from "W2 Acme.pdf".`),
-  }
+        """,
+      stderr: checking(`"W2 Acme corrected.pdf" takes over Second W-2 from "W2 Acme.pdf".`),
+    }
 }
 
 test "a correction of several assigned files takes over from the first listed" with scenarios {
   decisions =
     `{"file": "W2 Globex", "item": "Second W-2"}, {"file": "W2 Acme", "item": "First W-2"}`
   paths: List<Text> = ["W2 Acme", "W2 Globex", "W2c"]
-  expect run_for(list_with(deciding(two_w2s, decisions)), paths) == CommandResult {
+  expect run_for(list_with(with_decisions(two_w2s, decisions)), paths) == CommandResult {
     stdout: asking_for("- First W-2\n    (\"W2 Acme\" is replaced by \"W2c\".)"),
     stderr: checking(`"W2c" takes over Second W-2 from "W2 Globex". It also replaces "W2 Acme".`),
   }
@@ -732,7 +674,7 @@ test "a rejected file isn't the correction of another item's" with scenarios {
     {"file": "W2 C Smith.pdf", "item": "Second W-2", "reject": "page 2 is missing"}
     `
   paths: List<Text> = ["W2 J Smith.pdf", "W2 C Smith.pdf"]
-  expect printed_for(deciding(two_w2s, decisions), paths, "--explain") == """
+  expect printed_for(with_decisions(two_w2s, decisions), paths, "--explain") == """
     "W2 C Smith.pdf" can't be used: page 2 is missing.
     "W2 J Smith.pdf" counts as First W-2. Assigned.
 
@@ -742,9 +684,9 @@ test "a rejected file isn't the correction of another item's" with scenarios {
 test "a rejected file's fresh copy fills its item, with a warning" with scenarios {
   decision = `{"file": "photo.jpg", "item": "W-2", "reject": "it's too blurred to read"}`
   warning = `"photo (1).jpg" counts as W-2 in place of the rejected "photo.jpg".`
-  expect run_for(list_with(deciding(one_w2, decision)), ["photo.jpg", "photo (1).jpg"])
+  expect run_for(list_with(with_decisions(one_w2, decision)), ["photo.jpg", "photo (1).jpg"])
     == CommandResult {
-      stdout: ann_is_done.trim_prefix("== ann ==\n"),
+      stdout: thanks,
       stderr: "missing-papers: check a copy from Ann: {warning}\n",
     }
 }
@@ -754,11 +696,6 @@ const three_forms = `
     {"name": "W-2", "patterns": ["*w2*"]}, {"name": "Mortgage", "patterns": ["*mortgage*"]},
     {"name": "Interest", "patterns": ["*1099*"]}]
   `
-
-// The patterns go at the top of the checklist.
-fn list_skipping(patterns: Str, items: Str) -> Text {
-  `{"skip": [` + patterns + "], " + list_with(items).trim_prefix(`{`)
-}
 
 test "a skipped file fills no document, and isn't remarked on" with scenarios {
   list = list_skipping(`"*instructions*", "*.heic"`, three_forms + `, "skip": []`)
@@ -819,7 +756,7 @@ test "a file that a decision names isn't skipped" with scenarios {
     {"file": "IMG_0412.heic", "item": "W-2"},
     {"file": "mortgage.heic", "reject": "it's too blurred to read"}
     `
-  list = list_skipping(`"*.heic"`, deciding(three_forms, decisions))
+  list = list_skipping(`"*.heic"`, with_decisions(three_forms, decisions))
   expect run_for(list, ["IMG_0412.heic", "mortgage.heic", "1099.heic"]) == CommandResult {
     stdout: asking_for("""
       - Mortgage
@@ -830,7 +767,7 @@ test "a file that a decision names isn't skipped" with scenarios {
 }
 
 test "a decision that's ignored still names its file" with scenarios {
-  list = list_skipping(`"*"`, deciding(one_w2, `{"file": "é", "item": "W-2"}`))
+  list = list_skipping(`"*"`, with_decisions(one_w2, `{"file": "é", "item": "W-2"}`))
   expect run_for(list, ["empty/e\u{301}"], "--explain")
     == CommandResult { stdout: "\"e\u{301}\" is empty.\n", stderr: ignoring(`"é" is empty`) }
 }
@@ -870,10 +807,6 @@ test "a skipped correction isn't mentioned once it has come in another form" wit
           ("W2.pdf" is replaced by "W2 corrected.pdf".)
       """),
   }
-}
-
-fn unclear(path: Str) -> Text {
-  "\"{path}\" doesn't say clearly in its name which dates it covers."
 }
 
 test "a day with a year beside it is asked about, and a range of months still counts"
@@ -1032,7 +965,7 @@ test "a correction that may be a statement's is always warned of, and a quarter'
 test "a skipped correction is warned of, though it replaces nothing" with scenarios {
   expect run_for(list_skipping(`"*.heic"`, one_w2), ["jan/W2.pdf", "feb/W2 corrected.heic"])
     == CommandResult {
-      stdout: ann_is_done.trim_prefix("== ann ==\n"),
+      stdout: thanks,
       stderr: checking(`"feb/W2 corrected.heic" is skipped by "*.heic".`),
     }
 }
@@ -1067,7 +1000,7 @@ test "a listed paper's skipped correction is warned of, unless it or a later one
 }
 
 test "a correction with its day before its mark takes over from an assigned scan" with scenarios {
-  items = deciding(w2_and_mortgage, `{"file": "scan001.pdf", "item": "Mortgage"}`)
+  items = with_decisions(w2_and_mortgage, `{"file": "scan001.pdf", "item": "Mortgage"}`)
   correction = "scan001 2027-02-10 corrected.pdf"
   expect run_for(list_with(items), ["scan001.pdf", correction], "--explain") == CommandResult {
     stdout: """
@@ -1080,7 +1013,7 @@ test "a correction with its day before its mark takes over from an assigned scan
 }
 
 test "a reason that ends in a full stop gets no second one" with scenarios {
-  items = deciding(one_w2, `{"file": "W2.pdf", "reject": "Page 2 is missing."}`)
+  items = with_decisions(one_w2, `{"file": "W2.pdf", "reject": "Page 2 is missing."}`)
   expect printed_for(items, ["W2.pdf"])
     == asking_for("- W-2\n    (\"W2.pdf\" can't be used: Page 2 is missing.)")
 }
@@ -1092,8 +1025,8 @@ test "a rejected file's fresh copy isn't the correction of another item's" with 
     `
   paths: List<Text> = ["W2 J Smith.pdf", "W2 C Smith.pdf", "W2 C Smith (1).pdf"]
   warning = `"W2 C Smith (1).pdf" counts as Second W-2 in place of the rejected "W2 C Smith.pdf".`
-  expect run_for(list_with(deciding(two_w2s, decisions)), paths) == CommandResult {
-    stdout: ann_is_done.trim_prefix("== ann ==\n"),
+  expect run_for(list_with(with_decisions(two_w2s, decisions)), paths) == CommandResult {
+    stdout: thanks,
     stderr: checking(`"W2 C Smith.pdf" can't be used: it's blurred.`)
       + "missing-papers: check a copy from Ann: {warning}\n",
   }
@@ -1103,7 +1036,7 @@ test "a copy doesn't count once its twin is replaced by the days it was given" w
   decision =
     `{"file": "chase 2026-05.pdf", "item": "Chase", "from": "2026-06-01", "to": "2026-06-30"}`
   paths: List<Text> = ["chase 2026-05.pdf", "chase 2026-05 (1).pdf", "chase 2026-06 corrected.pdf"]
-  expect printed_for(deciding(chase_only, decision), paths, "--explain") == """
+  expect printed_for(with_decisions(chase_only, decision), paths, "--explain") == """
     "chase 2026-05 (1).pdf" is replaced by "chase 2026-06 corrected.pdf".
     "chase 2026-05.pdf" is replaced by "chase 2026-06 corrected.pdf".
     "chase 2026-06 corrected.pdf" counts as Chase, June 2026.
@@ -1176,7 +1109,7 @@ test "a correction that matches no pattern is read as its original is" with scen
 test "a replaced file's copy leaves the month in its name to be asked for" with scenarios {
   decision =
     `{"file": "chase 2026-05.pdf", "item": "Chase", "from": "2026-06-01", "to": "2026-06-30"}`
-  items = deciding(one_account("Chase", `"from": "2026-05-01", "to": "2026-06-30"`), decision)
+  items = with_decisions(one_account("Chase", `"from": "2026-05-01", "to": "2026-06-30"`), decision)
   paths: List<Text> = ["chase 2026-05.pdf", "chase 2026-05 (1).pdf", "chase 2026-06 corrected.pdf"]
   expect run_for(list_with(items), paths) == CommandResult {
     stdout: asking_for("- Chase, statements covering:\n    May 2026"),
@@ -1185,7 +1118,8 @@ test "a replaced file's copy leaves the month in its name to be asked for" with 
 }
 
 test "a request remarks on a skipped correction's original, and on a rejected file" with scenarios {
-  items = deciding(w2_and_mortgage, `{"file": "mortgage.pdf", "reject": "Page 2 is missing."}`)
+  items =
+    with_decisions(w2_and_mortgage, `{"file": "mortgage.pdf", "reject": "Page 2 is missing."}`)
   expect run_for(list_skipping(`"*.heic"`, items), ["W2.pdf", "W2 corrected.heic", "mortgage.pdf"])
     == CommandResult {
       stdout: asking_for("""
