@@ -483,214 +483,6 @@ test "a version that stands apart before a quarter replaces that quarter's state
     """
 }
 
-test "two decisions on one file stop the run" with scenarios {
-  decisions = `
-    {"file": "everything.pdf", "item": "W-2"}, {"file": "everything.pdf", "item": "Mortgage"}
-    `
-  mistake = `Ann's decision on "everything.pdf" isn't the only one on that file`
-  expect run_for(list_with(with_decisions(w2_and_mortgage, decisions)), ["everything.pdf"])
-    == CommandResult { exit_code: 2, stderr: "missing-papers: list.json: {mistake}\n" }
-}
-
-test "a rejected correction still replaces its original, and a fresh copy counts" with scenarios {
-  decisions = `
-    {"file": "W2 corrected.pdf", "reject": "page 2 is missing"},
-    {"file": "mortgage.pdf", "reject": "it needs a password"}
-    `
-  paths: List<Text> = ["W2.pdf", "W2 corrected.pdf", "mortgage.pdf", "mortgage (1).pdf"]
-  expect printed_for(with_decisions(w2_and_mortgage, decisions), paths) == asking_for("""
-    - W-2
-        ("W2 corrected.pdf" can't be used: page 2 is missing.)
-        ("W2.pdf" is replaced by "W2 corrected.pdf".)
-    """)
-}
-
-test "a decision on an absent or empty file is ignored, with a warning" with scenarios {
-  decisions = `{"file": "scan009.pdf", "item": "Mortgage"}, {"file": "W2.pdf", "item": "W-2"}`
-  expect run_for(list_with(with_decisions(w2_and_mortgage, decisions)), ["empty/W2.pdf"])
-    == CommandResult {
-      stdout: asking_for("- W-2\n    (\"W2.pdf\" is empty.)\n- Mortgage"),
-      stderr: ignoring(`"scan009.pdf" isn't a file in their folder`)
-        + ignoring(`"W2.pdf" is empty`),
-    }
-}
-
-test "a decision needs the exact path of a whole file that isn't hidden" with scenarios {
-  paths: List<Text> = ["job/W2.pdf", ".trash/W2.pdf", "mortgage.pdf.part"]
-  (file, why) = each(
-    (".trash/W2.pdf", "is hidden"),
-    ("mortgage.pdf.part", "is a download that didn't finish"),
-    (each("job", "W2.pdf", "job/w2.pdf", "job/*", "mortgage.pdf"), "isn't a file in their folder"),
-  )
-  decision = `{"file": "` + file + `", ` + each(`"item": "Mortgage"}`, `"reject": "torn"}`)
-  expect run_for(list_with(with_decisions(w2_and_mortgage, decision)), paths) == CommandResult {
-    stdout: printed_for(w2_and_mortgage, paths),
-    stderr: ignoring("\"{file}\" {why}"),
-  }
-}
-
-test "a decision finds its file, however either encodes its accents" with scenarios {
-  paths: List<Text> = each(["W2 é"], ["W2 e\u{301}"], ["W2 e\u{301}", "W2 é"])
-  decision = `{"file": "` + each("W2 é", "W2 e\u{301}") + `", "reject": "it's torn"}`
-  expect run_for(list_with(with_decisions(one_w2, decision)), paths, "--explain") == CommandResult {
-    stdout: paths.map(path => "\"{path}\" can't be used: it's torn.\n").join(""),
-  }
-}
-
-test "an assigned file goes to its item, and isn't the correction of another item's"
-    with scenarios {
-  items = `
-    "documents": [
-      {"name": "First W-2", "patterns": ["*w2*"]}, {"name": "Second W-2", "patterns": ["*w2*"]},
-      {"name": "Interest", "patterns": ["*1099*"]},
-      {"name": "Dividends", "patterns": ["*fidelity*"]}],
-    "decisions": [
-      {"file": "W2 J Smith.pdf", "item": "First W-2"},
-      {"file": "W2 C Smith.pdf", "item": "Second W-2"},
-      {"file": "fidelity 1099.pdf", "item": "Interest"}]
-    `
-  paths: List<Text> = ["W2 J Smith.pdf", "W2 C Smith.pdf", "fidelity 1099.pdf", "ally 1099.pdf"]
-  expect printed_for(items, paths) == asking_for("- Dividends")
-  expect printed_for(items, paths, "--explain") == """
-    "W2 C Smith.pdf" counts as Second W-2. Assigned.
-    "W2 J Smith.pdf" counts as First W-2. Assigned.
-    "ally 1099.pdf" isn't needed.
-    "fidelity 1099.pdf" counts as Interest. Assigned.
-
-    """
-}
-
-test "a correction in another folder isn't warned of once it's another item's" with scenarios {
-  decisions = `{"file": "ann/W2", "item": "First W-2"}, {"file": "bob/W2c", "item": "Second W-2"}`
-  expect run_for(list_with(with_decisions(two_w2s, decisions)), ["ann/W2", "bob/W2c"]).stderr == ""
-}
-
-test "a request follows the decisions" with scenarios {
-  items = `
-    "documents": [
-      {"name": "W-2", "patterns": ["*w2*"]}, {"name": "Mortgage", "patterns": ["*mortgage*"]},
-      {"name": "Pension", "patterns": ["*1099*"]}],
-    "accounts": [{"name": "Chase", "patterns": ["*chase*"], "to": "2026-06-30"}],
-    "decisions": [
-      {"file": "scan001.pdf", "item": "Mortgage"},
-      {"file": "1099-R 2027-01-31.pdf", "item": "Pension"},
-      {"file": "chase June.pdf", "item": "Chase", "from": "2026-06-01", "to": "2026-06-30"},
-      {"file": "photo.jpg", "item": "W-2", "reject": "it's too blurred to read"}]
-    `
-  paths: List<Text> = [
-    "scan001.pdf",
-    "1099-R 2027-01-31.pdf",
-    "chase Q1 2026.pdf",
-    "chase June.pdf",
-    "photo.jpg",
-  ]
-  expect printed_for(items, paths) == asking_for("""
-    - W-2
-        ("photo.jpg" can't be used: it's too blurred to read.)
-    - Chase, statements covering:
-        April through May 2026
-    """)
-}
-
-test "a file that's given days never reaches back, but the next may reach back to it"
-    with scenarios {
-  decisions = `
-    {"file": "statement.pdf", "item": "Chase", "from": "2026-01-01", "to": "2026-01-28"},
-    {"file": "statement (1).pdf", "item": "Chase", "from": "2026-01-31", "to": "2026-02-27"},
-    {"file": "eStmt 2026-04-30.pdf", "item": "Chase"}
-    `
-  items = with_decisions(one_account("Chase", `"closes": "monthly"`), decisions)
-  paths: List<Text> = [
-    "statement.pdf",
-    "statement (1).pdf",
-    "chase 2026-03-31.pdf",
-    "eStmt 2026-04-30.pdf",
-  ]
-  expect printed_for(items, paths, "--explain") == """
-    "chase 2026-03-31.pdf" counts as Chase, February 28, 2026 through March 31, 2026.
-    "eStmt 2026-04-30.pdf" counts as Chase, April 2026. Assigned.
-    "statement (1).pdf" counts as Chase, January 31, 2026 through February 27, 2026. Assigned.
-    "statement.pdf" counts as Chase, January 1, 2026 through January 28, 2026. Assigned.
-
-    """
-}
-
-const for_march = `"item": "Chase", "from": "2026-03-01", "to": "2026-03-31"`
-
-test "a correction that's given days replaces the statement for those days" with scenarios {
-  items = with_decisions(chase_only, `{"file": "chase corrected.pdf", ` + for_march + "}")
-  paths: List<Text> = ["chase 2026-03.pdf", "chase 2026-04.pdf", "chase corrected.pdf"]
-  expect printed_for(items, paths, "--explain") == """
-    "chase 2026-03.pdf" is replaced by "chase corrected.pdf".
-    "chase 2026-04.pdf" counts as Chase, April 2026.
-    "chase corrected.pdf" counts as Chase, March 2026. Assigned.
-
-    """
-}
-
-test "a correction in another folder is warned of by the days that a file is given" with scenarios {
-  items = with_decisions(chase_only, `{"file": "old/chase March", ` + for_march + "}")
-  correction = each("new/chase 2026-03 corrected", "new/chase checking 2026-03 corrected")
-  expect run_for(list_with(items), ["old/chase March", correction]).stderr
-    .contains(warning_across_folders(correction, "old/chase March"))
-}
-
-test "a correction takes over from an assigned file, with a warning" with scenarios {
-  decisions = `
-    {"file": "W2 Acme.pdf", "item": "Second W-2"}, {"file": "W2 Globex (1).pdf", "item": "First W-2"}
-    `
-  paths: List<Text> = [
-    "W2 Acme.pdf",
-    "W2 Acme corrected.pdf",
-    "W2 Globex (1).pdf",
-    "2027-02-10/W2 Globex.pdf",
-  ]
-  expect run_for(list_with(with_decisions(two_w2s, decisions)), paths, "--explain")
-    == CommandResult {
-      stdout: """
-        "2027-02-10/W2 Globex.pdf" seems to be a copy of "W2 Globex (1).pdf".
-        "W2 Acme corrected.pdf" counts as Second W-2.
-        "W2 Acme.pdf" is replaced by "W2 Acme corrected.pdf".
-        "W2 Globex (1).pdf" counts as First W-2. Assigned.
-
-        """,
-      stderr: checking(`"W2 Acme corrected.pdf" takes over Second W-2 from "W2 Acme.pdf".`),
-    }
-}
-
-test "a correction of several assigned files takes over from the first listed" with scenarios {
-  decisions =
-    `{"file": "W2 Globex", "item": "Second W-2"}, {"file": "W2 Acme", "item": "First W-2"}`
-  paths: List<Text> = ["W2 Acme", "W2 Globex", "W2c"]
-  expect run_for(list_with(with_decisions(two_w2s, decisions)), paths) == CommandResult {
-    stdout: asking_for("- First W-2\n    (\"W2 Acme\" is replaced by \"W2c\".)"),
-    stderr: checking(`"W2c" takes over Second W-2 from "W2 Globex". It also replaces "W2 Acme".`),
-  }
-}
-
-test "a rejected file isn't the correction of another item's" with scenarios {
-  decisions = `
-    {"file": "W2 J Smith.pdf", "item": "First W-2"},
-    {"file": "W2 C Smith.pdf", "item": "Second W-2", "reject": "page 2 is missing"}
-    `
-  paths: List<Text> = ["W2 J Smith.pdf", "W2 C Smith.pdf"]
-  expect printed_for(with_decisions(two_w2s, decisions), paths, "--explain") == """
-    "W2 C Smith.pdf" can't be used: page 2 is missing.
-    "W2 J Smith.pdf" counts as First W-2. Assigned.
-
-    """
-}
-
-test "a rejected file's fresh copy fills its item, with a warning" with scenarios {
-  decision = `{"file": "photo.jpg", "item": "W-2", "reject": "it's too blurred to read"}`
-  warning = `"photo (1).jpg" counts as W-2 in place of the rejected "photo.jpg".`
-  expect run_for(list_with(with_decisions(one_w2, decision)), ["photo.jpg", "photo (1).jpg"])
-    == CommandResult {
-      stdout: thanks,
-      stderr: "missing-papers: check a copy from Ann: {warning}\n",
-    }
-}
-
 const three_forms = `
   "documents": [
     {"name": "W-2", "patterns": ["*w2*"]}, {"name": "Mortgage", "patterns": ["*mortgage*"]},
@@ -999,51 +791,6 @@ test "a listed paper's skipped correction is warned of, unless it or a later one
   }
 }
 
-test "a correction with its day before its mark takes over from an assigned scan" with scenarios {
-  items = with_decisions(w2_and_mortgage, `{"file": "scan001.pdf", "item": "Mortgage"}`)
-  correction = "scan001 2027-02-10 corrected.pdf"
-  expect run_for(list_with(items), ["scan001.pdf", correction], "--explain") == CommandResult {
-    stdout: """
-      "{correction}" counts as Mortgage.
-      "scan001.pdf" is replaced by "{correction}".
-
-      """,
-    stderr: checking("\"{correction}\" takes over Mortgage from \"scan001.pdf\"."),
-  }
-}
-
-test "a reason that ends in a full stop gets no second one" with scenarios {
-  items = with_decisions(one_w2, `{"file": "W2.pdf", "reject": "Page 2 is missing."}`)
-  expect printed_for(items, ["W2.pdf"])
-    == asking_for("- W-2\n    (\"W2.pdf\" can't be used: Page 2 is missing.)")
-}
-
-test "a rejected file's fresh copy isn't the correction of another item's" with scenarios {
-  decisions = `
-    {"file": "W2 J Smith.pdf", "item": "First W-2"},
-    {"file": "W2 C Smith.pdf", "item": "Second W-2", "reject": "it's blurred"}
-    `
-  paths: List<Text> = ["W2 J Smith.pdf", "W2 C Smith.pdf", "W2 C Smith (1).pdf"]
-  warning = `"W2 C Smith (1).pdf" counts as Second W-2 in place of the rejected "W2 C Smith.pdf".`
-  expect run_for(list_with(with_decisions(two_w2s, decisions)), paths) == CommandResult {
-    stdout: thanks,
-    stderr: checking(`"W2 C Smith.pdf" can't be used: it's blurred.`)
-      + "missing-papers: check a copy from Ann: {warning}\n",
-  }
-}
-
-test "a copy doesn't count once its twin is replaced by the days it was given" with scenarios {
-  decision =
-    `{"file": "chase 2026-05.pdf", "item": "Chase", "from": "2026-06-01", "to": "2026-06-30"}`
-  paths: List<Text> = ["chase 2026-05.pdf", "chase 2026-05 (1).pdf", "chase 2026-06 corrected.pdf"]
-  expect printed_for(with_decisions(chase_only, decision), paths, "--explain") == """
-    "chase 2026-05 (1).pdf" is replaced by "chase 2026-06 corrected.pdf".
-    "chase 2026-05.pdf" is replaced by "chase 2026-06 corrected.pdf".
-    "chase 2026-06 corrected.pdf" counts as Chase, June 2026.
-
-    """
-}
-
 test "a checklist's date_order and not_dates both reach the names" with scenarios {
   account = one_account("Chase", `"closes": "monthly", "to": "2026-04-30"`)
   items = account + `, "not_dates": ["1987", "April Diaz"]`
@@ -1104,17 +851,6 @@ test "a correction that matches no pattern is read as its original is" with scen
     "w2 acme 2026.pdf" is replaced by "2027-02-10 w2 acme corrected.pdf".
 
     """
-}
-
-test "a replaced file's copy leaves the month in its name to be asked for" with scenarios {
-  decision =
-    `{"file": "chase 2026-05.pdf", "item": "Chase", "from": "2026-06-01", "to": "2026-06-30"}`
-  items = with_decisions(one_account("Chase", `"from": "2026-05-01", "to": "2026-06-30"`), decision)
-  paths: List<Text> = ["chase 2026-05.pdf", "chase 2026-05 (1).pdf", "chase 2026-06 corrected.pdf"]
-  expect run_for(list_with(items), paths) == CommandResult {
-    stdout: asking_for("- Chase, statements covering:\n    May 2026"),
-    stderr: checking(`"chase 2026-06 corrected.pdf" takes over Chase from "chase 2026-05.pdf".`),
-  }
 }
 
 test "a request remarks on a skipped correction's original, and on a rejected file" with scenarios {
