@@ -1,10 +1,9 @@
 // These tests run the real main on a simulated machine.
 import server/scenarios { CommandResult, run_command, write_file }
 import ./command {
-  chase_only, checking, ignoring, list_skipping, list_with, one_account, one_w2, printed_for,
-  run_for, thanks, two_w2s, unclear, w2_and_mortgage, warning_across_folders, with_decisions,
+  chase_only, checking, list_with, one_account, one_w2, printed_for, run_for, thanks, two_w2s,
+  unclear, warning_across_folders,
 }
-import ./drawn { Mark }
 import ./helpers { asked_for, asking_for }
 import ./seasons { AccountSeason, DocumentSeason }
 
@@ -21,7 +20,7 @@ fn bob_lacks(dates: Str) -> Text {
     + "- Visa, statements covering:\n    {dates}\n\nThank you.\n"
 }
 
-fn with_uploads(paths: [Str], scene: fn()) {
+pub fn with_uploads(paths: [Str], scene: fn()) {
   scenarios.run(main, autostart: false, files: [("list.json", two_clients)], () => {
     for path in paths { write_file("up/{path}", "%PDF") }
     scene()
@@ -483,124 +482,6 @@ test "a version that stands apart before a quarter replaces that quarter's state
     """
 }
 
-const three_forms = `
-  "documents": [
-    {"name": "W-2", "patterns": ["*w2*"]}, {"name": "Mortgage", "patterns": ["*mortgage*"]},
-    {"name": "Interest", "patterns": ["*1099*"]}]
-  `
-
-test "a skipped file fills no document, and isn't remarked on" with scenarios {
-  list = list_skipping(`"*instructions*", "*.heic"`, three_forms + `, "skip": []`)
-  expect run_for(list, ["W2 instructions.pdf", "mortgage.HEIC", "1099 Ally.pdf"])
-    == CommandResult { stdout: asking_for("- W-2\n- Mortgage") }
-}
-
-test "an explanation names the first pattern that skips a file" with scenarios {
-  list = list_skipping(`"*.heic", "*Blank*"`, three_forms + `, "skip": ["drafts/*", "w2*.heic"]`)
-  paths: List<Text> = [
-    "1099 (1).pdf",
-    "1099.heic",
-    "W2 blank.heic",
-    "drafts/W2 blank.pdf",
-    "drafts/mortgage.pdf",
-    "empty/mortgage.heic",
-    "notes.txt",
-  ]
-  expect run_for(list, paths, "--explain") == CommandResult {
-    stdout: """
-      "1099 (1).pdf" counts as Interest.
-      "1099.heic" is skipped by "*.heic".
-      "W2 blank.heic" is skipped by "*.heic".
-      "drafts/W2 blank.pdf" is skipped by "*Blank*".
-      "drafts/mortgage.pdf" is skipped by "drafts/*".
-      "mortgage.heic" is skipped by "*.heic".
-      "notes.txt" matches nothing on the checklist.
-
-      """,
-  }
-}
-
-test "a pattern to skip is matched as an item's is, and named as it's written" with scenarios {
-  (pattern, path) = each(
-    ("w2*", "job/W2.pdf"),
-    ("*.heic", "W2.heic.part"),
-    ("*e\u{301}", "W2 é"),
-    ("*é", "W2 e\u{301}"),
-  )
-  expect run_for(list_skipping("\"{pattern}\"", one_w2), [path], "--explain")
-    == CommandResult { stdout: "\"{path}\" is skipped by \"{pattern}\".\n" }
-}
-
-test "a skipped statement covers nothing, and gives no closing date" with scenarios {
-  list = list_skipping(`"*.heic"`, one_account("Chase", `"closes": "monthly", "to": "2026-03-31"`))
-  paths: List<Text> = [
-    "chase 2026-01-31.pdf",
-    "chase 2026-02-27.heic",
-    "chase 2026-03-31.pdf",
-    "chase June.heic",
-  ]
-  expect run_for(list, paths)
-    == CommandResult { stdout: asking_for("- Chase, statements covering:\n    February 2026") }
-}
-
-test "a file that a decision names isn't skipped" with scenarios {
-  decisions = `
-    {"file": "IMG_0412.heic", "item": "W-2"},
-    {"file": "mortgage.heic", "reject": "it's too blurred to read"}
-    `
-  list = list_skipping(`"*.heic"`, with_decisions(three_forms, decisions))
-  expect run_for(list, ["IMG_0412.heic", "mortgage.heic", "1099.heic"]) == CommandResult {
-    stdout: asking_for("""
-      - Mortgage
-          ("mortgage.heic" can't be used: it's too blurred to read.)
-      - Interest
-      """),
-  }
-}
-
-test "a decision that's ignored still names its file" with scenarios {
-  list = list_skipping(`"*"`, with_decisions(one_w2, `{"file": "é", "item": "W-2"}`))
-  expect run_for(list, ["empty/e\u{301}"], "--explain")
-    == CommandResult { stdout: "\"e\u{301}\" is empty.\n", stderr: ignoring(`"é" is empty`) }
-}
-
-test "one client's patterns skip nothing of another's" with scenarios {
-  with_uploads(["ann/W2.jpg", "bob/W2.jpg"], () => {
-    bob = `{"name": "Bob", "folder": "bob", ` + one_w2
-    write_file("list.json", list_with(one_w2 + `, "skip": ["*.jpg"]}, ` + bob))
-    expect run_command("list.json up") == CommandResult {
-      stdout: "== ann ==\n{asking_for("- W-2")}\n"
-        + "== bob ==\nDear Bob,\n\nWe have everything on your 2026 checklist. Thank you.\n",
-    }
-  })
-}
-
-test "a blank pattern to skip stops the run" with scenarios {
-  expect run_for(list_skipping(`"*.heic", " "`, one_w2), ["W2.pdf"]) == CommandResult {
-    exit_code: 2,
-    stderr: "missing-papers: list.json: \"skip[1]\": must be one line of text\n",
-  }
-}
-
-test "a skipped correction still replaces its original, with a warning" with scenarios {
-  expect run_for(list_skipping(`"*.heic"`, one_w2), ["W2.pdf", "W2 corrected.heic"])
-    == CommandResult {
-      stdout: asking_for("- W-2\n    (\"W2.pdf\" is replaced by \"W2 corrected.heic\".)"),
-      stderr: checking(`"W2 corrected.heic" is skipped by "*.heic".`),
-    }
-}
-
-test "a skipped correction isn't mentioned once it has come in another form" with scenarios {
-  paths: List<Text> = ["W2.pdf", "W2 corrected.heic", "W2 corrected.pdf"]
-  expect run_for(list_skipping(`"*.heic"`, two_w2s), paths) == CommandResult {
-    stdout: asking_for("""
-      - Second W-2
-          ("W2 corrected.pdf" counts as First W-2.)
-          ("W2.pdf" is replaced by "W2 corrected.pdf".)
-      """),
-  }
-}
-
 test "a day with a year beside it is asked about, and a range of months still counts"
     with scenarios {
   ranges: List<Text> = ["chase 2026-01-2026-03.pdf", "chase 04_2026-06_2026.pdf"]
@@ -754,43 +635,6 @@ test "a correction that may be a statement's is always warned of, and a quarter'
   }
 }
 
-test "a skipped correction is warned of, though it replaces nothing" with scenarios {
-  expect run_for(list_skipping(`"*.heic"`, one_w2), ["jan/W2.pdf", "feb/W2 corrected.heic"])
-    == CommandResult {
-      stdout: thanks,
-      stderr: checking(`"feb/W2 corrected.heic" is skipped by "*.heic".`),
-    }
-}
-
-table Subject | stem: Str       | is_listed: Bool {
-  january_w2  | "jan/W2"        | true
-  february_w2 | "feb/W2"        | true
-  statement   | "chase 2026-03" | true
-  undated     | "chase March"   | true
-  unlisted    | "letter"        | false
-}
-
-data Photo { subject: Subject, mark: Mark, is_skipped: Bool }
-type Photos = List<Photo> where it.size <= 6
-
-fn Photo.path(self) -> Text {
-  "{@subject.stem}{@mark.text}.{if @is_skipped { "heic" } else { "jpg" }}"
-}
-
-test "a listed paper's skipped correction is warned of, unless it or a later one counts" (
-  photos: Photos,
-) with scenarios {
-  list = list_skipping(`"*.heic"`, "{one_w2}, {chase_only}")
-  ran = run_for(list, photos.map(photo => photo.path()), "--explain")
-  counted = photos.filter(photo => ran.stdout.contains("\"{photo.path()}\" counts"))
-  for photo in photos.filter(each => each.is_skipped) {
-    has_come =
-      counted.any(other => other.subject == photo.subject and Int(other.mark) >= Int(photo.mark))
-    is_missed = photo.subject.is_listed and photo.mark is not :original and not has_come
-    expect ran.stderr.count("\"{photo.path()}\" is skipped") == if is_missed { 1 } else { 0 }
-  }
-}
-
 test "a checklist's date_order and not_dates both reach the names" with scenarios {
   account = one_account("Chase", `"closes": "monthly", "to": "2026-04-30"`)
   items = account + `, "not_dates": ["1987", "April Diaz"]`
@@ -851,21 +695,6 @@ test "a correction that matches no pattern is read as its original is" with scen
     "w2 acme 2026.pdf" is replaced by "2027-02-10 w2 acme corrected.pdf".
 
     """
-}
-
-test "a request remarks on a skipped correction's original, and on a rejected file" with scenarios {
-  items =
-    with_decisions(w2_and_mortgage, `{"file": "mortgage.pdf", "reject": "Page 2 is missing."}`)
-  expect run_for(list_skipping(`"*.heic"`, items), ["W2.pdf", "W2 corrected.heic", "mortgage.pdf"])
-    == CommandResult {
-      stdout: asking_for("""
-        - W-2
-            ("W2.pdf" is replaced by "W2 corrected.heic".)
-        - Mortgage
-            ("mortgage.pdf" can't be used: Page 2 is missing.)
-        """),
-      stderr: checking(`"W2 corrected.heic" is skipped by "*.heic".`),
-    }
 }
 
 test "an empty corrected statement is asked for and warned of, though every day is covered"
