@@ -42,6 +42,12 @@ pub fn uploads_of(client: Client, paths: List<Text>) -> List<Upload> {
   decide(identify(files_at(paths), client, 2026, :unknown), client, 2026, :unknown)
 }
 
+// Returns the paths of the files that fill a document.
+pub fn counted_paths(client: Client, paths: List<Text>) -> List<Text> {
+  found = review(client, 2026, uploads_of(client, Set.of(paths).keys()))
+  found.holders.filter_map(holder => found.uploads[try holder].file.path)
+}
+
 pub data Printed { request: Text, explained: List<Text>, warnings: List<Text> }
 
 // Returns all that the command prints for these files, without the time that it takes to run it.

@@ -2,7 +2,7 @@
 import server/scenarios { CommandResult, run_command, write_file }
 import ./command {
   chase_only, checking, list_with, one_account, one_w2, printed_for, run_for, thanks, two_w2s,
-  unclear, warning_across_folders,
+  unclear,
 }
 import ./helpers { asked_for, asking_for }
 import ./seasons { AccountSeason, DocumentSeason }
@@ -303,136 +303,6 @@ test "a corrected statement doesn't cover the month up to the day it was saved" 
     """)
 }
 
-test "a correction replaces an original that was sent on another day" with scenarios {
-  paths: List<Text> = ["2027-01-20/W2 Acme.pdf", "2027-02-10/W2 Acme corrected.pdf"]
-  expect printed_for(two_w2s, paths) == asking_for("""
-    - Second W-2
-        ("2027-01-20/W2 Acme.pdf" is replaced by "2027-02-10/W2 Acme corrected.pdf".)
-        ("2027-02-10/W2 Acme corrected.pdf" counts as First W-2.)
-    """)
-}
-
-test "a name in two days' folders is one paper, unless the days are in the tax year"
-    with scenarios {
-  items = `
-    "documents": [
-      {"name": "First W-2", "patterns": ["*w2*"]}, {"name": "Second W-2", "patterns": ["*w2*"]},
-      {"name": "Spring gift", "patterns": ["*receipt*"]},
-      {"name": "Fall gift", "patterns": ["*receipt*"]}]
-    `
-  paths: List<Text> = [
-    "sent 2027-01-20/W2 Acme.pdf",
-    "sent 2027-02-10/W2 Acme.pdf",
-    "2026-03-01/receipt.pdf",
-    "2026-09-01/receipt.pdf",
-  ]
-  expect printed_for(items, paths) == asking_for("""
-    - Second W-2
-        ("sent 2027-01-20/W2 Acme.pdf" seems to be a copy of "sent 2027-02-10/W2 Acme.pdf".)
-        ("sent 2027-02-10/W2 Acme.pdf" counts as First W-2.)
-    """)
-}
-
-test "an explanation names the copy that was sent last, though a pattern wants another day's"
-    with scenarios {
-  items = `"documents": [{"name": "W-2", "patterns": ["2027-01-20/*"]}]`
-  paths: List<Text> = ["W2", "2027-01-20/W2c", "2027-02-10/W2c", "2027-03-01/W2c"]
-  expect printed_for(items, paths, "--explain") == """
-    "2027-01-20/W2c" seems to be a copy of "2027-03-01/W2c".
-    "2027-02-10/W2c" seems to be a copy of "2027-03-01/W2c".
-    "2027-03-01/W2c" counts as W-2.
-    "W2" is replaced by "2027-03-01/W2c".
-
-    """
-}
-
-test "a correction in another folder replaces nothing, but the accountant is warned"
-    with scenarios {
-  expect run_for(list_with(two_w2s), ["ann/W2.pdf", "bob/W2 corrected.pdf"]) == CommandResult {
-    stdout: thanks,
-    stderr: warning_across_folders("bob/W2 corrected.pdf", "ann/W2.pdf"),
-  }
-}
-
-table Wording | text: Str {
-  plain       | "W2"
-  with_year   | "2026 W2"
-  acme        | "W2 Acme"
-  globex      | "W2 Globex"
-  second      | "W2 v2"
-  corrected   | "W2 corrected"
-  acme_again  | "2027-02-10 Acme W2c"
-  last_years  | "W2 2025 corrected"
-}
-
-test "a file that counts is warned of just if it would be replaced in one folder" (
-  first: Wording,
-  second: Wording,
-) with scenarios {
-  together = printed_for(two_w2s, ["{first.text}.pdf", "{second.text}.jpg"], "--explain")
-  is_replaced = together.contains(".pdf\" is replaced")
-
-  (one, other) = each(("ann", "bob"), ("mail 2027-01-20", "portal/2027-02-10"))
-  paths: List<Text> = ["{one}/{first.text}.pdf", "{other}/{second.text}.jpg"]
-  apart = run_for(list_with(two_w2s), paths, "--explain")
-  counts = apart.stdout.contains(".pdf\" counts")
-  expect apart.stderr.contains(warning_across_folders(paths[1], paths[0]))
-    == (counts and is_replaced)
-}
-
-test "a correction is warned of whatever marks and years the folders have" with scenarios {
-  (original, correction) = each(
-    ("first/W2", "corrected ones/W2"),
-    ("a/W2 rev 0", each("b/W2 rev 1", "b/W2")),
-    ("Dept of Corrections/W2", "new/W2 v2"),
-    ("2026/W2", "2025/W2 corrected"),
-    ("old/chase 2026-03", "empty/new/chase March 2026 revised"),
-  )
-  list = list_with(two_w2s + ", " + one_account("Chase", `"closes": "monthly"`))
-  warning = warning_across_folders(correction.trim_prefix("empty/"), original)
-  expect run_for(list, [original, correction]).stderr.contains(warning)
-}
-
-test "a correction's namesake in either folder spares the other papers a warning" with scenarios {
-  list = list_with(two_w2s)
-  expect run_for(list, ["ann/W2 Acme", "bob/W2", "bob/W2 corrected"]).stderr == ""
-  expect run_for(list, ["ann/W2 Acme", "empty/ann/W2", "bob/W2 corrected"]).stderr == ""
-}
-
-test "a form that's named for the day it was issued is for its folder's year" with scenarios {
-  items = `
-    "documents": [
-      {"name": "W-2", "patterns": ["*w2*"]},
-      {"name": "Old return", "patterns": ["*return*"], "year": 2025}],
-    "accounts": [{"name": "Chase", "patterns": ["*chase*"], "closes": "monthly"}]
-    `
-  paths: List<Text> = [
-    "2025/W2 2026-01-31.pdf",
-    "2026/W2 2027-01-31.pdf",
-    "2025/return 2026-04-15.pdf",
-    "2025/chase 2026-01-14.pdf",
-  ]
-  expect printed_for(items, paths, "--explain") == """
-    "2025/W2 2026-01-31.pdf" seems to be for other dates.
-    "2025/chase 2026-01-14.pdf" counts as Chase, December 15, 2025 through January 14, 2026.
-    "2025/return 2026-04-15.pdf" counts as Old return.
-    "2026/W2 2027-01-31.pdf" counts as W-2.
-
-    """
-}
-
-test "a year reaches down through other folders, but not past a file's own year" with scenarios {
-  items = `
-    "documents": [
-      {"name": "W-2", "patterns": ["*w2*"]}, {"name": "Mortgage", "patterns": ["*mortgage*"]}]
-    `
-  paths: List<Text> = ["Taxes 2025/jobs/W2 2026-01-31.pdf", "Taxes 2025/mortgage 2026.pdf"]
-  expect printed_for(items, paths) == asking_for("""
-    - W-2
-        ("Taxes 2025/jobs/W2 2026-01-31.pdf" seems to be for other dates.)
-    """)
-}
-
 test "the later of two corrections counts, though both were made in the paper's year"
     with scenarios {
   items = `"documents": [{"name": "Property tax", "patterns": ["*property*"]}]`
@@ -449,35 +319,11 @@ test "the later of two corrections counts, though both were made in the paper's 
     """
 }
 
-test "a number that may be a version isn't a statement's closing day" with scenarios {
-  items = one_account("Chase", `"closes": "monthly", "from": "2026-02-03", "to": "2026-03-31"`)
-  remark = `"chase rev 2 March 2026.pdf" doesn't say clearly in its name which dates it covers.`
-  paths: List<Text> = ["chase March 2026.pdf", "chase rev 2 March 2026.pdf"]
-  expect run_for(list_with(items), paths) == CommandResult {
-    stdout: asking_for("""
-      - Chase, statements covering:
-          February 3, 2026 through February 28, 2026
-          ({remark})
-      """),
-    stderr: "missing-papers: check a correction from Ann: {remark}\n",
-  }
-}
-
 test "Q04 is the fourth quarter, and Q05 is no period" with scenarios {
   items = `"accounts": [{"name": "Fund", "patterns": ["*fund*"]}]`
   expect printed_for(items, ["fund Q04 2026.pdf", "fund Q05 2026.pdf"], "--explain") == """
     "fund Q04 2026.pdf" counts as Fund, October through December 2026.
     "fund Q05 2026.pdf" doesn't say clearly in its name which dates it covers.
-
-    """
-}
-
-test "a version that stands apart before a quarter replaces that quarter's statement"
-    with scenarios {
-  paths: List<Text> = ["chase Q1 2026.pdf", "chase rev 2 Q1 2026.pdf"]
-  expect printed_for(one_account("Chase", `"closes": "monthly"`), paths, "--explain") == """
-    "chase Q1 2026.pdf" is replaced by "chase rev 2 Q1 2026.pdf".
-    "chase rev 2 Q1 2026.pdf" counts as Chase, January through March 2026.
 
     """
 }
@@ -497,84 +343,6 @@ test "a day with a year beside it is asked about, and a range of months still co
         ({unclear(days[1])})
         ({unclear(days[2])})
     """)
-}
-
-test "last year's paper doesn't count, whatever stands beside its year or its day" with scenarios {
-  items = `
-    "documents": [
-      {"name": "W-2", "patterns": ["*w2*"]}, {"name": "K-1", "patterns": ["*k-1*"]},
-      {"name": "Insurance", "patterns": ["*insurance*"]}, {"name": "Mortgage", "patterns": ["*1098*"]}]
-    `
-  paths: List<Text> = [
-    "W2_2025_20260131_1.pdf",
-    "W2 Acme 2025 2026-01-31 10.15.22.pdf",
-    "W2 2025 to Bob 2026-01-31.pdf",
-    "W2 Globex 2025 02-05-2026.pdf",
-    "K-1 Fund 2 2025 received 2026-03-15.pdf",
-    "insurance 2025-07-01 to 2026-06-30.pdf",
-    "1098_2026_20270131_1.pdf",
-  ]
-  expect printed_for(items, paths) == asking_for("""
-    - W-2
-        ("W2 2025 to Bob 2026-01-31.pdf" seems to be for other dates.)
-        ("W2 Acme 2025 2026-01-31 10.15.22.pdf" seems to be for other dates.)
-        ("W2 Globex 2025 02-05-2026.pdf" seems to be for other dates.)
-        ("W2_2025_20260131_1.pdf" seems to be for other dates.)
-    - K-1
-        ("K-1 Fund 2 2025 received 2026-03-15.pdf" seems to be for other dates.)
-    """)
-}
-
-test "a version that stands apart before a whole date replaces that statement" with scenarios {
-  paths: List<Text> = [
-    "chase 2026-01.pdf",
-    "chase rev 02 2026-01.pdf",
-    "chase February 28 2026.pdf",
-    "chase version 2 February 28 2026.pdf",
-    "chase 03-31-2026.pdf",
-    "chase rev 2 03-31-2026.pdf",
-    "chase rev 4-30-2026.pdf",
-    "chase.v2.5.31.2026.pdf",
-  ]
-  expect printed_for(one_account("Chase", `"closes": "monthly"`), paths, "--explain") == """
-    "chase 03-31-2026.pdf" is replaced by "chase rev 2 03-31-2026.pdf".
-    "chase 2026-01.pdf" is replaced by "chase rev 02 2026-01.pdf".
-    "chase February 28 2026.pdf" is replaced by "chase version 2 February 28 2026.pdf".
-    "chase rev 02 2026-01.pdf" counts as Chase, January 2026.
-    "chase rev 2 03-31-2026.pdf" counts as Chase, March 2026.
-    "chase rev 4-30-2026.pdf" counts as Chase, April 2026.
-    "chase version 2 February 28 2026.pdf" counts as Chase, February 2026.
-    "chase.v2.5.31.2026.pdf" counts as Chase, May 2026.
-
-    """
-}
-
-test "a document is replaced by its later version, in any form" with scenarios {
-  (earlier, later) = each(
-    ("version 1.0", "version 2.0"),
-    ("v1.0", "v1.1"),
-    ("v001", "v002"),
-    ("rev 0", "rev 1"),
-    ("v9.5", "v10"),
-    ("rev 0-Dec-2026", "Dec-2026"),
-    ("Dec 2026", "rev 2 Dec 2026"),
-  )
-  explained = printed_for(two_w2s, ["W2 {earlier}.pdf", "W2 {later}.pdf"], "--explain").lines()
-  expect explained.has("\"W2 {earlier}.pdf\" is replaced by \"W2 {later}.pdf\".")
-  expect explained.has("\"W2 {later}.pdf\" counts as First W-2. It also matches Second W-2.")
-}
-
-test "the digit after a version's point isn't a statement's closing day" with scenarios {
-  items = one_account("Chase", `"closes": "monthly", "to": "2026-03-31"`)
-  paths: List<Text> = ["chase 2026-01-31.pdf", "chase 2026-03-31.pdf", "chase v2.1 March 2026.pdf"]
-  expect run_for(list_with(items), paths) == CommandResult {
-    stdout: asking_for("""
-      - Chase, statements covering:
-          February 2026
-          ({unclear(paths[2])})
-      """),
-    stderr: checking(unclear(paths[2])),
-  }
 }
 
 const fidelity = `

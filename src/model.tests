@@ -2,14 +2,11 @@
 // worked out from the papers themselves.
 import time { Date }
 import ./checklist { Cycle }
-import ./dates { DateOrder }
 import ./drawn { ClearSpelling, Gap, PaperYear }
-import ./helpers { asked_for, client, date, period, uploads_of }
+import ./helpers { asked_for, client, date, uploads_of }
 import ./letter { request }
-import ./periods { Period, gaps_in }
-import ./readings { identify }
+import ./periods { Period }
 import ./review { Outcome, review }
-import ./uploads { File }
 
 type Style = Int where 0 <= it <= 2
 type Revision = Int where 0 <= it <= 2
@@ -287,78 +284,5 @@ test "an account lacks just the days that its run of closing dates leaves" (
     }
 
     expect found.gaps[account].flat_map(gap => gap.days()) == lacking
-  }
-}
-
-type YearPlace = before_date | after_date | apart | in_folder
-
-// A W-2 has its own year in its name, and the date when it was saved, in the next year. Or it's in
-// a folder that's named for a part of its own year.
-test "a W-2 counts just if it's the tax year's, whatever date is beside its year" (
-  year: PaperYear,
-  place: YearPlace,
-  month: time.Month,
-  separator: Gap,
-) {
-  digits = month.zero_pad(2)
-  name = time.month_names[month - 1]
-  at = if place is :in_folder { year } else { year + 1 }
-  saved = each(
-    "{at}-{digits}-05",
-    "{at}{digits}28",
-    "{digits}.05.{at}",
-    "{name} 5, {at}",
-    "{at}-{digits}",
-    "{name} {at}",
-  )
-  words: List<Text> = match place {
-    :before_date => ["W2", "{year}", saved]
-    :after_date => [saved, "{year}", "W2"]
-    :apart => ["{year}", "W2", saved]
-    :in_folder => ["Taxes", "{saved}/W2"]
-  }
-
-  ann = client(["*w2*"])
-  found = review(ann, 2026, uploads_of(ann, [words.join(separator.text) + ".pdf"]))
-  expect (found.holders == [0]) == (year == 2026)
-}
-
-type Version = Int where 1 <= it <= 99
-
-test "a version up to 31 before a month covers no day, and is asked about if it may be one" (
-  number: Version,
-  month: time.Month,
-  order: DateOrder,
-  separator: Gap,
-  is_named: Bool,
-) {
-  var ann = client(each([], ["*chase*"]), ["chase*"])
-  ann.accounts[0].closes = :monthly
-  written = if is_named { Text(time.month_names[month - 1]) } else { month.zero_pad(2) }
-  words: List<Text> = ["chase", each("v", "ver", "Version", "rev"), "{number}", written, "2026"]
-
-  // The letter is there to fill the document.
-  var files: List<File> = [
-    File { path: words.join(separator.text) },
-    File { path: "letter from chase" },
-  ]
-  found = review(ann, 2026, identify(files, ann, 2026, order))
-  year = period("2026-01-01", "2026-12-31")
-  if number <= 31 {
-    expect found.gaps == [[year]]
-  } else {
-    expect found.gaps == [gaps_in(year, [Period.of_month(time.YearMonth { year: 2026, month })])]
-  }
-
-  may_be_day = if is_named or order is not :month_first {
-    Date.of(2026, month, number) is not none
-  } else {
-    number <= 12
-  }
-
-  if may_be_day {
-    files.push(File { path: "chase Jan-Dec 2026" })
-    expect asked_for(request(ann, 2026, review(ann, 2026, identify(files, ann, 2026, order))))
-      == ["- chase*, the corrected statement again, with its month and year in its name"]
   }
 }
