@@ -91,3 +91,5 @@ pub table Piece | text: Str {
   slash         | "/"
   form          | "w2c"
 }
+
+pub type Payer = acme | globex
