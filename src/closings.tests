@@ -80,9 +80,7 @@ test "a quarterly statement reaches back into last year, and never forward" with
 // Generated runs of statements.
 
 type Arrival = whole | twice | empty | corrected | corrected_but_empty | named_by_month
-
 type Drift = Int where -6 <= it <= 6
-
 type Slot = Int where 0 <= it <= 4
 
 // "chase ally" matches both accounts, and "chase letter" a document as well.
@@ -95,7 +93,6 @@ table Heading | text: Str {
 
 // A statement that closes near the end of a month or a quarter. Slot 0 is the last one of 2025.
 data Closing { heading: Heading, slot: Slot, drift: Drift, arrival: Arrival }
-
 type Closings = List<Closing> where it.size <= 12
 
 fn end_of_slot(slot: Int, cycle: Cycle) -> Date {

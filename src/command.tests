@@ -32,6 +32,11 @@ pub fn list_with(items: Str) -> Text {
   `{"year": 2026, "clients": [{"name": "Ann", "folder": "ann", ` + items + "}]}"
 }
 
+// `top` has the fields that come ahead of the clients.
+pub fn checklist_of(top: Str, items: Str) -> Text {
+  `{` + top + `, "clients": [{"name": "Ann", "folder": "ann", ` + items + "}]}"
+}
+
 // The patterns go at the top of the checklist.
 pub fn list_skipping(patterns: Str, items: Str) -> Text {
   `{"skip": [` + patterns + "], " + list_with(items).trim_prefix(`{`)

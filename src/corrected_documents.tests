@@ -201,7 +201,6 @@ type YearPlace = Int where 0 <= it <= 3
 
 // A bill as it was first issued, or as it was revised in its own year or the next.
 data Bill { revised: (Bool, DayOfYear)?, spelling: ClearSpelling, year_place: YearPlace }
-
 type Bills = List<Bill> where 1 <= it.size <= 5
 
 fn Bill.path(self, year: PaperYear, mark: Str) -> Text {

@@ -19,7 +19,6 @@ table Paper | text: Str {
 }
 
 data Sent { paper: Paper, mark: Mark, is_sent_late: Bool, target: Target?, is_rejected: Bool }
-
 type Folder = List<Sent> where it.size <= 7
 
 fn Sent.path(self, number: Int) -> Text {

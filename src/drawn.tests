@@ -28,7 +28,6 @@ pub type PaperYear = Int where 2024 <= it <= 2026
 
 // What may stand between two words.
 pub type Gap = Separator where it is :space | :underscore | :dash
-
 pub type Order = year_first | month_first | day_first
 pub type MonthForm = digits | short_name | full_name
 pub type DayForm = padded | bare | ordinal
@@ -93,3 +92,6 @@ pub table Piece | text: Str {
 }
 
 pub type Payer = acme | globex
+
+// One is a leap year, and one follows it.
+pub type TaxYear = Int where 2026 <= it <= 2029

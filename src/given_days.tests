@@ -109,9 +109,7 @@ test "a correction that has its own original leaves alone a file that's given th
 }
 
 type Wording = chase | chase_savings | bank | bank_savings
-
 type Dates = nothing | year | last_year | unclear | march | april
-
 type Given = march | april
 
 fn Given.decision(self, path: Str) -> Decision {
@@ -119,7 +117,6 @@ fn Given.decision(self, path: Str) -> Decision {
 }
 
 data Statement { wording: Wording, dates: Dates, mark: Mark, given: Given? }
-
 type Statements = List<Statement> where it.size <= 8
 
 fn Statement.has_other_days_than(self, other: Statement) -> Bool {

@@ -1,8 +1,8 @@
+// Checks the command itself: its clients, its options, its exit codes and the files that it lists.
 // These tests run the real main on a simulated machine.
 import server/scenarios { CommandResult, run_command, write_file }
-import ./command { list_with, one_w2, printed_for, run_for, thanks }
-import ./helpers { asked_for, asking_for }
-import ./seasons { AccountSeason, DocumentSeason }
+import ./command { list_with, one_w2, printed_for, thanks }
+import ./helpers { asking_for }
 
 const two_clients = `
   {"year": 2026, "clients": [
@@ -24,6 +24,8 @@ pub fn with_uploads(paths: [Str], scene: fn()) {
   })
 }
 
+// Clients and exit codes.
+
 test "each client gets one request" with scenarios {
   with_uploads(["ann/work/W2.pdf", "bob/visa 2026-11-14.pdf", "bob/visa 2026-12-14.pdf"], () => {
     expect run_command("list.json up") == CommandResult {
@@ -32,21 +34,11 @@ test "each client gets one request" with scenarios {
   })
 }
 
-test "hidden files aren't papers" with scenarios {
-  hidden = each("._w2.pdf", "__MACOSX/w2.pdf", ".trash/w2.pdf", "a/~$w2.docx")
-  with_uploads(["ann/{hidden}"], () => {
-    expect run_command("list.json up").stdout.contains("- W-2\n\nThank you.")
-  })
-}
-
-test "an empty or unfinished file isn't a paper" with scenarios {
-  with_uploads(["ann/w2.pdf.crdownload"], () => {
-    write_file("up/ann/w2.pdf", "")
-    expect run_command("list.json up").stdout.contains("""
-      - W-2
-          ("w2.pdf" is empty.)
-          ("w2.pdf.crdownload" is a download that didn't finish.)
-      """)
+test "one client's request can be printed by itself" with scenarios {
+  with_uploads(["ann/w2.pdf"], () => {
+    expect run_command("--client ann list.json up") == CommandResult { stdout: thanks }
+    expect run_command("--client cy list.json up")
+      == CommandResult { exit_code: 2, stderr: "missing-papers: no client has the folder \"cy\"\n" }
   })
 }
 
@@ -89,13 +81,47 @@ test "bad input stops the run before any request" with scenarios {
   })
 }
 
-test "one client's request can be printed by itself" with scenarios {
-  with_uploads(["ann/w2.pdf"], () => {
-    expect run_command("--client ann list.json up") == CommandResult { stdout: thanks }
-    expect run_command("--client cy list.json up")
-      == CommandResult { exit_code: 2, stderr: "missing-papers: no client has the folder \"cy\"\n" }
+// Which files are papers.
+
+test "hidden files aren't papers" with scenarios {
+  hidden = each("._w2.pdf", "__MACOSX/w2.pdf", ".trash/w2.pdf", "a/~$w2.docx")
+  with_uploads(["ann/{hidden}"], () => {
+    expect run_command("list.json up").stdout.contains("- W-2\n\nThank you.")
   })
 }
+
+test "an empty or unfinished file isn't a paper" with scenarios {
+  with_uploads(["ann/w2.pdf.crdownload"], () => {
+    write_file("up/ann/w2.pdf", "")
+    expect run_command("list.json up").stdout.contains("""
+      - W-2
+          ("w2.pdf" is empty.)
+          ("w2.pdf.crdownload" is a download that didn't finish.)
+      """)
+  })
+}
+
+test "a Safari download counts, even if it didn't finish" with scenarios {
+  expect printed_for(one_w2, ["W2.pdf.download/W2.pdf"]).contains("We have everything")
+}
+
+test "a request remarks on no hidden file, and gives a document's own year" with scenarios {
+  with_uploads(["ann/._W2.pdf", "ann/__MACOSX/W2.pdf", "ann/W2.pdf.crdownload"], () => {
+    bob = `
+      {"name": "Bob", "folder": "bob",
+        "documents": [{"name": "Return", "patterns": ["*return*"], "year": 2025}]
+      `
+    write_file("list.json", list_with(one_w2 + "}, " + bob))
+    ann = asking_for("- W-2\n    (\"W2.pdf.crdownload\" is a download that didn't finish.)")
+    expect run_command("list.json up") == CommandResult {
+      stdout: "== ann ==\n{ann}\n== bob ==\n"
+        + asking_for("- Return, for 2025").replace("Ann", "Bob"),
+      stderr: "missing-papers: Bob has no folder \"bob\", so everything is missing\n",
+    }
+  })
+}
+
+// What the accountant is told.
 
 test "the accountant can see what became of each file" with scenarios {
   with_uploads(["ann/w2.pdf", "ann/w2c.pdf", "ann/w2c (1).pdf", "bob/visa Q4 2026.pdf"], () => {
@@ -114,44 +140,6 @@ test "the accountant can see what became of each file" with scenarios {
   })
 }
 
-test "the accountant is warned of what may have been overlooked" with scenarios {
-  with_uploads(["ann/w2.pdf", "ann/wages corrected.pdf", "bob/x", "bobby/x", ".DS_Store"], () => {
-    expect run_command("list.json up").stderr == """
-      missing-papers: "bobby" isn't any client's folder
-      missing-papers: check a correction from Ann: "wages corrected.pdf" matches nothing on the checklist.
-
-      """
-  })
-}
-
-test "a Safari download counts, even if it didn't finish" with scenarios {
-  expect printed_for(one_w2, ["W2.pdf.download/W2.pdf"]).contains("We have everything")
-}
-
-test "an account lacks the model's days, for any period and order of dates" (season: AccountSeason)
-    with scenarios {
-  ran = run_for(season.checklist(), season.paths())
-  if season.ends_before_it_starts() {
-    expect ran == CommandResult {
-      exit_code: 2,
-      stderr: "missing-papers: list.json: Ann's \"Chase\" ends before it starts\n",
-    }
-  } else {
-    lacking = season.lacking()
-    expect ran.exit_code == 0 and ran.stderr == ""
-    expect asked_for(ran.stdout) == lacking
-    expect ran.stdout.contains("We have everything") == lacking.is_empty()
-  }
-}
-
-test "the fewest documents are asked for, whatever years they're for" (season: DocumentSeason)
-    with scenarios {
-  ran = run_for(season.checklist(), season.paths())
-  expect ran.exit_code == 0
-  expect season.shortest_requests().has(asked_for(ran.stdout))
-  expect ran.stdout.contains("We have everything") == asked_for(ran.stdout).is_empty()
-}
-
 test "an explanation says when a file had to leave an item to another" with scenarios {
   items = `
     "documents": [
@@ -164,18 +152,12 @@ test "an explanation says when a file had to leave an item to another" with scen
     """
 }
 
-test "a request remarks on no hidden file, and gives a document's own year" with scenarios {
-  with_uploads(["ann/._W2.pdf", "ann/__MACOSX/W2.pdf", "ann/W2.pdf.crdownload"], () => {
-    bob = `
-      {"name": "Bob", "folder": "bob",
-        "documents": [{"name": "Return", "patterns": ["*return*"], "year": 2025}]
-      `
-    write_file("list.json", list_with(one_w2 + "}, " + bob))
-    ann = asking_for("- W-2\n    (\"W2.pdf.crdownload\" is a download that didn't finish.)")
-    expect run_command("list.json up") == CommandResult {
-      stdout: "== ann ==\n{ann}\n== bob ==\n"
-        + asking_for("- Return, for 2025").replace("Ann", "Bob"),
-      stderr: "missing-papers: Bob has no folder \"bob\", so everything is missing\n",
-    }
+test "the accountant is warned of what may have been overlooked" with scenarios {
+  with_uploads(["ann/w2.pdf", "ann/wages corrected.pdf", "bob/x", "bobby/x", ".DS_Store"], () => {
+    expect run_command("list.json up").stderr == """
+      missing-papers: "bobby" isn't any client's folder
+      missing-papers: check a correction from Ann: "wages corrected.pdf" matches nothing on the checklist.
+
+      """
   })
 }

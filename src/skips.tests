@@ -274,7 +274,6 @@ table Subject | stem: Str       | is_listed: Bool {
 }
 
 data Photo { subject: Subject, mark: Mark, is_skipped: Bool }
-
 type Photos = List<Photo> where it.size <= 6
 
 fn Photo.path(self) -> Text {
@@ -308,9 +307,7 @@ table Paper | text: Str {
 }
 
 type State = whole | empty | assigned | rejected | skipped | skipped_and_empty
-
 data Sent { paper: Paper, mark: Mark, state: State }
-
 type Folder = List<Sent> where it.size <= 8
 
 test "skipped files only add warnings, unless one corrects a file that would be used" (

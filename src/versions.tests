@@ -30,11 +30,8 @@ test "a document is replaced by its later version, in any form" with scenarios {
 }
 
 type WholeVersion = Int where 0 <= it <= 999
-
 type Digit = Int where 0 <= it <= 9
-
 type Width = Int where 1 <= it <= 3
-
 type VersionWord = v | ver | version | rev
 
 data Version {

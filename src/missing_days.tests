@@ -1,8 +1,12 @@
-// Makes up a client's checklist and uploads, and works out what they lack from README.md's rules,
-// with none of the program's code. main.tests compares that with what the command prints.
+// Checks that the command asks for just the days that an account lacks. The model makes up a
+// checklist and uploads, and works those days out from README.md's rules, with none of the
+// program's code.
 import time { Date, YearMonth }
+import server/scenarios { CommandResult }
+import ./command { checklist_of, run_for }
+import ./drawn { TaxYear }
+import ./helpers { asked_for }
 
-type TaxYear = Int where 2026 <= it <= 2029  // One is a leap year, and one follows it.
 type Order = month_first | day_first
 type Cycle = monthly | quarterly
 
@@ -11,11 +15,10 @@ type MonthOffset = Int where -2 <= it <= 13
 
 // A day as a name gives it. It may not exist, and it starts with its year if it has no order.
 data Written { month: MonthOffset, day: time.Day, order: Order? }
-
 type Statement = month(MonthOffset) | quarter(MonthOffset) | day(Written) | range(Written, Written)
 type Statements = List<Statement> where it.size <= 12
 
-pub data AccountSeason {
+data AccountSeason {
   year: TaxYear,
   date_order: Order?,
   from: (MonthOffset, time.Day)?,
@@ -38,19 +41,15 @@ fn AccountSeason.last(self) -> Date {
   @month(month).first_day().with_day(day)
 }
 
-pub fn AccountSeason.ends_before_it_starts(self) -> Bool { @last() < @first() }
+fn AccountSeason.ends_before_it_starts(self) -> Bool { @last() < @first() }
 
-pub fn AccountSeason.checklist(self) -> Text {
+fn AccountSeason.checklist(self) -> Text {
   var top = "\"year\": {@year}", account = `"name": "Chase", "patterns": ["chase*"]`
   if @date_order is some(order) { top.add(", \"date_order\": \"{order.name}\"") }
   if @from is not none { account.add(", \"from\": \"{@first()}\"") }
   if @to is not none { account.add(", \"to\": \"{@last()}\"") }
   if @closes is some(cycle) { account.add(", \"closes\": \"{cycle.name}\"") }
   checklist_of(top, `"accounts": [{` + account + "}]")
-}
-
-fn checklist_of(top: Str, items: Str) -> Text {
-  `{` + top + `, "clients": [{"name": "Ann", "folder": "ann", ` + items + "}]}"
 }
 
 fn AccountSeason.text_of(self, written: Written) -> Text {
@@ -62,7 +61,7 @@ fn AccountSeason.text_of(self, written: Written) -> Text {
   }
 }
 
-pub fn AccountSeason.paths(self) -> List<Text> {
+fn AccountSeason.paths(self) -> List<Text> {
   @statements.map(statement => {
     date = match statement {
       :month(offset) => "{@month(offset)}"
@@ -119,7 +118,7 @@ fn AccountSeason.days_closing_on(self, closing: Date, cycle: Cycle) -> List<Date
 }
 
 // Returns the lines of the request that ask for something.
-pub fn AccountSeason.lacking(self) -> List<Text> {
+fn AccountSeason.lacking(self) -> List<Text> {
   covered = Set.of(@statements.flat_map(statement => @days_of(statement) else []))
   var lines = List<Text>()
   for days in @first().through(@last()).split_where(day => covered.has(day)) {
@@ -143,66 +142,18 @@ fn in_words(first: Date, last: Date) -> Text {
   if from == to { "{to} {last.year}" } else { "{from} through {to} {last.year}" }
 }
 
-type Form = wages | refund
-type Payer = acme | globex
-type YearsBack = Int where -1 <= it <= 1
-
-table Ending | text: Str {
-  plain      | ".pdf"
-  again      | " (1).pdf"
-  second     | " v2.pdf"
-  corrected  | " corrected.pdf"
-}
-
-data Item { form: Form, years_back: YearsBack? }
-data Paper { form: Form, payer: Payer, years_back: YearsBack?, ending: Ending }
-type Items = List<Item> where it.size <= 5
-type Papers = List<Paper> where it.size <= 10
-
-pub data DocumentSeason { year: TaxYear, items: Items, papers: Papers }
-
-pub fn DocumentSeason.checklist(self) -> Text {
-  documents = List.filled_by(@items.size, at => {
-    year = if @items[at].years_back is some(back) { ", \"year\": {@year - back}" } else { "" }
-    "\{\"name\": \"Item {at}\", \"patterns\": [\"{@items[at].form.name}*\"]{year}}"
-  })
-
-  checklist_of("\"year\": {@year}", `"documents": [` + documents.join(", ") + "]")
-}
-
-// A paper with no year is from another branch, so that it's no copy of one that has a year.
-pub fn DocumentSeason.paths(self) -> List<Text> {
-  @papers.map(paper => {
-    branch = if paper.years_back is some(back) { "east {@year - back}" } else { "west" }
-    "{paper.form.name} {paper.payer.name} {branch}{paper.ending.text}"
-  })
-}
-
-// Returns the lines that ask for something, for each way to fill the most items.
-pub fn DocumentSeason.shortest_requests(self) -> List<List<Text>> {
-  distinct = Set.of(@papers.map(paper => Paper { ..paper, ending: :plain })).keys()
-  requests = @requests_from(0, distinct)
-  fewest = requests.map(lines => lines.size).min()
-  requests.filter(lines => lines.size == fewest)
-}
-
-// Tries every way to share the papers out among the items from this one on.
-fn DocumentSeason.requests_from(self, at: Size, papers: List<Paper>) -> List<List<Text>> {
-  item = @items.get(at) else return [[]]
-  line = if item.years_back is some(back) {
-    "- Item {at}, for {@year - back}"
-  } else {
-    "- Item {at}"
-  }
-
-  var requests = @requests_from(at + 1, papers)
-  for edit lines in requests { lines.insert(0, line) }
-  for paper in papers {
-    is_right_year = paper.years_back is none or paper.years_back == (item.years_back else 0)
-    if paper.form == item.form and is_right_year {
-      requests.append(@requests_from(at + 1, papers.filter(other => other != paper)))
+test "an account lacks the model's days, for any period and order of dates" (season: AccountSeason)
+    with scenarios {
+  ran = run_for(season.checklist(), season.paths())
+  if season.ends_before_it_starts() {
+    expect ran == CommandResult {
+      exit_code: 2,
+      stderr: "missing-papers: list.json: Ann's \"Chase\" ends before it starts\n",
     }
+  } else {
+    lacking = season.lacking()
+    expect ran.exit_code == 0 and ran.stderr == ""
+    expect asked_for(ran.stdout) == lacking
+    expect ran.stdout.contains("We have everything") == lacking.is_empty()
   }
-
-  requests
 }

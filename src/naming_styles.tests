@@ -1,18 +1,26 @@
-// Makes up papers, gives them names in several styles, and compares the request with one that's
-// worked out from the papers themselves.
+// Checks that a request is right whichever style a client names their papers in. It's compared with
+// one that's worked out from the papers themselves.
 import time
 import ./drawn { Payer }
 import ./helpers { asked_for, client, uploads_of }
 import ./letter { request }
 import ./review { review }
 
-type Style = Int where 0 <= it <= 2
-type Revision = Int where 0 <= it <= 2
+type NamingStyle = Int where 0 <= it <= 2
+type Corrections = Int where 0 <= it <= 2
 
-fn mark(revision: Revision) -> Str { ["", " corrected", " Corrected 2"][revision] }
+fn mark(revision: Corrections) -> Str { ["", " corrected", " Corrected 2"][revision] }
 
 type Form = wages | interest | pension
-data Paper { form: Form, payer: Payer, revision: Revision, style: Style, is_last_year: Bool }
+
+data Paper {
+  form: Form,
+  payer: Payer,
+  revision: Corrections,
+  style: NamingStyle,
+  is_last_year: Bool,
+}
+
 type Papers = List<Paper> where it.size <= 8
 
 fn Paper.path(self) -> Text {
@@ -66,7 +74,14 @@ test "the most documents are filled, each by the latest copy of its own paper" (
 }
 
 type Bank = chase | ally
-data Statement { bank: Bank, month: time.Month, is_quarter: Bool, revision: Revision, style: Style }
+
+data Statement {
+  bank: Bank,
+  month: time.Month,
+  is_quarter: Bool,
+  revision: Corrections,
+  style: NamingStyle,
+}
 
 fn quarter_of(month: Int) -> Int { (month + 2) / 3 }
 
