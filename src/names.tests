@@ -7,7 +7,11 @@ fn read(path: Str, not_dates: List<Text> = []) -> Name {
   read_name(path, Conventions { tax_year: 2026, not_dates })
 }
 
+fn as_correction(path: Str) -> Name? { read_dated_correction(path, Conventions { tax_year: 2026 }) }
+
 fn march() -> Dating { :dated(period("2026-03-01", "2026-03-31")) }
+
+// Dates.
 
 test "a name with one date is dated" {
   path = each(
@@ -48,6 +52,49 @@ test "the checklist can say what isn't a date" {
   expect read("April Diaz April 2026.pdf", ["April Diaz"]).dating
     == :dated(period("2026-04-01", "2026-04-30"))
 }
+
+test "a statement's day is read whole, whatever name, initial or form comes before it" (
+  month: time.Month,
+  number: time.Day,
+  drawn: Spelling,
+) {
+  day = Date { year: 2026, month, day: 1 }.with_day(number)
+  before = each(
+    "Chase ",
+    "Ann K ",
+    "Bob W. ",
+    "Circle_K_",
+    "401k ",
+    "401k",
+    "401-K-",
+    "401(k) ",
+    "403b ",
+    "1099-K ",
+    "W2 ",
+    "W-2 ",
+    "K1_",
+    "K-1 ",
+  )
+  spelling = Spelling { ..drawn, separator: each(:dash, :underscore, :space) }
+  path = "{before}{spelling.text_of(day)}.pdf"
+
+  // Only a day that could read two ways is given its order.
+  is_clear = spelling.month is not :digits or spelling.order is :year_first
+  expect read_name(path, Conventions {
+    tax_year: 2026,
+    date_order: if is_clear { :unknown } else { spelling.date_order() },
+    matches_account: true,
+  }).dating == :dated(period("{day}", "{day}"))
+}
+
+test "any name can be read" (pieces: List<Piece>, ending: Text, phrase: Text) {
+  path = pieces.map(piece => piece.text).join("") + ending
+  name = read(path, [phrase])
+  if name.dating is :dated(_) { expect not name.years.is_empty() }
+  expect as_correction(path)?.revision.is_original() != true
+}
+
+// Years.
 
 test "a year that's stated counts before one in a date, and a file's before its folder's" {
   expect read("w2 2025 scanned 2026-02-01.pdf").years == [2025]
@@ -90,36 +137,34 @@ test "a time of day isn't a second day" {
   expect read(path).years == [2025]
 }
 
-test "revisions rank in this order" {
-  ranks = [
-    "w2 rev 0.pdf",
-    "w2 v0.9.pdf",
-    "w2.pdf",
-    "w2 v1.1.pdf",
-    "w2 v2.pdf",
-    "w2 version 3.0.1.pdf",
-    "w2 rev 10.pdf",
-    "w2 v100.pdf",
-    "w2 revision 0.pdf",
-    "w2 corrected.pdf",
-    "w2 corrected 2027-02-10.pdf",
-    "w2 corrected 2027-03-01.pdf",
-    "w2 corrected 2.pdf",
-    "w2 v3 amended.pdf",
-  ].map(path => read(path).revision.rank())
-  for at in 1..ranks.size { expect ranks[at - 1] < ranks[at] }
-
-  expect read(each("w2 uncorrected.pdf", "w2 v1.pdf", "w2 (2).pdf")).revision.is_original()
+test "a name with only a later date is read as if it stated its folder's year" {
+  name = each(
+    "W-2 2026-12-31",
+    "2026-06-10 return amended",
+    "return amended June 2026",
+    "w2 2025-12-31 scanned 2026-01-31",
+  )
+  expect read("2025/{name}") == read("{name} (2025)")
+  expect as_correction("2025/{name}") == as_correction("{name} (2025)")
+  expect read("{each("2024-25", "2024-25 2027-01-20")}/{name}").years == [2024, 2025]
 }
 
-test "one digit between a mark and a year is the mark's number" {
-  expect read(each("w2 rev 3 2026", "w2_rev_3_2026", "w2-rev 3-2026")) == read("w2 2026 rev 3")
-  expect read("chase corrected 2 2026-03") == read("chase 2026-03 corrected 2")
-  expect read(each("w2 corrected 3-2026", "w2 rev 03 2026", "w2 rev 3 15 2026")).revision.number()
-    == first_version
+test "a folder's year gives way to a name's own, and to a date that isn't later" {
+  path = each(
+    "2025/w2 2026 2026-12-31",
+    "2025/w2 2026 2",
+    "2025/w2 rev 3 2026",
+    "2027/w2 2026-01-31",
+    "2025/2026/w2 2026-01-31",
+    "2025-26/w2 2026-01-31",
+    "2025-12/w2 2026-01-31",
+  )
+  expect read(path).years == [2026]
+  expect read("2025/policy Jul 2025 to Jun 2026").years == [2025, 2026]
+  expect read("2026/w2 2025-12-31 scanned 2027-01-31").years == [2025, 2027]
 }
 
-fn as_correction(path: Str) -> Name? { read_dated_correction(path, Conventions { tax_year: 2026 }) }
+// When a correction was made.
 
 test "a correction's later day reads as it does after the mark" {
   day = each("2027-02-10", "20270210", "Feb 10th, 2027", "10Feb2027")
@@ -161,61 +206,6 @@ test "nothing but one whole later day, in a correction's own name, is read that 
     "2027-02-10/w2 corrected.pdf",
   )
   expect as_correction(path) is none
-}
-
-test "any name can be read" (pieces: List<Piece>, ending: Text, phrase: Text) {
-  path = pieces.map(piece => piece.text).join("") + ending
-  name = read(path, [phrase])
-  if name.dating is :dated(_) { expect not name.years.is_empty() }
-  expect as_correction(path)?.revision.is_original() != true
-}
-
-test "a statement's day is read whole, whatever name, initial or form comes before it" (
-  month: time.Month,
-  number: time.Day,
-  drawn: Spelling,
-) {
-  day = Date { year: 2026, month, day: 1 }.with_day(number)
-  before = each(
-    "Chase ",
-    "Ann K ",
-    "Bob W. ",
-    "Circle_K_",
-    "401k ",
-    "401k",
-    "401-K-",
-    "401(k) ",
-    "403b ",
-    "1099-K ",
-    "W2 ",
-    "W-2 ",
-    "K1_",
-    "K-1 ",
-  )
-  spelling = Spelling { ..drawn, separator: each(:dash, :underscore, :space) }
-  path = "{before}{spelling.text_of(day)}.pdf"
-
-  // Only a day that could read two ways is given its order.
-  is_clear = spelling.month is not :digits or spelling.order is :year_first
-  expect read_name(path, Conventions {
-    tax_year: 2026,
-    date_order: if is_clear { :unknown } else { spelling.date_order() },
-    matches_account: true,
-  }).dating == :dated(period("{day}", "{day}"))
-}
-
-type Version = Int where 1 <= it <= 99
-
-test "a version that's written as one word reads the same on either side of a date" (
-  number: Version,
-  is_padded: Bool,
-) {
-  version = each("v", "Rev") + if is_padded { number.zero_pad(2) } else { "{number}" }
-  date = each("2026", "2026-03", "03-2026", "202603", "March 2026", "Q1 2026", "3-31-2026")
-  between = each(" ", "_")
-  first = read(["chase", version, date].join(between))
-  expect first.revision.number() == 10 * number
-  expect first == read(["chase", date, version].join(between))
 }
 
 test "a date in the tax year is when a correction was made only if the name has the paper's year" {
@@ -262,6 +252,8 @@ test "a name's period is never the later of its two dates, wherever its mark is"
   expect dating is :unclear or dating == :dated(Period.of_month(own))
 }
 
+// Days in folders' names.
+
 test "a folder's full day after the tax year is when its files were sent, and says nothing else" {
   folder = each("2027-02-10", "2027-03-01/20270210", "2027-02-10 (2027-01-20)", "Feb 10th, 2027")
   expect read("{folder}/w2") == Name { ..read("w2"), sent_on: date("2027-02-10").day_number() }
@@ -279,31 +271,49 @@ test "a day after a folder's mark is when the correction was made" {
   expect name.sent_on == date("2027-03-01").day_number()
 }
 
-test "a name with only a later date is read as if it stated its folder's year" {
-  name = each(
-    "W-2 2026-12-31",
-    "2026-06-10 return amended",
-    "return amended June 2026",
-    "w2 2025-12-31 scanned 2026-01-31",
-  )
-  expect read("2025/{name}") == read("{name} (2025)")
-  expect as_correction("2025/{name}") == as_correction("{name} (2025)")
-  expect read("{each("2024-25", "2024-25 2027-01-20")}/{name}").years == [2024, 2025]
+// Marks and their numbers.
+
+test "revisions rank in this order" {
+  ranks = [
+    "w2 rev 0.pdf",
+    "w2 v0.9.pdf",
+    "w2.pdf",
+    "w2 v1.1.pdf",
+    "w2 v2.pdf",
+    "w2 version 3.0.1.pdf",
+    "w2 rev 10.pdf",
+    "w2 v100.pdf",
+    "w2 revision 0.pdf",
+    "w2 corrected.pdf",
+    "w2 corrected 2027-02-10.pdf",
+    "w2 corrected 2027-03-01.pdf",
+    "w2 corrected 2.pdf",
+    "w2 v3 amended.pdf",
+  ].map(path => read(path).revision.rank())
+  for at in 1..ranks.size { expect ranks[at - 1] < ranks[at] }
+
+  expect read(each("w2 uncorrected.pdf", "w2 v1.pdf", "w2 (2).pdf")).revision.is_original()
 }
 
-test "a folder's year gives way to a name's own, and to a date that isn't later" {
-  path = each(
-    "2025/w2 2026 2026-12-31",
-    "2025/w2 2026 2",
-    "2025/w2 rev 3 2026",
-    "2027/w2 2026-01-31",
-    "2025/2026/w2 2026-01-31",
-    "2025-26/w2 2026-01-31",
-    "2025-12/w2 2026-01-31",
-  )
-  expect read(path).years == [2026]
-  expect read("2025/policy Jul 2025 to Jun 2026").years == [2025, 2026]
-  expect read("2026/w2 2025-12-31 scanned 2027-01-31").years == [2025, 2027]
+test "one digit between a mark and a year is the mark's number" {
+  expect read(each("w2 rev 3 2026", "w2_rev_3_2026", "w2-rev 3-2026")) == read("w2 2026 rev 3")
+  expect read("chase corrected 2 2026-03") == read("chase 2026-03 corrected 2")
+  expect read(each("w2 corrected 3-2026", "w2 rev 03 2026", "w2 rev 3 15 2026")).revision.number()
+    == first_version
+}
+
+type Version = Int where 1 <= it <= 99
+
+test "a version that's written as one word reads the same on either side of a date" (
+  number: Version,
+  is_padded: Bool,
+) {
+  version = each("v", "Rev") + if is_padded { number.zero_pad(2) } else { "{number}" }
+  date = each("2026", "2026-03", "03-2026", "202603", "March 2026", "Q1 2026", "3-31-2026")
+  between = each(" ", "_")
+  first = read(["chase", version, date].join(between))
+  expect first.revision.number() == 10 * number
+  expect first == read(["chase", date, version].join(between))
 }
 
 test "a number after a version's word is read as usual, unless it could be a statement's day" {
