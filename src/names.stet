@@ -46,6 +46,21 @@ pub data Name {
   own: OwnName,
 }
 
+// A name that says nothing of any date or year.
+pub const no_dates = Name {
+  labels: [],
+  years: [],
+  document_years: [],
+  has_date_issued: false,
+  dating: :undated,
+  day_beside_year: none,
+  has_quarter: false,
+  date_labels: [],
+  revision: Revision {},
+  sent_on: none,
+  own: OwnName { labels: [], years: [], document_years: [], revision: Revision {} },
+}
+
 pub fn Name.date(self) -> Period? {
   if @dating is :dated(period) { period } else { none }
 }

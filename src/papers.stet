@@ -1,29 +1,15 @@
 // Tells whether two names may be one paper's, whichever is the later revision.
 import ./checklist { Matches }
-import ./names { Dating }
-import ./periods { Period }
+import ./names { Name }
 import ./words { Year }
 
-// What's compared of a file. The fields mean what they do in `Upload` and `Name`.
-pub data Paper {
-  title: [Text],
-  matches: read Matches,
-  has_namesake: Bool = false,
-  dating: Dating = :undated,
-  made_on: Period? = none,
-  years: [Year] = [],
-  document_years: [Year] = [],
-  has_date_issued: Bool = false,
-}
-
-fn Paper.date(self) -> Period? {
-  if @dating is :dated(period) { period } else { none }
-}
+// What's compared of a file. Its words are in `title`, so `name` only gives its dates and years.
+// One is made for every pair of files, which is why it only borrows.
+pub data Paper { title: [Text], name: read Name, matches: read Matches, has_namesake: Bool = false }
 
 pub type Tie = namesake | reworded
 
 // A correction that has a namesake has found its original, so it isn't taken for a reworded one.
-// This runs for every pair of files, so it's inlined, and their Papers are never really built.
 pub inline fn Paper.tie_to(self, other: Paper) -> Tie? {
   if @is_namesake_of(other) { return :namesake }
   if not @has_namesake and @resembles(other) { :reworded } else { none }
@@ -32,7 +18,7 @@ pub inline fn Paper.tie_to(self, other: Paper) -> Tie? {
 pub inline fn Paper.is_namesake_of(self, other: Paper) -> Bool {
   @title == other.title
     and @has_date_of(other)
-    and (may_share_year(@years, other.years) or @shares_document(other))
+    and (may_share_year(@name.years, other.name.years) or @shares_document(other))
 }
 
 // Clients often reword a name when they send a correction. So two files are taken for one paper if
@@ -45,34 +31,38 @@ fn Paper.resembles(self, other: Paper) -> Bool {
   }
 
   // A later day that's read as when a correction was made leaves its original's date unclear.
-  may_have_same_day = shares_document and @made_on is not none and other.dating is :unclear
+  may_have_same_day =
+    shares_document and @name.revision.made_on is not none and other.name.dating is :unclear
   is_date_optional =
     (@matches.accounts.is_empty() and other.matches.accounts.is_empty()) or may_have_same_day
-  (@has_date_of(other) or (is_date_optional and (@date() is none or other.date() is none)))
+  (@has_date_of(other)
+      or (is_date_optional and (@name.date() is none or other.name.date() is none)))
     and (has_all(@title, other.title) or has_all(other.title, @title))
 }
 
 fn Paper.shares_document(self, other: Paper) -> Bool {
   @matches.documents.any(item => other.matches.documents.has(item))
-    and may_share_year(@document_years, other.document_years)
+    and may_share_year(@name.document_years, other.name.document_years)
 }
 
 fn Paper.shares_account(self, other: Paper) -> Bool {
   @matches.accounts.any(item => other.matches.accounts.has(item))
-    and may_share_year(@years, other.years)
+    and may_share_year(@name.years, other.name.years)
 }
 
 // As a document, "2025/chase 1099 2026-01-31" has no date but when it was issued.
 fn Paper.adds_date_issued_to(self, other: Paper) -> Bool {
-  @has_date_issued and other.date() is none and has_all(@title, other.title)
+  @name.has_date_issued and other.name.date() is none and has_all(@title, other.title)
 }
 
 // In "chase corrected 2027-01-14", what was read as the correction's date may be the statement's.
 // A document's next correction may then give that day as its own.
 fn Paper.has_date_of(self, other: Paper) -> Bool {
-  @date() == other.date()
-    or (@date() is none and @made_on == other.date())
-    or (other.date() is none and other.matches.accounts.is_empty() and other.made_on == @date())
+  @name.date() == other.name.date()
+    or (@name.date() is none and @name.revision.made_on == other.name.date())
+    or (other.name.date() is none
+      and other.matches.accounts.is_empty()
+      and other.name.revision.made_on == @name.date())
 }
 
 fn may_share_year(years: [Year], others: [Year]) -> Bool {

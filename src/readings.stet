@@ -32,17 +32,15 @@ pub fn identify(
   }
 
   by_title = uploads.group_by(upload => upload.title)
-  var identified = uploads.map(upload => {
-    with_namesakes(upload, by_title.get(upload.title) else panic("every title has a group"))
-  })
+  for edit upload in uploads {
+    add_namesakes(edit upload, by_title.get(upload.title) else panic("every title has a group"))
 
-  for edit upload in identified {
     var years = upload.documents.map(item => client.documents[item].year else tax_year)
     years.dedup()
     if years is [only] { upload.assumed_year = only }
   }
 
-  identified
+  uploads
 }
 
 // Returns the file with the name that it keeps for good. That's the first of these that applies:
@@ -59,7 +57,8 @@ fn chosen_reading(
   statements: [Upload],
   spellings: Spellings,
 ) -> Upload {
-  upload = dated else usual
+  var upload = usual
+  if dated is some(correction) { upload = correction }
   if statements.is_empty() or not upload.accounts.is_empty() { return upload }
 
   name = read_for(candidate.path, Conventions { ..candidate.conventions, matches_account: true })
@@ -69,8 +68,11 @@ fn chosen_reading(
 
   // It only has an original if its number is a version, so that stays in doubt.
   if name.revision.is_doubtful and upload.documents.is_empty() {
-    accounts = with_namesakes(upload, statements).accounts
-    if not accounts.is_empty() { return Upload { ..statement, accounts } }
+    accounts =
+      statements.filter(other => upload.stands_in_for(other)).flat_map(other => other.accounts)
+    if not accounts.is_empty() {
+      return Upload { ..statement, accounts: Set.of(accounts).keys().sorted() }
+    }
   }
 
   upload
@@ -168,7 +170,7 @@ fn spellings_of(candidates: [Candidate]) -> Spellings {
   Spellings.of(candidates.filter_map(candidate => {
     name = candidate.dated else candidate.usual
     is_skipped = candidate.file.defect is some(:skipped(_))
-    if not is_skipped or name.revision.may_replace(lowest) { name } else { none }
+    if not is_skipped or name.revision.may_replace(lowest) { name.labels[..] } else { none }
   }))
 }
 
@@ -228,14 +230,12 @@ fn dated_corrections(
 }
 
 // "w2-corrected.pdf" stands in for "w2.pdf", even where a pattern is too exact to match it.
-fn with_namesakes(upload: Upload, uploads: [Upload]) -> Upload {
-  var matched = copy upload
-  for other in uploads {
+fn add_namesakes(edit upload: Upload, others: [Upload]) {
+  for other in others {
     if not upload.stands_in_for(other) { continue }
-    if upload.outranks(other) { matched.has_namesake = true }
-    matched.add_items_of(other)
+    if upload.outranks(other) { upload.has_namesake = true }
+    upload.add_items_of(other)
   }
 
-  matched.by_name = Matches { documents: matched.documents, accounts: matched.accounts }
-  matched
+  upload.by_name = Matches { documents: upload.documents, accounts: upload.accounts }
 }

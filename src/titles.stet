@@ -1,6 +1,5 @@
 // Gives the names of one paper the same title. "PayPal" has two labels and "paypal" has one, so a
 // label is split wherever another of the client's names splits it.
-import ./names { Name }
 
 const filler_words: List<Text> = [
   "copy", "final", "for", "form", "from", "my", "of", "original", "scan", "the",
@@ -12,13 +11,14 @@ const filler_words: List<Text> = [
 // `parts` has each label that some name writes as several.
 pub type Spellings { parts: Map<Text, List<Text>> }
 
-pub fn Spellings.of(names: [Name]) -> Spellings {
+// `names` has each name's labels.
+pub fn Spellings.of(names: [[Text]]) -> Spellings {
   var labels = Set<Text>(), parts = Map<Text, List<Text>>()
-  for name in names { labels.extend(name.labels) }
+  for name in names { labels.extend(name) }
   longest = labels.map(label => label.size).max() else 0
   for name in names {
     // "Bank of America" may be run together with or without its filler.
-    for wording in [name.labels, without_fillers(name.labels)] {
+    for wording in [name, without_fillers(name)] {
       // Digits aren't joined, since two numbers aren't one longer number.
       for run in wording.split_where(label => label[0].is_digit()) {
         for start, first in run {

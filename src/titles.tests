@@ -2,7 +2,7 @@ import ./names { Conventions, read_name }
 
 fn title(path: Str) -> List<Text> {
   name = read_name(path, Conventions { tax_year: 2026 })
-  Spellings.of([name]).title_of(name.labels)
+  Spellings.of([name.labels[..]]).title_of(name.labels)
 }
 
 test "copies of a paper have the same title" {

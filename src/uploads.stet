@@ -3,7 +3,7 @@ part uploads/copies, uploads/corrections
 
 import ./checklist { Item, Line, Matches }
 import ./papers { Paper, Tie }
-import ./names { Name }
+import ./names { Name, no_dates }
 import ./periods { Period }
 import ./words { Year, first_version }
 

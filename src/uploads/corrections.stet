@@ -46,16 +46,7 @@ fn Upload.is_tied_to(self, other: Upload) -> Bool {
 fn Upload.is_namesake_of(self, other: Upload) -> Bool { @paper().is_namesake_of(other.paper()) }
 
 fn Upload.paper(self) -> Paper {
-  Paper {
-    title: @title,
-    matches: @by_name,
-    has_namesake: @has_namesake,
-    dating: @name.dating,
-    made_on: @name.revision.made_on,
-    years: @name.years,
-    document_years: @name.document_years,
-    has_date_issued: @name.has_date_issued,
-  }
+  Paper { title: @title, name: @name, matches: @by_name, has_namesake: @has_namesake }
 }
 
 pub fn Upload.outranks(self, other: Upload) -> Bool {
@@ -74,8 +65,14 @@ fn Upload.heeds(self, other: Upload) -> Bool { @is_skipped() or not other.is_ski
 fn Upload.tie_by_days(self, other: Upload) -> Tie? {
   if not @shares_given_days(other) { return none }
   (ours, theirs) = (@undated_title(), other.undated_title())
-  paper = Paper { title: ours, matches: @by_name, has_namesake: @has_namesake_by_days }
-  paper.tie_to(Paper { title: theirs, matches: other.by_name })
+  paper = Paper {
+    title: ours,
+    name: no_dates,
+    matches: @by_name,
+    has_namesake: @has_namesake_by_days,
+  }
+
+  paper.tie_to(Paper { title: theirs, name: no_dates, matches: other.by_name })
 }
 
 // It would be a later revision under the same name, if each name had any days that its file is
