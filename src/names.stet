@@ -72,15 +72,19 @@ data Part { words: List<Word>, runs: List<Run>, filed_years: List<Year> = [] }
 // The same, before anything is taken out or any date is read.
 data Draft { words: List<Word>, filed_years: List<Year> = [] }
 
-pub fn read_name(path: Str, conventions: Conventions) -> Name {
-  read_path(path, own_draft(path, conventions), conventions, none)
+// Splits a file's name into words once, though it may be read in two ways.
+pub type Reader { path: Str, conventions: read Conventions, draft: Draft }
+
+pub fn Reader.new(path: Str, conventions: Conventions) -> Reader {
+  Reader { path, conventions, draft: own_draft(path, conventions) }
 }
+
+pub fn Reader.name(self) -> Name { read_path(@path, @draft, @conventions, none) }
 
 // Reads a correction that gives the day it was made anywhere in its name. Returns none for any
 // other name.
-pub fn read_dated_correction(path: Str, conventions: Conventions) -> Name? {
-  draft = own_draft(path, conventions)
-  name = read_path(path, draft, conventions, try draft.day_made_anywhere(conventions))
+pub fn Reader.dated_correction(self) -> Name? {
+  name = read_path(@path, @draft, @conventions, try @draft.day_made_anywhere(@conventions))
   if name.revision.is_original() { none } else { name }
 }
 

@@ -3,6 +3,12 @@ import ./drawn { Piece, Spelling }
 import ./helpers { date, period }
 import ./words { first_version }
 
+fn read_name(path: Str, conventions: Conventions) -> Name { Reader(path, conventions).name() }
+
+fn read_dated_correction(path: Str, conventions: Conventions) -> Name? {
+  Reader(path, conventions).dated_correction()
+}
+
 fn read(path: Str, not_dates: List<Text> = []) -> Name {
   read_name(path, Conventions { tax_year: 2026, not_dates })
 }

@@ -6,7 +6,7 @@
 import unicode
 import ./checklist { Client, Line, Matches }
 import ./dates { DateOrder }
-import ./names { Conventions, Name, read_dated_correction, read_name }
+import ./names { Conventions, Name, Reader }
 import ./patterns { items_matching, reasons_to_skip }
 import ./titles { Spellings }
 import ./uploads { File, Upload }
@@ -61,7 +61,7 @@ fn chosen_reading(
   if dated is some(correction) { upload = correction }
   if statements.is_empty() or not upload.accounts.is_empty() { return upload }
 
-  name = read_for(candidate.path, Conventions { ..candidate.conventions, matches_account: true })
+  name = statement_name(candidate.path, candidate.conventions, not upload.documents.is_empty())
   if name == upload.name { return upload }
   statement = candidate.read_as(name, spellings)
   if statements.any(other => statement.stands_in_for(other)) { return statement }
@@ -84,20 +84,18 @@ pub fn conventions_for(client: Client, tax_year: Year, date_order: DateOrder) ->
 
 // Reads a name for the kinds of item that it matches. Only a document's correction may give the day
 // that it was made anywhere in its name.
-fn read_for(path: Str, conventions: Conventions) -> Name {
-  if conventions.matches_document and read_dated_correction(path, conventions) is some(name) {
-    return name
-  }
-
-  read_name(path, conventions)
+fn usual_name(reader: Reader, matches_document: Bool) -> Name {
+  if matches_document and reader.dated_correction() is some(name) { name } else { reader.name() }
 }
 
-pub fn read_for_decided_account(upload: Upload, usual: Conventions) -> Name {
-  read_for(unicode.nfc(upload.file.intended_path()), Conventions {
-    ..usual,
-    matches_document: not upload.documents.is_empty(),
-    matches_account: true,
-  })
+// Reads the name as if it matched an account.
+fn statement_name(path: Str, shared: Conventions, matches_document: Bool) -> Name {
+  conventions = Conventions { ..shared, matches_document, matches_account: true }
+  usual_name(Reader(path, conventions), matches_document)
+}
+
+pub fn read_for_decided_account(upload: Upload, shared: Conventions) -> Name {
+  statement_name(unicode.nfc(upload.file.intended_path()), shared, not upload.documents.is_empty())
 }
 
 // What's known of a file before the others are looked at.
@@ -129,13 +127,9 @@ fn candidates_of(
       matches_account: not accounts[at].is_empty(),
     }
 
-    usual = read_for(path, conventions)
-    dated = if conventions.matches_document {
-      none
-    } else {
-      read_dated_correction(path, conventions)
-    }
-
+    reader = Reader(path, conventions)
+    usual = usual_name(reader, conventions.matches_document)
+    dated = if conventions.matches_document { none } else { reader.dated_correction() }
     Candidate {
       file: File { ..files[at], defect: skips[at] else files[at].defect },
       path,
@@ -210,16 +204,13 @@ fn dated_corrections(
     dated = possible[at] else continue
     if found[at] is not none or statements.has(at) { continue }
 
-    // The day isn't when it was made if it's what makes this a statement's or a decided file's
-    // name.
+    // The day is the paper's own if a statement has it too, or if only it ties this to a decision.
     plain = usual[at]
-    has_day_of_original = statements.any(
-      other => plain.stands_in_for(found[other] else usual[other])
-    )
-      or decided.any(other => {
-        original = found[other] else usual[other]
-        other != at and plain.stands_in_for(original) and not dated.stands_in_for(original)
-      })
+    if statements.any(other => plain.stands_in_for(found[other] else usual[other])) { continue }
+    has_day_of_original = decided.any(other => {
+      original = found[other] else usual[other]
+      other != at and plain.stands_in_for(original) and not dated.stands_in_for(original)
+    })
 
     is_tied =
       decided.any(other => other == at or dated.stands_in_for(found[other] else usual[other]))

@@ -1,7 +1,7 @@
-import ./names { Conventions, read_name }
+import ./names { Conventions, Reader }
 
 fn title(path: Str) -> List<Text> {
-  name = read_name(path, Conventions { tax_year: 2026 })
+  name = Reader(path, Conventions { tax_year: 2026 }).name()
   Spellings.of([name.labels[..]]).title_of(name.labels)
 }
 
