@@ -359,3 +359,14 @@ test "the limits that README.md gives are as it says" {
   expect review_of(client([], ["chase*"]), ["chase 2026-03-311.pdf"]).outcomes is [:covers(offer)]
     and offer.period == period("2026-03-01", "2026-03-31")
 }
+
+test "README.md's limits on versions are as it says" {
+  cards = review_of(client([], ["card*"]), ["card V 123 2026-01.pdf", "card V 456 2026-01.pdf"])
+  expect cards.outcome_of("card V 123 2026-01.pdf") is :unused(:superseded(_))
+
+  expect review_of(closing_monthly(), ["chase v2 2027-01-14.pdf"]).outcomes == [:unused(:undated)]
+  expect review_of(closing_monthly(), ["chase 2027-01-14 v2.pdf"]).outcomes is [:covers(_)]
+
+  paths: List<Text> = ["W2 rev 15 Feb 2027.pdf", "W2 rev 3 Mar 2027.pdf"]
+  expect review_of(client(["*w2*"]), paths).outcome_of(paths[1]) is :unused(:superseded(_))
+}

@@ -1,7 +1,7 @@
 // Checks that a correction takes over the decision on the file that it replaces.
 import server/scenarios { CommandResult }
 import ./checklist { Decision }
-import ./command { checking, list_with, run_for, two_w2s, w2_and_mortgage, with_decisions }
+import ./command { checking, list_with, run_for, thanks, two_w2s, w2_and_mortgage, with_decisions }
 import ./decisions { assign, give_days, outcomes, reject, request_for }
 import ./helpers { asking_for }
 
@@ -95,4 +95,11 @@ test "a statement's correction keeps its closing day, beside a scan that has non
   lines = outcomes(decisions, paths)
   expect lines[0] == "counts as chase*, March 2026. Assigned."
   expect lines[1].starts_with("counts as chase*, December 15, 2026 through January 14, 2027.")
+}
+
+test "a correction whose name doesn't tie it to an assigned scan may fill a second item"
+    with scenarios {
+  items = with_decisions(two_w2s, `{"file": "scan001.pdf", "item": "First W-2"}`)
+  expect run_for(list_with(items), ["scan001.pdf", "W2 Acme corrected.pdf"])
+    == CommandResult { stdout: thanks }
 }
